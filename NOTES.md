@@ -1,0 +1,15 @@
+# Notes
+
+## Open questions
+- **Is a dump's size its length, or the disk blocks that it takes?** The kernel leaves holes for private pages that were never touched. We budget the length, which still holds once those pages are touched, and on a disk without holes. The cost is that a process with a vast untouched writable mapping, as under AddressSanitizer, is reported not to fit.
+- **Do all the processes get the same filter?** We choose one for each, so a small helper keeps its shared memory though the server's cache is too large. Where a kind fits only some workers, those listed first get it.
+- **Does a kind that's too large end the ranking?** We skip it and go on to the next.
+- **May a hard limit be raised?** We take it for an administrator's decision, plan within it, and set only the soft limit.
+
+## Rules that must always hold
+1. Whichever of my processes crash together, up to the number that I stated, their dumps fit in my budget.
+2. My stacks and heap are never dropped to make room, either by a filter or by a size limit below the estimate.
+3. If nothing fits, no setting changes, and I'm told how much is missing. If something fits, I get a plan.
+4. Memory that I ranked higher is never left out for memory that I ranked lower, or didn't rank.
+5. If a process crashes with the memory map that was measured, its dump is whole, and takes no more disk than predicted.
+6. If a setting can't be changed, the earlier changes are put back, and I'm told of any that couldn't be.
