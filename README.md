@@ -1,0 +1,3 @@
+# corefit
+
+Predicts the size of crash dumps on Linux, and chooses contents that fit a disk budget.
