@@ -1,0 +1,116 @@
+// Reads /proc/PID/smaps. See proc_pid_smaps(5).
+
+pub data Device { major: u64, minor: u64 }
+
+// The entries of VmFlags that bear on a dump. The permissions in a region's heading won't do: they
+// show `s` for a file that was opened read-only, which the kernel dumps as private.
+pub data Flags {
+  readable: Bool = false,
+  writable: Bool = false,
+  is_shared: Bool = false,
+  accounted: Bool = false,  // private, and writable now or earlier
+  dont_dump: Bool = false,
+  device_io: Bool = false,
+  hugetlb: Bool = false,
+}
+
+pub type PageSize = Size where it > 0
+
+pub data Region {
+  start: u64 = 0,
+  size: Size,
+  offset: u64 = 0,
+  device: Device? = none,  // none if no file backs the region
+  name: Text = "",
+  page_size: PageSize,
+  has_private_pages: Bool = false,  // in memory or in swap
+  flags: Flags = Flags {},
+}
+
+pub data Malformed { line_number: Int }
+
+fn parse_hex(digits: Str) -> u64? { digits.bytes.parse_digits_u64(16) }
+
+fn parse_hex_pair(text: Str, separator: Str) -> (u64, u64)? {
+  (first, second) = text.cut_text(separator)
+  (try parse_hex(first), try parse_hex(try second))
+}
+
+// Finds the line that starts with `label`, and returns the rest of it.
+pub fn field(lines: [Str], label: Str) -> Str? {
+  for line in lines {
+    if line.strip_prefix(label) is some(value) { return value.trim() }
+  }
+
+  none
+}
+
+// Reads a field such as `Swap:   8 kB`, as bytes.
+fn amount(lines: [Str], label: Str) -> Size? {
+  value = try field(lines, label)
+  digits = try value.strip_suffix(" kB")
+  kilobytes = try Size.of(try digits.to_u64())
+  Size.of(try Int(kilobytes).checked_mul(1024))
+}
+
+fn parse_flags(value: Str) -> Flags {
+  var flags = Flags {}
+  for word in value.words() {
+    match word {
+      "rd" => flags.readable = true
+      "wr" => flags.writable = true
+      "sh" => flags.is_shared = true
+      "ac" => flags.accounted = true
+      "dd" => flags.dont_dump = true
+      "io" => flags.device_io = true
+      "ht" => flags.hugetlb = true
+      else => {}
+    }
+  }
+
+  flags
+}
+
+// `heading` is a line such as `7f00-7f80 r-xp 00002000 fe:00 247278   /usr/bin/head`.
+fn parse_region(heading: Str, details: [Str]) -> Region? {
+  (addresses, some(from_permissions)) = heading.cut(' ') else return none
+  (_, some(from_offset)) = from_permissions.cut(' ') else return none
+  (offset, some(from_device)) = from_offset.cut(' ') else return none
+  (device, some(from_inode)) = from_device.cut(' ') else return none
+  (_, name) = from_inode.cut(' ')
+
+  (start, end) = try parse_hex_pair(addresses, "-")
+  if end <= start { return none }
+
+  anonymous = try amount(details, "Anonymous:")
+  swapped = try amount(details, "Swap:")
+
+  // The inode can't tell whether there's a file, since the first System V segment has inode 0.
+  (major, minor) = try parse_hex_pair(device, ":")
+  Region {
+    start,
+    size: try Size.of(end - start),
+    offset: try parse_hex(offset),
+    device: if major == 0 and minor == 0 { none } else { Device { major, minor } },
+    name: (name else "").trim_start(),
+    page_size: try PageSize.of(try amount(details, "KernelPageSize:")),
+    has_private_pages: anonymous > 0 or swapped > 0,
+    flags: parse_flags(try field(details, "VmFlags:")),
+  }
+}
+
+pub fn parse(text: Str) -> List<Region> {
+  lines = text.lines()
+  var regions = List<Region>(), first = 0
+  for at, line in lines {
+    // VmFlags is each region's last line.
+    if not line.starts_with("VmFlags:") { continue }
+    region = parse_region(lines[first], lines[first + 1..at + 1])
+      else fail Malformed { line_number: first + 1 }
+    regions.push(region)
+    first = at + 1
+  }
+
+  if first < lines.size { fail Malformed { line_number: first + 1 } }
+  regions
+}
