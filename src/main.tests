@@ -1,12 +1,50 @@
 // These tests run the real main on a simulated machine.
-import server/scenarios { run_command }
+import server/scenarios { CommandResult, run_command, write_file }
+import ./machine { mib }
 
-fn with_tool(scene: fn()) { scenarios.run(main, autostart: false, scene) }
+// Three workers, with heaps of different sizes, share a cache of 100 MiB.
+fn with_tool(scene: fn()) {
+  scenarios.run(main, autostart: false, () => {
+    machine.add_worker(11, heap: 10 * mib, cache: 100 * mib)
+    machine.add_worker(12, heap: 30 * mib, cache: 100 * mib)
+    machine.add_worker(13, heap: 20 * mib, cache: 100 * mib)
+    scene()
+  })
+}
+
+fn refusal(message: Str) -> CommandResult {
+  CommandResult { exit_code: 2, stderr: "corefit: {message}\n" }
+}
 
 test "kinds lists each bit of the filter" with scenarios {
   with_tool(() => {
     listing = run_command("kinds").stdout
     expect listing.lines().size == 10
     expect listing.contains("\nshared-huge     6  shared hugetlb pages\n")
+  })
+}
+
+test "regions gives the class of each region" with scenarios {
+  with_tool(() => {
+    expect run_command("regions 11").stdout.lines() == [
+      "    ADDRESS       SIZE  CLASS         NAME",
+      "     100000    1.0 MiB  private-file  /bin/db",
+      "   40000000   10.0 MiB  private-anon  [heap]",
+      "10000000000  100.0 MiB  shared-anon   /dev/zero (deleted)",
+    ]
+  })
+}
+
+test "a process that can't be measured is refused" with scenarios {
+  with_tool(() => {
+    expect run_command("regions 99")
+      == refusal("process 99 isn't running, or has no memory of its own")
+    machine.write_stat(11, mapped_bytes: 0)
+    expect run_command("regions 11")
+      == refusal("process 11 isn't running, or has no memory of its own")
+    write_file("/proc/12/status", "Name:\tdb\nTgid:\t13\nThreads:\t2\n")
+    expect run_command("regions 12") == refusal("12 is a thread of process 13")
+    write_file("/proc/13/smaps", "nonsense\n")
+    expect run_command("regions 13") == refusal("can't understand /proc/13/smaps, line 1")
   })
 }

@@ -1,0 +1,90 @@
+// Reads what /proc says about a running process.
+import io
+import ./classes
+import ./smaps { Device, Region }
+
+pub type Pid = Int where 1 <= it <= 0x7fff_ffff
+
+pub data Snapshot {
+  pid: Pid,
+  start_time: u64,
+  name: Text,
+  threads: u32,
+  regions: List<Region>,
+  dax_devices: List<Device> = [],
+} where not regions.is_empty()
+
+pub type ReadError =
+  | not_running(Pid)
+  | is_thread(Pid, of: Pid)
+  | unreadable(io.Error)
+  | malformed(Pid, place: Text)
+
+pub fn ReadError.message(self) -> Text {
+  match self {
+    :not_running(pid) => "process {pid} isn't running, or has no memory of its own"
+    :is_thread(thread, pid) => "{thread} is a thread of process {pid}"
+    :unreadable(error) => "{error.unquoted()}"
+    :malformed(pid, place) => "can't understand /proc/{pid}/{place}"
+  }
+}
+
+// The names of files and processes needn't be UTF-8.
+fn read_file(pid: Pid, name: Str) -> Text {
+  contents = io.read("/proc/{pid}/{name}") catch e {
+    fail if e.reason is :missing and name == "stat" {
+      ReadError.not_running(pid)
+    } else {
+      ReadError.unreadable(e)
+    }
+  }
+
+  contents.utf8_lossy()
+}
+
+// A process ID can be reused, and the start time tells its owners apart.
+fn read_start_time(pid: Pid) -> u64 {
+  stat = read_file(pid, "stat")
+  (start_time, mapped_bytes) = parse_stat(stat) else fail ReadError.malformed(pid, "stat")
+
+  // Kernel threads, zombies and processes that are exiting have nothing mapped.
+  if mapped_bytes == 0 { fail ReadError.not_running(pid) }
+  start_time
+}
+
+// Returns fields 22 and 23. Field 2 is the name in parentheses, and may hold any characters.
+fn parse_stat(stat: Str) -> (u64, u64)? {
+  (_, some(from_third)) = stat.cut_last(')') else return none
+  start_time = try from_third.words().get(22 - 3)
+  mapped_bytes = try from_third.words().get(23 - 3)
+  (try start_time.to_u64(), try mapped_bytes.to_u64())
+}
+
+data Status { name: Text, leader: Pid, threads: u32 }
+
+fn parse_status(status: Str) -> Status? {
+  lines = status.lines()
+  leader = try smaps.field(lines, "Tgid:")
+  threads = try smaps.field(lines, "Threads:")
+  Status {
+    name: try smaps.field(lines, "Name:"),
+    leader: try Pid.of(try leader.to_int()),
+    threads: try u32.of(try threads.to_int()),
+  }
+}
+
+pub fn inspect(pid: Pid) -> Snapshot {
+  start_time = read_start_time(pid)
+  status = parse_status(read_file(pid, "status")) else fail ReadError.malformed(pid, "status")
+  if status.leader != pid { fail ReadError.is_thread(pid, status.leader) }
+
+  dax_devices = classes.dax_devices(read_file(pid, "mountinfo"))
+  map = read_file(pid, "smaps")
+  regions = smaps.parse(map) catch e {
+    fail ReadError.malformed(pid, "smaps, line {e.line_number}")
+  }
+
+  // If the process exits while its map is being read, the map just ends early.
+  if regions.is_empty() or read_start_time(pid) != start_time { fail ReadError.not_running(pid) }
+  Snapshot { pid, start_time, name: status.name, threads: status.threads, regions, dax_devices }
+}
