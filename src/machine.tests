@@ -18,9 +18,22 @@ pub fn write_stat(pid: Int, start_time: Int = 777, mapped_bytes: Int = 4096) {
   write_file("/proc/{pid}/stat", "{pid} (db) 1) S{" 0".repeat(18)} {start_time} {mapped_bytes} 9\n")
 }
 
+pub fn write_limits(pid: Int, soft: Str, hard: Str = "unlimited", file_size: Str = "unlimited") {
+  write_file(
+    "/proc/{pid}/limits",
+    """
+      Limit               Soft Limit  Hard Limit  Units
+      Max file size       {file_size}  unlimited  bytes
+      Max core file size  {soft}  {hard}  bytes
+      """,
+  )
+}
+
 // Adds a process with 1 MiB of code, a heap and a shared cache.
 pub fn add_worker(pid: Int, heap: Int, cache: Int) {
   write_stat(pid)
+  write_limits(pid, soft: "0")
+  write_file("/proc/{pid}/coredump_filter", "00000033\n")
   write_file("/proc/{pid}/status", "Name:\tdb\nTgid:\t{pid}\nThreads:\t1\n")
   write_file("/proc/{pid}/mountinfo", "21 1 254:0 / / rw - ext4 /dev/vda rw\n")
   write_file(

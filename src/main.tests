@@ -48,3 +48,25 @@ test "a process that can't be measured is refused" with scenarios {
     expect run_command("regions 13") == refusal("can't understand /proc/13/smaps, line 1")
   })
 }
+
+test "estimate shows what each kind would cost" with scenarios {
+  with_tool(() => {
+    lines = run_command("estimate 11").stdout.lines().map(line => "{line}")
+    expect lines[..5] == [
+      "11 (db), core size limit: 0 B",
+      "FILTER       DUMP  CONTENTS",
+      "0x001    10.0 MiB  private-anon",
+      "0x003   110.0 MiB  private-anon + shared-anon",
+      "0x005    11.0 MiB  private-anon + private-file",
+    ]
+    expect lines[11..] == ["0x1ff   111.0 MiB  everything", "0x033   110.0 MiB  the current filter"]
+  })
+}
+
+test "--all-filters has a row for each filter of each distinct process" with scenarios {
+  with_tool(() => {
+    listing = run_command("estimate --all-filters 11 12 11").stdout
+    expect listing.lines().size == 1 + 2 * 512
+    expect listing.contains("\n12\t0x011\t{30 * mib + 16384 + 4096}\n")
+  })
+}

@@ -1,6 +1,7 @@
 // Reads what /proc says about a running process.
 import io
 import ./classes
+import ./filter { Filter, filter_count }
 import ./smaps { Device, Region }
 
 pub type Pid = Int where 1 <= it <= 0x7fff_ffff
@@ -87,4 +88,35 @@ pub fn inspect(pid: Pid) -> Snapshot {
   // If the process exits while its map is being read, the map just ends early.
   if regions.is_empty() or read_start_time(pid) != start_time { fail ReadError.not_running(pid) }
   Snapshot { pid, start_time, name: status.name, threads: status.threads, regions, dax_devices }
+}
+
+// The kernel's RLIM_INFINITY.
+pub const unlimited = u64.max_value()
+
+// What this program changes. `limit` is the soft limit on the size of a core file, in bytes.
+pub data Settings { filter: Filter, limit: u64 }
+
+data Limit { soft: u64, hard: u64 }
+
+fn parse_limit(limits: Str, label: Str) -> Limit? {
+  row = try smaps.field(limits.lines(), label)
+  [soft, hard, ..] = row.words()
+      .map(word => if word == "unlimited" { some(unlimited) } else { word.to_u64() })
+    else return none
+  Limit { soft: try soft, hard: try hard }
+}
+
+fn read_limit(pid: Pid, label: Str) -> Limit {
+  parse_limit(read_file(pid, "limits"), label) else fail ReadError.malformed(pid, "limits")
+}
+
+fn parse_filter(text: Str) -> Filter? {
+  bits = try text.trim().parse_digits(16)
+  if bits < filter_count { Filter { bits: u16(bits) } } else { none }
+}
+
+pub fn read_settings(pid: Pid) -> Settings {
+  text = read_file(pid, "coredump_filter")
+  filter = parse_filter(text) else fail ReadError.malformed(pid, "coredump_filter")
+  Settings { filter, limit: read_limit(pid, "Max core file size").soft }
 }
