@@ -1,0 +1,110 @@
+"""Starts real processes for the scripts to measure and crash. Run as a program, this is one."""
+import mmap
+import os
+import pathlib
+import resource
+import signal
+import subprocess
+import sys
+import tempfile
+import threading
+
+MIB = 1 << 20
+MAP_NORESERVE = 0x4000
+MAP_HUGETLB = 0x40000
+
+
+def corefit(*arguments, exit_code=0, env=None):
+    command = [os.environ["PROGRAM"], *map(str, arguments)]
+    result = subprocess.run(command, capture_output=True, text=True, env=env)
+    assert result.returncode == exit_code, result
+    return result
+
+
+def skip_unless_dumps_are_local():
+    pattern = pathlib.Path("/proc/sys/kernel/core_pattern").read_text()
+    is_capped = resource.getrlimit(resource.RLIMIT_CORE)[1] != resource.RLIM_INFINITY
+    if is_capped or "/" in pattern or not pattern.strip():
+        reason = "this machine doesn't write whole dumps to a process's working folder"
+        pathlib.Path(os.environ["SKIP_FILE"]).write_text(reason)
+        sys.exit(0)
+
+
+class Worker:
+    """A process with a folder of its own. It ends when the script does."""
+
+    def __init__(self, cache_mib=8, threads=0, extra_regions=0):
+        self.folder = pathlib.Path(tempfile.mkdtemp(dir="."))
+        self.process = subprocess.Popen(
+            [sys.executable, __file__, str(cache_mib), str(threads), str(extra_regions)],
+            cwd=self.folder, stdin=subprocess.PIPE, stdout=subprocess.PIPE)
+        self.pid = self.process.pid
+        self.filter_file = pathlib.Path(f"/proc/{self.pid}/coredump_filter")
+        assert self.process.stdout.readline() == b"ready\n"
+
+    def settings(self):
+        """Returns the filter, the soft limit and the hard limit."""
+        limits = resource.prlimit(self.pid, resource.RLIMIT_CORE)
+        return (int(self.filter_file.read_text(), 16), *limits)
+
+    def configure(self, bits, soft, hard=resource.RLIM_INFINITY):
+        self.filter_file.write_text(hex(bits))
+        resource.prlimit(self.pid, resource.RLIMIT_CORE, (soft, hard))
+
+    def crash(self):
+        self.process.send_signal(signal.SIGABRT)
+
+    def take_dump(self):
+        """Waits for the dump, checks that it wasn't cut short, and returns it."""
+        assert self.process.wait() == -signal.SIGABRT
+        [path] = self.folder.iterdir()
+        dump = path.read_bytes()
+        path.unlink()
+
+        def number(at, size=8):
+            return int.from_bytes(dump[at:at + size], sys.byteorder)
+
+        last_header = number(32) + 56 * (number(56, 2) - 1)  # from e_phoff and e_phnum
+        end = number(last_header + 8) + number(last_header + 32)  # p_offset + p_filesz
+        assert len(dump) == end, f"the dump stops at {len(dump)} of {end} bytes"
+        return dump
+
+
+def map_every_kind(cache_mib):
+    def map_file(size, flags, prot=mmap.PROT_READ | mmap.PROT_WRITE):
+        descriptor, _ = tempfile.mkstemp(dir=b"..", prefix=b"odd \xff\n name")
+        os.ftruncate(descriptor, size)
+        return mmap.mmap(descriptor, size, flags, prot)
+
+    heap = mmap.mmap(-1, 3 * MIB, mmap.MAP_PRIVATE)
+    heap.write(b"heap of %d" % os.getpid())
+    cache = mmap.mmap(-1, cache_mib * MIB, mmap.MAP_SHARED)
+    cache.write(b"cached")
+    secrets = mmap.mmap(-1, 7 * MIB, mmap.MAP_PRIVATE)
+    secrets.write(b"secret")
+    secrets.madvise(mmap.MADV_DONTDUMP)
+    written = map_file(2 * MIB, mmap.MAP_PRIVATE)
+    written.write(b"written")
+    maps = [
+        heap, cache, secrets, written,
+        map_file(5 * MIB, mmap.MAP_SHARED),
+        map_file(6 * MIB, mmap.MAP_PRIVATE, mmap.PROT_READ),
+        mmap.mmap(-1, 1 << 36, mmap.MAP_PRIVATE, 0),
+    ]
+    if os.path.exists("/proc/sys/vm/nr_hugepages"):
+        # With no reservation, these need no pool of huge pages.
+        huge = MAP_HUGETLB | MAP_NORESERVE
+        maps.append(mmap.mmap(-1, 4 * MIB, mmap.MAP_PRIVATE | huge))
+        maps.append(mmap.mmap(-1, 10 * MIB, mmap.MAP_SHARED | huge))
+    return maps
+
+
+if __name__ == "__main__":
+    cache_mib, threads, extra_regions = map(int, sys.argv[1:])
+    kept = map_every_kind(cache_mib)
+    kept += [mmap.mmap(-1, mmap.PAGESIZE, mmap.MAP_SHARED) for _ in range(extra_regions)]
+    threading.stack_size(128 << 10)
+    for _ in range(threads):
+        threading.Thread(target=threading.Event().wait, daemon=True).start()
+    print("ready", flush=True)
+    os.read(0, 1)
