@@ -1,0 +1,124 @@
+// Small numbers, so that ties and exact fits are common.
+type Amount = Int where 0 <= it <= 9
+
+data Worker {
+  heap: Amount,
+  cache: Amount = 0,
+  code: Amount = 0,
+  headers: Amount = 0,
+  ceiling: u8? = none,
+}
+
+// The headers are a part of the code.
+fn Worker.dump(self, kept: Filter) -> Int {
+  cache = if kept.has(:shared_anon) { @cache } else { 0 }
+  code = if kept.has(:private_file) {
+    @code + @headers
+  } else if kept.has(:elf_headers) {
+    @headers
+  } else {
+    0
+  }
+
+  @heap + cache + code
+}
+
+fn plan_for(workers: [Worker], bytes: Int, crashes: Int, ranking: [Kind]) -> List<Settings> {
+  candidates = workers.map(worker => Candidate {
+    estimates: Estimates {
+      by_filter: List.filled_by(512, bits => Size(worker.dump(Filter { bits: u16(bits) }))),
+    },
+    ceiling: worker.ceiling.map(ceiling => u64(ceiling)) else process.unlimited,
+  })
+
+  make(candidates, Budget { bytes, crashes }, ranking)
+}
+
+fn set(bits: u16, limit: u64) -> Settings { Settings { filter: Filter { bits }, limit } }
+
+test "a kind that's too large is skipped, and the next is tried" {
+  worker = Worker { heap: 2, cache: 9, code: 3 }
+  expect plan_for([worker], 10, 1, [:shared_anon, :private_file]) == [set(0x5, 10)]
+  expect plan_for([worker], 11, 1, [:shared_anon, :private_file]) == [set(0x3, 11)]
+  expect plan_for([worker], 11, 1, [:private_file, :shared_anon]) == [set(0x5, 11)]
+}
+
+test "a cache that fits only once goes to the first worker" {
+  worker = Worker { heap: 2, cache: 9 }
+  expect plan_for([worker, worker, worker], 15, 2, [:shared_anon])
+    == [set(0x3, 12), set(0x1, 3), set(0x1, 3)]
+}
+
+test "a kind that a process doesn't have stays off" {
+  expect plan_for([Worker { heap: 2 }], 10, 1, [:shared_anon]) == [set(0x1, 10)]
+}
+
+test "heaps that are one byte over are a shortfall" {
+  workers = [Worker { heap: 2 }, Worker { heap: 5 }, Worker { heap: 4 }]
+  expect plan_for(workers, 8, 2, []) fails Shortfall { needed: 9 }
+  expect plan_for(workers, 9, 2, []) == [set(0x1, 4), set(0x1, 5), set(0x1, 4)]
+}
+
+// Tries every group of workers that could crash.
+fn fits(workers: [Worker], filters: [Filter], bytes: Int, crashes: Int) -> Bool {
+  for group in 0..1 << workers.size {
+    var crashed = 0, used = 0
+    for at, worker in workers {
+      dump = worker.dump(filters[at])
+      if worker.ceiling is some(ceiling) and dump > ceiling { return false }
+      if (group >> at) % 2 == 1 {
+        crashed += 1
+        used += dump
+      }
+    }
+
+    if crashed <= crashes and used > bytes { return false }
+  }
+
+  true
+}
+
+// Tries every assignment, from the best down. Each bit of `wishes` gives one kind to one worker,
+// and outweighs all the bits after it.
+fn best_by_search(workers: [Worker], bytes: Int, crashes: Int, ranking: [Kind]) -> List<Filter>? {
+  wish_count = ranking.size * workers.size
+  for wishes in reverse 0..1 << wish_count {
+    var filters = List.filled(workers.size, Filter { bits: 1 })
+    for wish in 0..wish_count {
+      if (wishes >> (wish_count - 1 - wish)) % 2 == 0 { continue }
+      at = wish % workers.size
+      wished = filters[at].adding(ranking[wish / workers.size])
+      if workers[at].dump(wished) > workers[at].dump(filters[at]) { filters[at] = wished }
+    }
+
+    if fits(workers, filters, bytes, crashes) { return filters }
+  }
+
+  none
+}
+
+type Workers = List<Worker> where it.size <= 4
+type SmallBudget = Int where 0 <= it <= 60
+type FewCrashes = Int where 1 <= it <= 5
+
+table Ranked | kind: Kind {
+  cache      | :shared_anon
+  code       | :private_file
+  headers    | :elf_headers
+}
+
+type Ranking = List<Ranked> where it.size <= 3
+
+test "chooses what an exhaustive search does" (
+  workers: Workers,
+  bytes: SmallBudget,
+  crashes: FewCrashes,
+  ranked: Ranking,
+) {
+  ranking = ranked.map(each => each.kind)
+  if best_by_search(workers, bytes, crashes, ranking) is some(best) {
+    expect plan_for(workers, bytes, crashes, ranking).map(settings => settings.filter) == best
+  } else {
+    expect plan_for(workers, bytes, crashes, ranking) fails Shortfall { .. }
+  }
+}
