@@ -1,7 +1,10 @@
 // corefit: predicts the size of crash dumps, and chooses contents that fit a disk budget.
 import cli
 import io
+import ./budget { Budget }
+import ./goal { Goal }
 import ./measured { Measured }
+import ./plan
 import ./process { Pid }
 import ./report
 
@@ -10,6 +13,7 @@ type Action =
   | kinds                                  // list the kinds of memory that can be ranked
   | regions(pid: Pid)                      // classify each region of a process's memory
   | estimate(pids: Pids, EstimateOptions)  // predict the size of each process's dump
+  | plan(pids: Pids, Goal)                 // choose filters and size limits, and change nothing
 
 type Pids = List<Pid> where it.size > 0
 
@@ -20,10 +24,27 @@ data EstimateOptions {
 Action is cli.Cli
 EstimateOptions is cli.Cli
 
+const nothing_fits: u8 = 1
 const bad_input: u8 = 2
 
 // A process that's listed twice can still only crash once.
 fn measure(pids: [Pid]) -> List<Measured> { Set.of(pids).keys().map(pid => Measured.of(pid)) }
+
+type NothingFits { explanation: Text }
+
+fn fit(pids: [Pid], goal: Goal) {
+  processes = measure(pids)
+  budget = Budget { bytes: goal.budget.bytes, crashes: goal.crashes }
+  chosen = plan.make(
+    processes.map(each => each.candidate()),
+    budget,
+    goal.rank.kinds,
+  ) catch shortfall {
+    fail NothingFits { explanation: report.shortfall(processes, budget, shortfall) }
+  }
+
+  Console.print(report.choices(processes, budget, chosen))
+}
 
 fn run(action: Action) {
   match action {
@@ -35,6 +56,7 @@ fn run(action: Action) {
         if options.all_filters { report.all_filters(measured) } else { report.estimates(measured) }
       )
     }
+    :plan(pids, goal) => fit(pids, goal)
   }
 }
 
@@ -45,6 +67,12 @@ fn complain(exit_code: u8, message: Str) -> u8 {
 
 fn main() -> u8 {
   action = cli.read<Action>("corefit") catch e { return cli.report(e) }
-  run(action) catch e { return complain(bad_input, e.message()) }
+  run(action) catch e {
+    return match e {
+      process.ReadError(error) => complain(bad_input, error.message())
+      NothingFits(error) => complain(nothing_fits, error.explanation)
+    }
+  }
+
   0
 }

@@ -70,3 +70,46 @@ test "--all-filters has a row for each filter of each distinct process" with sce
     expect listing.contains("\n12\t0x011\t{30 * mib + 16384 + 4096}\n")
   })
 }
+
+test "plan keeps the cache where it fits, and shares the spare room" with scenarios {
+  with_tool(() => {
+    result = run_command("plan --budget 160M --crashes 2 --rank shared-anon,private-file 11 12 13")
+    expect result.stdout.lines() == [
+      "PID  NAME  FILTER       DUMP      LIMIT  KEEPS                                  LEAVES OUT",
+      " 11  db    0x007   111.0 MiB  120.0 MiB  private-anon,shared-anon,private-file  -",
+      " 12  db    0x005    31.0 MiB   40.0 MiB  private-anon,private-file              shared-anon",
+      " 13  db    0x005    21.0 MiB   40.0 MiB  private-anon,private-file              shared-anon",
+      "Worst case for 2 crashes: 142.0 MiB of 160.0 MiB.",
+    ]
+  })
+}
+
+test "a shortfall gives every cause, to the byte" with scenarios {
+  with_tool(() => {
+    machine.write_limits(11, soft: "0", hard: "0")
+    machine.write_limits(12, soft: "0", file_size: "{30 * mib}")
+    result = run_command("plan --budget 50M --crashes 2 11 12 13")
+    expect result.exit_code == 1 and result.stdout == ""
+    expect result.stderr.lines() == [
+      "corefit: even stacks and heap alone don't fit, so nothing was changed",
+      "  2 crashes could take 50.0 MiB, and the budget is 50.0 MiB: short by 32.0 KiB (32,768 bytes)",
+      "  process 11 needs 10.0 MiB, and its hard core limit or its file size limit is 0 B: short by 10.0 MiB (10,502,144 bytes)",
+      "  process 12 needs 30.0 MiB, and its hard core limit or its file size limit is 30.0 MiB: short by 16.0 KiB (16,384 bytes)",
+    ]
+  })
+}
+
+test "a goal that makes no sense is refused" with scenarios {
+  with_tool(() => {
+    for arguments in [
+      "11",
+      "--budget 1G",
+      "--budget lots 11",
+      "--budget 1G --crashes 0 11",
+      "--budget 1G --rank heap 11",
+      "--budget 1G 0",
+    ] {
+      expect run_command("plan {arguments}").exit_code == 2
+    }
+  })
+}

@@ -120,3 +120,9 @@ pub fn read_settings(pid: Pid) -> Settings {
   filter = parse_filter(text) else fail ReadError.malformed(pid, "coredump_filter")
   Settings { filter, limit: read_limit(pid, "Max core file size").soft }
 }
+
+// The largest dump that the process could write if we raised its soft limit. The limit on the size
+// of any file cuts a dump short too.
+pub fn read_ceiling(pid: Pid) -> u64 {
+  min(read_limit(pid, "Max core file size").hard, read_limit(pid, "Max file size").soft)
+}

@@ -1,10 +1,12 @@
 // Everything that the commands print, as text without a final newline.
 import printf
 import unicode { Align }
+import ./budget { Budget, worst_case }
 import ./classes
 import ./filter { Filter, Kind }
 import ./measured { Measured }
-import ./process { Snapshot }
+import ./plan { Shortfall }
+import ./process { Settings, Snapshot }
 
 fn size(bytes: Int) -> Text { printf.format_size(bytes, :binary) }
 
@@ -56,6 +58,64 @@ pub fn all_filters(processes: [Measured]) -> Text {
     for bits, bytes in measured.estimates.by_filter {
       text.add("\n{measured.pid}\t{Filter { bits: u16(bits) }.hex()}\t{bytes}")
     }
+  }
+
+  text
+}
+
+fn labels(listed: [Kind]) -> Text {
+  if listed.is_empty() { "-" } else { listed.map(kind => kind.label).join(",") }
+}
+
+fn crash_count(processes: [Measured], budget: Budget) -> Text {
+  min(budget.crashes, processes.size).with_noun("crash", "crashes")
+}
+
+pub fn choices(processes: [Measured], budget: Budget, chosen: [Settings]) -> Text {
+  require chosen.size == processes.size
+
+  var rows: List<List<Text>> = [["PID", "NAME", "FILTER", "DUMP", "LIMIT", "KEEPS", "LEAVES OUT"]]
+  var dumps = List<Size>()
+  for at, measured in processes {
+    kept = chosen[at].filter
+    dump = measured.estimates.under(kept)
+    left_out = Kind.all.filter(kind => measured.estimates.under(kept.adding(kind)) > dump)
+    rows.push([
+      "{measured.pid}",
+      measured.name,
+      kept.hex(),
+      size(dump),
+      limit(chosen[at].limit),
+      labels(kept.kinds()),
+      labels(left_out),
+    ])
+    dumps.push(dump)
+  }
+
+  used = worst_case(dumps, budget.crashes)
+  columns(rows, [:right, :left, :left, :right, :right])
+    + "\nWorst case for {crash_count(processes, budget)}: {size(used)} of {size(budget.bytes)}."
+}
+
+fn short_by(bytes: Int) -> Text {
+  "short by {size(bytes)} ({bytes.with_noun("byte", "bytes")})"
+}
+
+pub fn shortfall(processes: [Measured], budget: Budget, found: Shortfall) -> Text {
+  var text = "even stacks and heap alone don't fit, so nothing was changed"
+  if found.needed > budget.bytes {
+    text.add("\n  {crash_count(processes, budget)} could take {size(found.needed)}")
+    text.add(", and the budget is {size(budget.bytes)}: {short_by(found.needed - budget.bytes)}")
+  }
+
+  for measured in processes {
+    candidate = measured.candidate()
+    if not candidate.is_capped() { continue }
+    needed = candidate.smallest_dump()
+    text.add("\n  process {measured.pid} needs {size(needed)}, and its hard core limit or its file")
+    text.add(
+      " size limit is {limit(candidate.ceiling)}: {short_by(needed - Int(candidate.ceiling))}"
+    )
   }
 
   text
