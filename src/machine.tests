@@ -1,7 +1,14 @@
 // A simulated /proc, for the tests that run main.
-import server/scenarios { write_file }
+import io
+import server/scenarios { main_host, read_file }
+import ./smaps
 
 pub const mib = 1 << 20
+
+// The scenario's own write_file logs a line, which would end up among a fake tool's errors.
+fn write_file(path: Str, text: Str) {
+  main_host().edit_disk(disk => { disk.files[path] = text.bytes })
+}
 
 fn region(start: Int, size: Int, backing: Str, flags: Str) -> Text {
   """
@@ -42,4 +49,43 @@ pub fn add_worker(pid: Int, heap: Int, cache: Int) {
       + region(1 << 30, heap, "00:00 0 [heap]", "rd wr ac")
       + region(1 << 40, cache, "00:01 3 /dev/zero (deleted)", "rd wr sh"),
   )
+}
+
+// A process's filter and soft limit, as in "00000033 0".
+pub fn settings_of(pid: Int) -> Text {
+  filter = read_file("/proc/{pid}/coredump_filter") else panic("no such process")
+  limits = read_file("/proc/{pid}/limits") else panic("no such process")
+  row = smaps.field(limits.lines(), "Max core file size") else panic("no core limit")
+  "{filter.trim()} {row.cut(' ').0}"
+}
+
+// The tools that have run, as in "tee 11".
+pub fn tool_calls() -> List<Text> { (read_file("calls") else "").lines().map(line => "{line}") }
+
+pub type Fault = refuse | fail_after_change | do_nothing | process_exits | next_pid_is_reused
+
+// Makes one run of a tool go wrong. The first run is number 0.
+pub fn inject(call: Int, fault: Fault) { write_file("fault-{call}", fault.name) }
+
+// Plays `tee -- /proc/PID/coredump_filter` and `prlimit --pid PID --core=SOFT:`.
+pub fn run_tool(name: Str) -> u8 {
+  arguments = Env.args().map(argument => "{argument}")
+  digits = arguments[1].trim_prefix("/proc/").trim_suffix("/coredump_filter")
+  pid = digits.to_int() else panic("no process ID in {arguments[1]}")
+  fault = Fault.from_name(read_file("fault-{tool_calls().size}") else "")
+  write_file("calls", (tool_calls() + ["{name} {pid}"]).join("\n"))
+  if fault == :process_exits { write_stat(pid, mapped_bytes: 0) }
+  if fault == :next_pid_is_reused { write_stat(pid + 1, start_time: 999) }
+  if fault == :do_nothing { return 0 }
+  if fault == :refuse or fault == :process_exits { return io.report(1, "not permitted") }
+
+  if name == "tee" {
+    input = io.read_stdin() catch _ { panic("no input") }
+    bits = input.strip_prefix("0x")?.parse_digits(16) else panic("not hexadecimal")
+    write_file("/proc/{pid}/coredump_filter", "{bits.hex(8)}\n")
+  } else {
+    write_limits(pid, soft: arguments[2].trim_prefix("--core=").trim_suffix(":"))
+  }
+
+  if fault == :fail_after_change { 1 } else { 0 }
 }

@@ -1,6 +1,7 @@
 // corefit: predicts the size of crash dumps, and chooses contents that fit a disk budget.
 import cli
 import io
+import ./apply
 import ./budget { Budget }
 import ./goal { Goal }
 import ./measured { Measured }
@@ -14,6 +15,7 @@ type Action =
   | regions(pid: Pid)                      // classify each region of a process's memory
   | estimate(pids: Pids, EstimateOptions)  // predict the size of each process's dump
   | plan(pids: Pids, Goal)                 // choose filters and size limits, and change nothing
+  | apply(pids: Pids, Goal)                // choose filters and size limits, and set them
 
 type Pids = List<Pid> where it.size > 0
 
@@ -24,15 +26,22 @@ data EstimateOptions {
 Action is cli.Cli
 EstimateOptions is cli.Cli
 
+// Settings are only ever changed to carry out a plan, so none changes if nothing fits.
+claim before apply.change_all(_, chosen) { last plan.make returned planned and planned == chosen }
+claim never uses programs except [apply.change_all]
+
 const nothing_fits: u8 = 1
 const bad_input: u8 = 2
+const change_failed: u8 = 3
 
 // A process that's listed twice can still only crash once.
 fn measure(pids: [Pid]) -> List<Measured> { Set.of(pids).keys().map(pid => Measured.of(pid)) }
 
 type NothingFits { explanation: Text }
 
-fn fit(pids: [Pid], goal: Goal) {
+fn fit(pids: [Pid], goal: Goal, is_dry_run: Bool) {
+  claim if is_dry_run { apply.change_all never called }
+
   processes = measure(pids)
   budget = Budget { bytes: goal.budget.bytes, crashes: goal.crashes }
   chosen = plan.make(
@@ -41,6 +50,10 @@ fn fit(pids: [Pid], goal: Goal) {
     goal.rank.kinds,
   ) catch shortfall {
     fail NothingFits { explanation: report.shortfall(processes, budget, shortfall) }
+  }
+
+  if not is_dry_run {
+    for pid in apply.change_all(processes, chosen) { warn("process {pid} has exited meanwhile") }
   }
 
   Console.print(report.choices(processes, budget, chosen))
@@ -56,9 +69,12 @@ fn run(action: Action) {
         if options.all_filters { report.all_filters(measured) } else { report.estimates(measured) }
       )
     }
-    :plan(pids, goal) => fit(pids, goal)
+    :plan(pids, goal) => fit(pids, goal, is_dry_run: true)
+    :apply(pids, goal) => fit(pids, goal, is_dry_run: false)
   }
 }
+
+fn warn(message: Str) { io.print_error("corefit: warning: {message}") }
 
 fn complain(exit_code: u8, message: Str) -> u8 {
   io.print_error("corefit: {message}")
@@ -71,6 +87,7 @@ fn main() -> u8 {
     return match e {
       process.ReadError(error) => complain(bad_input, error.message())
       NothingFits(error) => complain(nothing_fits, error.explanation)
+      apply.Abandoned(error) => complain(change_failed, report.abandoned(error))
     }
   }
 

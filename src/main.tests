@@ -4,7 +4,7 @@ import ./machine { mib }
 
 // Three workers, with heaps of different sizes, share a cache of 100 MiB.
 fn with_tool(scene: fn()) {
-  scenarios.run(main, autostart: false, () => {
+  scenarios.run(main, autostart: false, other_programs: machine.run_tool, () => {
     machine.add_worker(11, heap: 10 * mib, cache: 100 * mib)
     machine.add_worker(12, heap: 30 * mib, cache: 100 * mib)
     machine.add_worker(13, heap: 20 * mib, cache: 100 * mib)
@@ -111,5 +111,75 @@ test "a goal that makes no sense is refused" with scenarios {
     ] {
       expect run_command("plan {arguments}").exit_code == 2
     }
+  })
+}
+
+const apply_command = "apply --budget 60M --crashes 2 11 12 13"
+const untouched = "00000033 0"
+
+fn all_settings() -> List<Text> { [11, 12, 13].map(pid => machine.settings_of(pid)) }
+
+test "apply narrows each filter before it raises the limit, and only once" with scenarios {
+  with_tool(() => {
+    for _ in 0..2 {
+      expect run_command(apply_command).exit_code == 0
+      expect all_settings() == [25, 35, 25].map(limit => "00000011 {limit * mib}")
+      expect machine.tool_calls()
+        == ["tee 11", "prlimit 11", "tee 12", "prlimit 12", "tee 13", "prlimit 13"]
+    }
+  })
+}
+
+test "apply raises the limit before it widens a filter" with scenarios {
+  with_tool(() => {
+    write_file("/proc/11/coredump_filter", "00000001\n")
+    expect run_command("apply --budget 1G 11").exit_code == 0
+    expect machine.tool_calls() == ["prlimit 11", "tee 11"]
+  })
+}
+
+test "a dry run, a shortfall and a missing process change nothing" with scenarios {
+  with_tool(() => {
+    expect run_command("plan --budget 60M 11 12 13").exit_code == 0
+    expect run_command("apply --budget 60M --crashes 3 11 12 13").exit_code == 1
+    expect run_command("{apply_command} 99").exit_code == 2
+    expect machine.tool_calls() == []
+  })
+}
+
+test "whichever change fails, every process gets its old settings back" with scenarios {
+  call = each(0..6)
+  fault = each(machine.Fault.refuse, :fail_after_change, :do_nothing)
+  with_tool(() => {
+    machine.write_limits(12, soft: "unlimited")
+    machine.inject(call, fault)
+    result = run_command(apply_command)
+    expect result.exit_code == 3 and result.stdout == ""
+    expect result.stderr.ends_with("every process has its old settings\n")
+    expect all_settings() == [untouched, "00000033 unlimited", untouched]
+  })
+}
+
+test "a process that can't be restored is named, and the rest still are" with scenarios {
+  with_tool(() => {
+    machine.inject(4, :refuse)
+    machine.inject(5, :refuse)
+    expect run_command(apply_command) == CommandResult {
+      exit_code: 3,
+      stderr: "corefit: can't change process 13: not permitted\n  can't restore process 12: not permitted\n",
+    }
+
+    expect all_settings() == [untouched, "00000011 {35 * mib}", untouched]
+  })
+}
+
+test "a worker that exits is passed over, and so is a stranger with its ID" with scenarios {
+  (call, fault) = each((2, machine.Fault.process_exits), (0, machine.Fault.next_pid_is_reused))
+  with_tool(() => {
+    machine.inject(call, fault)
+    result = run_command(apply_command)
+    expect result.exit_code == 0
+    expect result.stderr == "corefit: warning: process 12 has exited meanwhile\n"
+    expect all_settings() == ["00000011 {25 * mib}", untouched, "00000011 {25 * mib}"]
   })
 }

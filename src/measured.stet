@@ -4,12 +4,20 @@ import ./plan { Candidate }
 import ./process { Pid, Settings }
 
 // What's kept of a process once its regions have been added up.
-pub data Measured { pid: Pid, name: Text, settings: Settings, ceiling: u64, estimates: Estimates }
+pub data Measured {
+  pid: Pid,
+  start_time: u64,
+  name: Text,
+  settings: Settings,
+  ceiling: u64,
+  estimates: Estimates,
+}
 
 pub fn Measured.of(pid: Pid) -> Measured {
   snapshot = process.inspect(pid)
   Measured {
     pid,
+    start_time: snapshot.start_time,
     name: printf.replace_control_chars(snapshot.name),
     settings: process.read_settings(pid),
     ceiling: process.read_ceiling(pid),
@@ -19,4 +27,9 @@ pub fn Measured.of(pid: Pid) -> Measured {
 
 pub fn Measured.candidate(self) -> Candidate {
   Candidate { estimates: @estimates, ceiling: @ceiling }
+}
+
+pub fn Measured.has_exited(self) -> Bool {
+  process.confirm_running(@pid, @start_time) catch e { return e is :not_running(_) }
+  false
 }

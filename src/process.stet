@@ -53,6 +53,10 @@ fn read_start_time(pid: Pid) -> u64 {
   start_time
 }
 
+pub fn confirm_running(pid: Pid, start_time: u64) {
+  if read_start_time(pid) != start_time { fail ReadError.not_running(pid) }
+}
+
 // Returns fields 22 and 23. Field 2 is the name in parentheses, and may hold any characters.
 fn parse_stat(stat: Str) -> (u64, u64)? {
   (_, some(from_third)) = stat.cut_last(')') else return none
@@ -86,7 +90,8 @@ pub fn inspect(pid: Pid) -> Snapshot {
   }
 
   // If the process exits while its map is being read, the map just ends early.
-  if regions.is_empty() or read_start_time(pid) != start_time { fail ReadError.not_running(pid) }
+  confirm_running(pid, start_time)
+  if regions.is_empty() { fail ReadError.not_running(pid) }
   Snapshot { pid, start_time, name: status.name, threads: status.threads, regions, dax_devices }
 }
 

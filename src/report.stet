@@ -1,6 +1,7 @@
 // Everything that the commands print, as text without a final newline.
 import printf
 import unicode { Align }
+import ./apply { Abandoned }
 import ./budget { Budget, worst_case }
 import ./classes
 import ./filter { Filter, Kind }
@@ -116,6 +117,16 @@ pub fn shortfall(processes: [Measured], budget: Budget, found: Shortfall) -> Tex
     text.add(
       " size limit is {limit(candidate.ceiling)}: {short_by(needed - Int(candidate.ceiling))}"
     )
+  }
+
+  text
+}
+
+pub fn abandoned(failure: Abandoned) -> Text {
+  var text = "can't change process {failure.cause.pid}: {failure.cause.reason}"
+  if failure.unrestored.is_empty() { text.add("\n  every process has its old settings") }
+  for trouble in failure.unrestored {
+    text.add("\n  can't restore process {trouble.pid}: {trouble.reason}")
   }
 
   text
