@@ -1,4 +1,5 @@
 // Gives every process its new settings, or else puts the old ones back.
+import io
 import ./control { Refused }
 import ./measured { Measured }
 import ./process { Pid, Settings }
@@ -7,6 +8,10 @@ pub data Trouble { pid: Pid, reason: Text }
 
 // `unrestored` lists the processes that may not have their old settings back.
 pub data Abandoned { cause: Trouble, unrestored: List<Trouble> }
+
+// Keeps other runs from mixing their plans with ours, until the result is dropped. Every user can
+// lock the folder itself, while a file in it would belong to whoever ran first.
+pub fn wait_for_turn() -> io.Lock { io.lock("/run/lock/") }
 
 // Returns the processes that have exited since they were measured. Workers come and go, and the
 // others still fit without them.

@@ -1,5 +1,6 @@
 // A simulated /proc, for the tests that run main.
 import io
+import tasks
 import server/scenarios { main_host, read_file }
 import ./smaps
 
@@ -62,7 +63,13 @@ pub fn settings_of(pid: Int) -> Text {
 // The tools that have run, as in "tee 11".
 pub fn tool_calls() -> List<Text> { (read_file("calls") else "").lines().map(line => "{line}") }
 
-pub type Fault = refuse | fail_after_change | do_nothing | process_exits | next_pid_is_reused
+pub type Fault =
+  | refuse
+  | fail_after_change
+  | do_nothing
+  | take_seconds
+  | process_exits
+  | next_pid_is_reused
 
 // Makes one run of a tool go wrong. The first run is number 0.
 pub fn inject(call: Int, fault: Fault) { write_file("fault-{call}", fault.name) }
@@ -76,6 +83,7 @@ pub fn run_tool(name: Str) -> u8 {
   write_file("calls", (tool_calls() + ["{name} {pid}"]).join("\n"))
   if fault == :process_exits { write_stat(pid, mapped_bytes: 0) }
   if fault == :next_pid_is_reused { write_stat(pid + 1, start_time: 999) }
+  if fault == :take_seconds { _ = tasks.sleep(5s) }
   if fault == :do_nothing { return 0 }
   if fault == :refuse or fault == :process_exits { return io.report(1, "not permitted") }
 

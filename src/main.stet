@@ -1,6 +1,7 @@
 // corefit: predicts the size of crash dumps, and chooses contents that fit a disk budget.
 import cli
 import io
+import sockets
 import ./apply
 import ./budget { Budget }
 import ./goal { Goal }
@@ -53,7 +54,9 @@ fn fit(pids: [Pid], goal: Goal, is_dry_run: Bool) {
   }
 
   if not is_dry_run {
-    for pid in apply.change_all(processes, chosen) { warn("process {pid} has exited meanwhile") }
+    // Half of the new settings and half of the old ones might not fit any budget.
+    exited = sockets.ignore_signals([:int, :term, :hup], () => apply.change_all(processes, chosen))
+    for pid in exited { warn("process {pid} has exited meanwhile") }
   }
 
   Console.print(report.choices(processes, budget, chosen))
@@ -70,7 +73,10 @@ fn run(action: Action) {
       )
     }
     :plan(pids, goal) => fit(pids, goal, is_dry_run: true)
-    :apply(pids, goal) => fit(pids, goal, is_dry_run: false)
+    :apply(pids, goal) => {
+      _turn = apply.wait_for_turn()
+      fit(pids, goal, is_dry_run: false)
+    }
   }
 }
 
@@ -86,6 +92,7 @@ fn main() -> u8 {
   run(action) catch e {
     return match e {
       process.ReadError(error) => complain(bad_input, error.message())
+      io.Error(error) => complain(bad_input, "{error.unquoted()}")
       NothingFits(error) => complain(nothing_fits, error.explanation)
       apply.Abandoned(error) => complain(change_failed, report.abandoned(error))
     }

@@ -1,10 +1,11 @@
 // These tests run the real main on a simulated machine.
-import server/scenarios { CommandResult, run_command, write_file }
+import server/scenarios { CommandResult, becomes_true, run_command, start_command, write_file }
 import ./machine { mib }
 
 // Three workers, with heaps of different sizes, share a cache of 100 MiB.
 fn with_tool(scene: fn()) {
   scenarios.run(main, autostart: false, other_programs: machine.run_tool, () => {
+    write_file("/run/lock/another-program", "")
     machine.add_worker(11, heap: 10 * mib, cache: 100 * mib)
     machine.add_worker(12, heap: 30 * mib, cache: 100 * mib)
     machine.add_worker(13, heap: 20 * mib, cache: 100 * mib)
@@ -181,5 +182,25 @@ test "a worker that exits is passed over, and so is a stranger with its ID" with
     expect result.exit_code == 0
     expect result.stderr == "corefit: warning: process 12 has exited meanwhile\n"
     expect all_settings() == ["00000011 {25 * mib}", untouched, "00000011 {25 * mib}"]
+  })
+}
+
+test "two runs at once leave one whole plan" with scenarios {
+  with_tool(() => {
+    runs = [start_command(apply_command), start_command("apply --budget 1G 13 12 11")]
+    for each in runs { expect each.wait_for_exit(1m) == 0 }
+    expect all_settings() == [25, 35, 25].map(limit => "00000011 {limit * mib}")
+      or all_settings().all(settings => settings == "00000013 {1024 * mib}")
+  })
+}
+
+test "Ctrl-C doesn't leave a plan half applied" with scenarios {
+  with_tool(() => {
+    machine.inject(2, :take_seconds)
+    running = start_command(apply_command)
+    expect becomes_true(1s, () => machine.tool_calls().size == 3)
+    running.signal(:int)
+    expect running.wait_for_exit(1m) == 0
+    expect all_settings() == [25, 35, 25].map(limit => "00000011 {limit * mib}")
   })
 }
