@@ -42,7 +42,7 @@ pub fn add_worker(pid: Int, heap: Int, cache: Int) {
   write_stat(pid)
   write_limits(pid, soft: "0")
   write_file("/proc/{pid}/coredump_filter", "00000033\n")
-  write_file("/proc/{pid}/status", "Name:\tdb\nTgid:\t{pid}\nThreads:\t1\n")
+  write_file("/proc/{pid}/status", "Name:\tdb\nTgid:\t{pid}\nUid:\t0\t0\t0\t0\nThreads:\t1\n")
   write_file("/proc/{pid}/mountinfo", "21 1 254:0 / / rw - ext4 /dev/vda rw\n")
   write_file(
     "/proc/{pid}/smaps",

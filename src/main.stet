@@ -9,6 +9,7 @@ import ./measured { Measured }
 import ./plan
 import ./process { Pid }
 import ./report
+import ./warnings
 
 // Makes the crash dumps of running processes fit a disk budget.
 type Action =
@@ -52,6 +53,8 @@ fn fit(pids: [Pid], goal: Goal, is_dry_run: Bool) {
   ) catch shortfall {
     fail NothingFits { explanation: report.shortfall(processes, budget, shortfall) }
   }
+
+  for warning in warnings.find(processes, budget.crashes) { warn(warning) }
 
   if not is_dry_run {
     // Half of the new settings and half of the old ones might not fit any budget.

@@ -6,6 +6,8 @@ import ./machine { mib }
 fn with_tool(scene: fn()) {
   scenarios.run(main, autostart: false, other_programs: machine.run_tool, () => {
     write_file("/run/lock/another-program", "")
+    write_file("/proc/sys/kernel/core_pattern", "core.%p\n")
+    write_file("/proc/sys/kernel/core_uses_pid", "0\n")
     machine.add_worker(11, heap: 10 * mib, cache: 100 * mib)
     machine.add_worker(12, heap: 30 * mib, cache: 100 * mib)
     machine.add_worker(13, heap: 20 * mib, cache: 100 * mib)
@@ -43,7 +45,7 @@ test "a process that can't be measured is refused" with scenarios {
     machine.write_stat(11, mapped_bytes: 0)
     expect run_command("regions 11")
       == refusal("process 11 isn't running, or has no memory of its own")
-    write_file("/proc/12/status", "Name:\tdb\nTgid:\t13\nThreads:\t2\n")
+    write_file("/proc/12/status", "Name:\tdb\nTgid:\t13\nUid:\t0\t0\nThreads:\t2\n")
     expect run_command("regions 12") == refusal("12 is a thread of process 13")
     write_file("/proc/13/smaps", "nonsense\n")
     expect run_command("regions 13") == refusal("can't understand /proc/13/smaps, line 1")
@@ -202,5 +204,19 @@ test "Ctrl-C doesn't leave a plan half applied" with scenarios {
     running.signal(:int)
     expect running.wait_for_exit(1m) == 0
     expect all_settings() == [25, 35, 25].map(limit => "00000011 {limit * mib}")
+  })
+}
+
+test "warns of what could still spoil a dump" with scenarios {
+  with_tool(() => {
+    write_file("/proc/sys/kernel/core_pattern", "|/bin/collect %p\n")
+    write_file("/proc/11/status", "Name:\tdb\nTgid:\t11\nUid:\t0\t26\nThreads:\t1\n")
+    result = run_command("plan --budget 1G --crashes 2 11")
+    expect result.exit_code == 0
+    expect result.stderr.lines().map(line => line.trim_prefix("corefit: warning: ")) == [
+      "kernel.core_pattern hands dumps to a program, so size limits hold only if it honors them",
+      "--crashes is 2, but the budget is shared only among the 1 listed",
+      "process 11 is marked as not dumpable, so it may leave no dump (see fs.suid_dumpable)",
+    ]
   })
 }

@@ -8,6 +8,7 @@ pub data Measured {
   pid: Pid,
   start_time: u64,
   name: Text,
+  is_undumpable: Bool,
   settings: Settings,
   ceiling: u64,
   estimates: Estimates,
@@ -19,6 +20,7 @@ pub fn Measured.of(pid: Pid) -> Measured {
     pid,
     start_time: snapshot.start_time,
     name: printf.replace_control_chars(snapshot.name),
+    is_undumpable: snapshot.is_undumpable,
     settings: process.read_settings(pid),
     ceiling: process.read_ceiling(pid),
     estimates: Estimates.of(snapshot),

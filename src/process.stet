@@ -1,4 +1,5 @@
 // Reads what /proc says about a running process.
+import file_details
 import io
 import ./classes
 import ./filter { Filter, filter_count }
@@ -11,6 +12,7 @@ pub data Snapshot {
   start_time: u64,
   name: Text,
   threads: u32,
+  is_undumpable: Bool = false,
   regions: List<Region>,
   dax_devices: List<Device> = [],
 } where not regions.is_empty()
@@ -65,17 +67,29 @@ fn parse_stat(stat: Str) -> (u64, u64)? {
   (try start_time.to_u64(), try mapped_bytes.to_u64())
 }
 
-data Status { name: Text, leader: Pid, threads: u32 }
+data Status { name: Text, leader: Pid, threads: u32, effective_user: Int }
 
 fn parse_status(status: Str) -> Status? {
   lines = status.lines()
   leader = try smaps.field(lines, "Tgid:")
   threads = try smaps.field(lines, "Threads:")
+  users = try smaps.field(lines, "Uid:")
   Status {
     name: try smaps.field(lines, "Name:"),
     leader: try Pid.of(try leader.to_int()),
     threads: try u32.of(try threads.to_int()),
+    effective_user: try users.words().get(1)?.to_int(),
   }
+}
+
+// The kernel gives root the files of a process that isn't dumpable, as after it changes its user.
+fn is_undumpable(pid: Pid, status: Status) -> Bool {
+  found = file_details.metadata("/proc/{pid}/status", follow: false) catch e {
+    fail ReadError.unreadable(e)
+  }
+
+  file = found else fail ReadError.not_running(pid)
+  file.user != status.effective_user
 }
 
 pub fn inspect(pid: Pid) -> Snapshot {
@@ -92,7 +106,15 @@ pub fn inspect(pid: Pid) -> Snapshot {
   // If the process exits while its map is being read, the map just ends early.
   confirm_running(pid, start_time)
   if regions.is_empty() { fail ReadError.not_running(pid) }
-  Snapshot { pid, start_time, name: status.name, threads: status.threads, regions, dax_devices }
+  Snapshot {
+    pid,
+    start_time,
+    name: status.name,
+    threads: status.threads,
+    is_undumpable: is_undumpable(pid, status),
+    regions,
+    dax_devices,
+  }
 }
 
 // The kernel's RLIM_INFINITY.

@@ -1,0 +1,58 @@
+// Things that this program doesn't change, and that can keep a good plan from giving good dumps.
+import io
+import ./budget { Crashes }
+import ./measured { Measured }
+
+pub fn find(processes: [Measured], crashes: Crashes) -> List<Text> {
+  var found = List<Text>()
+  destination = about_destination(crashes) catch e {
+    some("can't tell where dumps go: {e.unquoted()}")
+  }
+
+  if destination is some(warning) { found.push(warning) }
+
+  if crashes > processes.size {
+    found.push(
+      "--crashes is {crashes}, but the budget is shared only among the {processes.size} listed"
+    )
+  }
+
+  for measured in processes {
+    if measured.is_undumpable {
+      found.push(
+        "process {measured.pid} is marked as not dumpable, so it may leave no dump (see fs.suid_dumpable)"
+      )
+    }
+  }
+
+  found
+}
+
+fn about_destination(crashes: Crashes) -> Text? {
+  pattern = io.read("/proc/sys/kernel/core_pattern").utf8_lossy()
+  uses_pid = io.read_text("/proc/sys/kernel/core_uses_pid").trim() != "0"
+  about_pattern(pattern.trim_suffix("\n"), uses_pid, crashes)
+}
+
+fn about_pattern(pattern: Str, uses_pid: Bool, crashes: Crashes) -> Text? {
+  if pattern.starts_with("|") or pattern.starts_with("@") {
+    return "kernel.core_pattern hands dumps to a program, so size limits hold only if it honors them"
+  }
+
+  specifiers = pattern.replace("%%", "")
+  if uses_pid or ["%p", "%P", "%i", "%I"].any(id => specifiers.contains(id)) { return none }
+  if pattern.is_empty() {
+    return "kernel.core_pattern is empty, so no dumps are written"
+  }
+
+  if crashes == 1 { return none }
+  "kernel.core_pattern has no %p, so dumps may overwrite each other"
+}
+
+test "only a name that's different for each process suits several crashes" {
+  expect about_pattern("/var/crash/%e.%p", false, 2) is none
+  expect about_pattern("core", true, 2) is none
+  expect about_pattern("core", false, 1) is none
+  expect about_pattern(each("core", "core.%%p"), false, 2)?.contains("overwrite") == true
+  expect about_pattern("", false, 1)?.contains("no dumps") == true
+}
