@@ -7,6 +7,12 @@ pub data Estimates { by_filter: List<Size> } where by_filter.size == filter_coun
 
 pub fn Estimates.under(self, filter: Filter) -> Size { @by_filter[filter.bits] }
 
+pub fn Estimates.largest(self) -> Size { @by_filter[filter_count - 1] }
+
+pub fn Estimates.grow(edit self, bytes: Size) {
+  @by_filter = @by_filter.map(size => Size(size + bytes))
+}
+
 // The ELF header, and the notes on the process, its signal and its auxiliary vector.
 const bytes_per_process = 2048
 

@@ -40,12 +40,36 @@ const change_failed: u8 = 3
 fn measure(pids: [Pid]) -> List<Measured> { Set.of(pids).keys().map(pid => Measured.of(pid)) }
 
 type NothingFits { explanation: Text }
+type BadInput { explanation: Text }
+
+fn add_headroom(edit processes: List<Measured>, headroom: Size) {
+  var total: Size = 0
+  for edit measured in processes {
+    // This also keeps the plan's sums from overflowing.
+    total = Size.of(total + measured.estimates.largest() + headroom)
+      else fail BadInput { explanation: "the dumps and their headroom add up to over 64 PiB" }
+    measured.estimates.grow(headroom)
+  }
+}
+
+fn usable_bytes(goal: Goal) -> Int {
+  disk = goal.disk else return goal.budget.bytes
+  space = match FileInfo.disk_space(disk.path()) {
+    :ok(found) => found
+    :failed(reason) => fail io.error(disk.path(), reason)
+  }
+
+  if space.available >= goal.budget.bytes { return goal.budget.bytes }
+  warn("the budget is lowered to the {report.size(space.available)} that's free in {disk}")
+  space.available
+}
 
 fn fit(pids: [Pid], goal: Goal, is_dry_run: Bool) {
   claim if is_dry_run { apply.change_all never called }
 
-  processes = measure(pids)
-  budget = Budget { bytes: goal.budget.bytes, crashes: goal.crashes }
+  var processes = measure(pids)
+  add_headroom(edit processes, goal.headroom.bytes)
+  budget = Budget { bytes: usable_bytes(goal), crashes: goal.crashes }
   chosen = plan.make(
     processes.map(each => each.candidate()),
     budget,
@@ -96,6 +120,7 @@ fn main() -> u8 {
     return match e {
       process.ReadError(error) => complain(bad_input, error.message())
       io.Error(error) => complain(bad_input, "{error.unquoted()}")
+      BadInput(error) => complain(bad_input, error.explanation)
       NothingFits(error) => complain(nothing_fits, error.explanation)
       apply.Abandoned(error) => complain(change_failed, report.abandoned(error))
     }

@@ -1,5 +1,7 @@
 // These tests run the real main on a simulated machine.
-import server/scenarios { CommandResult, becomes_true, run_command, start_command, write_file }
+import server/scenarios {
+  CommandResult, becomes_true, main_host, run_command, start_command, write_file,
+}
 import ./machine { mib }
 
 // Three workers, with heaps of different sizes, share a cache of 100 MiB.
@@ -218,5 +220,25 @@ test "warns of what could still spoil a dump" with scenarios {
       "--crashes is 2, but the budget is shared only among the 1 listed",
       "process 11 is marked as not dumpable, so it may leave no dump (see fs.suid_dumpable)",
     ]
+  })
+}
+
+test "headroom comes before any ranked kind" with scenarios {
+  with_tool(() => {
+    expect run_command("plan --budget 120M 11").stdout.contains("0x013")
+    expect run_command("plan --budget 120M --headroom 10M 11").stdout.contains("0x011")
+    expect run_command("plan --budget 120M --headroom 110M 11").exit_code == 1
+    expect run_command("plan --budget 120M --headroom 64P 11")
+      == refusal("the dumps and their headroom add up to over 64 PiB")
+  })
+}
+
+test "--disk lowers the budget, and never raises it" with scenarios {
+  with_tool(() => {
+    main_host().edit_disk(disk => { disk.free_bytes = 50 * mib })
+    expect run_command("plan --budget 1G --disk . 11").stdout.ends_with(" of 50.0 MiB.\n")
+    expect run_command("plan --budget 20M --disk . 11").stdout.ends_with(" of 20.0 MiB.\n")
+    expect run_command("plan --budget 1G --disk nowhere 11")
+      == refusal("nowhere: no such file or folder")
   })
 }

@@ -9,7 +9,7 @@ import ./measured { Measured }
 import ./plan { Shortfall }
 import ./process { Settings, Snapshot }
 
-fn size(bytes: Int) -> Text { printf.format_size(bytes, :binary) }
+pub fn size(bytes: Int) -> Text { printf.format_size(bytes, :binary) }
 
 fn columns(rows: [List<Text>], alignments: [Align]) -> Text {
   unicode.format_table(rows, alignments).trim_end()
