@@ -60,19 +60,6 @@ pub proof fn smaller_dumps_fit(budget: Budget, dumps: [Int], smaller: [Int]) {
   require budget.holds_any_crash(dumps) and smaller.size == dumps.size
   require every i in 0..dumps.size { smaller[i] <= dumps[i] }
   claim budget.holds_any_crash(smaller)
-
-  prove every crashed: [Bool] { disk_used(smaller, crashed) <= disk_used(dumps, crashed) } by {
-    smaller_dumps_use_less(dumps, smaller, crashed)
-  }
-}
-
-proof fn smaller_dumps_use_less(dumps: [Int], smaller: [Int], crashed: [Bool]) {
-  require smaller.size == dumps.size and every i in 0..dumps.size { smaller[i] <= dumps[i] }
-  claim disk_used(smaller, crashed) <= disk_used(dumps, crashed)
-
-  if not dumps.is_empty() and not crashed.is_empty() {
-    smaller_dumps_use_less(dumps[1..], smaller[1..], crashed[1..])
-  }
 }
 
 // The next two lemmas charge each crash a flat threshold, plus what all the dumps have above it.

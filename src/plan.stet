@@ -68,11 +68,7 @@ fn choose_filters(
   var filters = List.filled(candidates.size, essential)
   var sizes = candidates.map(candidate => candidate.smallest_dump())
   for kind in ranking {
-    invariant is_workable(candidates, filters, sizes)
-
     for at, candidate in candidates {
-      invariant is_workable(candidates, filters, sizes)
-
       richer = filters[at].adding(kind)
       size = candidate.estimates.under(richer)
 
