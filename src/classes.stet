@@ -60,6 +60,15 @@ pub fn classify(region: Region, dax_devices: [Device]) -> Class {
   }
 }
 
+// Whatever a region is called, a process's own writes to ordinary memory count toward every dump
+// that a plan can choose, unless the process itself opted out.
+pub proof fn private_writes_are_counted(region: Region, devices: [Device], filter: Filter) {
+  require filter.has(:private_anon)
+  require (region.has_private_pages or region.flags.writable) and not region.flags.is_shared
+  require not (region.flags.hugetlb or region.flags.device_io or is_dax(region, devices))
+  claim region.flags.dont_dump or classify(region, devices).is_dumped(filter)
+}
+
 // Whether elf-headers would keep the region's first page. We don't read the file to see if it's
 // ELF.
 pub fn has_header(region: Region, class: Class) -> Bool {
