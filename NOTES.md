@@ -5,6 +5,8 @@
 - **Do all the processes get the same filter?** We choose one for each, so a small helper keeps its shared memory though the server's cache is too large. Where a kind fits only some workers, those listed first get it.
 - **Does a kind that's too large end the ranking?** We skip it and go on to the next.
 - **May a hard limit be raised?** We take it for an administrator's decision, plan within it, and set only the soft limit.
+- **Are private hugetlb pages "private anonymous memory"?** We follow the kernel's filter and say no, since databases put their caches there. A process with its heap on them should rank `private-huge` first.
+- **How much may a process grow after it's measured?** The spec gives no margin, so `--headroom` is 0 unless given, and a tight plan leaves little room.
 
 ## Rules that must always hold
 1. Whichever of my processes crash together, up to the number that I stated, their dumps fit in my budget.
@@ -13,3 +15,14 @@
 4. Memory that I ranked higher is never left out for memory that I ranked lower, or didn't rank.
 5. If a process crashes with the memory map that was measured, its dump is whole, and takes no more disk than predicted.
 6. If a setting can't be changed, the earlier changes are put back, and I'm told of any that couldn't be.
+
+## Other rules
+- Sizes count in 1,024s, so `1G` and `1GB` are both 1 GiB.
+- Without `--rank`, the ranking is the kernel's default kinds: elf-headers, private-huge, shared-anon. An empty ranking keeps only stacks and heap.
+- A ranked kind that would add nothing to a process's dump stays off, since no room is set aside for it.
+- A small process's limit is raised to that of the smallest dump in the worst case, which costs no budget.
+- A process's limit on the size of any file caps its dump, as its hard core limit does. If its stacks and heap are over either, nothing fits.
+- A process that's listed twice counts once. A thread's ID, a zombie and a kernel thread are refused.
+- If `--crashes` is more than the number of processes, all of them are taken to crash, with a warning.
+- A process that's gone before it's measured stops the run. One that exits after that is passed over, with a warning.
+- Runs of `apply` take turns, and ignore SIGINT, SIGTERM and SIGHUP while they change settings. The budget holds once the last process is set.
