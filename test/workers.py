@@ -1,8 +1,10 @@
 """Starts real processes for the scripts to measure and crash. Run as a program, this is one."""
+import functools
 import mmap
 import os
 import pathlib
 import resource
+import shutil
 import signal
 import subprocess
 import sys
@@ -21,23 +23,25 @@ def corefit(*arguments, exit_code=0, env=None):
     return result
 
 
+def skip(reason):
+    pathlib.Path(os.environ["SKIP_FILE"]).write_text(reason)
+    sys.exit(0)
+
+
 def skip_unless_dumps_are_local():
     pattern = pathlib.Path("/proc/sys/kernel/core_pattern").read_text()
     is_capped = resource.getrlimit(resource.RLIMIT_CORE)[1] != resource.RLIM_INFINITY
     if is_capped or "/" in pattern or not pattern.strip():
-        reason = "this machine doesn't write whole dumps to a process's working folder"
-        pathlib.Path(os.environ["SKIP_FILE"]).write_text(reason)
-        sys.exit(0)
+        skip("this machine doesn't write whole dumps to a process's working folder")
 
 
-class Worker:
+class Process:
     """A process with a folder of its own. It ends when the script does."""
 
-    def __init__(self, cache_mib=8, threads=0, extra_regions=0):
+    def __init__(self, *command):
         self.folder = pathlib.Path(tempfile.mkdtemp(dir="."))
         self.process = subprocess.Popen(
-            [sys.executable, __file__, str(cache_mib), str(threads), str(extra_regions)],
-            cwd=self.folder, stdin=subprocess.PIPE, stdout=subprocess.PIPE)
+            list(map(str, command)), cwd=self.folder, stdin=subprocess.PIPE, stdout=subprocess.PIPE)
         self.pid = self.process.pid
         self.filter_file = pathlib.Path(f"/proc/{self.pid}/coredump_filter")
         assert self.process.stdout.readline() == b"ready\n"
@@ -68,6 +72,34 @@ class Worker:
         end = number(last_header + 8) + number(last_header + 32)  # p_offset + p_filesz
         assert len(dump) == end, f"the dump stops at {len(dump)} of {end} bytes"
         return dump
+
+
+class Worker(Process):
+    """A process with every kind of memory."""
+
+    def __init__(self, cache_mib=8, threads=0, extra_regions=0):
+        super().__init__(sys.executable, __file__, cache_mib, threads, extra_regions)
+
+
+class Mapper(Process):
+    """A process with under 1 MiB of stacks and heap, and one mapping. See mapper.c."""
+
+    def __init__(self, size, flags, steps, file="", protection=mmap.PROT_READ | mmap.PROT_WRITE):
+        super().__init__(build_mapper(), size, protection, flags, file, *steps)
+
+
+@functools.cache
+def build_mapper():
+    if not shutil.which("cc"):
+        skip("this machine has no C compiler")
+    subprocess.run(["cc", "-o", "mapper", pathlib.Path(__file__).with_name("mapper.c")], check=True)
+    return os.path.abspath("mapper")
+
+
+def empty_file(size):
+    with tempfile.NamedTemporaryFile(dir=".", delete=False) as file:
+        file.truncate(size)
+    return os.path.abspath(file.name)
 
 
 def map_every_kind(cache_mib):
