@@ -1,3 +1,5 @@
+import ./kernel { Mapping }
+
 // Small numbers, so that ties and exact fits are common.
 type Amount = Int where 0 <= it <= 9
 
@@ -121,4 +123,15 @@ test "chooses what an exhaustive search does" (
   } else {
     expect plan_for(workers, bytes, crashes, ranking) fails Shortfall { .. }
   }
+}
+
+test "with room to spare, the real dump has all the memory that was ranked, and no other" (
+  mappings: List<Mapping>,
+  ranking: List<Kind>,
+) {
+  estimates = Estimates.of(kernel.snapshot_of(mappings))
+  candidate = Candidate { estimates, ceiling: process.unlimited }
+  chosen = make([candidate], Budget { bytes: 1 << 50, crashes: 1 }, ranking)[0].filter
+  ranked = Filter.of_kinds(ranking).adding(:private_anon)
+  for mapping in mappings { expect mapping.outcomes(chosen) == mapping.outcomes(ranked) }
 }

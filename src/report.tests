@@ -1,0 +1,26 @@
+import ./estimate { Estimates }
+import ./kernel { Mapping }
+
+test "LEAVES OUT names just the kinds that could add to the real dump" (
+  mappings: List<Mapping>,
+  filter: Filter,
+) {
+  kept = filter.adding(:private_anon)
+  settings = Settings { filter: kept, limit: 0 }
+  measured = Measured {
+    pid: 2,
+    start_time: 0,
+    name: "db",
+    is_undumpable: false,
+    settings,
+    ceiling: 0,
+    estimates: Estimates.of(kernel.snapshot_of(mappings)),
+  }
+
+  missing = Kind.all.filter(kind => {
+    mappings.any(mapping => mapping.outcomes(kept.adding(kind)) != mapping.outcomes(kept))
+  })
+
+  printed = choices([measured], Budget { bytes: 0, crashes: 1 }, [settings])
+  expect printed.lines()[1].words().last() == labels(missing)
+}
