@@ -15,11 +15,14 @@
 4. Memory that I ranked higher is never left out for memory that I ranked lower, or didn't rank.
 5. If a process crashes with the memory map that was measured, its dump is whole, and takes no more disk than predicted.
 6. If a setting can't be changed, the earlier changes are put back, and I'm told of any that couldn't be.
+7. If I rank both shared kinds and both fit, my shared cache is in the dump, whichever I named first.
 
 ## Other rules
 - Sizes count in 1,024s, so `1G` and `1GB` are both 1 GiB.
 - Without `--rank`, the ranking is the kernel's default kinds: elf-headers, private-huge, shared-anon. An empty ranking keeps only stacks and heap.
-- A ranked kind that would add nothing to a process's dump stays off, since no room is set aside for it.
+- A kind that isn't ranked stays off, apart from private-anon. So does a ranked kind that couldn't add to a process's dump, since no room is set aside for it.
+- A ranked kind that could add to the real dump is switched on in its turn if it fits, even if the estimate already counts its memory. LEAVES OUT names each such kind that's off.
+- A region of class unlinked-file is memory of both shared-anon and shared-file. Its size counts once.
 - A small process's limit is raised to that of the smallest dump in the worst case, which costs no budget.
 - A process's limit on the size of any file caps its dump, as its hard core limit does. If its stacks and heap are over either, nothing fits.
 - A process that's listed twice counts once. A thread's ID, a zombie and a kernel thread are refused.

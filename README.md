@@ -36,6 +36,8 @@ Most of the classes that `regions` prints are named for their kind. These are th
 | written-file | a private mapping of a file that is or was writable | private-anon or private-file |
 | unlinked-file | a shared file that was deleted, but may have another name | shared-anon or shared-file |
 
+**To be sure of a shared cache whose file was deleted, rank both `shared-anon` and `shared-file`.** The kernel dumps it as shared-file if the file has another name, and as shared-anon if it hasn't, and the memory map doesn't show which. Its size counts once, and LEAVES OUT names whichever of the two is off.
+
 ## What's proved
 
 For any estimates, budget and ranking that the planner is given:
@@ -50,7 +52,7 @@ Also:
 ## What's only tested
 
 - **Reading `/proc`, and the estimates.** The scripts in test/ crash real processes on x86-64, where estimates were 4 to 20 KiB over the kernel's dumps, and 124 KiB over with 300 threads. DAX and the warnings are tested only on made-up input.
-- **Following the ranking,** which is compared with an exhaustive search.
+- **Following the ranking,** which is compared with an exhaustive search. That ranked memory reaches the dump, and that LEAVES OUT names the rest, is tested against a model of the kernel, and on real dumps for a deleted file.
 - **Setting what was planned, and undoing it,** with a failure at each change, and on real processes. Each process's settings are also read back on every run.
 - **The options, and all that's printed,** including the shortfall's amount.
 

@@ -75,6 +75,14 @@ pub fn has_header(region: Region, class: Class) -> Bool {
   (class is :private_file | :written_file) and region.offset == 0 and region.flags.readable
 }
 
+// Whether `kind` may be what puts the region, or its first page, in a dump. A region is memory of
+// several kinds if /proc doesn't show which of them the kernel will go by.
+pub fn is_memory_of(region: Region, class: Class, kind: Kind) -> Bool {
+  if class is :kernel { return false }
+  if class is :written_file and region.has_private_pages { return kind is :private_anon }
+  class.is_dumped(Filter { bits: kind.bit }) or (kind is :elf_headers and has_header(region, class))
+}
+
 // One write puts all of a private region in the dump, even if that page is later discarded.
 fn may_be_written(region: Region) -> Bool {
   region.has_private_pages or region.flags.writable or region.flags.accounted

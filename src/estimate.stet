@@ -1,13 +1,23 @@
 // Predicts the length of a process's core file under each filter.
 import ./classes { Class }
-import ./filter { Filter, filter_count }
+import ./filter { Filter, Kind, filter_count }
 import ./process { Snapshot }
 
-pub data Estimates { by_filter: List<Size> } where by_filter.size == filter_count
+pub data Estimates {
+  by_filter: List<Size>,
+  kinds: Filter,  // the kinds that the process has memory of
+} where by_filter.size == filter_count
 
 pub fn Estimates.under(self, filter: Filter) -> Size { @by_filter[filter.bits] }
 
 pub fn Estimates.largest(self) -> Size { @by_filter[filter_count - 1] }
+
+// Whether adding `kind` could put more in the dump. Comparing two estimates won't tell, since they
+// count a region as soon as it might be dumped.
+pub fn Estimates.leaves_out(self, kept: Filter, kind: Kind) -> Bool {
+  is_kept = kept.has(kind) or (kind is :elf_headers and kept.has(:private_file))
+  @kinds.has(kind) and not is_kept
+}
 
 pub fn Estimates.grow(edit self, bytes: Size) {
   @by_filter = @by_filter.map(size => Size(size + bytes))
@@ -42,12 +52,15 @@ pub fn Estimates.of(snapshot: Snapshot) -> Estimates {
     snapshot.regions.map(region => region.page_size).min() else panic("a snapshot has a region")
 
   // Adding up each class first saves a pass over the regions for each filter.
-  var totals = Map<Class, Total>()
+  var totals = Map<Class, Total>(), kinds = Filter { bits: 0 }
   for region in snapshot.regions {
     class = classes.classify(region, snapshot.dax_devices)
     edit total = totals.get_or_insert(class, Total {})
     total.bytes += region.size
     if classes.has_header(region, class) { total.header_bytes += page_size }
+    for kind in Kind.all {
+      if classes.is_memory_of(region, class, kind) { kinds = kinds.adding(kind) }
+    }
   }
 
   preamble = preamble_bytes(snapshot, page_size)
@@ -56,6 +69,7 @@ pub fn Estimates.of(snapshot: Snapshot) -> Estimates {
       filter_count,
       bits => Size(preamble + memory_bytes(totals, Filter { bits: u16(bits) })),
     ),
+    kinds,
   }
 }
 

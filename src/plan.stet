@@ -69,12 +69,12 @@ fn choose_filters(
   var sizes = candidates.map(candidate => candidate.smallest_dump())
   for kind in ranking {
     for at, candidate in candidates {
-      richer = filters[at].adding(kind)
-      size = candidate.estimates.under(richer)
-
       // A kind that the process lacks has no share of the budget. If it were switched on and mapped
       // later, it would push the stack past the size limit.
-      if size == sizes[at] { continue }
+      if not candidate.estimates.leaves_out(filters[at], kind) { continue }
+
+      richer = filters[at].adding(kind)
+      size = candidate.estimates.under(richer)
       if size <= candidate.ceiling and try_resize(edit sizes, at, size, budget) {
         filters[at] = richer
       }

@@ -6,6 +6,7 @@ type Amount = Int where 0 <= it <= 9
 data Worker {
   heap: Amount,
   cache: Amount = 0,
+  deleted_file: Amount = 0,
   code: Amount = 0,
   headers: Amount = 0,
   ceiling: u8? = none,
@@ -14,6 +15,7 @@ data Worker {
 // The headers are a part of the code.
 fn Worker.dump(self, kept: Filter) -> Int {
   cache = if kept.has(:shared_anon) { @cache } else { 0 }
+  deleted_file = if kept.has(:shared_anon) or kept.has(:shared_file) { @deleted_file } else { 0 }
   code = if kept.has(:private_file) {
     @code + @headers
   } else if kept.has(:elf_headers) {
@@ -22,13 +24,24 @@ fn Worker.dump(self, kept: Filter) -> Int {
     0
   }
 
-  @heap + cache + code
+  @heap + cache + deleted_file + code
+}
+
+fn Worker.has(self, kind: Kind) -> Bool {
+  match kind {
+    :shared_anon => @cache + @deleted_file > 0
+    :shared_file => @deleted_file > 0
+    :private_file => @code + @headers > 0
+    :elf_headers => @headers > 0
+    else => false
+  }
 }
 
 fn plan_for(workers: [Worker], bytes: Int, crashes: Int, ranking: [Kind]) -> List<Settings> {
   candidates = workers.map(worker => Candidate {
     estimates: Estimates {
       by_filter: List.filled_by(512, bits => Size(worker.dump(Filter { bits: u16(bits) }))),
+      kinds: Filter.of_kinds(Kind.all.filter(kind => worker.has(kind))),
     },
     ceiling: worker.ceiling.map(ceiling => u64(ceiling)) else process.unlimited,
   })
@@ -53,6 +66,16 @@ test "a cache that fits only once goes to the first worker" {
 
 test "a kind that a process doesn't have stays off" {
   expect plan_for([Worker { heap: 2 }], 10, 1, [:shared_anon]) == [set(0x1, 10)]
+}
+
+test "a deleted file gets each shared kind that's ranked, and counts once" {
+  worker = Worker { heap: 2, deleted_file: 7 }
+  both: List<Kind> = each([:shared_file, :shared_anon], [:shared_anon, :shared_file])
+  expect plan_for([worker], 9, 1, both) == [set(0xb, 9)]
+  expect plan_for([worker], 8, 1, both) == [set(0x1, 8)]
+  expect plan_for([worker], 9, 1, [:shared_file]) == [set(0x9, 9)]
+  expect plan_for([worker], 9, 1, [:shared_anon]) == [set(0x3, 9)]
+  expect plan_for([Worker { ..worker, cache: 1 }], 9, 1, both) == [set(0x9, 9)]
 }
 
 test "heaps that are one byte over are a shortfall" {
@@ -89,8 +112,9 @@ fn best_by_search(workers: [Worker], bytes: Int, crashes: Int, ranking: [Kind]) 
     for wish in 0..wish_count {
       if (wishes >> (wish_count - 1 - wish)) % 2 == 0 { continue }
       at = wish % workers.size
-      wished = filters[at].adding(ranking[wish / workers.size])
-      if workers[at].dump(wished) > workers[at].dump(filters[at]) { filters[at] = wished }
+      kind = ranking[wish / workers.size]
+      if kind is :elf_headers and filters[at].has(:private_file) { continue }
+      if workers[at].has(kind) { filters[at] = filters[at].adding(kind) }
     }
 
     if fits(workers, filters, bytes, crashes) { return filters }
@@ -105,6 +129,7 @@ type FewCrashes = Int where 1 <= it <= 5
 
 table Ranked | kind: Kind {
   cache      | :shared_anon
+  files      | :shared_file
   code       | :private_file
   headers    | :elf_headers
 }

@@ -80,7 +80,7 @@ pub fn choices(processes: [Measured], budget: Budget, chosen: [Settings]) -> Tex
   for at, measured in processes {
     kept = chosen[at].filter
     dump = measured.estimates.under(kept)
-    left_out = Kind.all.filter(kind => measured.estimates.under(kept.adding(kind)) > dump)
+    left_out = Kind.all.filter(kind => measured.estimates.leaves_out(kept, kind))
     rows.push([
       "{measured.pid}",
       measured.name,
