@@ -22,6 +22,9 @@ int main(int count, char **arguments) {
 
   for (char **step = arguments + 5; step < arguments + count; step++) {
     if (!strcmp(*step, "fill")) memset(memory, 'c', size);
+    else if (!strcmp(*step, "write")) memory[0] = 'c';
+    else if (!strcmp(*step, "discard")) madvise(memory, size, MADV_DONTNEED);
+    else if (!strcmp(*step, "no-access")) mprotect(memory, size, PROT_NONE);
     else errx(1, "unknown step %s", *step);
   }
 

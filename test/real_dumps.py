@@ -1,14 +1,13 @@
 #!/usr/bin/env python3
 """Crashes real processes, and compares the kernel's dumps with the estimates."""
-from workers import MIB, Worker, corefit, skip_unless_dumps_are_local
+from workers import MIB, Worker, skip_unless_dumps_are_local
 
 skip_unless_dumps_are_local()
 
 
 def check(bits, threads=0, extra_regions=0):
     worker = Worker(threads=threads, extra_regions=extra_regions)
-    rows = corefit("estimate", "--all-filters", worker.pid).stdout.splitlines()[1:]
-    estimate = int(rows[bits].split("\t")[2])
+    estimate = worker.estimate(bits)
 
     # A limit of exactly the estimate has to leave the dump whole.
     worker.configure(bits, estimate)

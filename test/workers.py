@@ -55,15 +55,19 @@ class Process:
         self.filter_file.write_text(hex(bits))
         resource.prlimit(self.pid, resource.RLIMIT_CORE, (soft, hard))
 
+    def estimate(self, bits):
+        rows = corefit("estimate", "--all-filters", self.pid).stdout.splitlines()[1:]
+        return int(rows[bits].split("\t")[2])
+
     def crash(self):
         self.process.send_signal(signal.SIGABRT)
 
-    def take_dump(self):
-        """Waits for the dump, checks that it wasn't cut short, and returns it."""
+    def wait_for_dump(self):
+        """Checks that the dump wasn't cut short, and returns its path."""
         assert self.process.wait() == -signal.SIGABRT
         [path] = self.folder.iterdir()
-        dump = path.read_bytes()
-        path.unlink()
+        with path.open("rb") as file:
+            dump = mmap.mmap(file.fileno(), 0, prot=mmap.PROT_READ)
 
         def number(at, size=8):
             return int.from_bytes(dump[at:at + size], sys.byteorder)
@@ -71,7 +75,20 @@ class Process:
         last_header = number(32) + 56 * (number(56, 2) - 1)  # from e_phoff and e_phnum
         end = number(last_header + 8) + number(last_header + 32)  # p_offset + p_filesz
         assert len(dump) == end, f"the dump stops at {len(dump)} of {end} bytes"
+        return path
+
+    def take_dump(self):
+        path = self.wait_for_dump()
+        dump = path.read_bytes()
+        path.unlink()
         return dump
+
+    def measure_dump(self):
+        """Returns the dump's length, and the disk space that it takes."""
+        path = self.wait_for_dump()
+        stat = path.stat()
+        path.unlink()
+        return stat.st_size, stat.st_blocks * 512
 
 
 class Worker(Process):
