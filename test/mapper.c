@@ -25,6 +25,8 @@ int main(int count, char **arguments) {
     else if (!strcmp(*step, "write")) memory[0] = 'c';
     else if (!strcmp(*step, "discard")) madvise(memory, size, MADV_DONTNEED);
     else if (!strcmp(*step, "no-access")) mprotect(memory, size, PROT_NONE);
+    else if (!strcmp(*step, "read-only")) mprotect(memory, size, PROT_READ);
+    else if (!strcmp(*step, "writable")) mprotect(memory, size, PROT_READ | PROT_WRITE);
     else errx(1, "unknown step %s", *step);
   }
 
