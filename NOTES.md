@@ -13,7 +13,7 @@
 2. My stacks and heap are never dropped to make room, either by a filter or by a size limit below the estimate.
 3. If nothing fits, no setting changes, and I'm told how much is missing. If something fits, I get a plan.
 4. Memory that I ranked higher is never left out for memory that I ranked lower, or didn't rank.
-5. If a process crashes with the memory map that was measured, its dump is whole, and takes no more disk than predicted.
+5. If a process crashes with the memory map that was measured, its dump is whole, takes no more disk than predicted, and is no longer than the prediction plus the reserved space that I was told of.
 6. If a setting can't be changed, the earlier changes are put back, and I'm told of any that couldn't be.
 7. If I rank both shared kinds and both fit, my shared cache is in the dump, whichever I named first.
 
@@ -23,6 +23,8 @@
 - A kind that isn't ranked stays off, apart from private-anon. So does a ranked kind that couldn't add to a process's dump, since no room is set aside for it.
 - A ranked kind that could add to the real dump is switched on in its turn if it fits, even if the estimate already counts its memory. LEAVES OUT names each such kind that's off.
 - A region of class unlinked-file is memory of both shared-anon and shared-file. Its size counts once.
+- `estimate` ends a process's table with its total of reserved space, if it has any. `--all-filters` doesn't.
+- The warning of holes adds each process's reserved total to its DUMP, headroom included, and takes the worst case of those sums. It's given once, if that's more than the budget after `--disk`. A refusal never has it.
 - A small process's limit is raised to that of the smallest dump in the worst case, which costs no budget.
 - A process's limit on the size of any file caps its dump, as its hard core limit does. If its stacks and heap are over either, nothing fits.
 - A process that's listed twice counts once. A thread's ID, a zombie and a kernel thread are refused.

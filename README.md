@@ -19,6 +19,8 @@ These examples use your shell as the process. For a server, pass something like 
 
 **A process that outgrows its limit gets a dump that's cut short, and its stack comes last.** So set aside room for each to grow with `--headroom`, and apply again when the workers change. A new child inherits its parent's settings, but isn't counted in the budget.
 
+**The budget is disk space, on a disk that keeps holes.** The kernel may dump reserved space as holes, which take no disk and don't count toward a core size limit. So a dump can be longer than its estimate, by up to the reserved total that `estimate` gives, and a copy without holes needs that much more room. `plan` and `apply` warn if the dumps could be longer in all than the budget.
+
 | Exit code | Meaning |
 |-|-|
 | 0 | Done. Any warnings, as about `kernel.core_pattern`, are on standard error. |
@@ -32,7 +34,7 @@ Most of the classes that `regions` prints are named for their kind. These are th
 |-|-|-|
 | kernel | `[vdso]` and the like | every filter |
 | excluded | `MADV_DONTDUMP` or device memory | none |
-| reserved | anonymous address space that's unwritten and not writable | none |
+| reserved | anonymous address space that isn't writable and shows no sign of a write | none, but it may be dumped as holes |
 | written-file | a private mapping of a file that is or was writable | private-anon or private-file |
 | unlinked-file | a shared file that was deleted, but may have another name | shared-anon or shared-file |
 
@@ -51,12 +53,13 @@ Also:
 
 ## What's only tested
 
-- **Reading `/proc`, and the estimates.** The scripts in test/ crash real processes on x86-64, where estimates were 4 to 20 KiB over the kernel's dumps, and 124 KiB over with 300 threads. DAX and the warnings are tested only on made-up input.
+- **Reading `/proc`, and the estimates.** The scripts in test/ crash real processes on x86-64, after many ways of mapping, writing, discarding and protecting a region. They check that a dump takes no more disk than its estimate, and is no longer than that plus the reserved space. DAX, and the warnings other than that of holes, are tested only on made-up input.
 - **Following the ranking,** which is compared with an exhaustive search. That ranked memory reaches the dump, and that LEAVES OUT names the rest, is tested against a model of the kernel, and on real dumps for a deleted file.
 - **Setting what was planned, and undoing it,** with a failure at each change, and on real processes. Each process's settings are also read back on every run.
 - **The options, and all that's printed,** including the shortfall's amount.
 
 ## What it can't see
 
+- Reserved space that was once written, and then discarded, looks like any other, but the kernel dumps all of it as holes. That's why the reserved total is only an upper limit. If the process has a limit on the size of any file, holes do count toward it, and can cut the dump short.
 - DAX that's switched on file by file is counted as an ordinary file. Mounts with `dax=always`, and `/dev/dax`, are recognized.
 - Each thread is allowed 12 KiB for its registers, which is enough on x86-64. Very wide vector registers elsewhere may need `--headroom`.

@@ -5,10 +5,10 @@ pub type Crashes = Int where it >= 1
 pub data Budget { bytes: Int, crashes: Crashes } where bytes >= 0
 
 // The total of the largest dumps. If there are fewer processes than crashes, they all crash.
-pub fn worst_case(sizes: [Size], crashes: Crashes) -> Int {
+pub fn worst_case(sizes: [Int], crashes: Crashes) -> Int {
   claim result == sum_of_largest(sizes, crashes)
 
-  sizes.sorted().last_items(crashes).sum(size => Int(size))
+  sizes.sorted().last_items(crashes).sum()
 }
 
 // Returns a size limit for each dump that leaves it as much room to grow as the others.
@@ -38,7 +38,7 @@ pub fn Budget.limits(self, sizes: [Size]) -> List<Int> {
   limits
 }
 
-pub spec fn sum_of_largest(sizes: [Size], crashes: Crashes) -> Int {
+pub spec fn sum_of_largest(sizes: [Int], crashes: Crashes) -> Int {
   sizes.sorted()[max(sizes.size - crashes, 0)..].sum()
 }
 

@@ -1,11 +1,12 @@
-// Predicts the length of a process's core file under each filter.
+// Predicts the size of a process's core file under each filter.
 import ./classes { Class }
 import ./filter { Filter, Kind, filter_count }
 import ./process { Snapshot }
 
 pub data Estimates {
   by_filter: List<Size>,
-  kinds: Filter,  // the kinds that the process has memory of
+  kinds: Filter,   // the kinds that the process has memory of
+  reserved: Size,  // address space that no estimate counts, but that a dump may have as holes
 } where by_filter.size == filter_count
 
 pub fn Estimates.under(self, filter: Filter) -> Size { @by_filter[filter.bits] }
@@ -70,6 +71,7 @@ pub fn Estimates.of(snapshot: Snapshot) -> Estimates {
       bits => Size(preamble + memory_bytes(totals, Filter { bits: u16(bits) })),
     ),
     kinds,
+    reserved: Size(totals.get(:reserved)?.bytes else 0),
   }
 }
 

@@ -52,6 +52,12 @@ pub fn add_worker(pid: Int, heap: Int, cache: Int) {
   )
 }
 
+// Gives a process one more region of class reserved.
+pub fn reserve(pid: Int, size: Int) {
+  map = read_file("/proc/{pid}/smaps") else panic("no such process")
+  write_file("/proc/{pid}/smaps", map + region(1 << 44, size, "00:00 0", "mr mw me nr"))
+}
+
 // A process's filter and soft limit, as in "00000033 0".
 pub fn settings_of(pid: Int) -> Text {
   filter = read_file("/proc/{pid}/coredump_filter") else panic("no such process")

@@ -242,3 +242,58 @@ test "--disk lowers the budget, and never raises it" with scenarios {
       == refusal("nowhere: no such file or folder")
   })
 }
+
+test "estimate ends a process's table with its total of reserved space" with scenarios {
+  with_tool(() => {
+    tables = [11, 12].map(pid => run_command("estimate {pid}").stdout)
+    machine.reserve(11, 1024 * mib)
+    machine.reserve(11, 512 * mib)
+    line = "Reserved space may add up to 1.5 GiB of holes to a dump's length."
+    expect run_command("estimate 11 12").stdout == "{tables[0]}{line}\n\n{tables[1]}"
+    expect run_command("estimate --all-filters 11").stdout.lines().size == 1 + 512
+  })
+}
+
+fn holes_warning(size: Str) -> Text {
+  "corefit: warning: the dumps could be {size} long in all, so they may fit only on a disk that keeps holes\n"
+}
+
+test "the warning of holes is for the longest dumps, which needn't be the largest" with scenarios {
+  command = each("plan", "apply")
+  with_tool(() => {
+    machine.reserve(11, 1000 * mib)
+    machine.reserve(13, 500 * mib)
+    for (options, longest) in [
+      ("--budget 1000M --rank elf-headers", "1010.0 MiB"),
+      ("--budget 1000M --rank shared-anon", "1.1 GiB"),
+      ("--budget 1020M --rank elf-headers --headroom 12M", "1022.0 MiB"),
+      ("--budget 1G --rank elf-headers --crashes 2", "1.5 GiB"),
+    ] {
+      result = run_command("{command} {options} 11 12 13")
+      expect result.exit_code == 0 and result.stderr == holes_warning(longest)
+    }
+
+    exact = 1530 * mib + 2 * (16384 + 4096)
+    rest = "--rank elf-headers --crashes 2 11 12 13"
+    expect run_command("{command} --budget {exact} {rest}").stderr == ""
+    expect run_command("{command} --budget {exact - 1} {rest}").stderr == holes_warning("1.5 GiB")
+  })
+}
+
+test "holes are held to the budget that --disk leaves, and not to a refusal" with scenarios {
+  with_tool(() => {
+    machine.reserve(11, 100 * mib)
+    main_host().edit_disk(disk => { disk.free_bytes = 50 * mib })
+    expect run_command("plan --budget 1G --disk . 11").stderr.ends_with(holes_warning("110.0 MiB"))
+    refused = run_command("plan --budget 1M 11")
+    expect refused.exit_code == 1 and not refused.stderr.contains("holes")
+  })
+}
+
+test "reserved space doesn't count toward the most that a plan can add up" with scenarios {
+  with_tool(() => {
+    machine.reserve(11, 1 << 46)
+    result = run_command("plan --budget 64P --headroom {(1 << 56) - 1024 * mib} 11")
+    expect result.exit_code == 0 and result.stderr == holes_warning("64.1 PiB")
+  })
+}

@@ -42,6 +42,7 @@ fn plan_for(workers: [Worker], bytes: Int, crashes: Int, ranking: [Kind]) -> Lis
     estimates: Estimates {
       by_filter: List.filled_by(512, bits => Size(worker.dump(Filter { bits: u16(bits) }))),
       kinds: Filter.of_kinds(Kind.all.filter(kind => worker.has(kind))),
+      reserved: 0,
     },
     ceiling: worker.ceiling.map(ceiling => u64(ceiling)) else process.unlimited,
   })

@@ -47,8 +47,14 @@ fn estimate_by_kind(measured: Measured) -> Text {
   current = measured.settings.filter
   rows.push([everything.hex(), size(measured.estimates.under(everything)), "everything"])
   rows.push([current.hex(), size(measured.estimates.under(current)), "the current filter"])
-  "{measured.pid} ({measured.name}), core size limit: {limit(measured.settings.limit)}\n"
+  var text = "{measured.pid} ({measured.name}), core size limit: {limit(measured.settings.limit)}\n"
     + columns(rows, [:left, :right])
+  reserved = measured.estimates.reserved
+  if reserved > 0 {
+    text.add("\nReserved space may add up to {size(reserved)} of holes to a dump's length.")
+  }
+
+  text
 }
 
 fn limit(bytes: u64) -> Text { Int.of(bytes).map(finite => size(finite)) else "unlimited" }

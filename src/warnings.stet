@@ -1,9 +1,14 @@
 // Things that this program doesn't change, and that can keep a good plan from giving good dumps.
 import io
-import ./budget { Crashes }
+import ./budget { Budget, Crashes, worst_case }
 import ./measured { Measured }
+import ./process { Settings }
+import ./report
 
-pub fn find(processes: [Measured], crashes: Crashes) -> List<Text> {
+pub fn find(processes: [Measured], budget: Budget, chosen: [Settings]) -> List<Text> {
+  require chosen.size == processes.size
+
+  crashes = budget.crashes
   var found = List<Text>()
   destination = about_destination(crashes) catch e {
     some("can't tell where dumps go: {e.unquoted()}")
@@ -25,7 +30,21 @@ pub fn find(processes: [Measured], crashes: Crashes) -> List<Text> {
     }
   }
 
+  if about_holes(processes, budget, chosen) is some(warning) { found.push(warning) }
+
   found
+}
+
+// Holes don't count toward a size limit, so the limits don't bound the dumps' lengths.
+fn about_holes(processes: [Measured], budget: Budget, chosen: [Settings]) -> Text? {
+  lengths = List.filled_by(processes.size, at => {
+    estimates = processes[at].estimates
+    Int(estimates.under(chosen[at].filter)) + estimates.reserved
+  })
+
+  longest = worst_case(lengths, budget.crashes)
+  if longest <= budget.bytes { return none }
+  "the dumps could be {report.size(longest)} long in all, so they may fit only on a disk that keeps holes"
 }
 
 fn about_destination(crashes: Crashes) -> Text? {
