@@ -1,6 +1,7 @@
 # Notes
 
 ## Open questions
+- **Should a read-only private mapping of a file with `MAP_NORESERVE` count in every estimate?** If it was once written and then discarded, the kernel dumps the file's contents, not holes, and the map doesn't show that. We class it as written-file to keep rule 5, though the classes were otherwise to stay as they are. The cost is that a server with a vast mapping of this sort, which it never wrote to, is reported not to fit.
 - **Is a dump's size its length, or the disk blocks that it takes?** The kernel leaves holes for private pages that were never touched. We budget the length, which still holds once those pages are touched, and on a disk without holes. The cost is that a process with a vast untouched writable mapping, as under AddressSanitizer, is reported not to fit.
 - **Do all the processes get the same filter?** We choose one for each, so a small helper keeps its shared memory though the server's cache is too large. Where a kind fits only some workers, those listed first get it.
 - **Does a kind that's too large end the ranking?** We skip it and go on to the next.

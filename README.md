@@ -35,7 +35,7 @@ Most of the classes that `regions` prints are named for their kind. These are th
 | kernel | `[vdso]` and the like | every filter |
 | excluded | `MADV_DONTDUMP` or device memory | none |
 | reserved | anonymous address space that isn't writable and shows no sign of a write | none, but it may be dumped as holes |
-| written-file | a private mapping of a file that is or was writable | private-anon or private-file |
+| written-file | a private mapping of a file that is or was writable, or that may have been, with `MAP_NORESERVE` | private-anon or private-file |
 | unlinked-file | a shared file that was deleted, but may have another name | shared-anon or shared-file |
 
 **To be sure of a shared cache whose file was deleted, rank both `shared-anon` and `shared-file`.** The kernel dumps it as shared-file if the file has another name, and as shared-anon if it hasn't, and the memory map doesn't show which. Its size counts once, and LEAVES OUT names whichever of the two is off.

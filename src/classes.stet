@@ -1,5 +1,6 @@
 // Says which filters put a region in a dump. This follows vma_dump_size in the kernel's
-// fs/coredump.c. Where /proc hides something that the kernel goes by, it assumes the larger dump.
+// fs/coredump.c. Where /proc hides something that the kernel goes by, it assumes the dump that
+// takes more disk.
 import ./filter { Filter, Kind }
 import ./smaps { Device, Region }
 
@@ -56,7 +57,10 @@ pub fn classify(region: Region, dax_devices: [Device]) -> Class {
   if region.device is none {
     if may_be_written(region) { :private_anon } else { :reserved }
   } else {
-    if may_be_written(region) { :written_file } else { :private_file }
+    // MAP_NORESERVE leaves no sign that a region was writable. Reserved space would then add only
+    // holes, but a file's contents would take disk, and could push the stack past the size limit.
+    may_hide_writes = flags.no_reserve and flags.may_write
+    if may_be_written(region) or may_hide_writes { :written_file } else { :private_file }
   }
 }
 

@@ -20,7 +20,7 @@ fn class_of(device: Str, name: Str, flags: Str, swapped: Int = 0) -> Class {
 
 test "memory with no file" {
   expect class_of("00:00", each("", "[heap]", "[stack]", "[anon:arena]"), "rd wr") == :private_anon
-  expect class_of("00:00", "", "mr mw me") == :reserved
+  expect class_of("00:00", "", each("mr mw me", "mr mw me nr")) == :reserved
   expect class_of("00:00", "", "mr mw me ac") == :private_anon
   expect class_of("00:00", "", "rd nr", swapped: 4) == :private_anon
   expect class_of("00:00", "[heap]", "rd wr dd") == :excluded
@@ -30,7 +30,8 @@ test "memory with no file" {
 
 test "files" {
   expect class_of("fe:00", "/lib/libc.so", "rd ex") == :private_file
-  expect class_of("fe:00", "/lib/libc.so", each("rd wr", "rd ac")) == :written_file
+  expect class_of("fe:00", "/lib/libc.so", each("rd wr", "rd ac", "rd mw nr")) == :written_file
+  expect class_of("fe:00", "/db/table", each("rd mw", "rd ms nr")) == :private_file
   expect class_of("fe:00", "/db/opened-read-only", "rd ms") == :private_file
   expect class_of("fe:00", "/db/table", "rd wr sh ms") == :shared_file
   expect class_of("00:19", "/dev/shm/sem.x (deleted)", "rd wr sh") == :unlinked_file

@@ -72,7 +72,9 @@ fn Mapping.pages_dumped(self, bits: u16, unseen: Unseen) -> Int {
     return whole * on[if is_nameless { 1 } else { 3 }]
   }
 
-  was_writable = @flags.writable or @flags.accounted
+  // With MAP_NORESERVE, anonymous memory may once have been writable too, but it adds only holes.
+  is_untracked = @flags.no_reserve and @flags.may_write and @backing is not :anonymous
+  was_writable = @flags.writable or @flags.accounted or is_untracked
   if (@is_touched or (was_writable and unseen.discarded_writes)) and on[0] == 1 { return whole }
   if @backing is :anonymous { return 0 }
   if on[2] == 1 { return whole }

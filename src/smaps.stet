@@ -7,8 +7,10 @@ pub data Device { major: u64, minor: u64 }
 pub data Flags {
   readable: Bool = false,
   writable: Bool = false,
+  may_write: Bool = false,  // mprotect could make it writable
   is_shared: Bool = false,
-  accounted: Bool = false,  // private, and writable now or earlier
+  accounted: Bool = false,   // private, and writable now or earlier
+  no_reserve: Bool = false,  // MAP_NORESERVE, which is never accounted
   dont_dump: Bool = false,
   device_io: Bool = false,
   hugetlb: Bool = false,
@@ -59,8 +61,10 @@ fn parse_flags(value: Str) -> Flags {
     match word {
       "rd" => flags.readable = true
       "wr" => flags.writable = true
+      "mw" => flags.may_write = true
       "sh" => flags.is_shared = true
       "ac" => flags.accounted = true
+      "nr" => flags.no_reserve = true
       "dd" => flags.dont_dump = true
       "io" => flags.device_io = true
       "ht" => flags.hugetlb = true

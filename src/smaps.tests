@@ -29,7 +29,7 @@ test "reads names, devices, flags and addresses in the kernel's half" {
       name: "/opt/my db/lib: one.so (deleted)",
       page_size: 4096,
       has_private_pages: true,
-      flags: Flags { readable: true, writable: true, accounted: true },
+      flags: Flags { readable: true, writable: true, may_write: true, accounted: true },
     },
     Region {
       start: 0x7f00_0020_0000,
