@@ -12,7 +12,8 @@ pub fn worst_case(sizes: [Int], crashes: Crashes) -> Int {
 }
 
 // Returns a size limit for each dump that leaves it as much room to grow as the others.
-pub fn Budget.limits(self, sizes: [Size]) -> List<Int> {
+pub fn Budget.limits(self, sizes: [Int]) -> List<Int> {
+  proved require sizes.all(size => size >= 0)
   proved require sum_of_largest(sizes, @crashes) <= @bytes
   claim result.size == sizes.size
   claim every i in 0..sizes.size { result[i] >= sizes[i] }
@@ -24,7 +25,7 @@ pub fn Budget.limits(self, sizes: [Size]) -> List<Int> {
   // A small dump can grow as far as the smallest one in the worst case without adding to it.
   threshold = sizes.sorted()[sizes.size - crashes]
   share = (@bytes - worst_case(sizes, @crashes)) / crashes
-  limits = sizes.map(size => Int(max(size, threshold)) + share)
+  limits = sizes.map(size => max(size, threshold) + share)
 
   proof largest_by_threshold(sizes, crashes)
   prove every crashed: [Bool] {
@@ -63,9 +64,9 @@ pub proof fn smaller_dumps_fit(budget: Budget, dumps: [Int], smaller: [Int]) {
 }
 
 // The next two lemmas charge each crash a flat threshold, plus what all the dumps have above it.
-spec fn excess(sizes: [Size], threshold: Int) -> Int { sizes.sum(size => max(size - threshold, 0)) }
+spec fn excess(sizes: [Int], threshold: Int) -> Int { sizes.sum(size => max(size - threshold, 0)) }
 
-proof fn largest_by_threshold(sizes: [Size], crashes: Crashes) {
+proof fn largest_by_threshold(sizes: [Int], crashes: Crashes) {
   require crashes <= sizes.size
 
   spec sorted = sizes.sorted()
@@ -81,7 +82,7 @@ proof fn largest_by_threshold(sizes: [Size], crashes: Crashes) {
 }
 
 proof fn any_crash_by_threshold(
-  sizes: [Size],
+  sizes: [Int],
   limits: [Int],
   crashed: [Bool],
   threshold: Int,
