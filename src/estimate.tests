@@ -1,5 +1,6 @@
 import ./filter { Kind }
 import ./kernel { Mapping, page }
+import ./smaps { Flags }
 
 fn estimates_of(mappings: [Mapping], threads: u32 = 1) -> Estimates {
   Estimates.of(kernel.snapshot_of(mappings, threads))
@@ -22,6 +23,20 @@ test "keeping more never makes a dump smaller" (
 ) {
   estimates = estimates_of(mappings)
   expect estimates.under(filter.adding(kind)) >= estimates.under(filter)
+}
+
+fn left_out(backing: kernel.Backing, flags: Flags, is_touched: Bool, bits: u16) -> List<Kind> {
+  estimates = estimates_of([Mapping { backing, pages: 1, flags, is_touched, is_first: true }])
+  Kind.all.filter(kind => estimates.leaves_out(Filter { bits }, kind))
+}
+
+test "a region that's already counted may still be left out" {
+  expect left_out(:deleted_file, Flags { is_shared: true }, false, 0x3) == [:shared_file]
+
+  writable = Flags { readable: true, writable: true }
+  expect left_out(:file, writable, is_touched: false, bits: 0x1) == [:private_file, :elf_headers]
+  expect left_out(:file, writable, is_touched: false, bits: 0x5) == []
+  expect left_out(:file, writable, is_touched: true, bits: 0x1) == []
 }
 
 test "even an empty filter has headers and each thread's registers" {
