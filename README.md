@@ -45,6 +45,7 @@ Most of the classes that `regions` prints are named for their kind. These are th
 For any estimates, budget and ranking that the planner is given:
 - Whichever processes crash, up to the stated number, their planned limits add up to no more than the budget.
 - Every planned filter keeps private anonymous memory, and every planned limit is at least the estimate under that filter.
+- No planned filter has any other kind that wasn't ranked.
 - The planner refuses exactly when the largest dumps of only private anonymous memory are over the budget, or one is over the most that its process may write.
 
 Also:

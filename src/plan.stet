@@ -18,6 +18,12 @@ pub spec fn least_budget(candidates: [Candidate], budget: Budget) -> Int {
   sum_of_largest(candidates.map(candidate => candidate.smallest_dump()), budget.crashes)
 }
 
+pub spec fn adds_only(kept: Filter, ranking: [Kind]) -> Bool {
+  every kind: Kind {
+    if kept.has(kind) { kind == :private_anon or ranking.has(kind) }
+  }
+}
+
 pub fn make(candidates: [Candidate], budget: Budget, ranking: [Kind]) -> List<Settings> {
   claim succeeds
     == (least_budget(candidates, budget) <= budget.bytes
@@ -35,6 +41,8 @@ pub fn make(candidates: [Candidate], budget: Budget, ranking: [Kind]) -> List<Se
           <= candidates[i].ceiling
     }
   }
+
+  claim if succeeds { result.all(settings => adds_only(settings.filter, ranking)) }
 
   smallest = candidates.map(candidate => candidate.smallest_dump())
   needed = worst_case(smallest, budget.crashes)
@@ -63,6 +71,7 @@ fn choose_filters(
   proved require least_budget(candidates, budget) <= budget.bytes
   proved require not candidates.any(candidate => candidate.is_capped())
   claim is_workable(candidates, result.0, result.1)
+  claim result.0.all(kept => adds_only(kept, ranking))
   claim sum_of_largest(result.1, budget.crashes) <= budget.bytes
 
   var filters = List.filled(candidates.size, essential)
