@@ -2,12 +2,8 @@
 
 ## Open questions
 - **Should a read-only private mapping of a file with `MAP_NORESERVE` count in every estimate?** If it was once written and then discarded, the kernel dumps the file's contents, not holes, and the map doesn't show that. We class it as written-file to keep rule 5, though the classes were otherwise to stay as they are. The cost is that a server with a vast mapping of this sort, which it never wrote to, is reported not to fit.
-- **Is a dump's size its length, or the disk blocks that it takes?** The kernel leaves holes for private pages that were never touched. We budget the length, which still holds once those pages are touched, and on a disk without holes. The cost is that a process with a vast untouched writable mapping, as under AddressSanitizer, is reported not to fit.
-- **Do all the processes get the same filter?** We choose one for each, so a small helper keeps its shared memory though the server's cache is too large. Where a kind fits only some workers, those listed first get it.
-- **Does a kind that's too large end the ranking?** We skip it and go on to the next.
-- **May a hard limit be raised?** We take it for an administrator's decision, plan within it, and set only the soft limit.
-- **Are private hugetlb pages "private anonymous memory"?** We follow the kernel's filter and say no, since databases put their caches there. A process with its heap on them should rank `private-huge` first.
-- **How much may a process grow after it's measured?** The spec gives no margin, so `--headroom` is 0 unless given, and a tight plan leaves little room.
+- **Should a limit on the size of any file be held against reserved space?** Holes count toward that limit, so reserved space that the kernel dumps can cut the dump short. We compare the limit with the estimate alone, since counting reserved space would refuse servers that fit. So rule 5's whole dump isn't assured for a process that has both.
+- **Is it enough to document a debugger's discarded writes?** They put a read-only private file in the dump and leave no sign in the map, which breaks rule 5. Only counting every private file under private-anon would cover them, so we don't.
 
 ## Rules that must always hold
 1. Whichever of my processes crash together, up to the number that I stated, their dumps fit in my budget.
@@ -19,6 +15,12 @@
 7. If I rank both shared kinds and both fit, my shared cache is in the dump, whichever I named first.
 
 ## Other rules
+- The budget is disk space, on a disk that keeps holes. An estimate still counts the whole length of each region that it includes, touched or not. So a process with a vast untouched writable mapping, as under AddressSanitizer, is reported not to fit.
+- Each process gets its own filter. Where a kind fits only some of them, those listed first get it.
+- A ranked kind that's too large is skipped, and the next is tried.
+- A hard limit is never raised. We plan within it, and set only the soft limit.
+- Private hugetlb pages aren't private anonymous memory. A process with its heap on them should rank `private-huge` first.
+- `--headroom` is 0 unless given, so a tight plan leaves little room to grow.
 - Sizes count in 1,024s, so `1G` and `1GB` are both 1 GiB.
 - Without `--rank`, the ranking is the kernel's default kinds: elf-headers, private-huge, shared-anon. An empty ranking keeps only stacks and heap.
 - A kind that isn't ranked stays off, apart from private-anon. So does a ranked kind that couldn't add to a process's dump, since no room is set aside for it.
