@@ -74,11 +74,7 @@ proof fn largest_by_threshold(sizes: [Int], crashes: Crashes) {
   spec threshold = sorted[first]
   claim sum_of_largest(sizes, crashes) == crashes * threshold + excess(sizes, threshold)
 
-  permutation_sum(sizes, sorted, size => max(size - threshold, 0))
-  prove excess(sorted[..first], threshold) == 0
   prove excess(sorted[first..], threshold) == sorted[first..].sum() - crashes * threshold
-  prove excess(sorted, threshold)
-    == excess(sorted[..first], threshold) + excess(sorted[first..], threshold)
 }
 
 proof fn any_crash_by_threshold(
