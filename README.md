@@ -50,7 +50,7 @@ For any estimates, budget and ranking that the planner is given:
 
 Also:
 - Settings are changed only by the step that applies a plan, which never runs in a dry run or after a refusal.
-- Private memory that's writable or written is classed as dumped under any filter with private-anon, apart from hugetlb, DAX, device and `MADV_DONTDUMP` regions.
+- Private memory that's writable, or that the map shows to hold written pages, is classed as dumped under any filter with private-anon, apart from hugetlb, DAX, device and `MADV_DONTDUMP` regions.
 
 ## What's only tested
 
