@@ -23,9 +23,18 @@ fn refusal(message: Str) -> CommandResult {
 
 test "kinds lists each bit of the filter" with scenarios {
   with_tool(() => {
-    listing = run_command("kinds").stdout
-    expect listing.lines().size == 10
-    expect listing.contains("\nshared-huge     6  shared hugetlb pages\n")
+    expect run_command("kinds").stdout.lines() == [
+      "KIND          BIT  HOLDS",
+      "private-anon    0  stacks, heap and a program's variables (always kept)",
+      "shared-anon     1  shared caches: MAP_SHARED without a file, System V, memfd",
+      "private-file    2  code, constants and other privately mapped files",
+      "shared-file     3  files mapped with MAP_SHARED, including /dev/shm",
+      "elf-headers     4  the first page of each program and library, for build IDs",
+      "private-huge    5  private hugetlb pages",
+      "shared-huge     6  shared hugetlb pages",
+      "private-dax     7  privately mapped persistent memory",
+      "shared-dax      8  shared persistent memory",
+    ]
   })
 }
 
@@ -116,6 +125,18 @@ test "a goal that makes no sense is refused" with scenarios {
     ] {
       expect run_command("plan {arguments}").exit_code == 2
     }
+  })
+}
+
+test "only kinds can be ranked, and not classes" with scenarios {
+  (ranking, complaint) = each(
+    ("unlinked-file", "--rank"),
+    ("shared-file,reserved", "--rank"),
+    ("shared-file,shared-anon", "running"),
+  )
+  with_tool(() => {
+    result = run_command("plan --budget 1G --rank {ranking} 2147483647")
+    expect result.exit_code == 2 and result.stdout == "" and result.stderr.contains(complaint)
   })
 }
 
