@@ -2,6 +2,7 @@
 import ./classes { Class }
 import ./filter { Filter, Kind, filter_count }
 import ./process { Snapshot }
+import ./smaps { Region }
 
 pub data Estimates {
   by_filter: List<Size>,
@@ -48,13 +49,59 @@ fn preamble_bytes(snapshot: Snapshot, page_size: Int) -> Int {
 
 data Total { bytes: Int = 0, header_bytes: Int = 0 }
 
+pub spec fn smallest_page(snapshot: Snapshot) -> Int {
+  snapshot.regions.map(region => region.page_size).min() else 0
+}
+
+// What one region adds to the estimate under a filter.
+pub spec fn counted_bytes(snapshot: Snapshot, region: Region, filter: Filter) -> Int {
+  class = classes.classify(region, snapshot.dax_devices)
+  if class.is_dumped(filter) { return region.size }
+  if filter.has(:elf_headers) and classes.has_header(region, class) {
+    smallest_page(snapshot)
+  } else {
+    0
+  }
+}
+
+pub spec fn reserved_bytes(snapshot: Snapshot, region: Region) -> Int {
+  if classes.classify(region, snapshot.dax_devices) is :reserved { region.size } else { 0 }
+}
+
+pub spec fn may_hold(snapshot: Snapshot, region: Region, kind: Kind) -> Bool {
+  classes.is_memory_of(region, classes.classify(region, snapshot.dax_devices), kind)
+}
+
 pub fn Estimates.of(snapshot: Snapshot) -> Estimates {
+  // Every region counts once, in each estimate that it belongs in or in the reserved total.
+  claim every filter: Filter {
+    result.under(filter)
+      == preamble_bytes(snapshot, smallest_page(snapshot))
+        + snapshot.regions.sum(region => counted_bytes(snapshot, region, filter))
+  }
+
+  claim result.reserved == snapshot.regions.sum(region => reserved_bytes(snapshot, region))
+  claim every kind: Kind {
+    result.kinds.has(kind) == any region in snapshot.regions { may_hold(snapshot, region, kind) }
+  }
+
   page_size =
     snapshot.regions.map(region => region.page_size).min() else panic("a snapshot has a region")
 
   // Adding up each class first saves a pass over the regions for each filter.
   var totals = Map<Class, Total>(), kinds = Filter { bits: 0 }
-  for region in snapshot.regions {
+  for at, region in snapshot.regions {
+    invariant every filter: Filter {
+      bytes_in_all(totals, filter)
+        == snapshot.regions[..at].sum(each => counted_bytes(snapshot, each, filter))
+    }
+
+    invariant (totals.get(:reserved)?.bytes else 0)
+      == snapshot.regions[..at].sum(each => reserved_bytes(snapshot, each))
+    invariant every kind: Kind {
+      kinds.has(kind) == any each in snapshot.regions[..at] { may_hold(snapshot, each, kind) }
+    }
+
     class = classes.classify(region, snapshot.dax_devices)
     edit total = totals.get_or_insert(class, Total {})
     total.bytes += region.size
@@ -75,7 +122,23 @@ pub fn Estimates.of(snapshot: Snapshot) -> Estimates {
   }
 }
 
+spec fn bytes_in_class(class: Class, total: Total, filter: Filter) -> Int {
+  if class.is_dumped(filter) {
+    total.bytes
+  } else if filter.has(:elf_headers) {
+    total.header_bytes
+  } else {
+    0
+  }
+}
+
+spec fn bytes_in_all(totals: Map<Class, Total>, filter: Filter) -> Int {
+  totals.entry_list().sum(entry => bytes_in_class(entry.key, entry.value, filter))
+}
+
 fn memory_bytes(totals: Map<Class, Total>, filter: Filter) -> Int {
+  claim result == bytes_in_all(totals, filter)
+
   var bytes = 0
   for class, total in totals {
     if class.is_dumped(filter) {
