@@ -92,7 +92,7 @@ fn may_be_written(region: Region) -> Bool {
   region.has_private_pages or region.flags.writable or region.flags.accounted
 }
 
-fn is_kernel_mapping(region: Region) -> Bool {
+pub fn is_kernel_mapping(region: Region) -> Bool {
   is_programs_own = ["[heap]", "[stack", "[anon:"].any(prefix => region.name.starts_with(prefix))
   region.device is none and region.name.starts_with("[") and not is_programs_own
 }
@@ -104,7 +104,7 @@ fn classify_shared(name: Str) -> Class {
   if never_had_a_name { :shared_anon } else { :unlinked_file }
 }
 
-fn is_dax(region: Region, dax_devices: [Device]) -> Bool {
+pub fn is_dax(region: Region, dax_devices: [Device]) -> Bool {
   device = region.device else return false
   dax_devices.has(device) or region.name.starts_with("/dev/dax")
 }

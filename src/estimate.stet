@@ -35,7 +35,7 @@ const program_header_bytes = 56
 const file_note_bytes = 25  // two addresses, an offset and the zero that ends the name
 
 // The headers and notes that come before the memory, which starts on a page boundary.
-fn preamble_bytes(snapshot: Snapshot, page_size: Int) -> Int {
+pub fn preamble_bytes(snapshot: Snapshot, page_size: Int) -> Int {
   file_notes = snapshot.regions.sum(region => if region.device is none {
     0
   } else {
