@@ -63,7 +63,21 @@ pub proof fn smaller_dumps_fit(budget: Budget, dumps: [Int], smaller: [Int]) {
   claim budget.holds_any_crash(smaller)
 }
 
-// The next two lemmas charge each crash a flat threshold, plus what all the dumps have above it.
+pub proof fn larger_dumps_need_more(smaller: [Int], larger: [Int], crashes: Crashes) {
+  require smaller.size == larger.size
+  require every i in 0..larger.size { smaller[i] <= larger[i] }
+  claim sum_of_largest(smaller, crashes) <= sum_of_largest(larger, crashes)
+
+  if not larger.is_empty() {
+    spec count = min(crashes, larger.size)
+    spec threshold = larger.sorted()[larger.size - count]
+    largest_by_threshold(larger, count)
+    largest_by_any_threshold(smaller, count, threshold)
+    prove excess(smaller, threshold) <= excess(larger, threshold)
+  }
+}
+
+// The next three lemmas charge each crash a flat threshold, plus what all the dumps have above it.
 spec fn excess(sizes: [Int], threshold: Int) -> Int { sizes.sum(size => max(size - threshold, 0)) }
 
 proof fn largest_by_threshold(sizes: [Int], crashes: Crashes) {
@@ -75,6 +89,15 @@ proof fn largest_by_threshold(sizes: [Int], crashes: Crashes) {
   claim sum_of_largest(sizes, crashes) == crashes * threshold + excess(sizes, threshold)
 
   prove excess(sorted[first..], threshold) == sorted[first..].sum() - crashes * threshold
+}
+
+proof fn largest_by_any_threshold(sizes: [Int], crashes: Crashes, threshold: Int) {
+  require crashes <= sizes.size
+  claim sum_of_largest(sizes, crashes) <= crashes * threshold + excess(sizes, threshold)
+
+  spec sorted = sizes.sorted()
+  spec first = sizes.size - crashes
+  prove sorted[first..].sum() <= crashes * threshold + excess(sorted[first..], threshold)
 }
 
 proof fn any_crash_by_threshold(

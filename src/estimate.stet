@@ -14,6 +14,15 @@ pub fn Estimates.under(self, filter: Filter) -> Size { @by_filter[filter.bits] }
 
 pub fn Estimates.largest(self) -> Size { @by_filter[filter_count - 1] }
 
+// Keeping more kinds never makes a dump smaller.
+pub spec fn Estimates.is_monotonic(self) -> Bool {
+  every less: Filter {
+    every more: Filter {
+      if more.has_all(less) { @under(less) <= @under(more) }
+    }
+  }
+}
+
 // Whether adding `kind` could put more in the dump. Comparing two estimates won't tell, since they
 // count a region as soon as it might be dumped.
 pub fn Estimates.leaves_out(self, kept: Filter, kind: Kind) -> Bool {
@@ -21,7 +30,17 @@ pub fn Estimates.leaves_out(self, kept: Filter, kind: Kind) -> Bool {
   @kinds.has(kind) and not is_kept
 }
 
+// Whether these are the `measured` estimates, with `headroom` added under every filter.
+pub spec fn Estimates.is_grown_from(self, measured: Estimates, headroom: Size) -> Bool {
+  @kinds == measured.kinds
+    and @reserved == measured.reserved
+    and every filter: Filter { @under(filter) == measured.under(filter) + headroom }
+}
+
 pub fn Estimates.grow(edit self, bytes: Size) {
+  claim @is_grown_from(old self, bytes)
+  claim if (old self).is_monotonic() { @is_monotonic() }
+
   @by_filter = @by_filter.map(size => Size(size + bytes))
 }
 
@@ -58,7 +77,7 @@ pub spec fn counted_bytes(snapshot: Snapshot, region: Region, filter: Filter) ->
   class = classes.classify(region, snapshot.dax_devices)
   if class.is_dumped(filter) { return region.size }
   if filter.has(:elf_headers) and classes.has_header(region, class) {
-    smallest_page(snapshot)
+    min(smallest_page(snapshot), region.size)
   } else {
     0
   }
@@ -85,6 +104,8 @@ pub fn Estimates.of(snapshot: Snapshot) -> Estimates {
     result.kinds.has(kind) == any region in snapshot.regions { may_hold(snapshot, region, kind) }
   }
 
+  claim result.is_monotonic()
+
   page_size =
     snapshot.regions.map(region => region.page_size).min() else panic("a snapshot has a region")
 
@@ -105,10 +126,18 @@ pub fn Estimates.of(snapshot: Snapshot) -> Estimates {
     class = classes.classify(region, snapshot.dax_devices)
     edit total = totals.get_or_insert(class, Total {})
     total.bytes += region.size
-    if classes.has_header(region, class) { total.header_bytes += page_size }
+    if classes.has_header(region, class) { total.header_bytes += min(page_size, region.size) }
     for kind in Kind.all {
       if classes.is_memory_of(region, class, kind) { kinds = kinds.adding(kind) }
     }
+  }
+
+  prove every less: Filter {
+    every more: Filter {
+      if more.has_all(less) { bytes_in_all(totals, less) <= bytes_in_all(totals, more) }
+    }
+  } by {
+    more_kinds_count_more(snapshot, less, more)
   }
 
   preamble = preamble_bytes(snapshot, page_size)
@@ -149,4 +178,10 @@ fn memory_bytes(totals: Map<Class, Total>, filter: Filter) -> Int {
   }
 
   bytes
+}
+
+proof fn more_kinds_count_more(snapshot: Snapshot, less: Filter, more: Filter) {
+  require more.has_all(less)
+  claim snapshot.regions.sum(region => counted_bytes(snapshot, region, less))
+    <= snapshot.regions.sum(region => counted_bytes(snapshot, region, more))
 }

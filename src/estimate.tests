@@ -1,6 +1,6 @@
 import ./filter { Kind }
 import ./kernel { Mapping, page }
-import ./smaps { Flags }
+import ./smaps { Device, Flags, Region }
 
 fn estimates_of(mappings: [Mapping], threads: u32 = 1) -> Estimates {
   Estimates.of(kernel.snapshot_of(mappings, threads))
@@ -42,4 +42,11 @@ test "a region that's already counted may still be left out" {
 test "even an empty filter has headers and each thread's registers" {
   expect estimates_of([]).under(Filter { bits: 0 }) == 4 * page
   expect estimates_of([], threads: 1000).under(Filter { bits: 0 }) == 3001 * page
+}
+
+test "a header counts for no more than its region" {
+  device = Device { major: 0, minor: 2 }
+  region = Region { size: 100, device, page_size: page, flags: Flags { readable: true } }
+  estimates = Estimates.of(Snapshot { ..kernel.snapshot_of([]), regions: [region] })
+  expect estimates.under(Filter { bits: 0x10 }) == estimates.under(Filter { bits: 0 }) + 100
 }

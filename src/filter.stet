@@ -29,6 +29,12 @@ pub fn Filter.adding(self, kind: Kind) -> Filter {
   Filter { bits: @bits | kind.bit }
 }
 
+pub spec fn Filter.has_all(self, other: Filter) -> Bool {
+  every kind: Kind {
+    if other.has(kind) { @has(kind) }
+  }
+}
+
 pub fn Filter.of_kinds(kinds: [Kind]) -> Filter {
   var filter = Filter { bits: 0 }
   for kind in kinds { filter = filter.adding(kind) }
