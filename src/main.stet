@@ -37,12 +37,22 @@ const bad_input: u8 = 2
 const change_failed: u8 = 3
 
 // A process that's listed twice can still only crash once.
-fn measure(pids: [Pid]) -> List<Measured> { Set.of(pids).keys().map(pid => Measured.of(pid)) }
+fn measure(pids: [Pid]) -> List<Measured> {
+  claim if succeeds {
+    every measured in result { measured.estimates.is_monotonic() }
+  }
+
+  Set.of(pids).keys().map(pid => Measured.of(pid))
+}
 
 type NothingFits { explanation: Text }
 type BadInput { explanation: Text }
 
 fn add_headroom(edit processes: List<Measured>, headroom: Size) {
+  claim if every measured in old processes { measured.estimates.is_monotonic() } {
+    every measured in processes { measured.estimates.is_monotonic() }
+  }
+
   var total: Size = 0
   for edit measured in processes {
     // This also keeps the plan's sums from overflowing.

@@ -15,6 +15,8 @@ pub data Measured {
 }
 
 pub fn Measured.of(pid: Pid) -> Measured {
+  claim if succeeds { result.estimates.is_monotonic() }
+
   snapshot = process.inspect(pid)
   Measured {
     pid,

@@ -1,4 +1,6 @@
 // Chooses a filter and a size limit for each process.
+part proofs/plan
+
 import ./budget as budgets { Budget, sum_of_largest, worst_case }
 import ./estimate { Estimates }
 import ./filter { Filter, Kind, essential }
@@ -24,7 +26,77 @@ pub spec fn adds_only(kept: Filter, ranking: [Kind]) -> Bool {
   }
 }
 
+spec fn dump_sizes(candidates: [Candidate], filters: [Filter]) -> [Int] {
+  range_list(0, min(candidates.size, filters.size))
+    .map(at => Int(candidates[at].estimates.under(filters[at])))
+}
+
+// With these filters, the largest dumps are within the budget, and no dump is over its ceiling.
+pub spec fn all_fit(candidates: [Candidate], budget: Budget, filters: [Filter]) -> Bool {
+  filters.size == candidates.size
+    and sum_of_largest(dump_sizes(candidates, filters), budget.crashes) <= budget.bytes
+    and every at, candidate in candidates {
+      candidate.estimates.under(filters[at]) <= candidate.ceiling
+    }
+}
+
+// Whether `other` has every process's stacks and heap, and all that `filters` has of the kinds that
+// are ranked above `place`. For the processes before `at`, that goes for the kind at `place` too.
+pub spec fn keeps_what_comes_first(
+  other: [Filter],
+  filters: [Filter],
+  ranking: [Kind],
+  place: Int,
+  at: Int,
+) -> Bool {
+  other.size == filters.size and every owner, kept in filters {
+    every kind: Kind {
+      if kept.has(kind) and comes_first(ranking, place, at, kind, owner) { other[owner].has(kind) }
+    }
+  }
+}
+
+pub spec fn comes_first(ranking: [Kind], place: Int, at: Int, kind: Kind, owner: Int) -> Bool {
+  kind == :private_anon or any higher, ranked in ranking {
+    ranked == kind and (higher < place or (higher == place and owner < at))
+  }
+}
+
+// The kind at `place` is left out of process `at` only if no filters that have it would fit, even
+// ones that give up everything that's ranked lower or isn't ranked.
+pub spec fn is_settled(
+  candidates: [Candidate],
+  budget: Budget,
+  ranking: [Kind],
+  filters: [Filter],
+  place: Int,
+  at: Int,
+) -> Bool {
+  opaque
+  kind = ranking.get(place) else return false
+  candidate = candidates.get(at) else return false
+  kept = filters.get(at) else return false
+  if not candidate.estimates.leaves_out(kept, kind) { return true }
+  every other: [Filter] {
+    if keeps_what_comes_first(other, filters, ranking, place, at) and other[at].has(kind) {
+      not all_fit(candidates, budget, other)
+    }
+  }
+}
+
+pub spec fn follows_ranking(
+  candidates: [Candidate],
+  budget: Budget,
+  ranking: [Kind],
+  filters: [Filter],
+) -> Bool {
+  every place in 0..ranking.size {
+    every at in 0..candidates.size { is_settled(candidates, budget, ranking, filters, place, at) }
+  }
+}
+
 pub fn make(candidates: [Candidate], budget: Budget, ranking: [Kind]) -> List<Settings> {
+  proved require every candidate in candidates { candidate.estimates.is_monotonic() }
   claim succeeds
     == (least_budget(candidates, budget) <= budget.bytes
       and candidates.all(candidate => candidate.smallest_dump() <= candidate.ceiling))
@@ -43,6 +115,9 @@ pub fn make(candidates: [Candidate], budget: Budget, ranking: [Kind]) -> List<Se
   }
 
   claim if succeeds { result.all(settings => adds_only(settings.filter, ranking)) }
+  claim if succeeds {
+    follows_ranking(candidates, budget, ranking, result.map(settings => settings.filter))
+  }
 
   smallest = candidates.map(candidate => candidate.smallest_dump())
   needed = worst_case(smallest, budget.crashes)
@@ -57,6 +132,7 @@ pub fn make(candidates: [Candidate], budget: Budget, ranking: [Kind]) -> List<Se
     limit: min(u64(limits[at]), candidates[at].ceiling),
   })
 
+  prove chosen.map(settings => settings.filter) == filters
   proof budgets.smaller_dumps_fit(budget, limits, chosen.map(settings => settings.limit))
   chosen
 }
@@ -70,24 +146,42 @@ fn choose_filters(
 ) -> (List<Filter>, List<Size>) {
   proved require least_budget(candidates, budget) <= budget.bytes
   proved require not candidates.any(candidate => candidate.is_capped())
+  proved require every candidate in candidates { candidate.estimates.is_monotonic() }
   claim is_workable(candidates, result.0, result.1)
+  claim follows_ranking(candidates, budget, ranking, result.0)
   claim result.0.all(kept => adds_only(kept, ranking))
   claim sum_of_largest(result.1, budget.crashes) <= budget.bytes
 
   var filters = List.filled(candidates.size, essential)
   var sizes = candidates.map(candidate => candidate.smallest_dump())
-  for kind in ranking {
+  for place, kind in ranking {
+    invariant is_workable(candidates, filters, sizes)
+    invariant is_settled_until(candidates, budget, ranking, filters, place, 0)
+
     for at, candidate in candidates {
+      invariant is_workable(candidates, filters, sizes)
+      invariant is_settled_until(candidates, budget, ranking, filters, place, at)
+
       // A kind that the process lacks has no share of the budget. If it were switched on and mapped
       // later, it would push the stack past the size limit.
-      if not candidate.estimates.leaves_out(filters[at], kind) { continue }
+      if not candidate.estimates.leaves_out(filters[at], kind) {
+        proof passing_settles(candidates, budget, ranking, filters, place, at)
+        continue
+      }
 
       richer = filters[at].adding(kind)
       size = candidate.estimates.under(richer)
       if size <= candidate.ceiling and try_resize(edit sizes, at, size, budget) {
+        proof adding_settles(candidates, budget, ranking, filters, place, at)
         filters[at] = richer
+      } else {
+        prove dump_sizes(candidates, filters.with_item_at(at, richer))
+          == sizes.with_item_at(at, size)
+        proof refusing_settles(candidates, budget, ranking, filters, place, at)
       }
     }
+
+    proof next_kind(candidates, budget, ranking, filters, place)
   }
 
   (filters, sizes)
@@ -108,6 +202,8 @@ fn try_resize(edit sizes: List<Size>, at: Int, size: Size, budget: Budget) -> Bo
   require 0 <= at < sizes.size
   proved require sum_of_largest(sizes, budget.crashes) <= budget.bytes
   claim sum_of_largest(sizes, budget.crashes) <= budget.bytes
+  claim result
+    == (sum_of_largest((old sizes).with_item_at(at, size), budget.crashes) <= budget.bytes)
   claim sizes == if result { (old sizes).with_item_at(at, size) } else { old sizes }
 
   var resized = copy sizes
