@@ -1,11 +1,13 @@
 // The kernel's rule for what goes in a dump, and proofs that the estimates cover it. None of this
 // runs. It's written from vma_dump_size in fs/coredump.c and not from our classes, so that a slip
 // in those can't hide here. It shares only the tests for a kernel mapping and for DAX.
+import ./budget { Budget }
 import ./classes
 import ./estimate {
   Estimates, counted_bytes, may_hold, preamble_bytes, reserved_bytes, smallest_page,
 }
 import ./filter { Filter, Kind }
+import ./plan { Candidate }
 import ./process { Snapshot }
 import ./smaps { Region }
 
@@ -30,6 +32,14 @@ pub spec fn Hidden.agrees_with(self, region: Region) -> Bool {
     and (not @was_written or region.has_private_pages or was_writable or region.device is none)
     and (@has_link or is_deleted or is_labeled_shmem)
     and not (@has_link and (is_labeled_shmem or (is_deleted and is_made_up)))
+}
+
+// No region is let off the proofs below by assumptions that it can't meet.
+pub proof fn some_facts_agree(region: Region) {
+  claim any hidden: Hidden { hidden.agrees_with(region) }
+
+  spec has_link = not (region.name.ends_with(" (deleted)") or region.name.starts_with("[anon_shmem:"))
+  prove Hidden { was_written: region.has_private_pages, has_link, is_elf: false }.agrees_with(region)
 }
 
 // How much longer the region makes a dump.
@@ -119,4 +129,50 @@ pub proof fn no_kind_is_overlooked(
   claim if Estimates.of(snapshot) returns estimates { estimates.leaves_out(kept, kind) }
 
   prove may_hold(snapshot, region, kind) by { cases kind }
+}
+
+// Memory that the process hasn't opted out of, and that isn't hugetlb, DAX or a device's.
+pub spec fn is_ordinary(snapshot: Snapshot, region: Region) -> Bool {
+  flags = region.flags
+  not (flags.dont_dump
+    or flags.hugetlb
+    or flags.device_io
+    or classes.is_dax(region, snapshot.dax_devices))
+}
+
+// A shared cache is dumped whole if both shared kinds are ranked, in either order, and both fit.
+// `place` is that of the later one, and `other` is any filters that show that they fit.
+pub proof fn shared_cache_is_dumped(
+  candidates: [Candidate],
+  budget: Budget,
+  ranking: [Kind],
+  filters: [Filter],
+  other: [Filter],
+  place: Int,
+  at: Int,
+  snapshot: Snapshot,
+  cache: Region,
+  hidden: Hidden,
+) {
+  require 0 <= place < ranking.size
+    and 0 <= at < candidates.size
+    and filters.size == candidates.size
+  require plan.follows_ranking(candidates, budget, ranking, filters)
+  require ranking[..place + 1].has(:shared_anon) and ranking[..place + 1].has(:shared_file)
+  require plan.keeps_what_comes_first(other, filters, ranking, place, at)
+  require other[at].has(:shared_anon) and other[at].has(:shared_file)
+  require plan.all_fit(candidates, budget, other)
+  require snapshot.regions.has(cache) and hidden.agrees_with(cache)
+  require cache.flags.is_shared and is_ordinary(snapshot, cache)
+  claim if Estimates.of(snapshot) returns measured
+      and candidates[at].estimates.kinds == measured.kinds {
+    length(snapshot, cache, hidden, filters[at]) == cache.size
+  }
+
+  spec kind: Kind = if hidden.has_link { :shared_file } else { :shared_anon }
+  spec first = ranking[..place + 1].find(kind) else 0
+  prove plan.is_settled(candidates, budget, ranking, filters, first, at)
+  prove plan.keeps_what_comes_first(other, filters, ranking, first, at)
+  prove not candidates[at].estimates.leaves_out(filters[at], kind)
+  prove classes.is_kernel_mapping(cache) or may_hold(snapshot, cache, kind)
 }

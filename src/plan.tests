@@ -1,4 +1,5 @@
-import ./kernel { Mapping }
+import ./kernel { Mapping, Pages }
+import ./smaps { Flags }
 
 // Small numbers, so that ties and exact fits are common.
 type Amount = Int where 0 <= it <= 9
@@ -160,4 +161,58 @@ test "with room to spare, the real dump has all the memory that was ranked, and 
   chosen = make([candidate], Budget { bytes: 1 << 50, crashes: 1 }, ranking)[0].filter
   ranked = Filter.of_kinds(ranking).adding(:private_anon)
   for mapping in mappings { expect mapping.outcomes(chosen) == mapping.outcomes(ranked) }
+}
+
+table CacheFile | backing: kernel.Backing {
+  nameless      | :shmem
+  named         | :file
+  deleted       | :deleted_file
+}
+
+type Few<T> = List<T> where it.size <= 6
+
+data Server { cache_file: CacheFile, cache_pages: Pages, others: Few<Mapping>, is_capped: Bool }
+
+fn Server.cache(self) -> Mapping {
+  Mapping {
+    backing: @cache_file.backing,
+    pages: @cache_pages,
+    flags: Flags { readable: true, writable: true, is_shared: true },
+    is_touched: false,
+    is_first: true,
+  }
+}
+
+test "with no byte to spare, every cache is dumped, whichever shared kind comes first" (
+  servers: Few<Server>,
+  crashes: FewCrashes,
+  above: Few<Kind>,
+  between: Few<Kind>,
+  below: List<Kind>,
+  is_file_first: Bool,
+) {
+  (first, second) = if is_file_first {
+    (Kind.shared_file, Kind.shared_anon)
+  } else {
+    (Kind.shared_anon, Kind.shared_file)
+  }
+
+  top = above + [first] + between + [second]
+  wanted = Filter.of_kinds(top).adding(:private_anon)
+  candidates = servers.map(server => {
+    estimates = Estimates.of(kernel.snapshot_of(server.others + [server.cache()]))
+    ceiling = if server.is_capped { u64(estimates.under(wanted)) } else { process.unlimited }
+    Candidate { estimates, ceiling }
+  })
+
+  dumps = candidates.map(candidate => Int(candidate.estimates.under(wanted)))
+  bytes = dumps.sorted().reversed().first_items(crashes).sum()
+  chosen = make(candidates, Budget { bytes, crashes }, top + below)
+  for at, server in servers {
+    kept = chosen[at].filter
+    expect server.cache().outcomes(kept).all(pages => pages == server.cache_pages)
+    for mapping in server.others {
+      for facts, pages in mapping.outcomes(wanted) { expect mapping.outcomes(kept)[facts] >= pages }
+    }
+  }
 }
