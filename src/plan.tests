@@ -10,12 +10,24 @@ data Worker {
   deleted_file: Amount = 0,
   code: Amount = 0,
   headers: Amount = 0,
+  named_file: Amount = 0,
+  private_huge: Amount = 0,
+  shared_huge: Amount = 0,
+  private_dax: Amount = 0,
+  shared_dax: Amount = 0,
   ceiling: u8? = none,
 }
 
 // The headers are a part of the code.
 fn Worker.dump(self, kept: Filter) -> Int {
-  cache = if kept.has(:shared_anon) { @cache } else { 0 }
+  simple = [
+    (Kind.shared_anon, @cache),
+    (Kind.shared_file, @named_file),
+    (Kind.private_huge, @private_huge),
+    (Kind.shared_huge, @shared_huge),
+    (Kind.private_dax, @private_dax),
+    (Kind.shared_dax, @shared_dax),
+  ].sum(((kind, amount)) => if kept.has(kind) { Int(amount) } else { 0 })
   deleted_file = if kept.has(:shared_anon) or kept.has(:shared_file) { @deleted_file } else { 0 }
   code = if kept.has(:private_file) {
     @code + @headers
@@ -25,16 +37,20 @@ fn Worker.dump(self, kept: Filter) -> Int {
     0
   }
 
-  @heap + cache + deleted_file + code
+  @heap + simple + deleted_file + code
 }
 
 fn Worker.has(self, kind: Kind) -> Bool {
   match kind {
     :shared_anon => @cache + @deleted_file > 0
-    :shared_file => @deleted_file > 0
+    :shared_file => @named_file + @deleted_file > 0
     :private_file => @code + @headers > 0
     :elf_headers => @headers > 0
-    else => false
+    :private_huge => @private_huge > 0
+    :shared_huge => @shared_huge > 0
+    :private_dax => @private_dax > 0
+    :shared_dax => @shared_dax > 0
+    :private_anon => true
   }
 }
 
@@ -138,18 +154,47 @@ table Ranked | kind: Kind {
 
 type Ranking = List<Ranked> where it.size <= 3
 
+fn compare_with_search(workers: [Worker], bytes: Int, crashes: Int, ranking: [Kind]) {
+  if best_by_search(workers, bytes, crashes, ranking) is some(best) {
+    expect plan_for(workers, bytes, crashes, ranking).map(settings => settings.filter) == best
+  } else {
+    expect plan_for(workers, bytes, crashes, ranking) fails Shortfall { .. }
+  }
+}
+
+// These four kinds overlap, so they get a test to themselves.
 test "chooses what an exhaustive search does" (
   workers: Workers,
   bytes: SmallBudget,
   crashes: FewCrashes,
   ranked: Ranking,
 ) {
-  ranking = ranked.map(each => each.kind)
-  if best_by_search(workers, bytes, crashes, ranking) is some(best) {
-    expect plan_for(workers, bytes, crashes, ranking).map(settings => settings.filter) == best
-  } else {
-    expect plan_for(workers, bytes, crashes, ranking) fails Shortfall { .. }
-  }
+  compare_with_search(workers, bytes, crashes, ranked.map(each => each.kind))
+}
+
+type Few<T> = List<T> where it.size <= 6
+
+// The search doubles with each wish, so more workers get a shorter ranking, and one gets any.
+test "chooses what an exhaustive search does, among all nine kinds" (
+  workers: Few<Worker>,
+  bytes: SmallBudget,
+  crashes: FewCrashes,
+  ranking: List<Kind>,
+) {
+  compare_with_search(workers, bytes, crashes, ranking.first_items(12 / max(workers.size, 1)))
+}
+
+test "every order of the default kinds, under every budget" {
+  workers = [
+    Worker { heap: 2, headers: 1, private_huge: 4, cache: 7 },
+    Worker { heap: 3, headers: 1, private_huge: 9, cache: 7, ceiling: 13 },
+    Worker { heap: 1, headers: 2, private_huge: 2, cache: 7 },
+  ]
+  var ranking: List<Kind> = [:elf_headers, :private_huge, :shared_anon]
+  ranking.swap(0, each(0..3))
+  ranking.swap(1, each(1..3))
+  crashes = each(1..=3)
+  for bytes in 0..=40 { compare_with_search(workers, bytes, crashes, ranking) }
 }
 
 test "with room to spare, the real dump has all the memory that was ranked, and no other" (
@@ -168,8 +213,6 @@ table CacheFile | backing: kernel.Backing {
   named         | :file
   deleted       | :deleted_file
 }
-
-type Few<T> = List<T> where it.size <= 6
 
 data Server { cache_file: CacheFile, cache_pages: Pages, others: Few<Mapping>, is_capped: Bool }
 
