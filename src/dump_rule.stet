@@ -38,8 +38,11 @@ pub spec fn Hidden.agrees_with(self, region: Region) -> Bool {
 pub proof fn some_facts_agree(region: Region) {
   claim any hidden: Hidden { hidden.agrees_with(region) }
 
-  spec has_link = not (region.name.ends_with(" (deleted)") or region.name.starts_with("[anon_shmem:"))
-  prove Hidden { was_written: region.has_private_pages, has_link, is_elf: false }.agrees_with(region)
+  spec has_link =
+    not (region.name.ends_with(" (deleted)") or region.name.starts_with("[anon_shmem:"))
+  prove Hidden { was_written: region.has_private_pages, has_link, is_elf: false }.agrees_with(
+    region
+  )
 }
 
 // How much longer the region makes a dump.

@@ -66,6 +66,13 @@ pub fn settings_of(pid: Int) -> Text {
   "{filter.trim()} {row.cut(' ').0}"
 }
 
+// A process's filter and finite soft limit.
+pub fn numbers_of(pid: Int) -> (Int, Int) {
+  settings = settings_of(pid)
+  (filter, limit) = settings.cut(' ')
+  (filter.parse_digits(16) else panic("no filter"), limit?.to_int() else panic("no finite limit"))
+}
+
 // The tools that have run, as in "tee 11".
 pub fn tool_calls() -> List<Text> { (read_file("calls") else "").lines().map(line => "{line}") }
 

@@ -5,9 +5,9 @@ import sockets
 import ./apply
 import ./budget { Budget }
 import ./goal { Goal }
-import ./measured { Measured }
+import ./measured { Measured, with_headroom }
 import ./plan
-import ./process { Pid }
+import ./process { Pid, Settings }
 import ./report
 import ./warnings
 
@@ -32,6 +32,30 @@ EstimateOptions is cli.Cli
 claim before apply.change_all(_, chosen) { last plan.make returned planned and planned == chosen }
 claim never uses programs except [apply.change_all]
 
+// `plan` and `apply` go by the command line, and only `apply` may change anything.
+claim before fit(pids, goal, is_dry_run) {
+  any cli.read<Action>(_, _, _, _, _) returned action {
+    action == if is_dry_run { Action.plan(pids, goal) } else { Action.apply(pids, goal) }
+  }
+}
+
+claim never uses apply.change_all except [fit]
+
+// Rules 1 and 2, in terms of the options and of the estimates before any headroom.
+spec fn is_safe(chosen: [Settings], measured: [Measured], goal: Goal, usable: Int) -> Bool {
+  0 <= usable <= goal.budget.bytes
+    and Budget { bytes: usable, crashes: goal.crashes }.holds_any_crash(
+      chosen.map(settings => settings.limit)
+    )
+    and chosen.size == measured.size
+    and every at, settings in chosen {
+      settings.filter.has(:private_anon)
+        and measured[at].estimates.under(settings.filter) + goal.headroom.bytes
+          <= settings.limit
+          <= measured[at].ceiling
+    }
+}
+
 const nothing_fits: u8 = 1
 const bad_input: u8 = 2
 const change_failed: u8 = 3
@@ -42,6 +66,28 @@ fn measure(pids: [Pid]) -> List<Measured> {
     every measured in result { measured.estimates.is_monotonic() }
   }
 
+  claim if succeeds {
+    every pid in pids {
+      any measured in result { measured.pid == pid }
+    }
+  }
+
+  claim if succeeds {
+    every measured in result { pids.has(measured.pid) }
+  }
+
+  claim if succeeds {
+    every j in 0..result.size {
+      every i in 0..j { result[i].pid != result[j].pid }
+    }
+  }
+
+  claim if succeeds {
+    every measured in result {
+      any Measured.of(_) returned found { found == measured }
+    }
+  }
+
   Set.of(pids).keys().map(pid => Measured.of(pid))
 }
 
@@ -49,6 +95,7 @@ type NothingFits { explanation: Text }
 type BadInput { explanation: Text }
 
 fn add_headroom(edit processes: List<Measured>, headroom: Size) {
+  claim if succeeds { with_headroom(processes, old processes, headroom) }
   claim if every measured in old processes { measured.estimates.is_monotonic() } {
     every measured in processes { measured.estimates.is_monotonic() }
   }
@@ -63,6 +110,16 @@ fn add_headroom(edit processes: List<Measured>, headroom: Size) {
 }
 
 fn usable_bytes(goal: Goal) -> Int {
+  claim if succeeds {
+    if goal.disk is some(disk) {
+      last FileInfo.disk_space(folder) returned :ok(space)
+        and folder == disk.path()
+        and result == min(goal.budget.bytes, space.available)
+    } else {
+      result == goal.budget.bytes
+    }
+  }
+
   disk = goal.disk else return goal.budget.bytes
   space = match FileInfo.disk_space(disk.path()) {
     :ok(found) => found
@@ -76,6 +133,42 @@ fn usable_bytes(goal: Goal) -> Int {
 
 fn fit(pids: [Pid], goal: Goal, is_dry_run: Bool) {
   claim if is_dry_run { apply.change_all never called }
+
+  // The planner gets my options, and my processes as they were measured, with their headroom.
+  claim before plan.make(candidates, budget, ranking) {
+    ranking == goal.rank.kinds
+      and budget.crashes == goal.crashes
+      and last usable_bytes(given) returned bytes
+      and given == goal
+      and budget.bytes == bytes
+      and last measure(listed) returned measured
+      and listed == pids
+      and candidates.size == measured.size
+      and every at, candidate in candidates {
+        candidate.ceiling == measured[at].ceiling
+          and candidate.estimates.is_grown_from(measured[at].estimates, goal.headroom.bytes)
+      }
+  }
+
+  // The plan is applied to those same processes, and it's safe for them.
+  claim before apply.change_all(processes, chosen) {
+    last measure returned measured
+      and with_headroom(processes, measured, goal.headroom.bytes)
+      and last usable_bytes returned usable
+      and is_safe(chosen, measured, goal, usable)
+  }
+
+  // What's printed is that plan too.
+  claim before report.choices(processes, budget, chosen) {
+    last measure returned measured
+      and with_headroom(processes, measured, goal.headroom.bytes)
+      and last plan.make(_, given, _) returned planned
+      and given == budget
+      and planned == chosen
+  }
+
+  claim if succeeds and not is_dry_run { apply.change_all returned _ }
+  claim (fails NothingFits) == (plan.make failed _)
 
   var processes = measure(pids)
   add_headroom(edit processes, goal.headroom.bytes)

@@ -264,6 +264,95 @@ test "--disk lowers the budget, and never raises it" with scenarios {
   })
 }
 
+type Mebibytes = Int where 0 <= it <= 400
+type Listed = List<WorkerId> where 1 <= it.size <= 5
+type WorkerId = Int where 11 <= it <= 13
+type FewCrashes = Int where 1 <= it <= 4
+
+// A worker's dump, worked out by hand from with_tool's sizes.
+fn dump_of(pid: WorkerId, bits: Int) -> Int {
+  heap = [10, 30, 20][pid - 11] * mib
+  16384
+    + heap
+    + (if (bits & 0x02) != 0 { 100 * mib } else { 0 })
+    + if (bits & 0x10) != 0 { 4096 } else { 0 }
+}
+
+fn largest(sizes: [Int], count: Int) -> Int { sizes.sorted().reversed().first_items(count).sum() }
+
+test "whatever the options, what's set keeps to them, or I'm told the shortfall" (
+  listed: Listed,
+  budget: Mebibytes,
+  free: Mebibytes?,
+  crashes: FewCrashes,
+  headroom_kib: u16,
+) with scenarios {
+  headroom = Int(headroom_kib) << 10
+  usable = min(budget, free else budget) * mib
+  pids = [11, 12, 13].filter(pid => listed.has(pid))
+  missing = largest(pids.map(pid => dump_of(pid, 0x1) + headroom), crashes) - usable
+  with_tool(() => {
+    var command = "apply --budget {budget}M --crashes {crashes} --headroom {headroom_kib}K"
+    if free is some(mebibytes) {
+      main_host().edit_disk(disk => { disk.free_bytes = mebibytes * mib })
+      command.add(" --disk .")
+    }
+
+    result = run_command("{command} {listed.map(pid => "{pid}").join(" ")}")
+    if missing > 0 {
+      expect result.exit_code == 1 and result.stderr.ends_with("({missing.with_commas()} bytes)\n")
+      expect machine.tool_calls() == []
+      return
+    }
+
+    expect result.exit_code == 0
+    var limits = List<Int>()
+    for pid in 11..=13 {
+      if not pids.has(pid) {
+        expect machine.settings_of(pid) == untouched
+        continue
+      }
+
+      (bits, limit) = machine.numbers_of(pid)
+      expect bits % 2 == 1 and limit >= dump_of(pid, bits) + headroom
+      limits.push(limit)
+    }
+
+    // Sharing out the spare room leaves less than a byte for each crash.
+    expect usable - crashes < largest(limits, crashes) <= usable
+  })
+}
+
+test "an empty ranking keeps only stacks and heap" with scenarios {
+  with_tool(() => {
+    expect run_command("apply --budget 1G --rank= 11").exit_code == 0
+    expect machine.settings_of(11) == "00000001 {1024 * mib}"
+  })
+}
+
+test "a limit stays within the hard core limit and the limit on any file" with scenarios {
+  with_tool(() => {
+    machine.write_limits(11, soft: "0", hard: "{50 * mib}", file_size: "{60 * mib}")
+    machine.write_limits(12, soft: "0", hard: "{200 * mib}", file_size: "{40 * mib}")
+    expect run_command("apply --budget 1G 11 12 13").exit_code == 0
+    expect all_settings() == ["00000011 {50 * mib}", "00000011 {40 * mib}", "00000013 {1024 * mib}"]
+  })
+}
+
+test "a process with a file that can't be understood stops the run" with scenarios {
+  (name, text) = each(
+    ("stat", "12 db\n"),
+    ("status", "Name:\tdb\n"),
+    ("limits", "Max core file size  0\n"),
+    ("coredump_filter", "00000233\n"),
+  )
+  with_tool(() => {
+    write_file("/proc/12/{name}", text)
+    expect run_command(apply_command) == refusal("can't understand /proc/12/{name}")
+    expect machine.tool_calls() == []
+  })
+}
+
 test "estimate ends a process's table with its total of reserved space" with scenarios {
   with_tool(() => {
     tables = [11, 12].map(pid => run_command("estimate {pid}").stdout)

@@ -15,7 +15,23 @@ pub data Measured {
 }
 
 pub fn Measured.of(pid: Pid) -> Measured {
-  claim if succeeds { result.estimates.is_monotonic() }
+  claim if succeeds { result.pid == pid and result.estimates.is_monotonic() }
+  claim if succeeds {
+    last process.inspect(asked) returned snapshot
+      and asked == pid
+      and result.start_time == snapshot.start_time
+      and result.estimates == Estimates.of(snapshot)
+  }
+
+  claim if succeeds {
+    last process.read_settings(asked) returned settings
+      and asked == pid
+      and result.settings == settings
+  }
+
+  claim if succeeds {
+    last process.read_ceiling(asked) returned ceiling and asked == pid and result.ceiling == ceiling
+  }
 
   snapshot = process.inspect(pid)
   Measured {
@@ -26,6 +42,14 @@ pub fn Measured.of(pid: Pid) -> Measured {
     settings: process.read_settings(pid),
     ceiling: process.read_ceiling(pid),
     estimates: Estimates.of(snapshot),
+  }
+}
+
+// Whether these are the `measured` processes, with `headroom` added to every estimate.
+pub spec fn with_headroom(processes: [Measured], measured: [Measured], headroom: Size) -> Bool {
+  processes.size == measured.size and every at, each in processes {
+    each == Measured { ..measured[at], estimates: each.estimates }
+      and each.estimates.is_grown_from(measured[at].estimates, headroom)
   }
 }
 

@@ -100,6 +100,7 @@ pub fn make(candidates: [Candidate], budget: Budget, ranking: [Kind]) -> List<Se
   claim succeeds
     == (least_budget(candidates, budget) <= budget.bytes
       and candidates.all(candidate => candidate.smallest_dump() <= candidate.ceiling))
+  claim if fails shortfall { shortfall.needed == least_budget(candidates, budget) }
   claim if succeeds { result.size == candidates.size }
   claim if succeeds {
     budget.holds_any_crash(result.map(settings => settings.limit))
