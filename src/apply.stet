@@ -17,6 +17,42 @@ pub fn wait_for_turn() -> io.Lock { io.lock("/run/lock/") }
 // others still fit without them.
 pub fn change_all(processes: [Measured], chosen: [Settings]) -> List<Pid> {
   require chosen.size == processes.size
+  claim never uses programs except [change]
+
+  // A process is only ever given its own part of the plan, or its old settings.
+  claim before change(measured, wanted) {
+    any at, each in processes {
+      each == measured and (wanted == chosen[at] or wanted == each.settings)
+    }
+  }
+
+  // On success, there was one change for each process, which took effect unless it had exited.
+  claim if succeeds { change.calls.size == processes.size }
+  claim if succeeds {
+    every at, measured in processes {
+      change(measured, chosen[at]) returned _
+        or (result.has(measured.pid) and Measured.has_exited(measured) returned true)
+    }
+  }
+
+  // It gives up only for a change that failed, and names that process.
+  claim if fails abandoned {
+    any change(measured, _) failed _ { measured.pid == abandoned.cause.pid }
+  }
+
+  // A failure restores every process that we tried to change, and then changes nothing more.
+  claim before restore(touched) {
+    every change(measured, _) returned _ { touched.has(measured) }
+  }
+
+  claim before restore(touched) {
+    every change(measured, _) failed _ { touched.has(measured) }
+  }
+
+  claim before change(_, _) { not restore returned _ }
+  claim if fails abandoned {
+    last restore returned unrestored and abandoned.unrestored == unrestored
+  }
 
   var exited = List<Pid>()
   for at, measured in processes {
@@ -34,6 +70,16 @@ pub fn change_all(processes: [Measured], chosen: [Settings]) -> List<Pid> {
 }
 
 fn restore(processes: [Measured]) -> List<Trouble> {
+  claim before change(measured, wanted) { wanted == measured.settings }
+  claim every measured in processes { change(measured, measured.settings) called }
+
+  // Each process has its old settings back, or has exited, or is named.
+  claim every measured in processes {
+    change(measured, measured.settings) returned _
+      or Measured.has_exited(measured) returned true
+      or any trouble in result { trouble.pid == measured.pid }
+  }
+
   var unrestored = List<Trouble>()
   for measured in reverse processes {
     change(measured, measured.settings) catch e {
@@ -47,6 +93,34 @@ fn restore(processes: [Measured]) -> List<Trouble> {
 }
 
 fn change(measured: Measured, wanted: Settings) {
+  claim never uses programs except [control.set_filter, control.set_limit]
+
+  // Only the wanted settings are written, and only after checking that the ID has the same owner.
+  claim before control.set_filter(pid, filter) {
+    pid == measured.pid
+      and filter == wanted.filter
+      and process.confirm_running(pid, measured.start_time) returned _
+  }
+
+  claim before control.set_limit(pid, bytes) {
+    pid == measured.pid
+      and bytes == wanted.limit
+      and process.confirm_running(pid, measured.start_time) returned _
+  }
+
+  // It succeeds only if the wanted settings were read back, after the last write.
+  claim if succeeds {
+    last process.read_settings(pid) returned found and pid == measured.pid and found == wanted
+  }
+
+  claim if succeeds {
+    after control.set_filter(_, _) returned _ { process.read_settings called }
+  }
+
+  claim if succeeds {
+    after control.set_limit(_, _) returned _ { process.read_settings called }
+  }
+
   current = current_settings(measured)
 
   // Between the two steps the process has the smaller filter, so a crash just then can't fill the

@@ -73,6 +73,11 @@ pub fn numbers_of(pid: Int) -> (Int, Int) {
   (filter.parse_digits(16) else panic("no filter"), limit?.to_int() else panic("no finite limit"))
 }
 
+// Whether the process that add_worker started has exited, even if another has its ID.
+pub fn is_gone(pid: Int) -> Bool {
+  not (read_file("/proc/{pid}/stat") else "").ends_with(" 777 4096 9\n")
+}
+
 // The tools that have run, as in "tee 11".
 pub fn tool_calls() -> List<Text> { (read_file("calls") else "").lines().map(line => "{line}") }
 
@@ -81,6 +86,7 @@ pub type Fault =
   | fail_after_change
   | do_nothing
   | take_seconds
+  | hang
   | process_exits
   | next_pid_is_reused
 
@@ -97,6 +103,7 @@ pub fn run_tool(name: Str) -> u8 {
   if fault == :process_exits { write_stat(pid, mapped_bytes: 0) }
   if fault == :next_pid_is_reused { write_stat(pid + 1, start_time: 999) }
   if fault == :take_seconds { _ = tasks.sleep(5s) }
+  if fault == :hang { _ = tasks.sleep(1h) }
   if fault == :do_nothing { return 0 }
   if fault == :refuse or fault == :process_exits { return io.report(1, "not permitted") }
 

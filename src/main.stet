@@ -218,6 +218,10 @@ fn complain(exit_code: u8, message: Str) -> u8 {
 }
 
 fn main() -> u8 {
+  claim if plan.make failed _ { result == nothing_fits }
+  claim if apply.change_all failed _ { result == change_failed }
+  claim if apply.change_all returned _ { result == 0 }
+
   action = cli.read<Action>("corefit") catch e { return cli.report(e) }
   run(action) catch e {
     return match e {

@@ -199,6 +199,44 @@ test "a process that can't be restored is named, and the rest still are" with sc
   })
 }
 
+// Three workers take at most six changes, and six more to undo them.
+type Faults = List<machine.Fault?> where it.size <= 12
+
+test "however many tools fail, each process has its plan, has its old settings or is named" (
+  first_fault: u8,
+  faults: Faults,
+  is_widening: Bool,
+) with scenarios {
+  was = if is_widening { "00000001" } else { "00000033" }
+  with_tool(() => {
+    for pid in 11..=13 { write_file("/proc/{pid}/coredump_filter", "{was}\n") }
+    for later, fault in faults {
+      if fault is some(found) { machine.inject(Int(first_fault % 6) + later, found) }
+    }
+
+    running = start_command(apply_command)
+    exit_code = running.wait_for_exit(10m)
+    expect exit_code == 0 or exit_code == 3
+    for (pid, limit) in [(11, 25), (12, 35), (13, 25)] {
+      if machine.is_gone(pid) { continue }
+      if exit_code == 0 {
+        expect machine.settings_of(pid) == "00000011 {limit * mib}"
+      } else {
+        is_named = running.stderr().contains("can't restore process {pid}:")
+        expect is_named or machine.settings_of(pid) == "{was} 0"
+      }
+    }
+  })
+}
+
+test "a tool that hangs is given up on, and the earlier changes are put back" with scenarios {
+  with_tool(() => {
+    machine.inject(3, :hang)
+    expect start_command(apply_command).wait_for_exit(1m) == 3
+    expect all_settings() == [untouched, untouched, untouched]
+  })
+}
+
 test "a worker that exits is passed over, and so is a stranger with its ID" with scenarios {
   (call, fault) = each((2, machine.Fault.process_exits), (0, machine.Fault.next_pid_is_reused))
   with_tool(() => {
