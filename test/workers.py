@@ -102,15 +102,15 @@ class Mapper(Process):
     """A process with under 1 MiB of stacks and heap, and one mapping. See mapper.c."""
 
     def __init__(self, size, flags, steps, file="", protection=mmap.PROT_READ | mmap.PROT_WRITE):
-        super().__init__(build_mapper(), size, protection, flags, file, *steps)
+        super().__init__(build("mapper"), size, protection, flags, file, *steps)
 
 
 @functools.cache
-def build_mapper():
+def build(name):
     if not shutil.which("cc"):
         skip("this machine has no C compiler")
-    subprocess.run(["cc", "-o", "mapper", pathlib.Path(__file__).with_name("mapper.c")], check=True)
-    return os.path.abspath("mapper")
+    subprocess.run(["cc", "-o", name, pathlib.Path(__file__).with_name(f"{name}.c")], check=True)
+    return os.path.abspath(name)
 
 
 def empty_file(size):
