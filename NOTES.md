@@ -3,6 +3,7 @@
 ## Open questions
 - **Should a read-only private mapping of a file with `MAP_NORESERVE` count in every estimate?** If it was once written and then discarded, the kernel dumps the file's contents, not holes, and the map doesn't show that. We class it as written-file to keep rule 5, though the classes were otherwise to stay as they are. The cost is that a server with a vast mapping of this sort, which it never wrote to, is reported not to fit.
 - **Should a limit on the size of any file be held against reserved space?** Holes count toward that limit, so reserved space that the kernel dumps can cut the dump short. We compare the limit with the estimate alone, since counting reserved space would refuse servers that fit. So rule 5's whole dump isn't assured for a process that has both.
+- **Should the budget set anything aside for a dump that's cut short?** A process that outgrows its limit can go over it in two small ways, which we don't count, since that would refuse servers that fit. A file system takes blocks to keep track of a dump's holes, which came to 0.3% on ext4 for a heap with every other page untouched. And if `--headroom` isn't a whole number of pages, and the budget has no page to spare, the limit isn't either, and the dump can take the rest of that page. So rule 1 isn't exact there.
 - **Is it enough to document a debugger's discarded writes?** They put a read-only private file in the dump and leave no sign in the map, which breaks rule 5. Only counting every private file under private-anon would cover them, so we don't.
 
 ## Rules that must always hold
@@ -29,6 +30,7 @@
 - `estimate` ends a process's table with its total of reserved space, if it has any. `--all-filters` doesn't.
 - The warning of holes adds each process's reserved total to its DUMP, headroom included, and takes the worst case of those sums. It's given once, if that's more than the budget after `--disk`. A refusal never has it.
 - A small process's limit is raised to that of the smallest dump in the worst case, which costs no budget.
+- A limit is rounded down to whole pages, since the kernel doesn't count the padding after a dump's headers toward it. It's never rounded below the estimate with its headroom.
 - A process's limit on the size of any file caps its dump, as its hard core limit does. If its stacks and heap are over either, nothing fits.
 - A process that's listed twice counts once. A thread's ID, a zombie and a kernel thread are refused.
 - If `--crashes` is more than the number of processes, all of them are taken to crash, with a warning.

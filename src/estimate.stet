@@ -2,12 +2,13 @@
 import ./classes { Class }
 import ./filter { Filter, Kind, filter_count }
 import ./process { Snapshot }
-import ./smaps { Region }
+import ./smaps { PageSize, Region }
 
 pub data Estimates {
   by_filter: List<Size>,
   kinds: Filter,   // the kinds that the process has memory of
   reserved: Size,  // address space that no estimate counts, but that a dump may have as holes
+  page_size: PageSize,
 } where by_filter.size == filter_count
 
 pub fn Estimates.under(self, filter: Filter) -> Size { @by_filter[filter.bits] }
@@ -34,6 +35,7 @@ pub fn Estimates.leaves_out(self, kept: Filter, kind: Kind) -> Bool {
 pub spec fn Estimates.is_grown_from(self, measured: Estimates, headroom: Size) -> Bool {
   @kinds == measured.kinds
     and @reserved == measured.reserved
+    and @page_size == measured.page_size
     and every filter: Filter { @under(filter) == measured.under(filter) + headroom }
 }
 
@@ -104,6 +106,7 @@ pub fn Estimates.of(snapshot: Snapshot) -> Estimates {
     result.kinds.has(kind) == any region in snapshot.regions { may_hold(snapshot, region, kind) }
   }
 
+  claim result.page_size == smallest_page(snapshot)
   claim result.is_monotonic()
 
   page_size =
@@ -148,6 +151,7 @@ pub fn Estimates.of(snapshot: Snapshot) -> Estimates {
     ),
     kinds,
     reserved: Size(totals.get(:reserved)?.bytes else 0),
+    page_size,
   }
 }
 

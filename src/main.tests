@@ -353,11 +353,12 @@ test "whatever the options, what's set keeps to them, or I'm told the shortfall"
 
       (bits, limit) = machine.numbers_of(pid)
       expect bits % 2 == 1 and limit >= dump_of(pid, bits) + headroom
+      expect limit % 4096 == 0 or limit == dump_of(pid, bits) + headroom
       limits.push(limit)
     }
 
-    // Sharing out the spare room leaves less than a byte for each crash.
-    expect usable - crashes < largest(limits, crashes) <= usable
+    // Sharing out the spare room leaves at most a page for each crash.
+    expect usable - crashes * 4096 <= largest(limits, crashes) <= usable
   })
 }
 

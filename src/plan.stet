@@ -13,6 +13,30 @@ pub fn Candidate.smallest_dump(self) -> Size { @estimates.under(essential) }
 
 pub fn Candidate.is_capped(self) -> Bool { @smallest_dump() > @ceiling }
 
+// The kernel pads a dump's headers to a whole page, and doesn't count that toward the limit. So a
+// process that outgrows a limit with part of a page in it could take the rest of that page too.
+fn Candidate.limit(self, dump: Size, share: Int) -> u64 {
+  require dump <= share
+  claim min(dump, @ceiling) <= result <= @ceiling
+  claim @most_disk(dump, result) <= share
+
+  whole_pages = share - share % @estimates.page_size
+  min(u64(max(whole_pages, dump)), @ceiling)
+}
+
+// The most that a dump can take under `limit`, padding included. It leaves the padding out if
+// --headroom has put part of a page in the estimate, since a limit is never less than that.
+pub spec fn Candidate.most_disk(self, dump: Int, limit: Int) -> Int {
+  page = @estimates.page_size
+  if dump % page == 0 and limit % page != 0 { limit - limit % page + page } else { limit }
+}
+
+pub spec fn padded_limits(candidates: [Candidate], chosen: [Settings]) -> [Int] {
+  range_list(0, min(candidates.size, chosen.size)).map(at => {
+    candidates[at].most_disk(candidates[at].estimates.under(chosen[at].filter), chosen[at].limit)
+  })
+}
+
 // Even the smallest dumps are over the budget, or one is capped. `needed` is their worst case.
 pub data Shortfall { needed: Int }
 
@@ -106,6 +130,7 @@ pub fn make(candidates: [Candidate], budget: Budget, ranking: [Kind]) -> List<Se
     budget.holds_any_crash(result.map(settings => settings.limit))
   }
 
+  claim if succeeds { budget.holds_any_crash(padded_limits(candidates, result)) }
   claim if succeeds {
     every i, settings in result {
       settings.filter.has(:private_anon)
@@ -130,11 +155,12 @@ pub fn make(candidates: [Candidate], budget: Budget, ranking: [Kind]) -> List<Se
   limits = budget.limits(sizes)
   chosen = List.filled_by(candidates.size, at => Settings {
     filter: filters[at],
-    limit: min(u64(limits[at]), candidates[at].ceiling),
+    limit: candidates[at].limit(sizes[at], limits[at]),
   })
 
   prove chosen.map(settings => settings.filter) == filters
   proof budgets.smaller_dumps_fit(budget, limits, chosen.map(settings => settings.limit))
+  proof budgets.smaller_dumps_fit(budget, limits, padded_limits(candidates, chosen))
   chosen
 }
 

@@ -1,5 +1,5 @@
 import ./kernel { Mapping, Pages }
-import ./smaps { Flags }
+import ./smaps { Flags, PageSize }
 
 // Small numbers, so that ties and exact fits are common.
 type Amount = Int where 0 <= it <= 9
@@ -16,6 +16,7 @@ data Worker {
   private_dax: Amount = 0,
   shared_dax: Amount = 0,
   ceiling: u8? = none,
+  page_size: PageSize = 1,
 }
 
 // The headers are a part of the code.
@@ -60,6 +61,7 @@ fn plan_for(workers: [Worker], bytes: Int, crashes: Int, ranking: [Kind]) -> Lis
       by_filter: List.filled_by(512, bits => Size(worker.dump(Filter { bits: u16(bits) }))),
       kinds: Filter.of_kinds(Kind.all.filter(kind => worker.has(kind))),
       reserved: 0,
+      page_size: worker.page_size,
     },
     ceiling: worker.ceiling.map(ceiling => u64(ceiling)) else process.unlimited,
   })
@@ -100,6 +102,15 @@ test "heaps that are one byte over are a shortfall" {
   workers = [Worker { heap: 2 }, Worker { heap: 5 }, Worker { heap: 4 }]
   expect plan_for(workers, 8, 2, []) fails Shortfall { needed: 9 }
   expect plan_for(workers, 9, 2, []) == [set(0x1, 4), set(0x1, 5), set(0x1, 4)]
+}
+
+test "a limit is whole pages, unless that would be less than the dump" {
+  worker = Worker { heap: 4, page_size: 4 }
+  expect plan_for([worker, worker], 23, 2, []) == [set(0x1, 8), set(0x1, 8)]
+  expect plan_for([worker, worker], 24, 2, []) == [set(0x1, 12), set(0x1, 12)]
+  expect plan_for([Worker { ..worker, ceiling: 9 }], 11, 1, []) == [set(0x1, 8)]
+  expect plan_for([Worker { ..worker, ceiling: 9 }], 12, 1, []) == [set(0x1, 9)]
+  expect plan_for([Worker { ..worker, heap: 5 }], 7, 1, []) == [set(0x1, 5)]
 }
 
 // Tries every group of workers that could crash.

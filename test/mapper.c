@@ -8,6 +8,12 @@
 #include <sys/mman.h>
 #include <unistd.h>
 
+static void wait_for_script(void) {
+  puts("ready");
+  fflush(stdout);
+  getchar();
+}
+
 int main(int count, char **arguments) {
   size_t size = atol(arguments[1]);
   int protection = atoi(arguments[2]), flags = atoi(arguments[3]), file = -1;
@@ -27,10 +33,9 @@ int main(int count, char **arguments) {
     else if (!strcmp(*step, "no-access")) mprotect(memory, size, PROT_NONE);
     else if (!strcmp(*step, "read-only")) mprotect(memory, size, PROT_READ);
     else if (!strcmp(*step, "writable")) mprotect(memory, size, PROT_READ | PROT_WRITE);
+    else if (!strcmp(*step, "wait")) wait_for_script();
     else errx(1, "unknown step %s", *step);
   }
 
-  puts("ready");
-  fflush(stdout);
-  getchar();
+  wait_for_script();
 }

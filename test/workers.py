@@ -90,6 +90,22 @@ class Process:
         path.unlink()
         return stat.st_size, stat.st_blocks * 512
 
+    def measure_cut_dump(self):
+        """Returns the disk space that a dump's data takes, even if it was cut short.
+
+        This leaves out the blocks in which the file system keeps track of the data.
+        """
+        assert self.process.wait() == -signal.SIGABRT
+        [path] = self.folder.iterdir()
+        with path.open("rb") as file:
+            length, disk, end = path.stat().st_size, 0, 0
+            while end < length:
+                start = file.seek(end, os.SEEK_DATA)
+                end = file.seek(start, os.SEEK_HOLE)
+                disk += end - start
+        path.unlink()
+        return disk
+
 
 class Worker(Process):
     """A process with every kind of memory."""
@@ -103,6 +119,12 @@ class Mapper(Process):
 
     def __init__(self, size, flags, steps, file="", protection=mmap.PROT_READ | mmap.PROT_WRITE):
         super().__init__(build("mapper"), size, protection, flags, file, *steps)
+
+    def resume(self):
+        """Takes the steps after a "wait"."""
+        self.process.stdin.write(b"\n")
+        self.process.stdin.flush()
+        assert self.process.stdout.readline() == b"ready\n"
 
 
 @functools.cache
