@@ -73,7 +73,6 @@ pub proof fn larger_dumps_need_more(smaller: [Int], larger: [Int], crashes: Cras
     spec threshold = larger.sorted()[larger.size - count]
     largest_by_threshold(larger, count)
     largest_by_any_threshold(smaller, count, threshold)
-    prove excess(smaller, threshold) <= excess(larger, threshold)
   }
 }
 

@@ -131,7 +131,7 @@ pub proof fn no_kind_is_overlooked(
     != length(snapshot, region, hidden, kept)
   claim if Estimates.of(snapshot) returns estimates { estimates.leaves_out(kept, kind) }
 
-  prove may_hold(snapshot, region, kind) by { cases kind }
+  prove may_hold(snapshot, region, kind)
 }
 
 // Memory that the process hasn't opted out of, and that isn't hugetlb, DAX or a device's.
@@ -174,6 +174,8 @@ pub proof fn shared_cache_is_dumped(
 
   spec kind: Kind = if hidden.has_link { :shared_file } else { :shared_anon }
   spec first = ranking[..place + 1].find(kind) else 0
+
+  // Whichever kind the kernel goes by had its turn, and `other` shows that it fit then.
   prove plan.is_settled(candidates, budget, ranking, filters, first, at)
   prove plan.keeps_what_comes_first(other, filters, ranking, first, at)
   prove not candidates[at].estimates.leaves_out(filters[at], kind)

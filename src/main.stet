@@ -88,7 +88,12 @@ fn measure(pids: [Pid]) -> List<Measured> {
     }
   }
 
-  Set.of(pids).keys().map(pid => Measured.of(pid))
+  distinct = Set.of(pids).keys()
+  processes = distinct.map(pid => Measured.of(pid))
+
+  // A Set's keys are all different, and the search is slow to get there without this step.
+  prove every at, measured in processes { measured.pid == distinct[at] }
+  processes
 }
 
 type NothingFits { explanation: Text }

@@ -158,7 +158,6 @@ pub fn make(candidates: [Candidate], budget: Budget, ranking: [Kind]) -> List<Se
     limit: candidates[at].limit(sizes[at], limits[at]),
   })
 
-  prove chosen.map(settings => settings.filter) == filters
   proof budgets.smaller_dumps_fit(budget, limits, chosen.map(settings => settings.limit))
   proof budgets.smaller_dumps_fit(budget, limits, padded_limits(candidates, chosen))
   chosen
@@ -183,7 +182,6 @@ fn choose_filters(
   var sizes = candidates.map(candidate => candidate.smallest_dump())
   for place, kind in ranking {
     invariant is_workable(candidates, filters, sizes)
-    invariant is_settled_until(candidates, budget, ranking, filters, place, 0)
 
     for at, candidate in candidates {
       invariant is_workable(candidates, filters, sizes)
@@ -191,10 +189,7 @@ fn choose_filters(
 
       // A kind that the process lacks has no share of the budget. If it were switched on and mapped
       // later, it would push the stack past the size limit.
-      if not candidate.estimates.leaves_out(filters[at], kind) {
-        proof passing_settles(candidates, budget, ranking, filters, place, at)
-        continue
-      }
+      if not candidate.estimates.leaves_out(filters[at], kind) { continue }
 
       richer = filters[at].adding(kind)
       size = candidate.estimates.under(richer)
@@ -207,8 +202,6 @@ fn choose_filters(
         proof refusing_settles(candidates, budget, ranking, filters, place, at)
       }
     }
-
-    proof next_kind(candidates, budget, ranking, filters, place)
   }
 
   (filters, sizes)

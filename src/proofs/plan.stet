@@ -26,33 +26,6 @@ spec fn is_settled_until(
     }
 }
 
-proof fn next_kind(
-  candidates: [Candidate],
-  budget: Budget,
-  ranking: [Kind],
-  filters: [Filter],
-  place: Int,
-) {
-  require is_settled_until(candidates, budget, ranking, filters, place, candidates.size)
-  claim is_settled_until(candidates, budget, ranking, filters, place + 1, 0)
-}
-
-proof fn passing_settles(
-  candidates: [Candidate],
-  budget: Budget,
-  ranking: [Kind],
-  filters: [Filter],
-  place: Int,
-  at: Int,
-) {
-  require 0 <= place < ranking.size and 0 <= at < candidates.size
-  require is_settled_until(candidates, budget, ranking, filters, place, at)
-  require not candidates[at].estimates.leaves_out(filters[at], ranking[place])
-  claim is_settled_until(candidates, budget, ranking, filters, place, at + 1)
-
-  prove is_settled(candidates, budget, ranking, filters, place, at)
-}
-
 proof fn adding_settles(
   candidates: [Candidate],
   budget: Budget,
@@ -67,38 +40,11 @@ proof fn adding_settles(
   spec richer = filters.with_item_at(at, filters[at].adding(ranking[place]))
   claim is_settled_until(candidates, budget, ranking, richer, place, at + 1)
 
-  prove is_settled(candidates, budget, ranking, richer, place, at)
-  prove every owner, kept in filters { richer[owner].has_all(kept) }
   prove every higher in 0..ranking.size {
     every owner in 0..candidates.size {
       if is_settled(candidates, budget, ranking, filters, higher, owner) {
         is_settled(candidates, budget, ranking, richer, higher, owner)
       }
-    }
-  } by {
-    stays_settled(candidates, budget, ranking, filters, richer, higher, owner)
-  }
-}
-
-proof fn stays_settled(
-  candidates: [Candidate],
-  budget: Budget,
-  ranking: [Kind],
-  filters: [Filter],
-  richer: [Filter],
-  place: Int,
-  at: Int,
-) {
-  require 0 <= place < ranking.size and 0 <= at < candidates.size
-  require filters.size == candidates.size and richer.size == candidates.size
-  require every owner, kept in filters { richer[owner].has_all(kept) }
-  require is_settled(candidates, budget, ranking, filters, place, at)
-  claim is_settled(candidates, budget, ranking, richer, place, at)
-
-  prove richer[at].has_all(filters[at])
-  prove every other: [Filter] {
-    if keeps_what_comes_first(other, richer, ranking, place, at) {
-      keeps_what_comes_first(other, filters, ranking, place, at)
     }
   }
 }
@@ -130,6 +76,7 @@ proof fn refusing_settles(
     fewer_kinds_fit(candidates, budget, richer, other)
   }
 
+  // Any filters that would unsettle this turn have all that the refused ones had.
   prove is_settled(candidates, budget, ranking, filters, place, at)
 }
 
@@ -138,10 +85,6 @@ proof fn fewer_kinds_fit(candidates: [Candidate], budget: Budget, fewer: [Filter
   require every candidate in candidates { candidate.estimates.is_monotonic() }
   require every owner, kept in fewer { more[owner].has_all(kept) }
   claim if all_fit(candidates, budget, more) { all_fit(candidates, budget, fewer) }
-
-  prove every at, candidate in candidates {
-    candidate.estimates.under(fewer[at]) <= candidate.estimates.under(more[at])
-  }
 
   budgets.larger_dumps_need_more(
     dump_sizes(candidates, fewer),
