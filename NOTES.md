@@ -35,4 +35,5 @@
 - A process that's listed twice counts once. A thread's ID, a zombie and a kernel thread are refused.
 - If `--crashes` is more than the number of processes, all of them are taken to crash, with a warning.
 - A process that's gone before it's measured stops the run. One that exits after that is passed over, with a warning.
+- If one of a process's two settings can't be put back, its other one may stay as planned too, since the old filter under the new limit, or the reverse, could fill the disk or cut a dump short. The process is named.
 - Runs of `apply` take turns, and ignore SIGINT, SIGTERM and SIGHUP while they change settings. The budget holds once the last process is set.

@@ -15,7 +15,7 @@ These examples use your shell as the process. For a server, pass something like 
     tmp/corefit plan --budget 2G --crashes 1 --rank elf-headers,shared-anon $$
     tmp/corefit apply --budget 2G --headroom 64M --disk . $$
 
-`plan` prints its choices, and `apply` sets them too. Every process keeps its stacks and heap. Then each kind in `--rank` is added to each process where it still fits, and the rest of the budget is shared out in the size limits. `--disk` lowers the budget to a folder's free space.
+`plan` prints its choices, and `apply` sets them too. Every process keeps its stacks and heap. Then each kind in `--rank` is added to each process where it still fits, and the rest of the budget is shared out in the size limits, in whole pages. `--disk` lowers the budget to a folder's free space.
 
 **A process that outgrows its limit gets a dump that's cut short, and its stack comes last.** So set aside room for each to grow with `--headroom`, and apply again when the workers change. A new child inherits its parent's settings, but isn't counted in the budget.
 
@@ -42,26 +42,44 @@ Most of the classes that `regions` prints are named for their kind. These are th
 
 ## What's proved
 
-For any estimates, budget and ranking that the planner is given:
-- Whichever processes crash, up to the stated number, their planned limits add up to no more than the budget.
-- Every planned filter keeps private anonymous memory, and every planned limit is at least the estimate under that filter.
-- No planned filter has any other kind that wasn't ranked.
-- The planner refuses exactly when the largest dumps of only private anonymous memory are over the budget, or one is over the most that its process may write.
+The proofs start from the parsed options and from what was read in `/proc`. They end at the requests to set a filter or a limit, and at the values that are printed.
 
-Also:
-- Settings are changed only by the step that applies a plan, which never runs in a dry run or after a refusal.
+**The plan**
+- It's made for each listed process, once, with its measured estimates plus `--headroom`, and for your `--crashes`, `--rank` and `--budget`, or the free space in `--disk` if that's less.
+- Whichever processes crash, up to the stated number, their planned limits add up to no more than that budget. They still do when each is rounded up to a whole page, as the kernel may pad a dump, apart from a process whose estimate with headroom isn't whole pages.
+- Every planned filter keeps private anonymous memory, and has no other kind that wasn't ranked. Every planned limit is at least the estimate under that filter plus the headroom.
+- A ranked kind is left out of a process only if it wouldn't fit even with all that's ranked lower given up, in every process. Processes that are listed earlier keep their claim to the same kind.
+- The planner refuses exactly when the largest dumps of only private anonymous memory are over the budget, or one is over the most that its process may write. It gives the total that those dumps need, and the exit code is 1.
+
+**The estimates**
+- Under each filter, the estimate is an allowance for headers and notes, plus every region whose class that filter dumps, plus the first pages that elf-headers keeps. The reserved total is the sum of all reserved regions. Keeping more kinds never lowers an estimate.
 - Private memory that's writable, or that the map shows to hold written pages, is classed as dumped under any filter with private-anon, apart from hugetlb, DAX, device and `MADV_DONTDUMP` regions.
+
+**The dump,** if the kernel follows the rule in src/dump_rule.stet, which also says what's assumed of the facts that `/proc` hides
+- Its memory takes no more disk than the estimate has for it, and is no longer than that plus the reserved total.
+- A kind counts as left out whenever switching it on would put more in the dump.
+- If both shared kinds are ranked, in either order, and both fit beside what the plan keeps of the kinds ahead of them, every shared region is dumped whole, with the same four exceptions.
+
+**Applying it**
+- Settings are changed only by `apply`, to carry out that plan on those processes, and never after a refusal. A process is only ever asked to take its own planned settings, or its old ones.
+- If the changes succeed, each process's planned settings were read back after its last change, unless it had exited.
+- If one fails, corefit tries to restore every process that it had tried to change, including that one, and the exit code is 3. Each has its old settings read back, or has exited, or is on the list of those that couldn't be restored.
 
 ## What's only tested
 
-- **Reading `/proc`, and the estimates.** The scripts in test/ crash real processes on x86-64, after many ways of mapping, writing, discarding and protecting a region. They check that a dump takes no more disk than its estimate, and is no longer than that plus the reserved space. DAX, and the warnings other than that of holes, are tested only on made-up input.
-- **Following the ranking,** which is compared with an exhaustive search. That ranked memory reaches the dump, and that LEAVES OUT names the rest, is tested against a model of the kernel, and on real dumps for a deleted file.
-- **Setting what was planned, and undoing it,** with a failure at each change, and on real processes. Each process's settings are also read back on every run.
-- **The options, and all that's printed,** including the shortfall's amount.
+- **That the kernel follows that rule, and that the allowance for headers and notes is enough.** The scripts in test/ crash real processes on x86-64, after many ways of mapping, writing, discarding and protecting a region. They check that a dump takes no more disk than its estimate, and is no longer than that plus the reserved space, and that the data in dumps that outgrow their limits fits the budget.
+- **That KEEPS and LEAVES OUT describe the real dump.** A script applies each choice of kinds apart from DAX, with room to spare and with none, and looks for 15 regions at their addresses. The two hugetlb regions have no pages, so only their place in the dump is checked.
+- **Reading `/proc`,** including each process's own limits, and recognizing the kernel's own mappings and DAX. DAX, and the warnings other than that of holes, are tested only on made-up input.
+- **That the ranking adds no kind that a process lacks,** by an exhaustive search over all nine kinds, on up to six workers.
+- **The commands that change a setting, their order, and that they succeed.** They're tested with one failure or several, with two runs at once, with Ctrl-C, and on real processes.
+- **Parsing the options, and all that's printed,** including the shortfall's amount and the warning of holes.
+
+The scripts that need `cc`, or whole dumps in a process's working folder, are skipped on a machine without them.
 
 ## What it can't see
 
 - Reserved space that was once written, and then discarded, looks like any other, but the kernel dumps all of it as holes. That's why the reserved total is only an upper limit. If the process has a limit on the size of any file, holes do count toward it, and can cut the dump short.
 - A debugger can write to a read-only private file. If the process then discards those pages, the map shows no sign of it, and the region is dumped under private-anon without being counted.
+- The blocks that a file system uses to keep track of a dump aren't counted. A dump that's cut short and has many holes can be over its limit by that much, which was 0.3% in a trial on ext4.
 - DAX that's switched on file by file is counted as an ordinary file. Mounts with `dax=always`, and `/dev/dax`, are recognized.
 - Each thread is allowed 12 KiB for its registers, which is enough on x86-64. Very wide vector registers elsewhere may need `--headroom`.
