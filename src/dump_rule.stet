@@ -160,6 +160,7 @@ pub proof fn shared_cache_is_dumped(
   require 0 <= place < ranking.size
     and 0 <= at < candidates.size
     and filters.size == candidates.size
+  require candidates.size <= plan.longest_list
   require plan.follows_ranking(candidates, budget, ranking, filters)
   require ranking[..place + 1].has(:shared_anon) and ranking[..place + 1].has(:shared_file)
   require plan.keeps_what_comes_first(other, filters, ranking, place, at)

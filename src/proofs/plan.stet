@@ -2,6 +2,9 @@
 // and later turns only add kinds, which can't make room for one that was refused.
 part of plan
 
+// The most that a list can hold. A lemma that sorts sizes is far quicker to prove if it says so.
+pub const longest_list = 1 << 48
+
 // The turns before this one are settled, and the filters have nothing from a later one.
 spec fn is_settled_until(
   candidates: [Candidate],
@@ -57,7 +60,7 @@ proof fn refusing_settles(
   place: Int,
   at: Int,
 ) {
-  require 0 <= place < ranking.size and 0 <= at < candidates.size
+  require 0 <= place < ranking.size and 0 <= at < candidates.size <= longest_list
   require every candidate in candidates { candidate.estimates.is_monotonic() }
   require is_settled_until(candidates, budget, ranking, filters, place, at)
 
@@ -81,7 +84,7 @@ proof fn refusing_settles(
 }
 
 proof fn fewer_kinds_fit(candidates: [Candidate], budget: Budget, fewer: [Filter], more: [Filter]) {
-  require fewer.size == candidates.size and more.size == candidates.size
+  require fewer.size == candidates.size and more.size == candidates.size <= longest_list
   require every candidate in candidates { candidate.estimates.is_monotonic() }
   require every owner, kept in fewer { more[owner].has_all(kept) }
   claim if all_fit(candidates, budget, more) { all_fit(candidates, budget, fewer) }
