@@ -1,0 +1,53 @@
+#!/usr/bin/env python3
+"""Kills real workers at drawn moments, since /proc shows an exit in several ways.
+
+Whenever one goes, `apply` has to set the rest, and `estimate` has to succeed or say that it's gone.
+"""
+import os
+import random
+import resource
+import subprocess
+import time
+from workers import MIB
+
+
+def start_corefit(*arguments):
+    command = [os.environ["PROGRAM"], *map(str, arguments)]
+    return subprocess.Popen(command, stdout=subprocess.DEVNULL, stderr=subprocess.PIPE, text=True)
+
+
+def start_worker():
+    return subprocess.Popen(["cat"], stdin=subprocess.PIPE)
+
+
+def is_set(worker):
+    return resource.prlimit(worker.pid, resource.RLIMIT_CORE)[0] == 64 * MIB
+
+
+def kill_within(seconds, worker):
+    time.sleep(random.uniform(0, seconds))
+    worker.kill()
+    worker.communicate()
+
+
+for _ in range(20):
+    first, *others, last = workers = [start_worker() for _ in range(100)]
+    run = start_corefit("apply", "--budget", "64M", *(worker.pid for worker in workers))
+
+    # Once the first is set, all of them have been measured.
+    while run.poll() is None and not is_set(first):
+        time.sleep(0.001)
+    for worker in others:
+        kill_within(0.001, worker)
+    _, errors = run.communicate()
+    assert run.returncode == 0 and is_set(first) and is_set(last), errors
+    kill_within(0, first)
+    kill_within(0, last)
+
+for _ in range(500):
+    worker = start_worker()
+    run = start_corefit("estimate", worker.pid)
+    kill_within(0.004, worker)
+    _, errors = run.communicate()
+    gone = f"corefit: process {worker.pid} isn't running, or has no memory of its own\n"
+    assert (run.returncode, errors) in [(0, ""), (2, gone)], errors
