@@ -35,11 +35,23 @@ pub fn ReadError.message(self) -> Text {
 // The names of files and processes needn't be UTF-8.
 fn read_file(pid: Pid, name: Str) -> Text {
   contents = io.read("/proc/{pid}/{name}") catch e {
-    fail if e.reason is :missing and name == "stat" {
-      ReadError.not_running(pid)
-    } else {
-      ReadError.unreadable(e)
-    }
+    fail_if_gone(pid)
+    fail ReadError.unreadable(e)
+  }
+
+  if contents.is_empty() { fail_if_gone(pid) }
+  contents.utf8_lossy()
+}
+
+// A process's files turn unreadable, empty or odd as it exits, so this comes before blaming one.
+fn fail_if_gone(pid: Pid) { _ = read_start_time(pid) }
+
+fn read_stat(pid: Pid) -> Text {
+  file: Path = "/proc/{pid}/stat"
+
+  // If the process is reaped while the file is open, only a second try finds it missing.
+  contents = (io.read(file) catch io.Error { reason: :other, .. } { io.read(file) }) catch e {
+    fail if e.reason is :missing { ReadError.not_running(pid) } else { ReadError.unreadable(e) }
   }
 
   contents.utf8_lossy()
@@ -47,7 +59,7 @@ fn read_file(pid: Pid, name: Str) -> Text {
 
 // A process ID can be reused, and the start time tells its owners apart.
 fn read_start_time(pid: Pid) -> u64 {
-  stat = read_file(pid, "stat")
+  stat = read_stat(pid)
   (start_time, mapped_bytes) = parse_stat(stat) else fail ReadError.malformed(pid, "stat")
 
   // Kernel threads, zombies and processes that are exiting have nothing mapped.
@@ -85,6 +97,7 @@ fn parse_status(status: Str) -> Status? {
 // The kernel gives root the files of a process that isn't dumpable, as after it changes its user.
 fn is_undumpable(pid: Pid, status: Status) -> Bool {
   found = file_details.metadata("/proc/{pid}/status", follow: false) catch e {
+    fail_if_gone(pid)
     fail ReadError.unreadable(e)
   }
 
@@ -94,7 +107,11 @@ fn is_undumpable(pid: Pid, status: Status) -> Bool {
 
 pub fn inspect(pid: Pid) -> Snapshot {
   start_time = read_start_time(pid)
-  status = parse_status(read_file(pid, "status")) else fail ReadError.malformed(pid, "status")
+  status = parse_status(read_file(pid, "status")) else {
+    fail_if_gone(pid)
+    fail ReadError.malformed(pid, "status")
+  }
+
   if status.leader != pid { fail ReadError.is_thread(pid, status.leader) }
 
   dax_devices = classes.dax_devices(read_file(pid, "mountinfo"))
