@@ -127,11 +127,19 @@ class Mapper(Process):
         assert self.process.stdout.readline() == b"ready\n"
 
 
+class Threaded(Process):
+    """A small process whose oldest threads have exited, the main thread first. See threads.c."""
+
+    def __init__(self, exited, running):
+        super().__init__(build("threads"), exited, running)
+
+
 @functools.cache
 def build(name):
     if not shutil.which("cc"):
         skip("this machine has no C compiler")
-    subprocess.run(["cc", "-o", name, pathlib.Path(__file__).with_name(f"{name}.c")], check=True)
+    source = pathlib.Path(__file__).with_name(f"{name}.c")
+    subprocess.run(["cc", "-pthread", "-o", name, source], check=True)
     return os.path.abspath(name)
 
 
