@@ -1,10 +1,26 @@
 #!/usr/bin/env python3
-"""A process goes on running, and can leave a dump, after its main thread has exited."""
+"""A process goes on running, and can leave a dump, as long as any of its threads does."""
+import itertools
+import os
+import pathlib
+import resource
 from workers import MIB, Threaded, corefit, skip_unless_dumps_are_local
 
 skip_unless_dumps_are_local()
 
-server = Threaded(exited=1, running=1)
-corefit("apply", "--budget", "10M", server.pid)
-server.crash()
-assert len(server.take_dump()) <= 10 * MIB
+for exited, running in itertools.product((0, 1, 3), (1, 20)):
+    server = Threaded(exited, running)
+    assert "[stack]" in corefit("regions", server.pid).stdout
+    estimate = server.estimate(0x01)
+    assert "dumpable" not in corefit("apply", "--budget", estimate, server.pid).stderr
+
+    youngest = os.listdir(f"/proc/{server.pid}/task")[-1]
+    assert pathlib.Path(f"/proc/{youngest}/coredump_filter").read_text() == "00000001\n"
+    assert resource.prlimit(server.pid, resource.RLIMIT_CORE)[0] == estimate
+    server.crash()
+    assert estimate - MIB - running * (12 << 10) <= len(server.take_dump()) <= estimate
+
+zombie = Threaded(exited=1, running=20)
+zombie.process.kill()
+os.waitid(os.P_PID, zombie.pid, os.WEXITED | os.WNOWAIT)
+assert "isn't running" in corefit("estimate", zombie.pid, exit_code=2).stderr

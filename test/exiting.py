@@ -8,7 +8,7 @@ import random
 import resource
 import subprocess
 import time
-from workers import MIB
+from workers import MIB, Threaded
 
 
 def start_corefit(*arguments):
@@ -17,7 +17,8 @@ def start_corefit(*arguments):
 
 
 def start_worker():
-    return subprocess.Popen(["cat"], stdin=subprocess.PIPE)
+    """Its threads go one by one, and its main thread may have gone already."""
+    return Threaded(exited=random.choice((0, 1)), running=random.choice((1, 10))).process
 
 
 def is_set(worker):
