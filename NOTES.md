@@ -32,7 +32,7 @@
 - A small process's limit is raised to that of the smallest dump in the worst case, which costs no budget.
 - A limit is rounded down to whole pages, since the kernel doesn't count the padding after a dump's headers toward it. It's never rounded below the estimate with its headroom.
 - A process's limit on the size of any file caps its dump, as its hard core limit does. If its stacks and heap are over either, nothing fits.
-- A process that's listed twice counts once. A thread's ID, a zombie and a kernel thread are refused.
+- A process that's listed twice counts once. A thread's ID, a zombie and a kernel thread are refused. A process is running for as long as any of its threads is, even if its main thread has exited.
 - If `--crashes` is more than the number of processes, all of them are taken to crash, with a warning.
 - A process that's gone before it's measured stops the run. One that exits after that is passed over, with a warning.
 - If one of a process's two settings can't be put back, its other one may stay as planned too, since the old filter under the new limit, or the reverse, could fill the disk or cut a dump short. The process is named.

@@ -7,7 +7,8 @@ import ./process { Pid }
 pub data Refused { reason: Text }
 
 pub fn set_filter(pid: Pid, wanted: Filter) {
-  file: Path = "/proc/{pid}/coredump_filter"
+  thread = process.live_thread(pid) catch e { fail Refused { reason: e.message() } }
+  file: Path = "/proc/{thread}/coredump_filter"
   run_tool("tee -- {any_argument(file)}", input: wanted.hex())
 }
 

@@ -60,6 +60,7 @@ pub fn Measured.candidate(self) -> Candidate {
 pub fn Measured.has_exited(self) -> Bool {
   claim result == (process.confirm_running(@pid, @start_time) failed :not_running(_))
 
+  process.wait_for_dying_threads(@pid)
   process.confirm_running(@pid, @start_time) catch e { return e is :not_running(_) }
   false
 }

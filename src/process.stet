@@ -1,6 +1,7 @@
 // Reads what /proc says about a running process.
 import file_details
 import io
+import tasks
 import ./classes
 import ./filter { Filter, filter_count }
 import ./smaps { Device, Region }
@@ -32,21 +33,35 @@ pub fn ReadError.message(self) -> Text {
   }
 }
 
-// The names of files and processes needn't be UTF-8.
+// A thread's files turn unreadable or empty when it exits, so then we ask one that's left. The
+// names of files and processes needn't be UTF-8.
 fn read_file(pid: Pid, name: Str) -> Text {
-  contents = io.read("/proc/{pid}/{name}") catch e {
-    fail_if_gone(pid)
-    fail ReadError.unreadable(e)
-  }
+  var thread = pid
+  loop {
+    asked = thread
+    contents = io.read("/proc/{asked}/{name}") catch e {
+      thread = live_thread(pid)
+      if thread == asked { fail ReadError.unreadable(e) }
+      continue
+    }
 
-  if contents.is_empty() { fail_if_gone(pid) }
-  contents.utf8_lossy()
+    if contents.is_empty() { thread = live_thread(pid) }
+    if thread == asked { return contents.utf8_lossy() }
+  }
 }
 
-// A process's files turn unreadable, empty or odd as it exits, so this comes before blaming one.
-fn fail_if_gone(pid: Pid) { _ = read_start_time(pid) }
+// Kernel threads, zombies and threads that are exiting have no memory.
+data Stat { start_time: u64, has_memory: Bool }
 
-fn read_stat(pid: Pid) -> Text {
+// Reads fields 22 and 23. Field 2 is the name in parentheses, and may hold any characters.
+fn parse_stat(stat: Str) -> Stat? {
+  (_, some(from_third)) = stat.cut_last(')') else return none
+  start_time = try from_third.words().get(22 - 3)
+  mapped_bytes = try from_third.words().get(23 - 3)
+  Stat { start_time: try start_time.to_u64(), has_memory: (try mapped_bytes.to_u64()) > 0 }
+}
+
+fn read_stat(pid: Pid) -> Stat {
   file: Path = "/proc/{pid}/stat"
 
   // If the process is reaped while the file is open, only a second try finds it missing.
@@ -54,29 +69,50 @@ fn read_stat(pid: Pid) -> Text {
     fail if e.reason is :missing { ReadError.not_running(pid) } else { ReadError.unreadable(e) }
   }
 
-  contents.utf8_lossy()
+  parse_stat(contents.utf8_lossy()) else fail ReadError.malformed(pid, "stat")
 }
+
+// Returns a thread under which /proc shows the process's memory and filter. That's the main thread,
+// unless it has exited and left others running.
+pub fn live_thread(pid: Pid) -> Pid {
+  if read_stat(pid).has_memory { return pid }
+  names = io.list_names("/proc/{pid}/task") catch e {
+    _ = read_stat(pid)  // It may have been reaped meanwhile.
+    fail if e.reason is :missing { ReadError.not_running(pid) } else { ReadError.unreadable(e) }
+  }
+
+  for name in names {
+    id = name.to_int() else fail ReadError.malformed(pid, "task")
+    thread = Pid.of(id) else fail ReadError.malformed(pid, "task")
+    stat = read_stat(thread) catch :not_running(_) { continue }
+    if stat.has_memory { return thread }
+  }
+
+  fail ReadError.not_running(pid)
+}
+
+// A process that's ending loses its threads one by one, and the last can look just like threads
+// that will run on. So if the main thread is gone, this gives the others up to two seconds to
+// follow.
+pub fn wait_for_dying_threads(pid: Pid) {
+  for _ in 0..200 {
+    thread = live_thread(pid) catch _ { return }
+    if thread == pid or tasks.sleep(10ms) is not :woke { return }
+  }
+}
+
+// A process's files turn unreadable or odd as it exits, so this comes before blaming one.
+fn fail_if_gone(pid: Pid) { _ = live_thread(pid) }
 
 // A process ID can be reused, and the start time tells its owners apart.
 fn read_start_time(pid: Pid) -> u64 {
   stat = read_stat(pid)
-  (start_time, mapped_bytes) = parse_stat(stat) else fail ReadError.malformed(pid, "stat")
-
-  // Kernel threads, zombies and processes that are exiting have nothing mapped.
-  if mapped_bytes == 0 { fail ReadError.not_running(pid) }
-  start_time
+  if not stat.has_memory { fail_if_gone(pid) }
+  stat.start_time
 }
 
 pub fn confirm_running(pid: Pid, start_time: u64) {
   if read_start_time(pid) != start_time { fail ReadError.not_running(pid) }
-}
-
-// Returns fields 22 and 23. Field 2 is the name in parentheses, and may hold any characters.
-fn parse_stat(stat: Str) -> (u64, u64)? {
-  (_, some(from_third)) = stat.cut_last(')') else return none
-  start_time = try from_third.words().get(22 - 3)
-  mapped_bytes = try from_third.words().get(23 - 3)
-  (try start_time.to_u64(), try mapped_bytes.to_u64())
 }
 
 data Status { name: Text, leader: Pid, threads: u32, effective_user: Int }
@@ -96,7 +132,8 @@ fn parse_status(status: Str) -> Status? {
 
 // The kernel gives root the files of a process that isn't dumpable, as after it changes its user.
 fn is_undumpable(pid: Pid, status: Status) -> Bool {
-  found = file_details.metadata("/proc/{pid}/status", follow: false) catch e {
+  thread = live_thread(pid)
+  found = file_details.metadata("/proc/{thread}/status", follow: false) catch e {
     fail_if_gone(pid)
     fail ReadError.unreadable(e)
   }
