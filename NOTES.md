@@ -1,6 +1,7 @@
 # Notes
 
 ## Open questions
+- **Should ranking a shared kind switch on `private-file` for a cache that was opened read-only?** The kernel dumps such a cache only as private-file. So "my ranked cache is in the dump" and "a kind that I didn't rank stays off" can't both hold for it. We keep the second, and warn. Switching it on would bring all of that process's code along, at the cache's rank.
 - **Should a read-only private mapping of a file with `MAP_NORESERVE` count in every estimate?** If it was once written and then discarded, the kernel dumps the file's contents, not holes, and the map doesn't show that. We class it as written-file to keep rule 5, though the classes were otherwise to stay as they are. The cost is that a server with a vast mapping of this sort, which it never wrote to, is reported not to fit.
 - **Should a limit on the size of any file be held against reserved space?** Holes count toward that limit, so reserved space that the kernel dumps can cut the dump short. We compare the limit with the estimate alone, since counting reserved space would refuse servers that fit. So rule 5's whole dump isn't assured for a process that has both.
 - **Should the budget set anything aside for a dump that's cut short?** A process that outgrows its limit can go over it in two small ways, which we don't count, since that would refuse servers that fit. A file system takes blocks to keep track of a dump's holes, which came to 0.3% on ext4 for a heap with every other page untouched. And if `--headroom` isn't a whole number of pages, and the budget has no page to spare, the limit isn't either, and the dump can take the rest of that page. So rule 1 isn't exact there.
@@ -13,7 +14,7 @@
 4. Memory that I ranked higher is never left out for memory that I ranked lower, or didn't rank.
 5. If a process crashes with the memory map that was measured, its dump is whole, takes no more disk than predicted, and is no longer than the prediction plus the reserved space that I was told of.
 6. If a setting can't be changed, the earlier changes are put back, and I'm told of any that couldn't be.
-7. If I rank both shared kinds and both fit, my shared cache is in the dump, whichever I named first.
+7. If I rank both shared kinds and both fit, my shared cache is in the dump, whichever I named first. If it's left out because it was opened read-only, I'm warned.
 
 ## Other rules
 - The budget is disk space, on a disk that keeps holes. An estimate still counts the whole length of each region that it includes, touched or not. So a process with a vast untouched writable mapping, as under AddressSanitizer, is reported not to fit.
@@ -29,6 +30,7 @@
 - A region of class unlinked-file is memory of both shared-anon and shared-file. Its size counts once.
 - `estimate` ends a process's table with its total of reserved space, if it has any. `--all-filters` doesn't.
 - The warning of holes adds each process's reserved total to its DUMP, headroom included, and takes the worst case of those sums. It's given once, if that's more than the budget after `--disk`. A refusal never has it.
+- The warning of read-only shared memory is given once, and names the largest such region. With shared-file ranked, that may be just a small file of the C library's, such as gconv-modules.cache.
 - A small process's limit is raised to that of the smallest dump in the worst case, which costs no budget.
 - A limit is rounded down to whole pages, since the kernel doesn't count the padding after a dump's headers toward it. It's never rounded below the estimate with its headroom.
 - A process's limit on the size of any file caps its dump, as its hard core limit does. If its stacks and heap are over either, nothing fits.

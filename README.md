@@ -40,6 +40,8 @@ Most of the classes that `regions` prints are named for their kind. These are th
 
 **To be sure of a shared cache whose file was deleted, rank both `shared-anon` and `shared-file`.** The kernel dumps it as shared-file if the file has another name, and as shared-anon if it hasn't, and the memory map doesn't show which. Its size counts once, and LEAVES OUT names whichever of the two is off.
 
+**To keep shared memory that a process opened read-only, rank `private-file`.** The kernel dumps it as private, whether it's a file that was opened with `O_RDONLY` or a segment that was attached with `SHM_RDONLY`. For hugetlb or DAX, rank `private-huge` or `private-dax`. `plan` and `apply` warn if such memory is left out though its shared kind is ranked.
+
 ## What's proved
 
 The proofs start from the parsed options and from what was read in `/proc`. They end at the requests to set a filter or a limit, and at the values that are printed.
@@ -58,7 +60,7 @@ The proofs start from the parsed options and from what was read in `/proc`. They
 **The dump,** if the kernel follows the rule in src/dump_rule.stet, which also says what's assumed of the facts that `/proc` hides
 - Its memory takes no more disk than the estimate has for it, and is no longer than that plus the reserved total.
 - A kind counts as left out whenever switching it on would put more in the dump.
-- If both shared kinds are ranked, in either order, and both fit beside what the plan keeps of the kinds ahead of them, every shared region is dumped whole, with the same four exceptions.
+- If both shared kinds are ranked, in either order, and both fit beside what the plan keeps of the kinds ahead of them, every shared region that was opened for writing is dumped whole, apart from hugetlb, DAX, device and `MADV_DONTDUMP` regions.
 
 **Applying it**
 - Settings are changed only by `apply`, to carry out that plan on those processes, and never after a refusal. A process is only ever asked to take its own planned settings, or its old ones.

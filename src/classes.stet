@@ -2,7 +2,7 @@
 // fs/coredump.c. Where /proc hides something that the kernel goes by, it assumes the dump that
 // takes more disk.
 import ./filter { Filter, Kind }
-import ./smaps { Device, Region }
+import ./smaps { Device, Flags, Region }
 
 pub table Class | label: Str {
   kernel        | "kernel"
@@ -85,6 +85,20 @@ pub fn is_memory_of(region: Region, class: Class, kind: Kind) -> Bool {
   if class is :kernel { return false }
   if class is :written_file and region.has_private_pages { return kind is :private_anon }
   class.is_dumped(Filter { bits: kind.bit }) or (kind is :elf_headers and has_header(region, class))
+}
+
+// Shared memory that was opened read-only. The kernel dumps it as private memory, of `class`,
+// though a user would rank it as `meant`.
+pub data ReadOnlyShare { size: Size, class: Class, meant: Class }
+
+pub fn read_only_share(region: Region, dax_devices: [Device]) -> ReadOnlyShare? {
+  if region.flags.is_shared or not region.flags.may_share { return none }
+  as_shared = Region { ..region, flags: Flags { ..region.flags, is_shared: true } }
+  ReadOnlyShare {
+    size: region.size,
+    class: classify(region, dax_devices),
+    meant: classify(as_shared, dax_devices),
+  }
 }
 
 // One write puts all of a private region in the dump, even if that page is later discarded.

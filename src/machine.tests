@@ -58,6 +58,13 @@ pub fn reserve(pid: Int, size: Int) {
   write_file("/proc/{pid}/smaps", map + region(1 << 44, size, "00:00 0", "mr mw me nr"))
 }
 
+// Gives a process a System V segment that it attached read-only.
+pub fn attach_read_only(pid: Int, size: Int, flags: Str = "") {
+  map = read_file("/proc/{pid}/smaps") else panic("no such process")
+  segment = region(1 << 45, size, "00:01 0 /SYSV00000000 (deleted)", "rd mr me ms {flags}")
+  write_file("/proc/{pid}/smaps", map + segment)
+}
+
 // A process's filter and soft limit, as in "00000033 0".
 pub fn settings_of(pid: Int) -> Text {
   filter = read_file("/proc/{pid}/coredump_filter") else panic("no such process")

@@ -186,7 +186,7 @@ fn fit(pids: [Pid], goal: Goal, is_dry_run: Bool) {
     fail NothingFits { explanation: report.shortfall(processes, budget, shortfall) }
   }
 
-  for warning in warnings.find(processes, budget, chosen) { warn(warning) }
+  for warning in warnings.find(processes, budget, goal.rank.kinds, chosen) { warn(warning) }
 
   if not is_dry_run {
     // Half of the new settings and half of the old ones might not fit any budget.

@@ -446,3 +446,33 @@ test "reserved space doesn't count toward the most that a plan can add up" with 
     expect result.exit_code == 0 and result.stderr == holes_warning("64.1 PiB")
   })
 }
+
+fn read_only_warning(kind: Str, example: Str) -> Text {
+  "corefit: warning: shared memory that was opened read-only is dumped only as {kind}, so some is left out, such as {example}\n"
+}
+
+test "one warning names the largest ranked cache that's left out for being read-only"
+    with scenarios {
+  with_tool(() => {
+    machine.attach_read_only(11, 5 * mib)
+    machine.attach_read_only(12, 500 * mib)
+    machine.attach_read_only(12, 900 * mib, flags: "dd")
+    machine.attach_read_only(13, 8 * mib, flags: "ht")
+    for (options, warning) in [
+      ("--budget 1G", read_only_warning("private-file", "500.0 MiB in process 12")),
+      ("--budget 1G --rank shared-anon,private-file", ""),
+      (
+        "--budget 200M --rank shared-anon,private-file",
+        read_only_warning("private-file", "500.0 MiB in process 12"),
+      ),
+      (
+        "--budget 1G --rank shared-huge",
+        read_only_warning("private-huge", "8.0 MiB in process 13"),
+      ),
+      ("--budget 1G --rank shared-file", ""),
+    ] {
+      result = run_command("plan {options} 11 12 13")
+      expect result.exit_code == 0 and result.stderr == warning
+    }
+  })
+}

@@ -1,4 +1,5 @@
 import printf
+import ./classes { ReadOnlyShare }
 import ./estimate { Estimates }
 import ./plan { Candidate }
 import ./process { Pid, Settings }
@@ -9,6 +10,7 @@ pub data Measured {
   start_time: u64,
   name: Text,
   is_undumpable: Bool,
+  read_only_shares: List<ReadOnlyShare> = [],
   settings: Settings,
   ceiling: u64,
   estimates: Estimates,
@@ -39,6 +41,9 @@ pub fn Measured.of(pid: Pid) -> Measured {
     start_time: snapshot.start_time,
     name: printf.replace_control_chars(snapshot.name),
     is_undumpable: snapshot.is_undumpable,
+    read_only_shares: snapshot.regions.filter_map(
+      region => classes.read_only_share(region, snapshot.dax_devices)
+    ),
     settings: process.read_settings(pid),
     ceiling: process.read_ceiling(pid),
     estimates: Estimates.of(snapshot),

@@ -9,6 +9,7 @@ pub data Flags {
   writable: Bool = false,
   may_write: Bool = false,  // mprotect could make it writable
   is_shared: Bool = false,
+  may_share: Bool = false,   // MAP_SHARED, even if it was opened read-only
   accounted: Bool = false,   // private, and writable now or earlier
   no_reserve: Bool = false,  // MAP_NORESERVE, which is never accounted
   dont_dump: Bool = false,
@@ -63,6 +64,7 @@ fn parse_flags(value: Str) -> Flags {
       "wr" => flags.writable = true
       "mw" => flags.may_write = true
       "sh" => flags.is_shared = true
+      "ms" => flags.may_share = true
       "ac" => flags.accounted = true
       "nr" => flags.no_reserve = true
       "dd" => flags.dont_dump = true

@@ -1,11 +1,17 @@
 // Things that this program doesn't change, and that can keep a good plan from giving good dumps.
 import io
 import ./budget { Budget, Crashes, worst_case }
+import ./filter { Filter, Kind }
 import ./measured { Measured }
 import ./process { Settings }
 import ./report
 
-pub fn find(processes: [Measured], budget: Budget, chosen: [Settings]) -> List<Text> {
+pub fn find(
+  processes: [Measured],
+  budget: Budget,
+  ranking: [Kind],
+  chosen: [Settings],
+) -> List<Text> {
   require chosen.size == processes.size
 
   crashes = budget.crashes
@@ -30,9 +36,28 @@ pub fn find(processes: [Measured], budget: Budget, chosen: [Settings]) -> List<T
     }
   }
 
+  if about_read_only(processes, ranking, chosen) is some(warning) { found.push(warning) }
   if about_holes(processes, budget, chosen) is some(warning) { found.push(warning) }
 
   found
+}
+
+// Workers tend to be alike, so this names only the largest region, in the first process to have it.
+fn about_read_only(processes: [Measured], ranking: [Kind], chosen: [Settings]) -> Text? {
+  ranked = Filter.of_kinds(ranking)
+  var warning: Text? = none, largest = 0
+  for at, measured in processes {
+    for share in measured.read_only_shares {
+      is_missed = share.meant.is_dumped(ranked) and not share.class.is_dumped(chosen[at].filter)
+      if is_missed and share.size > largest {
+        largest = share.size
+        warning = "shared memory that was opened read-only is dumped only as {share.class.label}, "
+          + "so some is left out, such as {report.size(share.size)} in process {measured.pid}"
+      }
+    }
+  }
+
+  warning
 }
 
 // Holes don't count toward a size limit, so the limits don't bound the dumps' lengths.
