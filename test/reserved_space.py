@@ -1,6 +1,7 @@
 #!/usr/bin/env python3
 """Checks what's said of reserved space that the kernel dumps as holes."""
 import mmap
+import resource
 from workers import MAP_NORESERVE, MIB, Mapper, corefit, skip_unless_dumps_are_local
 
 skip_unless_dumps_are_local()
@@ -44,3 +45,8 @@ for budget, crashes, expected in [
 plain = Mapper(4096, mmap.MAP_PRIVATE, ["write"])
 assert "Reserved" not in corefit("estimate", plain.pid).stdout
 assert hole_warnings("plan", "--budget", plain.estimate(0x11), plain.pid) == []
+
+# Holes do count toward a limit on the size of any file.
+capped = start_server()
+resource.prlimit(capped.pid, resource.RLIMIT_FSIZE, (100 * MIB, 100 * MIB))
+assert "cut short" in corefit("apply", "--budget", "4G", capped.pid).stderr
