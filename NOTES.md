@@ -3,7 +3,7 @@
 ## Open questions
 - **Should ranking a shared kind switch on `private-file` for a cache that was opened read-only?** The kernel dumps such a cache only as private-file. So "my ranked cache is in the dump" and "a kind that I didn't rank stays off" can't both hold for it. We keep the second, and warn. Switching it on would bring all of that process's code along, at the cache's rank.
 - **Should a read-only private mapping of a file with `MAP_NORESERVE` count in every estimate?** If it was once written and then discarded, the kernel dumps the file's contents, not holes, and the map doesn't show that. We class it as written-file to keep rule 5, though the classes were otherwise to stay as they are. The cost is that a server with a vast mapping of this sort, which it never wrote to, is reported not to fit.
-- **Should a limit on the size of any file be held against reserved space?** Holes count toward that limit, so reserved space that the kernel dumps can cut the dump short. We compare the limit with the estimate alone, since counting reserved space would refuse servers that fit. So rule 5's whole dump isn't assured for a process that has both.
+- **Should a limit on the size of any file be held against reserved space?** Holes count toward that limit, so reserved space that the kernel dumps can cut the dump short. We warn of that, but plan by the estimate alone, since counting reserved space would refuse servers that fit.
 - **Should the budget set anything aside for a dump that's cut short?** A process that outgrows its limit can go over it in two small ways, which we don't count, since that would refuse servers that fit. A file system takes blocks to keep track of a dump's holes, which came to 0.3% on ext4 for a heap with every other page untouched. And if `--headroom` isn't a whole number of pages, and the budget has no page to spare, the limit isn't either, and the dump can take the rest of that page. So rule 1 isn't exact there.
 - **Is it enough to document a debugger's discarded writes?** They put a read-only private file in the dump and leave no sign in the map, which breaks rule 5. Only counting every private file under private-anon would cover them, so we don't.
 
@@ -12,7 +12,7 @@
 2. My stacks and heap are never dropped to make room, either by a filter or by a size limit below the estimate.
 3. If nothing fits, no setting changes, and I'm told how much is missing. If something fits, I get a plan.
 4. Memory that I ranked higher is never left out for memory that I ranked lower, or didn't rank.
-5. If a process crashes with the memory map that was measured, its dump is whole, takes no more disk than predicted, and is no longer than the prediction plus the reserved space that I was told of.
+5. If a process crashes with the memory map that was measured, its dump is whole, takes no more disk than predicted, and is no longer than the prediction plus the reserved space that I was told of. If its file size limit could cut it short, I'm warned.
 6. If a setting can't be changed, the earlier changes are put back, and I'm told of any that couldn't be.
 7. If I rank both shared kinds and both fit, my shared cache is in the dump, whichever I named first. If it's left out because it was opened read-only, I'm warned.
 

@@ -80,7 +80,7 @@ The scripts that need `cc`, or whole dumps in a process's working folder, are sk
 
 ## What it can't see
 
-- Reserved space that was once written, and then discarded, looks like any other, but the kernel dumps all of it as holes. That's why the reserved total is only an upper limit. If the process has a limit on the size of any file, holes do count toward it, and can cut the dump short.
+- Reserved space that was once written, and then discarded, looks like any other, but the kernel dumps all of it as holes. That's why the reserved total is only an upper limit. If the process has a limit on the size of any file, holes do count toward it, and `plan` and `apply` warn when they could cut the dump short.
 - A debugger can write to a read-only private file. If the process then discards those pages, the map shows no sign of it, and the region is dumped under private-anon without being counted.
 - The blocks that a file system uses to keep track of a dump aren't counted. A dump that's cut short and has many holes can be over its limit by that much, which was 0.3% in a trial on ext4.
 - DAX that's switched on file by file is counted as an ordinary file. Mounts with `dax=always`, and `/dev/dax`, are recognized.

@@ -476,3 +476,18 @@ test "one warning names the largest ranked cache that's left out for being read-
     }
   })
 }
+
+test "warns if reserved space could take a dump past the limit on any file" with scenarios {
+  with_tool(() => {
+    longest = dump_of(11, 0x13) + 200 * mib
+    machine.reserve(11, 200 * mib)
+    machine.write_limits(11, soft: "0", hard: "{120 * mib}", file_size: "{longest}")
+    expect run_command("plan --budget 1G 12 11").stderr == ""
+
+    machine.write_limits(11, soft: "0", file_size: "{longest - 1}")
+    result = run_command("plan --budget 1G 12 11")
+    expect result.exit_code == 0
+    expect result.stderr
+      == "corefit: warning: the dump of process 11 may be cut short, since reserved space could make it 310.0 MiB long, and its file size limit is 310.0 MiB\n"
+  })
+}

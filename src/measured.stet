@@ -1,6 +1,7 @@
 import printf
 import ./classes { ReadOnlyShare }
 import ./estimate { Estimates }
+import ./filter { Filter }
 import ./plan { Candidate }
 import ./process { Pid, Settings }
 
@@ -13,6 +14,7 @@ pub data Measured {
   read_only_shares: List<ReadOnlyShare> = [],
   settings: Settings,
   ceiling: u64,
+  file_size_limit: u64 = process.unlimited,
   estimates: Estimates,
 }
 
@@ -46,6 +48,7 @@ pub fn Measured.of(pid: Pid) -> Measured {
     ),
     settings: process.read_settings(pid),
     ceiling: process.read_ceiling(pid),
+    file_size_limit: process.read_file_size_limit(pid),
     estimates: Estimates.of(snapshot),
   }
 }
@@ -60,6 +63,11 @@ pub spec fn with_headroom(processes: [Measured], measured: [Measured], headroom:
 
 pub fn Measured.candidate(self) -> Candidate {
   Candidate { estimates: @estimates, ceiling: @ceiling }
+}
+
+// How long the dump could be, if all the reserved space were in it as holes.
+pub fn Measured.longest_dump(self, kept: Filter) -> Int {
+  Int(@estimates.under(kept)) + @estimates.reserved
 }
 
 pub fn Measured.has_exited(self) -> Bool {

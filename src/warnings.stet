@@ -28,7 +28,8 @@ pub fn find(
     )
   }
 
-  for measured in processes {
+  for at, measured in processes {
+    if about_file_size(measured, chosen[at].filter) is some(warning) { found.push(warning) }
     if measured.is_undumpable {
       found.push(
         "process {measured.pid} is marked as not dumpable, so it may leave no dump (see fs.suid_dumpable)"
@@ -40,6 +41,15 @@ pub fn find(
   if about_holes(processes, budget, chosen) is some(warning) { found.push(warning) }
 
   found
+}
+
+// The plan keeps the estimate within this limit, but not the reserved space.
+fn about_file_size(measured: Measured, kept: Filter) -> Text? {
+  limit = try Int.of(measured.file_size_limit)
+  longest = measured.longest_dump(kept)
+  if longest <= limit { return none }
+  "the dump of process {measured.pid} may be cut short, since reserved space could make it "
+    + "{report.size(longest)} long, and its file size limit is {report.size(limit)}"
 }
 
 // Workers tend to be alike, so this names only the largest region, in the first process to have it.
@@ -62,11 +72,7 @@ fn about_read_only(processes: [Measured], ranking: [Kind], chosen: [Settings]) -
 
 // Holes don't count toward a size limit, so the limits don't bound the dumps' lengths.
 fn about_holes(processes: [Measured], budget: Budget, chosen: [Settings]) -> Text? {
-  lengths = List.filled_by(processes.size, at => {
-    estimates = processes[at].estimates
-    Int(estimates.under(chosen[at].filter)) + estimates.reserved
-  })
-
+  lengths = List.filled_by(processes.size, at => processes[at].longest_dump(chosen[at].filter))
   longest = worst_case(lengths, budget.crashes)
   if longest <= budget.bytes { return none }
   "the dumps could be {report.size(longest)} long in all, so they may fit only on a disk that keeps holes"
