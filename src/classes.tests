@@ -53,3 +53,8 @@ test "huge pages and persistent memory have bits of their own" {
   expect class_of("103:12", "/dax/pool", "rd wr sh") == :shared_file
   expect class_of("00:05", "/dev/dax0.0", "rd wr sh") == :shared_dax
 }
+
+// For shared memory, `Swap:` counts the pages of the segment itself.
+test "a read-only segment that's partly in swap wasn't written by this process" {
+  expect class_of("00:01", "/SYSV00000000 (deleted)", "rd mr me ms", swapped: 4) == :private_file
+}
