@@ -58,3 +58,10 @@ test "huge pages and persistent memory have bits of their own" {
 test "a read-only segment that's partly in swap wasn't written by this process" {
   expect class_of("00:01", "/SYSV00000000 (deleted)", "rd mr me ms", swapped: 4) == :private_file
 }
+
+test "swapping never changes the class of MAP_SHARED memory, or counts it with the heap" {
+  name = each("/SYSV00000000 (deleted)", "/memfd:x (deleted)", "/dev/shm/x", "/dev/shm/x (deleted)")
+  flags = "ms {each("rd", "", "rd wr mw sh", "rd mw sh")} {each("", "nr", "dd")}"
+  class = class_of("00:01", name, flags, swapped: 4)
+  expect class == class_of("00:01", name, flags) and not class.is_dumped(filter.essential)
+}
