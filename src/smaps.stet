@@ -88,8 +88,9 @@ fn parse_region(heading: Str, details: [Str]) -> Region? {
   (start, end) = try parse_hex_pair(addresses, "-")
   if end <= start { return none }
 
+  flags = parse_flags(try field(details, "VmFlags:"))
   anonymous = try amount(details, "Anonymous:")
-  swapped = try amount(details, "Swap:")
+  swapped = try amount(details, "Swap:")  // For shared memory, these are the shared pages.
 
   // The inode can't tell whether there's a file, since the first System V segment has inode 0.
   (major, minor) = try parse_hex_pair(device, ":")
@@ -100,8 +101,8 @@ fn parse_region(heading: Str, details: [Str]) -> Region? {
     device: if major == 0 and minor == 0 { none } else { Device { major, minor } },
     name: (name else "").trim_start(),
     page_size: try PageSize.of(try amount(details, "KernelPageSize:")),
-    has_private_pages: anonymous > 0 or swapped > 0,
-    flags: parse_flags(try field(details, "VmFlags:")),
+    has_private_pages: anonymous > 0 or (swapped > 0 and not flags.may_share),
+    flags,
   }
 }
 
