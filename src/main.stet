@@ -82,6 +82,15 @@ fn measure(pids: [Pid]) -> List<Measured> {
     }
   }
 
+  // They're in the order that I first listed them, which decides who gets a kind that's scarce.
+  claim if succeeds {
+    every j in 0..result.size {
+      every i in 0..j {
+        (pids.find(result[i].pid) else 0) < (pids.find(result[j].pid) else 0)
+      }
+    }
+  }
+
   claim if succeeds {
     every measured in result {
       any Measured.of(_) returned found { found == measured }

@@ -98,6 +98,16 @@ test "plan keeps the cache where it fits, and shares the spare room" with scenar
   })
 }
 
+test "a cache that fits only once goes to the process that's listed first" with scenarios {
+  (listed, first) = each(("13 11 12", 13), ("12 13 12 11", 12), ("11 13 12 11", 11))
+  with_tool(() => {
+    expect run_command("apply --budget 170M --crashes 3 {listed}").exit_code == 0
+    for pid in 11..=13 {
+      expect machine.numbers_of(pid).0 == if pid == first { 0x13 } else { 0x11 }
+    }
+  })
+}
+
 test "a shortfall gives every cause, to the byte" with scenarios {
   with_tool(() => {
     machine.write_limits(11, soft: "0", hard: "0")
