@@ -4,8 +4,13 @@
 - **Should ranking a shared kind switch on `private-file` for a cache that was opened read-only?** The kernel dumps such a cache only as private-file. So "my ranked cache is in the dump" and "a kind that I didn't rank stays off" can't both hold for it. We keep the second, and warn. Switching it on would bring all of that process's code along, at the cache's rank.
 - **Should a read-only private mapping of a file with `MAP_NORESERVE` count in every estimate?** If it was once written and then discarded, the kernel dumps the file's contents, not holes, and the map doesn't show that. We class it as written-file to keep rule 5, though the classes were otherwise to stay as they are. The cost is that a server with a vast mapping of this sort, which it never wrote to, is reported not to fit.
 - **Should a limit on the size of any file be held against reserved space?** Holes count toward that limit, so reserved space that the kernel dumps can cut the dump short. We warn of that, but plan by the estimate alone, since counting reserved space would refuse servers that fit.
-- **Should the budget set anything aside for a dump that's cut short?** A process that outgrows its limit can go over it in two small ways, which we don't count, since that would refuse servers that fit. A file system takes blocks to keep track of a dump's holes, which came to 0.3% on ext4 for a heap with every other page untouched. And if `--headroom` isn't a whole number of pages, and the budget has no page to spare, the limit isn't either, and the dump can take the rest of that page. So rule 1 isn't exact there.
-- **Is it enough to document a debugger's discarded writes?** They put a read-only private file in the dump and leave no sign in the map, which breaks rule 5. Only counting every private file under private-anon would cover them, so we don't.
+- **Should the budget set anything aside for a dump that's cut short?** A process that outgrows its limit can go over it in three small ways, so rule 1 isn't exact there. We don't count them, since setting room aside would refuse servers that fit.
+  - A file system takes blocks to keep track of a dump's holes. That came to 0.3% on ext4, for a heap with every other page untouched.
+  - If the dump's data comes to exactly the limit and ends in a hole, the kernel still writes its last byte, which takes one more page.
+  - If `--headroom` isn't a whole number of pages, and the budget has no page to spare, the limit isn't either, and the dump can take the rest of that page. Rounding the headroom down to whole pages would close this one and refuse nobody, but a limit could then be under the estimate plus the headroom as given.
+- **Is it enough to document a debugger's discarded writes?** They put a read-only private file in the dump and leave no sign in the map, so the dump can be cut short, which breaks rule 5. Only counting every private file under private-anon would cover them, so we don't.
+- **Do you list processes that share one address space?** A `vfork` or `CLONE_VM` child has the same filter as its parent, and `/proc` doesn't show that. If the plan gives the two different filters, both get the one that's set last, and KEEPS is wrong for the other. We only document it. Reading every filter again at the end could turn it into a failed change.
+- **Should an option that's given twice be refused?** The last one counts, as in most tools, so `--rank shared-anon --rank shared-file` ranks only shared-file.
 
 ## Rules that must always hold
 1. Whichever of my processes crash together, up to the number that I stated, their dumps fit in my budget.
@@ -36,6 +41,6 @@
 - A process's limit on the size of any file caps its dump, as its hard core limit does. If its stacks and heap are over either, nothing fits.
 - A process that's listed twice counts once. A thread's ID, a zombie and a kernel thread are refused. A process is running for as long as any of its threads is, even if its main thread has exited.
 - If `--crashes` is more than the number of processes, all of them are taken to crash, with a warning.
-- A process that's gone before it's measured stops the run. One that exits after that is passed over, with a warning.
+- A process that's gone before it's measured stops the run. One that exits after that is passed over, with a warning. If a change fails and the main thread is gone, the other threads get two seconds to exit before it counts as a failure.
 - If one of a process's two settings can't be put back, its other one may stay as planned too, since the old filter under the new limit, or the reverse, could fill the disk or cut a dump short. The process is named.
-- Runs of `apply` take turns, and ignore SIGINT, SIGTERM and SIGHUP while they change settings. The budget holds once the last process is set.
+- Runs of `apply` take turns, and ignore SIGINT, SIGTERM and SIGHUP while they change settings. A SIGTERM to the whole process group can still kill `tee` or `prlimit`, which counts as a failed change. The budget holds once the last process is set.

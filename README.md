@@ -71,10 +71,11 @@ The proofs start from the parsed options and from what was read in `/proc`. They
 
 - **That the kernel follows that rule, and that the allowance for headers and notes is enough.** The scripts in test/ crash real processes on x86-64, after many ways of mapping, writing, discarding and protecting a region. They check that a dump takes no more disk than its estimate, and is no longer than that plus the reserved space, and that the data in dumps that outgrow their limits fits the budget.
 - **That KEEPS and LEAVES OUT describe the real dump.** A script applies each choice of kinds apart from DAX, with room to spare and with none, and looks for 15 regions at their addresses. The two hugetlb regions have no pages, so only their place in the dump is checked.
-- **Reading `/proc`,** including each process's own limits, and recognizing the kernel's own mappings and DAX. DAX, and the warnings other than that of holes, are tested only on made-up input.
+- **Reading `/proc`,** including each process's own limits, and recognizing the kernel's own mappings and DAX. DAX, swap, and the warnings about `kernel.core_pattern`, `--crashes` and processes that aren't dumpable, are tested only on made-up input.
+- **Telling whether a process has exited,** which the proofs about applying take on trust. A script kills real workers at random moments during `apply`, and another runs servers whose main thread has exited.
 - **That the ranking adds no kind that a process lacks,** by an exhaustive search over all nine kinds, on up to six workers.
 - **The commands that change a setting, their order, and that they succeed.** They're tested with one failure or several, with two runs at once, with Ctrl-C, and on real processes.
-- **Parsing the options, and all that's printed,** including the shortfall's amount and the warning of holes.
+- **Parsing the options, and all that's printed,** including the shortfall's amount and the warnings. Those of read-only shared memory and of a file size limit are checked against real dumps.
 
 The scripts that need `cc`, or whole dumps in a process's working folder, are skipped on a machine without them.
 
@@ -82,6 +83,8 @@ The scripts that need `cc`, or whole dumps in a process's working folder, are sk
 
 - Reserved space that was once written, and then discarded, looks like any other, but the kernel dumps all of it as holes. That's why the reserved total is only an upper limit. If the process has a limit on the size of any file, holes do count toward it, and `plan` and `apply` warn when they could cut the dump short.
 - A debugger can write to a read-only private file. If the process then discards those pages, the map shows no sign of it, and the region is dumped under private-anon without being counted.
-- The blocks that a file system uses to keep track of a dump aren't counted. A dump that's cut short and has many holes can be over its limit by that much, which was 0.3% in a trial on ext4.
+- The blocks that a file system uses to keep track of a dump aren't counted. A dump that's cut short and has many holes can be over its limit by that much, which was 0.3% in a trial on ext4. One that just reaches its limit can be a page over.
+- A process that runs as root and has marked itself as not dumpable leaves no dump, and gets no warning.
+- Two processes that share one address space, as after `vfork`, also share one filter. If both are listed, both get the later one's, whatever KEEPS says.
 - DAX that's switched on file by file is counted as an ordinary file. Mounts with `dax=always`, and `/dev/dax`, are recognized.
 - Each thread is allowed 12 KiB for its registers, which is enough on x86-64. Very wide vector registers elsewhere may need `--headroom`.
