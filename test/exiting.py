@@ -8,7 +8,10 @@ import random
 import resource
 import subprocess
 import time
-from workers import MIB, Threaded
+from workers import MIB, Threaded, skip
+
+if resource.getrlimit(resource.RLIMIT_CORE)[1] != resource.RLIM_INFINITY:
+    skip("this machine has a hard limit on the size of a dump")
 
 
 def start_corefit(*arguments):
