@@ -1,0 +1,31 @@
+#!/usr/bin/env python3
+"""A parent and its CLONE_VM child have one filter between them, and a size limit each."""
+import pathlib
+import resource
+from workers import MIB, Process, build, corefit, skip
+
+UNLIMITED = resource.RLIM_INFINITY
+if resource.getrlimit(resource.RLIMIT_CORE)[1] != UNLIMITED:
+    skip("this machine has a hard limit on the size of a dump")
+
+
+def filter_and_limit(pid):
+    bits = int(pathlib.Path(f"/proc/{pid}/coredump_filter").read_text(), 16)
+    return bits, resource.prlimit(pid, resource.RLIMIT_CORE)[0]
+
+
+for budget, hard, exit_code in [("1G", 10 * MIB, 3), ("100M", UNLIMITED, 3), ("1G", UNLIMITED, 0)]:
+    parent = Process(build("shared_space"))
+    child = int(parent.process.stdout.readline())
+    parent.configure(0x33, 0, hard)
+    resource.prlimit(child, resource.RLIMIT_CORE, (0, UNLIMITED))
+    goal = ["--budget", budget, "--crashes", 2, "--rank", "shared-anon", parent.pid, child]
+
+    corefit("plan", *goal)
+    result = corefit("apply", *goal, exit_code=exit_code)
+    settings = [filter_and_limit(pid) for pid in (parent.pid, child)]
+    if exit_code == 0:
+        assert settings == [(0x03, 512 * MIB)] * 2, settings
+    else:
+        assert result.stdout == "" and f"can't change process {parent.pid}:" in result.stderr, result
+        assert settings == [(0x33, 0)] * 2, settings
