@@ -13,6 +13,13 @@ pub data Abandoned { cause: Trouble, unrestored: List<Trouble> }
 // lock the folder itself, while a file in it would belong to whoever ran first.
 pub fn wait_for_turn() -> io.Lock { io.lock("/run/lock/") }
 
+spec fn are_all_found_set(processes: [Measured], chosen: [Settings], exited: [Pid]) -> Bool {
+  chosen.size == processes.size and every at, measured in processes {
+    exited.has(measured.pid)
+      or any current_settings(asked) returned found { asked == measured and found == chosen[at] }
+  }
+}
+
 // Returns the processes that have exited since they were measured. Workers come and go, and the
 // others still fit without them.
 pub fn change_all(processes: [Measured], chosen: [Settings]) -> List<Pid> {
@@ -32,6 +39,21 @@ pub fn change_all(processes: [Measured], chosen: [Settings]) -> List<Pid> {
     every at, measured in processes {
       change(measured, chosen[at]) returned _
         or (result.has(measured.pid) and Measured.has_exited(measured) returned true)
+    }
+  }
+
+  // No later change undid it: after each one, every process was found to have its part of the plan.
+  claim if succeeds {
+    after change(_, _) returned _ { are_all_found_set(processes, chosen, result) }
+  }
+
+  claim if succeeds {
+    after change(_, _) failed _ { are_all_found_set(processes, chosen, result) }
+  }
+
+  claim if succeeds {
+    every pid in result {
+      any Measured.has_exited(measured) returned true { measured.pid == pid }
     }
   }
 

@@ -100,12 +100,43 @@ pub type Fault =
 // Makes one run of a tool go wrong. The first run is number 0.
 pub fn inject(call: Int, fault: Fault) { write_file("fault-{call}", fault.name) }
 
+// Gives these processes one filter between them, as if they shared an address space.
+pub fn share_filter(pids: [Int]) {
+  for pid in pids {
+    write_file("sharers-{pid}", pids.map(each => "{each}").join(" "))
+  }
+}
+
+// What a process may do by itself, whichever process a tool is changing.
+pub type Event = resets_filter | resets_limit | exits
+
+// Has it happen as one run of a tool starts.
+pub fn schedule(call: Int, pid: Int, event: Event) { write_file("event-{call}-{pid}", event.name) }
+
+fn play_events(call: Int) {
+  for pid in 11..=13 {
+    event = Event.from_name(read_file("event-{call}-{pid}") else "") else continue
+    match event {
+      :resets_filter => write_filter(pid, 0x33)
+      :resets_limit => write_limits(pid, soft: "0")
+      :exits => write_stat(pid, mapped_bytes: 0)
+    }
+  }
+}
+
+fn write_filter(pid: Int, bits: Int) {
+  for sharer in (read_file("sharers-{pid}") else "{pid}").words() {
+    write_file("/proc/{sharer}/coredump_filter", "{bits.hex(8)}\n")
+  }
+}
+
 // Plays `tee -- /proc/PID/coredump_filter` and `prlimit --pid PID --core=SOFT:`.
 pub fn run_tool(name: Str) -> u8 {
   arguments = Env.args().map(argument => "{argument}")
   digits = arguments[1].trim_prefix("/proc/").trim_suffix("/coredump_filter")
   pid = digits.to_int() else panic("no process ID in {arguments[1]}")
   fault = Fault.from_name(read_file("fault-{tool_calls().size}") else "")
+  play_events(tool_calls().size)
   write_file("calls", (tool_calls() + ["{name} {pid}"]).join("\n"))
   if fault == :process_exits { write_stat(pid, mapped_bytes: 0) }
   if fault == :next_pid_is_reused { write_stat(pid + 1, start_time: 999) }
@@ -117,7 +148,7 @@ pub fn run_tool(name: Str) -> u8 {
   if name == "tee" {
     input = io.read_stdin() catch _ { panic("no input") }
     bits = input.strip_prefix("0x")?.parse_digits(16) else panic("not hexadecimal")
-    write_file("/proc/{pid}/coredump_filter", "{bits.hex(8)}\n")
+    write_filter(pid, bits)
   } else {
     write_limits(pid, soft: arguments[2].trim_prefix("--core=").trim_suffix(":"))
   }

@@ -258,6 +258,45 @@ test "a worker that exits is passed over, and so is a stranger with its ID" with
   })
 }
 
+type Call = Int where 0 <= it <= 5
+type Events = List<(Call, WorkerId, machine.Event)> where it.size <= 4
+
+// Each process's filter and limit as a table shows them, as in "0x011 25.0 MiB".
+fn shown_settings(output: Str, pid: Int) -> Text {
+  row = output.lines().first_where(line => line.starts_with(" {pid} ")) else panic("no row")
+  words = row.words().list()
+  "{words[2]} {words[5]} {words[6]}"
+}
+
+test "whatever else changes a setting, apply's table is true or nothing is changed" (
+  sharers: Listed,
+  events: Events,
+  budget: Mebibytes,
+) with scenarios {
+  options = "--budget {budget + 61}M --crashes 3 11 12 13"
+  with_tool(() => {
+    machine.share_filter(sharers)
+    for (call, pid, event) in events { machine.schedule(call, pid, event) }
+    planned = run_command("plan {options}").stdout
+    result = run_command("apply {options}")
+    running = [11, 12, 13].filter(pid => not machine.is_gone(pid))
+    if result.exit_code == 0 {
+      expect result.stdout == planned
+      for pid in running {
+        (bits, limit) = machine.numbers_of(pid)
+        expect shown_settings(planned, pid) == "0x{bits.hex(3)} {report.size(limit)}"
+      }
+    } else {
+      expect result.exit_code == 3 and result.stdout == ""
+      for pid in running { expect machine.settings_of(pid) == untouched }
+
+      // It takes an event, or two filters that can't both be set.
+      filters = Set.of(sharers.map(pid => "{shown_settings(planned, pid).cut(' ').0}"))
+      expect not events.is_empty() or filters.size > 1
+    }
+  })
+}
+
 test "two runs at once leave one whole plan" with scenarios {
   with_tool(() => {
     runs = [start_command(apply_command), start_command("apply --budget 1G 13 12 11")]
