@@ -9,7 +9,6 @@
   - If the dump's data comes to exactly the limit and ends in a hole, the kernel still writes its last byte, which takes one more page.
   - If `--headroom` isn't a whole number of pages, and the budget has no page to spare, the limit isn't either, and the dump can take the rest of that page. Rounding the headroom down to whole pages would close this one and refuse nobody, but a limit could then be under the estimate plus the headroom as given.
 - **Is it enough to document a debugger's discarded writes?** They put a read-only private file in the dump and leave no sign in the map, so the dump can be cut short, which breaks rule 5. Only counting every private file under private-anon would cover them, so we don't.
-- **Do you list processes that share one address space?** A `vfork` or `CLONE_VM` child has the same filter as its parent, and `/proc` doesn't show that. If the plan gives the two different filters, both get the one that's set last, and KEEPS is wrong for the other. We only document it. Reading every filter again at the end could turn it into a failed change.
 - **Should an option that's given twice be refused?** The last one counts, as in most tools, so `--rank shared-anon --rank shared-file` ranks only shared-file.
 
 ## Rules that must always hold
@@ -20,6 +19,7 @@
 5. If a process crashes with the memory map that was measured, its dump is whole, takes no more disk than predicted, and is no longer than the prediction plus the reserved space that I was told of. If its file size limit could cut it short, I'm warned.
 6. If a setting can't be changed, the earlier changes are put back, and I'm told of any that couldn't be.
 7. If I rank both shared kinds and both fit, my shared cache is in the dump, whichever I named first. If it's left out because it was opened read-only, I'm warned.
+8. If `apply` exits with 0, each running process had the settings shown for it when the changes were over.
 
 ## Other rules
 - The budget is disk space, on a disk that keeps holes. An estimate still counts the whole length of each region that it includes, touched or not. So a process with a vast untouched writable mapping, as under AddressSanitizer, is reported not to fit.

@@ -26,7 +26,7 @@ These examples use your shell as the process. For a server, pass something like 
 | 0 | Done. Any warnings, as about `kernel.core_pattern`, are on standard error. |
 | 1 | Even stacks and heap don't fit. The shortfall is reported, and nothing is changed. |
 | 2 | An argument is wrong, or a process or folder can't be read. Nothing is changed. |
-| 3 | A change failed. The earlier ones are undone, and any that couldn't be are named. |
+| 3 | A change failed, or didn't last until the others were made. The changes are undone, and any that couldn't be are named. |
 
 Most of the classes that `regions` prints are named for their kind. These are the others:
 
@@ -64,8 +64,8 @@ The proofs start from the parsed options and from what was read in `/proc`. They
 
 **Applying it**
 - Settings are changed only by `apply`, to carry out that plan on those processes, and never after a refusal. A process is only ever asked to take its own planned settings, or its old ones.
-- If the changes succeed, each process's planned settings were read back after its last change, unless it had exited.
-- If one fails, corefit tries to restore every process that it had tried to change, including that one, and the exit code is 3. Each has its old settings read back, or has exited, or is on the list of those that couldn't be restored.
+- If `apply` succeeds, each process's planned settings were read back after the last change to any of them, unless it had exited.
+- If a change fails or doesn't last, corefit tries to restore every process that it had tried to change, including that one, and the exit code is 3. Each has its old settings read back, or has exited, or is on the list of those that couldn't be restored.
 
 ## What's only tested
 
@@ -74,7 +74,7 @@ The proofs start from the parsed options and from what was read in `/proc`. They
 - **Reading `/proc`,** including each process's own limits, and recognizing the kernel's own mappings and DAX. DAX, swap, and the warnings about `kernel.core_pattern`, `--crashes` and processes that aren't dumpable, are tested only on made-up input.
 - **Telling whether a process has exited,** which the proofs about applying take on trust. A script kills real workers at random moments during `apply`, and another runs servers whose main thread has exited.
 - **That the ranking adds no kind that a process lacks,** by an exhaustive search over all nine kinds, on up to six workers.
-- **The commands that change a setting, their order, and that they succeed.** They're tested with one failure or several, with two runs at once, with Ctrl-C, and on real processes.
+- **The commands that change a setting, their order, and that they succeed.** They're tested with one failure or several, with two runs at once, with Ctrl-C, and on real processes, including two that share an address space. So is naming the first process that has lost its settings.
 - **Parsing the options, and all that's printed,** including the shortfall's amount and the warnings. Those of read-only shared memory and of a file size limit are checked against real dumps.
 
 The scripts that need `cc`, or whole dumps in a process's working folder, are skipped on a machine without them.
@@ -85,6 +85,6 @@ The scripts that need `cc`, or whole dumps in a process's working folder, are sk
 - A debugger can write to a read-only private file. If the process then discards those pages, the map shows no sign of it, and the region is dumped under private-anon without being counted.
 - The blocks that a file system uses to keep track of a dump aren't counted. A dump that's cut short and has many holes can be over its limit by that much, which was 0.3% in a trial on ext4. One that just reaches its limit can be a page over.
 - A process that runs as root and has marked itself as not dumpable leaves no dump, and gets no warning.
-- Two processes that share one address space, as after `vfork`, also share one filter. If both are listed, both get the later one's, whatever KEEPS says.
+- Two processes that share one address space, as after `vfork`, also share one filter. `plan` may show a different one for each, and then `apply` fails with 3. If only one is listed, the other gets its filter too.
 - DAX that's switched on file by file is counted as an ordinary file. Mounts with `dax=always`, and `/dev/dax`, are recognized.
 - Each thread is allowed 12 KiB for its registers, which is enough on x86-64. Very wide vector registers elsewhere may need `--headroom`.

@@ -57,9 +57,12 @@ pub fn change_all(processes: [Measured], chosen: [Settings]) -> List<Pid> {
     }
   }
 
-  // It gives up only for a change that failed, and names that process.
+  // It gives up only for a change that failed or didn't last, and names that process.
   claim if fails abandoned {
-    any change(measured, _) failed _ { measured.pid == abandoned.cause.pid }
+    any at, measured in processes {
+      measured.pid == abandoned.cause.pid
+        and (change(measured, chosen[at]) failed _ or confirm_kept(measured, chosen[at]) failed _)
+    }
   }
 
   // A failure restores every process that we tried to change, and then changes nothing more.
@@ -88,11 +91,35 @@ pub fn change_all(processes: [Measured], chosen: [Settings]) -> List<Pid> {
     }
   }
 
+  // A change can reach other processes too, since those that share an address space share a filter.
+  for at, measured in processes {
+    if exited.has(measured.pid) { continue }
+    confirm_kept(measured, chosen[at]) catch e {
+      if not measured.has_exited() {
+        cause = Trouble { pid: measured.pid, reason: e.reason }
+        fail Abandoned { cause, unrestored: restore(processes) }
+      }
+
+      exited.push(measured.pid)
+    }
+  }
+
   exited
 }
 
+fn confirm_kept(measured: Measured, wanted: Settings) {
+  claim succeeds
+    == (last current_settings(asked) returned found and asked == measured and found == wanted)
+
+  if current_settings(measured) != wanted {
+    fail Refused {
+      reason: "its settings changed again after they were set, as when two processes share an address space",
+    }
+  }
+}
+
 fn restore(processes: [Measured]) -> List<Trouble> {
-  claim before change(measured, wanted) { wanted == measured.settings }
+  claim before change(measured, wanted) { processes.has(measured) and wanted == measured.settings }
   claim every measured in processes { change(measured, measured.settings) called }
 
   // Each process has its old settings back, or has exited, or is named.

@@ -297,6 +297,28 @@ test "whatever else changes a setting, apply's table is true or nothing is chang
   })
 }
 
+test "the first process that has lost its settings is named, and all are put back" with scenarios {
+  with_tool(() => {
+    machine.schedule(4, 12, each(machine.Event.resets_filter, :resets_limit))
+    machine.schedule(5, 11, each(machine.Event.resets_filter, :resets_limit))
+    expect run_command(apply_command) == CommandResult {
+      exit_code: 3,
+      stderr: "corefit: can't change process 11: its settings changed again after they were set, as when two processes share an address space\n  every process has its old settings\n",
+    }
+
+    expect all_settings() == [untouched, untouched, untouched]
+  })
+}
+
+test "a worker that exits after its change is passed over too" with scenarios {
+  with_tool(() => {
+    machine.schedule(5, 11, :exits)
+    result = run_command(apply_command)
+    expect result.exit_code == 0
+    expect result.stderr == "corefit: warning: process 11 has exited meanwhile\n"
+  })
+}
+
 test "two runs at once leave one whole plan" with scenarios {
   with_tool(() => {
     runs = [start_command(apply_command), start_command("apply --budget 1G 13 12 11")]
