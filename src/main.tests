@@ -150,6 +150,34 @@ test "only kinds can be ranked, and not classes" with scenarios {
   })
 }
 
+test "an option that's given twice is refused, before any process is looked at" with scenarios {
+  (arguments, option) = each(
+    ("plan --budget 1G --rank shared-anon --rank shared-file 2147483647", "--rank"),
+    ("apply --rank=shared-anon --budget 1G 2147483647 --rank=", "--rank"),
+    ("apply --budget 1M --budget 1G 2147483647", "--budget"),
+    ("plan --budget 1G --crashes 2 --crashes=2 2147483647", "--crashes"),
+    ("apply --budget 1G --headroom 0 --headroom 0 11", "--headroom"),
+    ("apply --budget 1G --disk . 11 --disk .", "--disk"),
+  )
+  with_tool(() => {
+    result = run_command(arguments)
+    expect result.exit_code == 2 and result.stdout == ""
+    expect result.stderr.contains("{option} was given twice")
+    expect machine.tool_calls() == []
+  })
+}
+
+test "a kind, a process and --all-filters may be repeated" with scenarios {
+  with_tool(() => {
+    expect run_command("plan --budget 1G --rank shared-anon,shared-anon 2147483647 2147483647")
+      == refusal("process 2147483647 isn't running, or has no memory of its own")
+    expect run_command("plan --budget 1G --rank shared-anon,shared-anon 11 11")
+      == run_command("plan --budget 1G --rank shared-anon 11")
+    expect run_command("estimate --all-filters --all-filters 11")
+      == run_command("estimate --all-filters 11")
+  })
+}
+
 const apply_command = "apply --budget 60M --crashes 2 11 12 13"
 const untouched = "00000033 0"
 
