@@ -9,7 +9,6 @@
   - If the dump's data comes to exactly the limit and ends in a hole, the kernel still writes its last byte, which takes one more page.
   - If `--headroom` isn't a whole number of pages, and the budget has no page to spare, the limit isn't either, and the dump can take the rest of that page. Rounding the headroom down to whole pages would close this one and refuse nobody, but a limit could then be under the estimate plus the headroom as given.
 - **Is it enough to document a debugger's discarded writes?** They put a read-only private file in the dump and leave no sign in the map, so the dump can be cut short, which breaks rule 5. Only counting every private file under private-anon would cover them, so we don't.
-- **Should an option that's given twice be refused?** The last one counts, as in most tools, so `--rank shared-anon --rank shared-file` ranks only shared-file.
 
 ## Rules that must always hold
 1. Whichever of my processes crash together, up to the number that I stated, their dumps fit in my budget.
@@ -20,6 +19,7 @@
 6. If a setting can't be changed, the earlier changes are put back, and I'm told of any that couldn't be.
 7. If I rank both shared kinds and both fit, my shared cache is in the dump, whichever I named first. If it's left out because it was opened read-only, I'm warned.
 8. If `apply` exits with 0, each running process had the settings shown for it when the changes were over.
+9. An option that I typed is never silently discarded.
 
 ## Other rules
 - The budget is disk space, on a disk that keeps holes. An estimate still counts the whole length of each region that it includes, touched or not. So a process with a vast untouched writable mapping, as under AddressSanitizer, is reported not to fit.
@@ -28,6 +28,7 @@
 - A hard limit is never raised. We plan within it, and set only the soft limit.
 - Private hugetlb pages aren't private anonymous memory. A process with its heap on them should rank `private-huge` first.
 - `--headroom` is 0 unless given, so a tight plan leaves little room to grow.
+- `plan` and `apply` refuse an option that's given twice, even with the same value, before they look at any process. A kind may appear twice in one ranking.
 - Sizes count in 1,024s, so `1G` and `1GB` are both 1 GiB.
 - Without `--rank`, the ranking is the kernel's default kinds: elf-headers, private-huge, shared-anon. An empty ranking keeps only stacks and heap.
 - A kind that isn't ranked stays off, apart from private-anon. So does a ranked kind that couldn't add to a process's dump, since no room is set aside for it.

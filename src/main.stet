@@ -236,7 +236,7 @@ fn main() -> u8 {
   claim if apply.change_all failed _ { result == change_failed }
   claim if apply.change_all returned _ { result == 0 }
 
-  action = cli.read<Action>("corefit") catch e { return cli.report(e) }
+  action = cli.read<Action>("corefit", reject_repeats: true) catch e { return cli.report(e) }
   run(action) catch e {
     return match e {
       process.ReadError(error) => complain(bad_input, error.message())
