@@ -2,6 +2,7 @@
 import server/scenarios {
   CommandResult, becomes_true, main_host, run_command, start_command, write_file,
 }
+import unix
 import ./machine { mib }
 
 // Three workers, with heaps of different sizes, share a cache of 100 MiB.
@@ -356,13 +357,16 @@ test "two runs at once leave one whole plan" with scenarios {
   })
 }
 
-test "Ctrl-C doesn't leave a plan half applied" with scenarios {
+test "no request to stop leaves a plan half applied, whenever it comes" with scenarios {
+  signal = each(unix.SignalKind.int, :quit, :term, :hup)
+  call = each(0..6)
   with_tool(() => {
-    machine.inject(2, :take_seconds)
+    planned = run_command("plan {apply_command.trim_prefix("apply ")}").stdout
+    machine.inject(call, :take_seconds)
     running = start_command(apply_command)
-    expect becomes_true(1s, () => machine.tool_calls().size == 3)
-    running.signal(:int)
-    expect running.wait_for_exit(1m) == 0
+    expect becomes_true(1s, () => machine.tool_calls().size == call + 1)
+    running.signal(signal)
+    expect running.wait_for_exit(1m) == 0 and running.stdout() == planned
     expect all_settings() == [25, 35, 25].map(limit => "00000011 {limit * mib}")
   })
 }

@@ -51,6 +51,6 @@ table = corefit("plan", *arguments[1:]).stdout
 
 # A terminal sends Ctrl-C and Ctrl-\ to the whole process group.
 for send in (os.kill, os.killpg):
-    for number in (signal.SIGINT, signal.SIGQUIT):
+    for number in (signal.SIGINT, signal.SIGQUIT, signal.SIGTERM, signal.SIGHUP):
         assert interrupt(send, number) == (0, table), number
         assert settings() == [planned] * 3
