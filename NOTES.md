@@ -44,4 +44,4 @@
 - If `--crashes` is more than the number of processes, all of them are taken to crash, with a warning.
 - A process that's gone before it's measured stops the run. One that exits after that is passed over, with a warning. If a change fails and the main thread is gone, the other threads get two seconds to exit before it counts as a failure.
 - If one of a process's two settings can't be put back, its other one may stay as planned too, since the old filter under the new limit, or the reverse, could fill the disk or cut a dump short. The process is named.
-- Runs of `apply` take turns, and ignore SIGINT, SIGTERM and SIGHUP while they change settings. A SIGTERM to the whole process group can still kill `tee` or `prlimit`, which counts as a failed change. The budget holds once the last process is set.
+- Runs of `apply` take turns, and ignore SIGINT, SIGQUIT, SIGTERM and SIGHUP while they change settings. A SIGTERM to the whole process group can still kill `tee` or `prlimit`, which counts as a failed change. The budget holds once the last process is set.

@@ -21,6 +21,8 @@ These examples use your shell as the process. For a server, pass something like 
 
 **The budget is disk space, on a disk that keeps holes.** The kernel may dump reserved space as holes, which take no disk and don't count toward a core size limit. So a dump can be longer than its estimate, by up to the reserved total that `estimate` gives, and a copy without holes needs that much more room. `plan` and `apply` warn if the dumps could be longer in all than the budget.
 
+**`apply` isn't stopped halfway by Ctrl-C, Ctrl-\\, SIGTERM or SIGHUP.** SIGKILL can still leave a plan half applied, and so can any other signal that ends a program. Applying it again repairs that.
+
 | Exit code | Meaning |
 |-|-|
 | 0 | Done. Any warnings, as about `kernel.core_pattern`, are on standard error. |
@@ -74,7 +76,7 @@ The proofs start from the parsed options and from what was read in `/proc`. They
 - **Reading `/proc`,** including each process's own limits, and recognizing the kernel's own mappings and DAX. DAX, swap, and the warnings about `kernel.core_pattern`, `--crashes` and processes that aren't dumpable, are tested only on made-up input.
 - **Telling whether a process has exited,** which the proofs about applying take on trust. A script kills real workers at random moments during `apply`, and another runs servers whose main thread has exited.
 - **That the ranking adds no kind that a process lacks,** by an exhaustive search over all nine kinds, on up to six workers.
-- **The commands that change a setting, their order, and that they succeed.** They're tested with one failure or several, with two runs at once, with Ctrl-C, and on real processes, including two that share an address space. So is naming the first process that has lost its settings.
+- **The commands that change a setting, their order, and that they succeed.** They're tested with one failure or several, with two runs at once, with each of the four signals that `apply` ignores, and on real processes, including two that share an address space. So is naming the first process that has lost its settings.
 - **Parsing the options, and all that's printed,** including the shortfall's amount and the warnings. Those of read-only shared memory and of a file size limit are checked against real dumps.
 
 The scripts that need `cc`, or whole dumps in a process's working folder, are skipped on a machine without them.

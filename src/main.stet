@@ -199,7 +199,8 @@ fn fit(pids: [Pid], goal: Goal, is_dry_run: Bool) {
 
   if not is_dry_run {
     // Half of the new settings and half of the old ones might not fit any budget.
-    exited = sockets.ignore_signals([:int, :term, :hup], () => apply.change_all(processes, chosen))
+    exited =
+      sockets.ignore_signals([:int, :quit, :term, :hup], () => apply.change_all(processes, chosen))
     for pid in exited { warn("process {pid} has exited meanwhile") }
   }
 

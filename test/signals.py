@@ -37,9 +37,7 @@ def interrupt(send, number):
         worker.configure(*old)
     run = subprocess.Popen(
         [os.environ["PROGRAM"], *arguments],
-        stdout=subprocess.PIPE, text=True, env=environment, start_new_session=True,
-        # A script that's run in the background may have inherited an ignored signal.
-        preexec_fn=lambda: signal.signal(number, signal.SIG_DFL))
+        stdout=subprocess.PIPE, text=True, env=environment, start_new_session=True)
     with open("pause", "w"):
         assert settings() == [planned, old, old]
         send(run.pid, number)
@@ -49,8 +47,15 @@ def interrupt(send, number):
 
 table = corefit("plan", *arguments[1:]).stdout
 
-# A terminal sends Ctrl-C and Ctrl-\ to the whole process group.
-for send in (os.kill, os.killpg):
-    for number in (signal.SIGINT, signal.SIGQUIT, signal.SIGTERM, signal.SIGHUP):
+for number in (signal.SIGINT, signal.SIGQUIT, signal.SIGTERM, signal.SIGHUP):
+    signal.signal(number, signal.SIG_DFL)  # In the background, it may be ignored from the start.
+
+    # A terminal sends its signals to the whole process group.
+    for send in (os.kill, os.killpg):
         assert interrupt(send, number) == (0, table), number
         assert settings() == [planned] * 3
+
+# SIGKILL can't be ignored, but applying again repairs what it leaves.
+assert interrupt(os.kill, signal.SIGKILL) == (-signal.SIGKILL, "")
+assert settings()[2] == old
+assert corefit(*arguments).stdout == table and settings() == [planned] * 3
