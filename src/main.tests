@@ -395,6 +395,28 @@ test "headroom comes before any ranked kind" with scenarios {
   })
 }
 
+test "headroom is rounded up to whole pages" with scenarios {
+  (headroom, rounded) = each((3072, 4096), (1, 4096), (4096, 4096), (4097, 8192))
+  needed = dump_of(11, 0x1) + rounded
+  command = "apply --rank= --headroom {headroom} 11 --budget"
+  with_tool(() => {
+    refused = run_command("{command} {needed - 1024}")
+    expect refused.exit_code == 1 and refused.stderr.ends_with("(1,024 bytes)\n")
+    expect machine.tool_calls() == []
+    expect run_command("{command} {needed}").exit_code == 0
+    expect machine.numbers_of(11) == (0x1, needed)
+  })
+}
+
+test "the largest headroom doesn't overflow as it's rounded" with scenarios {
+  with_tool(() => {
+    expect run_command("plan --budget 1G --headroom 72057594037927935 2147483647")
+      == refusal("process 2147483647 isn't running, or has no memory of its own")
+    expect run_command("plan --budget 1G --headroom 72057594037927935 11")
+      == refusal("the dumps and their headroom add up to over 64 PiB")
+  })
+}
+
 test "--disk lowers the budget, and never raises it" with scenarios {
   with_tool(() => {
     main_host().edit_disk(disk => { disk.free_bytes = 50 * mib })
