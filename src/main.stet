@@ -50,6 +50,7 @@ spec fn is_safe(chosen: [Settings], measured: [Measured], goal: Goal, usable: In
     and chosen.size == measured.size
     and every at, settings in chosen {
       settings.filter.has(:private_anon)
+        and settings.limit % measured[at].estimates.page_size == 0
         and measured[at].estimates.under(settings.filter) + goal.headroom.bytes
           <= settings.limit
           <= measured[at].ceiling

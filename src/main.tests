@@ -428,6 +428,7 @@ test "--disk lowers the budget, and never raises it" with scenarios {
 }
 
 type Mebibytes = Int where 0 <= it <= 400
+type Headroom = Int where 0 <= it <= 64 << 20
 type Listed = List<WorkerId> where 1 <= it.size <= 5
 type WorkerId = Int where 11 <= it <= 13
 type FewCrashes = Int where 1 <= it <= 4
@@ -448,14 +449,14 @@ test "whatever the options, what's set keeps to them, or I'm told the shortfall"
   budget: Mebibytes,
   free: Mebibytes?,
   crashes: FewCrashes,
-  headroom_kib: u16,
+  asked_headroom: Headroom,
 ) with scenarios {
-  headroom = Int(headroom_kib) << 10
+  headroom = (asked_headroom + 4095) / 4096 * 4096
   usable = min(budget, free else budget) * mib
   pids = [11, 12, 13].filter(pid => listed.has(pid))
   missing = largest(pids.map(pid => dump_of(pid, 0x1) + headroom), crashes) - usable
   with_tool(() => {
-    var command = "apply --budget {budget}M --crashes {crashes} --headroom {headroom_kib}K"
+    var command = "apply --budget {budget}M --crashes {crashes} --headroom {asked_headroom}"
     if free is some(mebibytes) {
       main_host().edit_disk(disk => { disk.free_bytes = mebibytes * mib })
       command.add(" --disk .")
@@ -478,7 +479,7 @@ test "whatever the options, what's set keeps to them, or I'm told the shortfall"
 
       (bits, limit) = machine.numbers_of(pid)
       expect bits % 2 == 1 and limit >= dump_of(pid, bits) + headroom
-      expect limit % 4096 == 0 or limit == dump_of(pid, bits) + headroom
+      expect limit % 4096 == 0
       limits.push(limit)
     }
 
@@ -500,6 +501,21 @@ test "a limit stays within the hard core limit and the limit on any file" with s
     machine.write_limits(12, soft: "0", hard: "{200 * mib}", file_size: "{40 * mib}")
     expect run_command("apply --budget 1G 11 12 13").exit_code == 0
     expect all_settings() == ["00000011 {50 * mib}", "00000011 {40 * mib}", "00000013 {1024 * mib}"]
+  })
+}
+
+test "a limit is whole pages, even under a hard limit that isn't" (spare: u16, is_core: Bool)
+    with scenarios {
+  most = "{dump_of(11, 0x1) + spare}"
+  with_tool(() => {
+    if is_core {
+      machine.write_limits(11, soft: "0", hard: most)
+    } else {
+      machine.write_limits(11, soft: "0", file_size: most)
+    }
+
+    expect run_command("apply --budget 1G --rank= 11").exit_code == 0
+    expect machine.numbers_of(11) == (0x1, dump_of(11, 0x1) + spare - spare % 4096)
   })
 }
 

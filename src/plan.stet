@@ -18,23 +18,22 @@ pub fn Candidate.is_capped(self) -> Bool { @smallest_dump() > @ceiling }
 fn Candidate.limit(self, dump: Size, share: Int) -> u64 {
   require dump <= share
   claim min(dump, @ceiling) <= result <= @ceiling
-  claim @most_disk(dump, result) <= share
+  claim @most_disk(result) <= share
+  claim result % @estimates.page_size == 0
 
   whole_pages = share - share % @estimates.page_size
   min(u64(max(whole_pages, dump)), @ceiling)
 }
 
-// The most that a dump can take under `limit`, padding included. It leaves the padding out if
-// --headroom has put part of a page in the estimate, since a limit is never less than that.
-pub spec fn Candidate.most_disk(self, dump: Int, limit: Int) -> Int {
+// The most that a dump can take under `limit`, padding included.
+pub spec fn Candidate.most_disk(self, limit: Int) -> Int {
   page = @estimates.page_size
-  if dump % page == 0 and limit % page != 0 { limit - limit % page + page } else { limit }
+  if limit % page == 0 { limit } else { limit - limit % page + page }
 }
 
 pub spec fn padded_limits(candidates: [Candidate], chosen: [Settings]) -> [Int] {
-  range_list(0, min(candidates.size, chosen.size)).map(at => {
-    candidates[at].most_disk(candidates[at].estimates.under(chosen[at].filter), chosen[at].limit)
-  })
+  range_list(0, min(candidates.size, chosen.size))
+    .map(at => candidates[at].most_disk(chosen[at].limit))
 }
 
 // Even the smallest dumps are over the budget, or one is capped. `needed` is their worst case.
@@ -134,6 +133,7 @@ pub fn make(candidates: [Candidate], budget: Budget, ranking: [Kind]) -> List<Se
   claim if succeeds {
     every i, settings in result {
       settings.filter.has(:private_anon)
+        and settings.limit % candidates[i].estimates.page_size == 0
         and candidates[i].estimates.under(settings.filter)
           <= settings.limit
           <= candidates[i].ceiling
