@@ -4,10 +4,9 @@
 - **Should ranking a shared kind switch on `private-file` for a cache that was opened read-only?** The kernel dumps such a cache only as private-file. So "my ranked cache is in the dump" and "a kind that I didn't rank stays off" can't both hold for it. We keep the second, and warn. Switching it on would bring all of that process's code along, at the cache's rank.
 - **Should a read-only private mapping of a file with `MAP_NORESERVE` count in every estimate?** If it was once written and then discarded, the kernel dumps the file's contents, not holes, and the map doesn't show that. We class it as written-file to keep rule 5, though the classes were otherwise to stay as they are. The cost is that a server with a vast mapping of this sort, which it never wrote to, is reported not to fit.
 - **Should a limit on the size of any file be held against reserved space?** Holes count toward that limit, so reserved space that the kernel dumps can cut the dump short. We warn of that, but plan by the estimate alone, since counting reserved space would refuse servers that fit.
-- **Should the budget set anything aside for a dump that's cut short?** A process that outgrows its limit can go over it in three small ways, so rule 1 isn't exact there. We don't count them, since setting room aside would refuse servers that fit.
+- **Should the budget set anything aside for a dump that's cut short?** A process that outgrows its limit can go over it in two small ways, so rule 1 isn't exact there. We don't count them, since setting room aside would refuse servers that fit.
   - A file system takes blocks to keep track of a dump's holes. That came to 0.3% on ext4, for a heap with every other page untouched.
   - If the dump's data comes to exactly the limit and ends in a hole, the kernel still writes its last byte, which takes one more page.
-  - If `--headroom` isn't a whole number of pages, and the budget has no page to spare, the limit isn't either, and the dump can take the rest of that page. Rounding the headroom down to whole pages would close this one and refuse nobody, but a limit could then be under the estimate plus the headroom as given.
 - **Is it enough to document a debugger's discarded writes?** They put a read-only private file in the dump and leave no sign in the map, so the dump can be cut short, which breaks rule 5. Only counting every private file under private-anon would cover them, so we don't.
 
 ## Rules that must always hold
@@ -20,6 +19,7 @@
 7. If I rank both shared kinds and both fit, my shared cache is in the dump, whichever I named first. If it's left out because it was opened read-only, I'm warned.
 8. If `apply` exits with 0, each running process had the settings shown for it when the changes were over.
 9. An option that I typed is never silently discarded.
+10. Every planned limit is whole pages, and at least the estimate plus the headroom that I gave.
 
 ## Other rules
 - The budget is disk space, on a disk that keeps holes. An estimate still counts the whole length of each region that it includes, touched or not. So a process with a vast untouched writable mapping, as under AddressSanitizer, is reported not to fit.
@@ -27,7 +27,7 @@
 - A ranked kind that's too large is skipped, and the next is tried.
 - A hard limit is never raised. We plan within it, and set only the soft limit.
 - Private hugetlb pages aren't private anonymous memory. A process with its heap on them should rank `private-huge` first.
-- `--headroom` is 0 unless given, so a tight plan leaves little room to grow.
+- `--headroom` is 0 unless given, so a tight plan leaves little room to grow. It's rounded up to whole pages before anything uses it, including DUMP, the warnings and the shortfall.
 - `plan` and `apply` refuse an option that's given twice, even with the same value, before they look at any process. A kind may appear twice in one ranking.
 - Sizes count in 1,024s, so `1G` and `1GB` are both 1 GiB.
 - Without `--rank`, the ranking is the kernel's default kinds: elf-headers, private-huge, shared-anon. An empty ranking keeps only stacks and heap.
@@ -38,7 +38,7 @@
 - The warning of holes adds each process's reserved total to its DUMP, headroom included, and takes the worst case of those sums. It's given once, if that's more than the budget after `--disk`. A refusal never has it.
 - The warning of read-only shared memory is given once, and names the largest such region. With shared-file ranked, that may be just a small file of the C library's, such as gconv-modules.cache.
 - A small process's limit is raised to that of the smallest dump in the worst case, which costs no budget.
-- A limit is rounded down to whole pages, since the kernel doesn't count the padding after a dump's headers toward it. It's never rounded below the estimate with its headroom.
+- A limit is rounded down to whole pages, since the kernel doesn't count the padding after a dump's headers toward it. That goes for one that's capped by a hard limit or a file size limit too.
 - A process's limit on the size of any file caps its dump, as its hard core limit does. If its stacks and heap are over either, nothing fits.
 - A process that's listed twice counts once. A thread's ID, a zombie and a kernel thread are refused. A process is running for as long as any of its threads is, even if its main thread has exited.
 - If `--crashes` is more than the number of processes, all of them are taken to crash, with a warning.

@@ -49,9 +49,9 @@ Most of the classes that `regions` prints are named for their kind. These are th
 The proofs start from the parsed options and from what was read in `/proc`. They end at the requests to set a filter or a limit, and at the values that are printed.
 
 **The plan**
-- It's made for each listed process, once, with its measured estimates plus `--headroom`, and for your `--crashes`, `--rank` and `--budget`, or the free space in `--disk` if that's less.
-- Whichever processes crash, up to the stated number, their planned limits add up to no more than that budget. They still do when each is rounded up to a whole page, as the kernel may pad a dump, apart from a process whose estimate with headroom isn't whole pages.
-- Every planned filter keeps private anonymous memory, and has no other kind that wasn't ranked. Every planned limit is at least the estimate under that filter plus the headroom.
+- It's made for each listed process, once, with its measured estimates plus `--headroom`, rounded up to whole pages, and for your `--crashes`, `--rank` and `--budget`, or the free space in `--disk` if that's less.
+- Whichever processes crash, up to the stated number, their planned limits add up to no more than that budget. They still do when each is rounded up to a whole page, as the kernel may pad a dump.
+- Every planned filter keeps private anonymous memory, and has no other kind that wasn't ranked. Every planned limit is whole pages, and at least the estimate under that filter plus the headroom.
 - A ranked kind is left out of a process only if it wouldn't fit even with all that's ranked lower given up, in every process. Processes that are listed earlier keep their claim to the same kind.
 - The planner refuses exactly when the largest dumps of only private anonymous memory are over the budget, or one is over the most that its process may write. It gives the total that those dumps need, and the exit code is 1.
 

@@ -31,19 +31,27 @@ pub fn Estimates.leaves_out(self, kept: Filter, kind: Kind) -> Bool {
   @kinds.has(kind) and not is_kept
 }
 
-// Whether these are the `measured` estimates, with `headroom` added under every filter.
+pub spec fn Estimates.is_whole_pages(self) -> Bool {
+  every filter: Filter { @under(filter) % @page_size == 0 }
+}
+
+// Whether these are the `measured` estimates, each with `headroom` and the rest of its last page.
 pub spec fn Estimates.is_grown_from(self, measured: Estimates, headroom: Size) -> Bool {
   @kinds == measured.kinds
     and @reserved == measured.reserved
     and @page_size == measured.page_size
-    and every filter: Filter { @under(filter) == measured.under(filter) + headroom }
+    and @is_whole_pages()
+    and every filter: Filter {
+      0 <= @under(filter) - (measured.under(filter) + headroom) < @page_size
+    }
 }
 
+// A process maps whole pages, so rounding the sum up is the same as rounding `bytes` up.
 pub fn Estimates.grow(edit self, bytes: Size) {
   claim @is_grown_from(old self, bytes)
   claim if (old self).is_monotonic() { @is_monotonic() }
 
-  @by_filter = @by_filter.map(size => Size(size + bytes))
+  @by_filter = @by_filter.map(size => Size((size + bytes).round_up(@page_size)))
 }
 
 // The ELF header, and the notes on the process, its signal and its auxiliary vector.

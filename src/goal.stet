@@ -9,7 +9,7 @@ pub data Goal {
   crashes: Crashes = 1,  // how many of the processes may crash together
   // kinds of memory to keep, most useful first
   rank: Ranking = Ranking { kinds: [:elf_headers, :private_huge, :shared_anon] },
-  // how much each process may grow, which is added to its estimates
+  // how much each process may grow, which is added to its estimates in whole pages
   headroom: ByteCount = ByteCount { bytes: 0 },
   disk: cli.File?,  // lower the budget to the free space in this folder
 }

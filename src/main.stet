@@ -118,7 +118,8 @@ fn add_headroom(edit processes: List<Measured>, headroom: Size) {
   var total: Size = 0
   for edit measured in processes {
     // This also keeps the plan's sums from overflowing.
-    total = Size.of(total + measured.estimates.largest() + headroom)
+    largest = (measured.estimates.largest() + headroom).round_up(measured.estimates.page_size)
+    total = Size.of(total + largest)
       else fail BadInput { explanation: "the dumps and their headroom add up to over 64 PiB" }
     measured.estimates.grow(headroom)
   }

@@ -405,6 +405,10 @@ test "headroom is rounded up to whole pages" with scenarios {
     expect machine.tool_calls() == []
     expect run_command("{command} {needed}").exit_code == 0
     expect machine.numbers_of(11) == (0x1, needed)
+
+    machine.reserve(11, 100 * mib)
+    expect run_command("{command} {needed + 100 * mib}").stderr == ""
+    expect run_command("{command} {needed + 100 * mib - 1}").stderr == holes_warning("110.0 MiB")
   })
 }
 

@@ -53,7 +53,7 @@ pub fn Measured.of(pid: Pid) -> Measured {
   }
 }
 
-// Whether these are the `measured` processes, with `headroom` added to every estimate.
+// Whether these are the `measured` processes, with `headroom` in whole pages in every estimate.
 pub spec fn with_headroom(processes: [Measured], measured: [Measured], headroom: Size) -> Bool {
   processes.size == measured.size and every at, each in processes {
     each == Measured { ..measured[at], estimates: each.estimates }

@@ -15,14 +15,13 @@ pub fn Candidate.is_capped(self) -> Bool { @smallest_dump() > @ceiling }
 
 // The kernel pads a dump's headers to a whole page, and doesn't count that toward the limit. So a
 // process that outgrows a limit with part of a page in it could take the rest of that page too.
-fn Candidate.limit(self, dump: Size, share: Int) -> u64 {
-  require dump <= share
-  claim min(dump, @ceiling) <= result <= @ceiling
-  claim @most_disk(result) <= share
+fn Candidate.limit(self, share: Int) -> u64 {
+  require share >= 0
   claim result % @estimates.page_size == 0
+  claim result <= min(share, @ceiling) < result + @estimates.page_size
 
-  whole_pages = share - share % @estimates.page_size
-  min(u64(max(whole_pages, dump)), @ceiling)
+  most = min(u64(share), @ceiling)
+  most - most % u64(@estimates.page_size)
 }
 
 // The most that a dump can take under `limit`, padding included.
@@ -120,6 +119,7 @@ pub spec fn follows_ranking(
 
 pub fn make(candidates: [Candidate], budget: Budget, ranking: [Kind]) -> List<Settings> {
   proved require every candidate in candidates { candidate.estimates.is_monotonic() }
+  proved require every candidate in candidates { candidate.estimates.is_whole_pages() }
   claim succeeds
     == (least_budget(candidates, budget) <= budget.bytes
       and candidates.all(candidate => candidate.smallest_dump() <= candidate.ceiling))
@@ -155,7 +155,7 @@ pub fn make(candidates: [Candidate], budget: Budget, ranking: [Kind]) -> List<Se
   limits = budget.limits(sizes)
   chosen = List.filled_by(candidates.size, at => Settings {
     filter: filters[at],
-    limit: candidates[at].limit(sizes[at], limits[at]),
+    limit: candidates[at].limit(limits[at]),
   })
 
   proof budgets.smaller_dumps_fit(budget, limits, chosen.map(settings => settings.limit))

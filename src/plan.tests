@@ -1,8 +1,9 @@
 import ./kernel { Mapping, Pages }
-import ./smaps { Flags, PageSize }
+import ./smaps { Flags }
 
 // Small numbers, so that ties and exact fits are common.
 type Amount = Int where 0 <= it <= 9
+type SmallPage = Int where 1 <= it <= 4
 
 data Worker {
   heap: Amount,
@@ -16,7 +17,7 @@ data Worker {
   private_dax: Amount = 0,
   shared_dax: Amount = 0,
   ceiling: u8? = none,
-  page_size: PageSize = 1,
+  page_size: SmallPage = 1,
 }
 
 // The headers are a part of the code.
@@ -38,7 +39,7 @@ fn Worker.dump(self, kept: Filter) -> Int {
     0
   }
 
-  @heap + simple + deleted_file + code
+  (@heap + simple + deleted_file + code).round_up(@page_size)
 }
 
 fn Worker.has(self, kind: Kind) -> Bool {
@@ -104,13 +105,13 @@ test "heaps that are one byte over are a shortfall" {
   expect plan_for(workers, 9, 2, []) == [set(0x1, 4), set(0x1, 5), set(0x1, 4)]
 }
 
-test "a limit is whole pages, unless that would be less than the dump" {
+test "a limit is whole pages" {
   worker = Worker { heap: 4, page_size: 4 }
   expect plan_for([worker, worker], 23, 2, []) == [set(0x1, 8), set(0x1, 8)]
   expect plan_for([worker, worker], 24, 2, []) == [set(0x1, 12), set(0x1, 12)]
   expect plan_for([Worker { ..worker, ceiling: 9 }], 11, 1, []) == [set(0x1, 8)]
-  expect plan_for([Worker { ..worker, ceiling: 9 }], 12, 1, []) == [set(0x1, 9)]
-  expect plan_for([Worker { ..worker, heap: 5 }], 7, 1, []) == [set(0x1, 5)]
+  expect plan_for([Worker { ..worker, ceiling: 9 }], 12, 1, []) == [set(0x1, 8)]
+  expect plan_for([Worker { ..worker, heap: 5 }], 7, 1, []) fails Shortfall { needed: 8 }
 }
 
 // Tries every group of workers that could crash.
