@@ -385,6 +385,23 @@ test "warns of what could still spoil a dump" with scenarios {
   })
 }
 
+test "warns of each process that isn't dumpable, and of no other" with scenarios {
+  changed = [11, 12, 13].filter(_ => each(false, true))
+  with_tool(() => {
+    for pid in changed {
+      write_file("/proc/{pid}/status", "Name:\tdb\nTgid:\t{pid}\nUid:\t26\t26\nThreads:\t1\n")
+    }
+
+    result = run_command("plan --budget 1G 11 12 13")
+    expect result.exit_code == 0
+    expect result.stderr == changed.map(pid => undumpable_warning(pid)).join("")
+  })
+}
+
+fn undumpable_warning(pid: Int) -> Text {
+  "corefit: warning: process {pid} is marked as not dumpable, so it may leave no dump (see fs.suid_dumpable)\n"
+}
+
 test "headroom comes before any ranked kind" with scenarios {
   with_tool(() => {
     expect run_command("plan --budget 120M 11").stdout.contains("0x013")
