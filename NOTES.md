@@ -1,20 +1,11 @@
 # Notes
 
-## Open questions
-- **Should ranking a shared kind switch on `private-file` for a cache that was opened read-only?** The kernel dumps such a cache only as private-file. So "my ranked cache is in the dump" and "a kind that I didn't rank stays off" can't both hold for it. We keep the second, and warn. Switching it on would bring all of that process's code along, at the cache's rank.
-- **Should a read-only private mapping of a file with `MAP_NORESERVE` count in every estimate?** If it was once written and then discarded, the kernel dumps the file's contents, not holes, and the map doesn't show that. We class it as written-file to keep rule 5, though the classes were otherwise to stay as they are. The cost is that a server with a vast mapping of this sort, which it never wrote to, is reported not to fit.
-- **Should a limit on the size of any file be held against reserved space?** Holes count toward that limit, so reserved space that the kernel dumps can cut the dump short. We warn of that, but plan by the estimate alone, since counting reserved space would refuse servers that fit.
-- **Should the budget set anything aside for a dump that's cut short?** A process that outgrows its limit can go over it in two small ways, so rule 1 isn't exact there. We don't count them, since setting room aside would refuse servers that fit.
-  - A file system takes blocks to keep track of a dump's holes. That came to 0.3% on ext4, for a heap with every other page untouched.
-  - If the dump's data comes to exactly the limit and ends in a hole, the kernel still writes its last byte, which takes one more page.
-- **Is it enough to document a debugger's discarded writes?** They put a read-only private file in the dump and leave no sign in the map, so the dump can be cut short, which breaks rule 5. Only counting every private file under private-anon would cover them, so we don't.
-
 ## Rules that must always hold
-1. Whichever of my processes crash together, up to the number that I stated, their dumps fit in my budget.
+1. Whichever of my processes crash together, up to the number that I stated, their dumps fit in my budget. There are two exceptions, for which nothing is set aside: the file system's own blocks for keeping track of a dump, and one more page for a dump that just reaches its limit.
 2. My stacks and heap are never dropped to make room, either by a filter or by a size limit below the estimate.
 3. If nothing fits, no setting changes, and I'm told how much is missing. If something fits, I get a plan.
 4. Memory that I ranked higher is never left out for memory that I ranked lower, or didn't rank.
-5. If a process crashes with the memory map that was measured, its dump is whole, takes no more disk than predicted, and is no longer than the prediction plus the reserved space that I was told of. If its file size limit could cut it short, I'm warned.
+5. If a process crashes with the memory map that was measured, its dump is whole, takes no more disk than predicted, and is no longer than the prediction plus the reserved space that I was told of. If its file size limit could cut it short, I'm warned. The exception is a debugger's discarded writes to a read-only private file, which the map doesn't show.
 6. If a setting can't be changed, the earlier changes are put back, and I'm told of any that couldn't be.
 7. If I rank both shared kinds and both fit, my shared cache is in the dump, whichever I named first. If it's left out because it was opened read-only, I'm warned.
 8. If `apply` exits with 0, each running process had the settings shown for it when the changes were over.
@@ -33,13 +24,15 @@
 - Without `--rank`, the ranking is the kernel's default kinds: elf-headers, private-huge, shared-anon. An empty ranking keeps only stacks and heap.
 - A kind that isn't ranked stays off, apart from private-anon. So does a ranked kind that couldn't add to a process's dump, since no room is set aside for it.
 - A ranked kind that could add to the real dump is switched on in its turn if it fits, even if the estimate already counts its memory. LEAVES OUT names each such kind that's off.
+- A cache that was opened read-only doesn't switch on private-file, even if its shared kind is ranked. It gets the warning.
+- A read-only private file with `MAP_NORESERVE` is written-file, since a discarded write wouldn't show. So a vast one is reported not to fit, even if it was never written.
 - A region of class unlinked-file is memory of both shared-anon and shared-file. Its size counts once.
 - `estimate` ends a process's table with its total of reserved space, if it has any. `--all-filters` doesn't.
 - The warning of holes adds each process's reserved total to its DUMP, headroom included, and takes the worst case of those sums. It's given once, if that's more than the budget after `--disk`. A refusal never has it.
 - The warning of read-only shared memory is given once, and names the largest such region. With shared-file ranked, that may be just a small file of the C library's, such as gconv-modules.cache.
 - A small process's limit is raised to that of the smallest dump in the worst case, which costs no budget.
 - A limit is rounded down to whole pages, since the kernel doesn't count the padding after a dump's headers toward it. That goes for one that's capped by a hard limit or a file size limit too.
-- A process's limit on the size of any file caps its dump, as its hard core limit does. If its stacks and heap are over either, nothing fits.
+- A process's limit on the size of any file caps its dump, as its hard core limit does. If its stacks and heap are over either, nothing fits. Reserved space that's over the file size limit gets the warning, and no refusal.
 - A process that's listed twice counts once. A thread's ID, a zombie and a kernel thread are refused. A process is running for as long as any of its threads is, even if its main thread has exited.
 - If `--crashes` is more than the number of processes, all of them are taken to crash, with a warning.
 - A process that's gone before it's measured stops the run. One that exits after that is passed over, with a warning. If a change fails and the main thread is gone, the other threads get two seconds to exit before it counts as a failure.

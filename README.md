@@ -2,7 +2,7 @@
 
 A database server's core dump can be as large as its shared cache, once for each worker that crashes. corefit predicts each running process's dump from `/proc`, and sets its `coredump_filter` and core size limit so that the most useful contents fit a disk budget.
 
-Build it with `stet build -o tmp/corefit`. It runs on Linux, as the processes' owner or as root. `apply` also needs `tee`, util-linux's `prlimit` and the folder `/run/lock`.
+Build it with `stet build -o tmp/corefit`. It runs on Linux, as the processes' owner or as root. `apply` also needs `tee`, util-linux's `prlimit` and the folder `/run/lock`. It locks that folder so that runs take turns, and waits for as long as anyone else holds that lock, with no message.
 
 ## Using it
 
@@ -17,7 +17,7 @@ These examples use your shell as the process. For a server, pass something like 
 
 `plan` prints its choices, and `apply` sets them too. Every process keeps its stacks and heap. Then each kind in `--rank` is added to each process where it still fits, and the rest of the budget is shared out in the size limits, in whole pages. `--disk` lowers the budget to a folder's free space.
 
-**A process that outgrows its limit gets a dump that's cut short, and its stack comes last.** So set aside room for each to grow with `--headroom`, and apply again when the workers change. A new child inherits its parent's settings, but isn't counted in the budget.
+**A process that outgrows its limit gets a dump that's cut short, and its stack comes last.** So set aside room for each to grow with `--headroom`, which is rounded up to whole pages, and apply again when the workers change. A new child inherits its parent's settings, but isn't counted in the budget.
 
 **The budget is disk space, on a disk that keeps holes.** The kernel may dump reserved space as holes, which take no disk and don't count toward a core size limit. So a dump can be longer than its estimate, by up to the reserved total that `estimate` gives, and a copy without holes needs that much more room. `plan` and `apply` warn if the dumps could be longer in all than the budget.
 
@@ -27,7 +27,7 @@ These examples use your shell as the process. For a server, pass something like 
 |-|-|
 | 0 | Done. Any warnings, as about `kernel.core_pattern`, are on standard error. |
 | 1 | Even stacks and heap don't fit. The shortfall is reported, and nothing is changed. |
-| 2 | An argument is wrong, or a process or folder can't be read. Nothing is changed. |
+| 2 | An argument is wrong, an option is given twice, or a process or folder can't be read. Nothing is changed. |
 | 3 | A change failed, or didn't last until the others were made. The changes are undone, and any that couldn't be are named. |
 
 Most of the classes that `regions` prints are named for their kind. These are the others:
