@@ -188,6 +188,10 @@ fn change(measured: Measured, wanted: Settings) {
 }
 
 fn current_settings(measured: Measured) -> Settings {
+  claim if succeeds {
+    last process.read_settings(pid) returned found and pid == measured.pid and found == result
+  }
+
   {
     process.confirm_running(measured.pid, measured.start_time)
     process.read_settings(measured.pid)

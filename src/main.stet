@@ -117,8 +117,9 @@ fn add_headroom(edit processes: List<Measured>, headroom: Size) {
 
   var total: Size = 0
   for edit measured in processes {
-    // This also keeps the plan's sums from overflowing.
     largest = (measured.estimates.largest() + headroom).round_up(measured.estimates.page_size)
+
+    // This also keeps the plan's sums from overflowing.
     total = Size.of(total + largest)
       else fail BadInput { explanation: "the dumps and their headroom add up to over 64 PiB" }
     measured.estimates.grow(headroom)
