@@ -339,6 +339,17 @@ test "the first process that has lost its settings is named, and all are put bac
   })
 }
 
+test "a filter that was changed through a worker that has exited is put back too" with scenarios {
+  with_tool(() => {
+    machine.share_filter([11, 13])
+    machine.schedule(2, 11, :exits)
+    machine.inject(2, :refuse)
+    result = run_command(apply_command)
+    expect result.exit_code == 3 and result.stderr.ends_with("every process has its old settings\n")
+    expect machine.settings_of(13) == untouched
+  })
+}
+
 test "a worker that exits after its change is passed over too" with scenarios {
   with_tool(() => {
     machine.schedule(5, 11, :exits)
