@@ -79,6 +79,15 @@ pub fn change_all(processes: [Measured], chosen: [Settings]) -> List<Pid> {
     last restore returned unrestored and abandoned.unrestored == unrestored
   }
 
+  // Every listed process then has its old settings, even one whose turn hadn't come, or is named.
+  claim if fails abandoned {
+    every measured in processes {
+      change(measured, measured.settings) returned _
+        or Measured.has_exited(measured) returned true
+        or any trouble in abandoned.unrestored { trouble.pid == measured.pid }
+    }
+  }
+
   var exited = List<Pid>()
   for at, measured in processes {
     change(measured, chosen[at]) catch e {
