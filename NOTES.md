@@ -36,5 +36,6 @@
 - A process that's listed twice counts once. A thread's ID, a zombie and a kernel thread are refused. A process is running for as long as any of its threads is, even if its main thread has exited.
 - If `--crashes` is more than the number of processes, all of them are taken to crash, with a warning.
 - A process that's gone before it's measured stops the run. One that exits after that is passed over, with a warning. If a change fails and the main thread is gone, the other threads get two seconds to exit before it counts as a failure.
+- After a failed change, every listed process is put back to the settings that were measured, even one whose turn hadn't come, since it may share a filter with one whose turn had.
 - If one of a process's two settings can't be put back, its other one may stay as planned too, since the old filter under the new limit, or the reverse, could fill the disk or cut a dump short. The process is named.
 - Runs of `apply` take turns, and ignore SIGINT, SIGQUIT, SIGTERM and SIGHUP while they change settings. A SIGTERM to the whole process group can still kill `tee` or `prlimit`, which counts as a failed change. The budget holds once the last process is set.

@@ -67,7 +67,7 @@ The proofs start from the parsed options and from what was read in `/proc`. They
 **Applying it**
 - Settings are changed only by `apply`, to carry out that plan on those processes, and never after a refusal. A process is only ever asked to take its own planned settings, or its old ones.
 - If `apply` succeeds, each process's planned settings were read back after the last change to any of them, unless it had exited.
-- If a change fails or doesn't last, corefit tries to restore every process that it had tried to change, including that one, and the exit code is 3. Each has its old settings read back, or has exited, or is on the list of those that couldn't be restored.
+- If a change fails or doesn't last, corefit tries to restore every listed process, and the exit code is 3. Each has its old settings read back, or has exited, or is on the list of those that couldn't be restored.
 
 ## What's only tested
 

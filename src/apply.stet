@@ -93,7 +93,7 @@ pub fn change_all(processes: [Measured], chosen: [Settings]) -> List<Pid> {
     change(measured, chosen[at]) catch e {
       if not measured.has_exited() {
         cause = Trouble { pid: measured.pid, reason: e.reason }
-        fail Abandoned { cause, unrestored: restore(processes[..at + 1]) }
+        fail Abandoned { cause, unrestored: restore(processes) }
       }
 
       exited.push(measured.pid)
