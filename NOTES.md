@@ -11,6 +11,8 @@
 8. If `apply` exits with 0, each running process had the settings shown for it when the changes were over.
 9. An option that I typed is never silently discarded.
 10. Every planned limit is whole pages, and at least the estimate plus the headroom that I gave.
+11. After `apply --children` or a round of `watch` succeeds, the dumps of any crashes up to my stated number fit my budget, even if a listed process started those workers afterwards.
+12. After its first round, which is `apply --children`, `watch` changes no setting while the current ones still serve. It never touches a process outside my server's family.
 
 ## Other rules
 - The budget is disk space, on a disk that keeps holes. An estimate still counts the whole length of each region that it includes, touched or not. So a process with a vast untouched writable mapping, as under AddressSanitizer, is reported not to fit.
@@ -19,7 +21,7 @@
 - A hard limit is never raised. We plan within it, and set only the soft limit.
 - Private hugetlb pages aren't private anonymous memory. A process with its heap on them should rank `private-huge` first.
 - `--headroom` is 0 unless given, so a tight plan leaves little room to grow. It's rounded up to whole pages before anything uses it, including DUMP, the warnings and the shortfall.
-- `plan` and `apply` refuse an option that's given twice, even with the same value, before they look at any process. A kind may appear twice in one ranking.
+- `plan`, `apply` and `watch` refuse an option that's given twice, even `--children` or one with the same value, before they look at any process. A kind may appear twice in one ranking.
 - Sizes count in 1,024s, so `1G` and `1GB` are both 1 GiB.
 - Without `--rank`, the ranking is the kernel's default kinds: elf-headers, private-huge, shared-anon. An empty ranking keeps only stacks and heap.
 - A kind that isn't ranked stays off, apart from private-anon. So does a ranked kind that couldn't add to a process's dump, since no room is set aside for it.
@@ -34,8 +36,19 @@
 - A limit is rounded down to whole pages, since the kernel doesn't count the padding after a dump's headers toward it. That goes for one that's capped by a hard limit or a file size limit too.
 - A process's limit on the size of any file caps its dump, as its hard core limit does. If its stacks and heap are over either, nothing fits. Reserved space that's over the file size limit gets the warning, and no refusal.
 - A process that's listed twice counts once. A thread's ID, a zombie and a kernel thread are refused. A process is running for as long as any of its threads is, even if its main thread has exited.
-- If `--crashes` is more than the number of processes, all of them are taken to crash, with a warning.
-- A process that's gone before it's measured stops the run. One that exits after that is passed over, with a warning. If a change fails and the main thread is gone, the other threads get two seconds to exit before it counts as a failure.
-- After a failed change, every listed process is put back to the settings that were measured, even one whose turn hadn't come, since it may share a filter with one whose turn had.
+- If `--crashes` is more than the number of processes, all of them are taken to crash, with a warning. With unborn workers counted, that happens only in `watch`, once every listed process has exited.
+- A listed process that's gone before it's measured stops the run, except in a later round of `watch`. A descendant is passed over silently. Any process that exits after it's measured is passed over, with a warning. If a change fails and the main thread is gone, the other threads get two seconds to exit before it counts as a failure.
+- After a failed change, every process in the plan is put back to the settings that were measured, even one whose turn hadn't come, since it may share a filter with one whose turn had.
 - If one of a process's two settings can't be put back, its other one may stay as planned too, since the old filter under the new limit, or the reverse, could fill the disk or cut a dump short. The process is named.
 - Runs of `apply` take turns, and ignore SIGINT, SIGQUIT, SIGTERM and SIGHUP while they change settings. A SIGTERM to the whole process group can still kill `tee` or `prlimit`, which counts as a failed change. The budget holds once the last process is set.
+
+### With `--children`, and in `watch`
+- "corefit or what it starts" means this run. It's left out even if it's listed, as after a shell's `exec`, and is refused if nothing else is. Another run of corefit is a process like any other.
+- A process that's listed counts as listed, even if it descends from another that is.
+- A child that a listed process starts during `apply` gets that process's planned settings, and so do any children that it started before it got them. If it exits first, nothing is said. The late children of a process that was measured but isn't listed keep what they inherited.
+- After a failed change, a child that was born meanwhile gets its parent's old filter or limit in place of a planned one that it inherited.
+- The shortfall is exact however large `--crashes` is.
+- A process is covered from the first round that sees it, even a round that fails, and so are its descendants. A descendant that gets the ID of a listed process that has exited isn't listed.
+- A round whose settings still serve prints any new warnings. A warning or failure that goes away for a round is printed again when it comes back.
+- A signal ends `watch` at once if it's waiting for its turn. If the first round's changes are under way and then fail, it still ends with 3.
+- If a table can't be written, `watch` says so and goes on.
