@@ -1,117 +1,95 @@
 // The disk space that dumps take when several processes crash together.
+part proofs/budget
 
 pub type Crashes = Int where it >= 1
 
-pub data Budget { bytes: Int, crashes: Crashes } where bytes >= 0
+// The first `servers` processes may yet start workers, which would inherit their settings. So each
+// of them counts as `crashes` alike processes.
+pub data Budget { bytes: Int, crashes: Crashes, servers: Size = 0 } where bytes >= 0
 
-// The total of the largest dumps. If there are fewer processes than crashes, they all crash.
-pub fn worst_case(sizes: [Int], crashes: Crashes) -> Int {
-  claim result == sum_of_largest(sizes, crashes)
+// How many dumps the worst case has. If there are fewer processes than crashes, they all crash.
+pub fn Budget.crash_count(self, processes: Size) -> Int {
+  if @servers > 0 and processes > 0 { @crashes } else { min(@crashes, processes) }
+}
 
-  sizes.sorted().last_items(crashes).sum()
+// No dump in the worst case is smaller than this, since an unborn worker could take its place.
+fn Budget.largest_unborn(self, sizes: [Int]) -> Int {
+  proved require sizes.all(size => size >= 0)
+  claim result == @largest_server(sizes)
+
+  sizes.first_items(@servers).max() else 0
+}
+
+// The total of the largest dumps. There can be too many unborn workers to list, or to add up in an
+// Int.
+pub fn Budget.worst_case(self, sizes: [Int]) -> i128 {
+  proved require sizes.all(size => size >= 0)
+  claim result == @most_needed(sizes)
+
+  unborn = @largest_unborn(sizes)
+  i128(@crashes) * unborn
+    + sizes.sorted().last_items(@crashes).sum(size => i128(max(size - unborn, 0)))
 }
 
 // Returns a size limit for each dump that leaves it as much room to grow as the others.
 pub fn Budget.limits(self, sizes: [Int]) -> List<Int> {
   proved require sizes.all(size => size >= 0)
-  proved require sum_of_largest(sizes, @crashes) <= @bytes
+  proved require @most_needed(sizes) <= @bytes
   claim result.size == sizes.size
   claim every i in 0..sizes.size { result[i] >= sizes[i] }
   claim @holds_any_crash(result)
 
   if sizes.is_empty() { return [] }
-  crashes = min(@crashes, sizes.size)
+  crashes = @crash_count(sizes.size)
 
   // A small dump can grow as far as the smallest one in the worst case without adding to it.
-  threshold = sizes.sorted()[sizes.size - crashes]
-  share = (@bytes - worst_case(sizes, @crashes)) / crashes
-  limits = sizes.map(size => max(size, threshold) + share)
-
-  proof largest_by_threshold(sizes, crashes)
-  prove every crashed: [Bool] {
-    if crashed.size == sizes.size and crashed.count(did => did) <= @crashes {
-      disk_used(limits, crashed) <= @bytes
-    }
-  } by {
-    any_crash_by_threshold(sizes, limits, crashed, threshold, share)
+  var threshold = @largest_unborn(sizes)
+  if crashes <= sizes.size {
+    threshold = max(threshold, sizes.sorted()[sizes.size - crashes])
   }
 
+  share = Int(@bytes - @worst_case(sizes)) / crashes
+  limits = sizes.map(size => max(size, threshold) + share)
+
+  proof needed_by_threshold(self, sizes)
+  proof limits_by_threshold(self, sizes, limits, threshold, share)
   limits
 }
 
-pub spec fn sum_of_largest(sizes: [Int], crashes: Crashes) -> Int {
-  sizes.sorted()[max(sizes.size - crashes, 0)..].sum()
+spec fn largest(sizes: [Int]) -> Int {
+  claim result >= 0 and every size in sizes { size <= result }
+  claim result == 0 or sizes.has(result)
+
+  if sizes.is_empty() { 0 } else { max(sizes[0], largest(sizes[1..])) }
 }
 
-// Whichever processes crash, up to the stated number, dumps of these sizes fit.
+spec fn Budget.largest_server(self, sizes: [Int]) -> Int {
+  largest(sizes[..min(@servers, sizes.size)])
+}
+
+spec fn excess(sizes: [Int], threshold: Int) -> Int { sizes.sum(size => max(size - threshold, 0)) }
+
+// The least budget that holds any crash, as most_needed_is_exact shows.
+pub spec fn Budget.most_needed(self, sizes: [Int]) -> Int {
+  unborn = @largest_server(sizes)
+  @crashes * unborn + excess(sizes.sorted()[max(sizes.size - @crashes, 0)..], unborn)
+}
+
+// Whichever processes crash, up to the stated number, dumps of these sizes fit. They do even if all
+// the other crashes are of workers that were started later, by the server with the largest dump.
 pub spec fn Budget.holds_any_crash(self, dumps: [Int]) -> Bool {
   every crashed: [Bool] {
     if crashed.size == dumps.size and crashed.count(did => did) <= @crashes {
-      disk_used(dumps, crashed) <= @bytes
+      disk_used(dumps, crashed) + @used_by_unborn(dumps, crashed) <= @bytes
     }
   }
+}
+
+spec fn Budget.used_by_unborn(self, dumps: [Int], crashed: [Bool]) -> Int {
+  (@crashes - crashed.count(did => did)) * @largest_server(dumps)
 }
 
 pub spec fn disk_used(dumps: [Int], crashed: [Bool]) -> Int {
   if dumps.is_empty() or crashed.is_empty() { return 0 }
   disk_used(dumps[1..], crashed[1..]) + if crashed[0] { dumps[0] } else { 0 }
-}
-
-pub proof fn smaller_dumps_fit(budget: Budget, dumps: [Int], smaller: [Int]) {
-  require budget.holds_any_crash(dumps) and smaller.size == dumps.size
-  require every i in 0..dumps.size { smaller[i] <= dumps[i] }
-  claim budget.holds_any_crash(smaller)
-}
-
-pub proof fn larger_dumps_need_more(smaller: [Int], larger: [Int], crashes: Crashes) {
-  require smaller.size == larger.size
-  require every i in 0..larger.size { smaller[i] <= larger[i] }
-  claim sum_of_largest(smaller, crashes) <= sum_of_largest(larger, crashes)
-
-  if not larger.is_empty() {
-    spec count = min(crashes, larger.size)
-    spec threshold = larger.sorted()[larger.size - count]
-    largest_by_threshold(larger, count)
-    largest_by_any_threshold(smaller, count, threshold)
-  }
-}
-
-// The next three lemmas charge each crash a flat threshold, plus what all the dumps have above it.
-spec fn excess(sizes: [Int], threshold: Int) -> Int { sizes.sum(size => max(size - threshold, 0)) }
-
-proof fn largest_by_threshold(sizes: [Int], crashes: Crashes) {
-  require crashes <= sizes.size
-
-  spec sorted = sizes.sorted()
-  spec first = sizes.size - crashes
-  spec threshold = sorted[first]
-  claim sum_of_largest(sizes, crashes) == crashes * threshold + excess(sizes, threshold)
-
-  prove excess(sorted[first..], threshold) == sorted[first..].sum() - crashes * threshold
-}
-
-proof fn largest_by_any_threshold(sizes: [Int], crashes: Crashes, threshold: Int) {
-  require crashes <= sizes.size
-  claim sum_of_largest(sizes, crashes) <= crashes * threshold + excess(sizes, threshold)
-
-  spec sorted = sizes.sorted()
-  spec first = sizes.size - crashes
-  prove sorted[first..].sum() <= crashes * threshold + excess(sorted[first..], threshold)
-}
-
-proof fn any_crash_by_threshold(
-  sizes: [Int],
-  limits: [Int],
-  crashed: [Bool],
-  threshold: Int,
-  share: Int,
-) {
-  require sizes.size == limits.size and sizes.size == crashed.size
-  require every i in 0..sizes.size { limits[i] <= max(sizes[i], threshold) + share }
-  claim disk_used(limits, crashed)
-    <= crashed.count(did => did) * (threshold + share) + excess(sizes, threshold)
-
-  if not sizes.is_empty() {
-    any_crash_by_threshold(sizes[1..], limits[1..], crashed[1..], threshold, share)
-  }
 }

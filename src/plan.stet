@@ -1,7 +1,7 @@
 // Chooses a filter and a size limit for each process.
 part proofs/plan
 
-import ./budget as budgets { Budget, sum_of_largest, worst_case }
+import ./budget as budgets { Budget }
 import ./estimate { Estimates }
 import ./filter { Filter, Kind, essential }
 import ./process { Settings }
@@ -36,10 +36,10 @@ pub spec fn padded_limits(candidates: [Candidate], chosen: [Settings]) -> [Int] 
 }
 
 // Even the smallest dumps are over the budget, or one is capped. `needed` is their worst case.
-pub data Shortfall { needed: Int }
+pub data Shortfall { needed: i128 }
 
 pub spec fn least_budget(candidates: [Candidate], budget: Budget) -> Int {
-  sum_of_largest(candidates.map(candidate => candidate.smallest_dump()), budget.crashes)
+  budget.most_needed(candidates.map(candidate => candidate.smallest_dump()))
 }
 
 pub spec fn adds_only(kept: Filter, ranking: [Kind]) -> Bool {
@@ -56,7 +56,7 @@ spec fn dump_sizes(candidates: [Candidate], filters: [Filter]) -> [Int] {
 // With these filters, the largest dumps are within the budget, and no dump is over its ceiling.
 pub spec fn all_fit(candidates: [Candidate], budget: Budget, filters: [Filter]) -> Bool {
   filters.size == candidates.size
-    and sum_of_largest(dump_sizes(candidates, filters), budget.crashes) <= budget.bytes
+    and budget.most_needed(dump_sizes(candidates, filters)) <= budget.bytes
     and every at, candidate in candidates {
       candidate.estimates.under(filters[at]) <= candidate.ceiling
     }
@@ -146,7 +146,7 @@ pub fn make(candidates: [Candidate], budget: Budget, ranking: [Kind]) -> List<Se
   }
 
   smallest = candidates.map(candidate => candidate.smallest_dump())
-  needed = worst_case(smallest, budget.crashes)
+  needed = budget.worst_case(smallest)
   if needed > budget.bytes or candidates.any(candidate => candidate.is_capped()) {
     fail Shortfall { needed }
   }
@@ -176,7 +176,7 @@ fn choose_filters(
   claim is_workable(candidates, result.0, result.1)
   claim follows_ranking(candidates, budget, ranking, result.0)
   claim result.0.all(kept => adds_only(kept, ranking))
-  claim sum_of_largest(result.1, budget.crashes) <= budget.bytes
+  claim budget.most_needed(result.1) <= budget.bytes
 
   var filters = List.filled(candidates.size, essential)
   var sizes = candidates.map(candidate => candidate.smallest_dump())
@@ -220,15 +220,14 @@ spec fn is_workable(candidates: [Candidate], filters: [Filter], sizes: [Size]) -
 // Changes the size of one dump, unless that would break the budget.
 fn try_resize(edit sizes: List<Size>, at: Int, size: Size, budget: Budget) -> Bool {
   require 0 <= at < sizes.size
-  proved require sum_of_largest(sizes, budget.crashes) <= budget.bytes
-  claim sum_of_largest(sizes, budget.crashes) <= budget.bytes
-  claim result
-    == (sum_of_largest((old sizes).with_item_at(at, size), budget.crashes) <= budget.bytes)
+  proved require budget.most_needed(sizes) <= budget.bytes
+  claim budget.most_needed(sizes) <= budget.bytes
+  claim result == (budget.most_needed((old sizes).with_item_at(at, size)) <= budget.bytes)
   claim sizes == if result { (old sizes).with_item_at(at, size) } else { old sizes }
 
   var resized = copy sizes
   resized[at] = size
-  if worst_case(resized, budget.crashes) > budget.bytes { return false }
+  if budget.worst_case(resized) > budget.bytes { return false }
   sizes = resized
   true
 }

@@ -56,7 +56,13 @@ fn Worker.has(self, kind: Kind) -> Bool {
   }
 }
 
-fn plan_for(workers: [Worker], bytes: Int, crashes: Int, ranking: [Kind]) -> List<Settings> {
+fn plan_for(
+  workers: [Worker],
+  bytes: Int,
+  crashes: Int,
+  ranking: [Kind],
+  servers: Size = 0,
+) -> List<Settings> {
   candidates = workers.map(worker => Candidate {
     estimates: Estimates {
       by_filter: List.filled_by(512, bits => Size(worker.dump(Filter { bits: u16(bits) }))),
@@ -67,7 +73,7 @@ fn plan_for(workers: [Worker], bytes: Int, crashes: Int, ranking: [Kind]) -> Lis
     ceiling: worker.ceiling.map(ceiling => u64(ceiling)) else process.unlimited,
   })
 
-  make(candidates, Budget { bytes, crashes }, ranking)
+  make(candidates, Budget { bytes, crashes, servers }, ranking)
 }
 
 fn set(bits: u16, limit: u64) -> Settings { Settings { filter: Filter { bits }, limit } }
@@ -83,6 +89,14 @@ test "a cache that fits only once goes to the first worker" {
   worker = Worker { heap: 2, cache: 9 }
   expect plan_for([worker, worker, worker], 15, 2, [:shared_anon])
     == [set(0x3, 12), set(0x1, 3), set(0x1, 3)]
+}
+
+test "a server gets a kind only if it fits for all of its unborn workers too" {
+  family = List.filled(3, Worker { heap: 2, cache: 9 })
+  expect plan_for(family, 21, 2, [:shared_anon], servers: 1)
+    == [set(0x1, 6), set(0x3, 15), set(0x1, 6)]
+  expect plan_for(family, 22, 2, [:shared_anon], servers: 1) == List.filled(3, set(0x3, 11))
+  expect plan_for(family, 9, 5, [], servers: 1) fails Shortfall { needed: 10 }
 }
 
 test "a kind that a process doesn't have stays off" {

@@ -2,14 +2,25 @@
 import printf
 import unicode { Align }
 import ./apply { Abandoned }
-import ./budget { Budget, worst_case }
+import ./budget { Budget }
 import ./classes
 import ./filter { Filter, Kind }
 import ./measured { Measured }
 import ./plan { Shortfall }
 import ./process { Settings, Snapshot }
 
-pub fn size(bytes: Int) -> Text { printf.format_size(bytes, :binary) }
+const exbibyte = 1 << 60
+
+pub fn size(bytes: i128) -> Text {
+  if Int.of(bytes) is some(small) { return printf.format_size(small, :binary) }
+  tenths = (bytes * 10 + exbibyte / 2) / exbibyte
+  "{tenths / 10}.{tenths % 10} EiB"
+}
+
+fn with_commas(number: i128) -> Text {
+  if Int.of(number) is some(small) { return small.with_commas() }
+  "{with_commas(number / 1000)},{Int(number % 1000).zero_pad(3)}"
+}
 
 fn columns(rows: [List<Text>], alignments: [Align]) -> Text {
   unicode.format_table(rows, alignments).trim_end()
@@ -75,7 +86,7 @@ fn labels(listed: [Kind]) -> Text {
 }
 
 fn crash_count(processes: [Measured], budget: Budget) -> Text {
-  min(budget.crashes, processes.size).with_noun("crash", "crashes")
+  budget.crash_count(processes.size).with_noun("crash", "crashes")
 }
 
 pub fn choices(processes: [Measured], budget: Budget, chosen: [Settings]) -> Text {
@@ -99,13 +110,13 @@ pub fn choices(processes: [Measured], budget: Budget, chosen: [Settings]) -> Tex
     dumps.push(dump)
   }
 
-  used = worst_case(dumps, budget.crashes)
+  used = budget.worst_case(dumps)
   columns(rows, [:right, :left, :left, :right, :right])
     + "\nWorst case for {crash_count(processes, budget)}: {size(used)} of {size(budget.bytes)}."
 }
 
-fn short_by(bytes: Int) -> Text {
-  "short by {size(bytes)} ({bytes.with_noun("byte", "bytes")})"
+fn short_by(bytes: i128) -> Text {
+  "short by {size(bytes)} ({with_commas(bytes)} {if bytes == 1 { "byte" } else { "bytes" }})"
 }
 
 pub fn shortfall(processes: [Measured], budget: Budget, found: Shortfall) -> Text {

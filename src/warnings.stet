@@ -1,6 +1,6 @@
 // Things that this program doesn't change, and that can keep a good plan from giving good dumps.
 import io
-import ./budget { Budget, Crashes, worst_case }
+import ./budget { Budget, Crashes }
 import ./filter { Filter, Kind }
 import ./measured { Measured }
 import ./process { Settings }
@@ -22,7 +22,7 @@ pub fn find(
 
   if destination is some(warning) { found.push(warning) }
 
-  if crashes > processes.size {
+  if crashes > budget.crash_count(processes.size) {
     found.push(
       "--crashes is {crashes}, but the budget is shared only among the {processes.size} listed"
     )
@@ -73,7 +73,7 @@ fn about_read_only(processes: [Measured], ranking: [Kind], chosen: [Settings]) -
 // Holes don't count toward a size limit, so the limits don't bound the dumps' lengths.
 fn about_holes(processes: [Measured], budget: Budget, chosen: [Settings]) -> Text? {
   lengths = List.filled_by(processes.size, at => processes[at].longest_dump(chosen[at].filter))
-  longest = worst_case(lengths, budget.crashes)
+  longest = budget.worst_case(lengths)
   if longest <= budget.bytes { return none }
   "the dumps could be {report.size(longest)} long in all, so they may fit only on a disk that keeps holes"
 }

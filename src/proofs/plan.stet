@@ -90,8 +90,8 @@ proof fn fewer_kinds_fit(candidates: [Candidate], budget: Budget, fewer: [Filter
   claim if all_fit(candidates, budget, more) { all_fit(candidates, budget, fewer) }
 
   budgets.larger_dumps_need_more(
+    budget,
     dump_sizes(candidates, fewer),
     dump_sizes(candidates, more),
-    budget.crashes,
   )
 }
