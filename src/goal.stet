@@ -12,6 +12,7 @@ pub data Goal {
   // how much each process may grow, which is added to its estimates in whole pages
   headroom: ByteCount = ByteCount { bytes: 0 },
   disk: cli.File?,  // lower the budget to the free space in this folder
+  children: Bool,   // cover their descendants too, and allow for workers not yet born
 }
 
 pub Goal is cli.Cli {

@@ -23,7 +23,16 @@ fn region(start: Int, size: Int, backing: Str, flags: Str) -> Text {
 }
 
 pub fn write_stat(pid: Int, start_time: Int = 777, mapped_bytes: Int = 4096) {
-  write_file("/proc/{pid}/stat", "{pid} (db) 1) S{" 0".repeat(18)} {start_time} {mapped_bytes} 9\n")
+  parent = read_file("parent-{pid}") else "0"
+  write_file(
+    "/proc/{pid}/stat",
+    "{pid} (db) 1) S {parent}{" 0".repeat(17)} {start_time} {mapped_bytes} 9\n",
+  )
+}
+
+pub fn set_parent(pid: Int, parent: Int) {
+  write_file("parent-{pid}", "{parent}")
+  write_stat(pid)
 }
 
 pub fn write_limits(pid: Int, soft: Str, hard: Str = "unlimited", file_size: Str = "unlimited") {
@@ -50,6 +59,15 @@ pub fn add_worker(pid: Int, heap: Int, cache: Int) {
       + region(1 << 30, heap, "00:00 0 [heap]", "rd wr ac")
       + region(1 << 40, cache, "00:01 3 /dev/zero (deleted)", "rd wr sh"),
   )
+}
+
+// Adds a child with its parent's memory and settings.
+pub fn fork(parent: Int, child: Int) {
+  add_worker(child, heap: mib, cache: mib)
+  set_parent(child, parent)
+  for name in ["limits", "coredump_filter", "smaps"] {
+    write_file("/proc/{child}/{name}", read_file("/proc/{parent}/{name}") else panic("no parent"))
+  }
 }
 
 // Gives a process one more region of class reserved.

@@ -2,8 +2,10 @@
 import cli
 import io
 import sockets
+import unix
 import ./apply
 import ./budget { Budget }
+import ./family as families { Family }
 import ./goal { Goal }
 import ./measured { Measured, with_headroom }
 import ./plan
@@ -41,10 +43,16 @@ claim before fit(pids, goal, is_dry_run) {
 
 claim never uses apply.change_all except [fit]
 
-// Rules 1 and 2, in terms of the options and of the estimates before any headroom.
-spec fn is_safe(chosen: [Settings], measured: [Measured], goal: Goal, usable: Int) -> Bool {
+// Rules 1, 2 and 11, in terms of the options and of the estimates before any headroom.
+spec fn is_safe(
+  chosen: [Settings],
+  measured: [Measured],
+  servers: Size,
+  goal: Goal,
+  usable: Int,
+) -> Bool {
   0 <= usable <= goal.budget.bytes
-    and Budget { bytes: usable, crashes: goal.crashes }.holds_any_crash(
+    and Budget { bytes: usable, crashes: goal.crashes, servers }.holds_any_crash(
       chosen.map(settings => settings.limit)
     )
     and chosen.size == measured.size
@@ -109,6 +117,23 @@ fn measure(pids: [Pid]) -> List<Measured> {
 type NothingFits { explanation: Text }
 type BadInput { explanation: Text }
 
+// The processes that a plan covers. The first `servers` are allowed workers that aren't born yet.
+data Survey { processes: List<Measured>, servers: Size }
+
+fn survey(pids: [Pid], goal: Goal) -> Survey {
+  if not goal.children { return Survey { processes: measure(pids), servers: 0 } }
+
+  own = unix.Process.pid()
+  listed = measure(pids.filter(pid => pid != own))
+  if listed.is_empty() {
+    fail BadInput { explanation: "process {own} is corefit itself" }
+  }
+
+  var family = Family.of(listed)
+  family.refresh()
+  Survey { servers: listed.size, processes: listed + families.measure_running(family.others) }
+}
+
 fn add_headroom(edit processes: List<Measured>, headroom: Size) {
   claim if succeeds { with_headroom(processes, old processes, headroom) }
   claim if every measured in old processes { measured.estimates.is_monotonic() } {
@@ -158,27 +183,29 @@ fn fit(pids: [Pid], goal: Goal, is_dry_run: Bool) {
       and last usable_bytes(given) returned bytes
       and given == goal
       and budget.bytes == bytes
-      and last measure(listed) returned measured
+      and last survey(listed, asked) returned found
       and listed == pids
-      and candidates.size == measured.size
+      and asked == goal
+      and budget.servers == found.servers
+      and candidates.size == found.processes.size
       and every at, candidate in candidates {
-        candidate.ceiling == measured[at].ceiling
-          and candidate.estimates.is_grown_from(measured[at].estimates, goal.headroom.bytes)
+        candidate.ceiling == found.processes[at].ceiling
+          and candidate.estimates.is_grown_from(found.processes[at].estimates, goal.headroom.bytes)
       }
   }
 
   // The plan is applied to those same processes, and it's safe for them.
   claim before apply.change_all(processes, chosen) {
-    last measure returned measured
-      and with_headroom(processes, measured, goal.headroom.bytes)
+    last survey returned found
+      and with_headroom(processes, found.processes, goal.headroom.bytes)
       and last usable_bytes returned usable
-      and is_safe(chosen, measured, goal, usable)
+      and is_safe(chosen, found.processes, found.servers, goal, usable)
   }
 
   // What's printed is that plan too.
   claim before report.choices(processes, budget, chosen) {
-    last measure returned measured
-      and with_headroom(processes, measured, goal.headroom.bytes)
+    last survey returned found
+      and with_headroom(processes, found.processes, goal.headroom.bytes)
       and last plan.make(_, given, _) returned planned
       and given == budget
       and planned == chosen
@@ -187,9 +214,10 @@ fn fit(pids: [Pid], goal: Goal, is_dry_run: Bool) {
   claim if succeeds and not is_dry_run { apply.change_all returned _ }
   claim (fails NothingFits) == (plan.make failed _)
 
-  var processes = measure(pids)
+  found = survey(pids, goal)
+  var processes = take found.processes
   add_headroom(edit processes, goal.headroom.bytes)
-  budget = Budget { bytes: usable_bytes(goal), crashes: goal.crashes }
+  budget = Budget { bytes: usable_bytes(goal), crashes: goal.crashes, servers: found.servers }
   chosen = plan.make(
     processes.map(each => each.candidate()),
     budget,
@@ -241,6 +269,12 @@ fn main() -> u8 {
   claim if apply.change_all returned _ { result == 0 }
 
   action = cli.read<Action>("corefit", reject_repeats: true) catch e { return cli.report(e) }
+
+  // reject_repeats only covers the options that take a value.
+  if Env.args().count(argument => argument == "--children") > 1 {
+    return cli.report(cli.invalid("corefit", "--children was given twice"))
+  }
+
   run(action) catch e {
     return match e {
       process.ReadError(error) => complain(bad_input, error.message())

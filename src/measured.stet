@@ -3,7 +3,7 @@ import ./classes { ReadOnlyShare }
 import ./estimate { Estimates }
 import ./filter { Filter }
 import ./plan { Candidate }
-import ./process { Pid, Settings }
+import ./process { Identity, Pid, Settings }
 
 // What's kept of a process once its regions have been added up.
 pub data Measured {
@@ -53,6 +53,27 @@ pub fn Measured.of(pid: Pid) -> Measured {
   }
 }
 
+// A process that calls exec as its map is read seems to have none, and may do so a few times in a
+// row.
+const most_tries = 10
+
+// Returns none if the process has exited, even if another has its ID.
+pub fn Measured.if_running(wanted: Identity) -> Measured? {
+  var tries = 0
+  loop {
+    tries += 1
+    measured = Measured.of(wanted.pid) catch e {
+      if wanted.is_gone() { return none }
+      if e is :not_running(_) and tries < most_tries { continue }
+      fail e
+    }
+
+    return if measured.identity() == wanted { measured } else { none }
+  }
+}
+
+pub fn Measured.identity(self) -> Identity { Identity { pid: @pid, start_time: @start_time } }
+
 // Whether these are the `measured` processes, with `headroom` in whole pages in every estimate.
 pub spec fn with_headroom(processes: [Measured], measured: [Measured], headroom: Size) -> Bool {
   processes.size == measured.size and every at, each in processes {
@@ -74,6 +95,5 @@ pub fn Measured.has_exited(self) -> Bool {
   claim result == (process.confirm_running(@pid, @start_time) failed :not_running(_))
 
   process.wait_for_dying_threads(@pid)
-  process.confirm_running(@pid, @start_time) catch e { return e is :not_running(_) }
-  false
+  @identity().is_gone()
 }

@@ -51,14 +51,19 @@ fn read_file(pid: Pid, name: Str) -> Text {
 }
 
 // Kernel threads, zombies and threads that are exiting have no memory.
-data Stat { start_time: u64, has_memory: Bool }
+data Stat { parent: Int, start_time: u64, has_memory: Bool }
 
-// Reads fields 22 and 23. Field 2 is the name in parentheses, and may hold any characters.
+// Reads fields 4, 22 and 23. Field 2 is the name in parentheses, and may hold any characters.
 fn parse_stat(stat: Str) -> Stat? {
   (_, some(from_third)) = stat.cut_last(')') else return none
+  parent = try from_third.words().get(4 - 3)
   start_time = try from_third.words().get(22 - 3)
   mapped_bytes = try from_third.words().get(23 - 3)
-  Stat { start_time: try start_time.to_u64(), has_memory: (try mapped_bytes.to_u64()) > 0 }
+  Stat {
+    parent: try parent.to_int(),
+    start_time: try start_time.to_u64(),
+    has_memory: (try mapped_bytes.to_u64()) > 0,
+  }
 }
 
 fn read_stat(pid: Pid) -> Stat {
@@ -113,6 +118,37 @@ fn read_start_time(pid: Pid) -> u64 {
 
 pub fn confirm_running(pid: Pid, start_time: u64) {
   if read_start_time(pid) != start_time { fail ReadError.not_running(pid) }
+}
+
+pub data Identity { pid: Pid, start_time: u64 }
+
+pub fn Identity.is_gone(self) -> Bool {
+  confirm_running(@pid, @start_time) catch e { return e is :not_running(_) }
+  false
+}
+
+pub data Entry { identity: Identity, parent: Int }
+
+// Every process that this user may see, including zombies. The kernel's own lists of children
+// aren't always built in, and can skip a running child when another exits.
+pub fn list_all() -> List<Entry> {
+  names = io.list_names("/proc") catch e { fail ReadError.unreadable(e) }
+  var entries = List<Entry>()
+  for name in names {
+    id = name.to_int() else continue
+    pid = Pid.of(id) else continue
+    stat = read_stat(pid) catch e {
+      if e is :not_running(_) | :unreadable(io.Error { reason: :denied, .. }) { continue }
+      fail e
+    }
+
+    entries.push(Entry {
+      identity: Identity { pid, start_time: stat.start_time },
+      parent: stat.parent,
+    })
+  }
+
+  entries
 }
 
 data Status { name: Text, leader: Pid, threads: u32, effective_user: Int }

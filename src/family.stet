@@ -1,0 +1,68 @@
+// Keeps track of the listed processes and their descendants.
+import unix
+import ./measured { Measured }
+import ./process { Entry, Identity }
+
+// `others` are the descendants that aren't listed, by rising ID.
+pub type Family { pub readonly listed: List<Identity>, pub readonly others: List<Identity> }
+
+pub fn Family.of(listed: [Measured]) -> Family {
+  Family { listed: listed.map(measured => measured.identity()), others: [] }
+}
+
+// Adds the descendants of every member.
+pub fn Family.refresh(edit self) {
+  @others.append(Tree.read().descendants(@listed + @others))
+  @others.sort_by(member => member.pid)
+}
+
+// Measures those that are still running.
+pub fn measure_running(members: [Identity]) -> List<Measured> {
+  var found = List<Measured>()
+  for member in members {
+    if Measured.if_running(member) is some(measured) { found.push(measured) }
+  }
+
+  found
+}
+
+// Which processes on this machine are whose children.
+pub type Tree { children: Map<Identity, List<Identity>> }
+
+// Leaving this program out cuts off all that it starts too.
+pub fn Tree.read() -> Tree {
+  own = unix.Process.pid()
+  Tree.of(process.list_all().filter(entry => entry.identity.pid != own))
+}
+
+fn Tree.of(entries: [Entry]) -> Tree {
+  owners = Map.of(entries, entry => (Int(entry.identity.pid), entry.identity))
+  var children = Map<Identity, List<Identity>>()
+  for entry in entries {
+    parent = owners.get(entry.parent) else continue
+
+    // The entries are read one by one, so the parent's ID may have had a new owner by its turn.
+    if parent.start_time <= entry.identity.start_time {
+      children.get_or_insert(parent, []).push(entry.identity)
+    }
+  }
+
+  Tree { children }
+}
+
+pub fn Tree.children_of(self, parent: Identity) -> List<Identity> { @children.get(parent) else [] }
+
+// Each is there once, and none of `roots` is.
+fn Tree.descendants(self, roots: [Identity]) -> List<Identity> {
+  var seen = Set.of(roots), waiting = copy roots, found = List<Identity>()
+  while waiting.pop() is some(parent) {
+    for child in @children_of(parent) {
+      if seen.has(child) { continue }
+      seen.add(child)
+      waiting.push(child)
+      found.push(child)
+    }
+  }
+
+  found
+}
