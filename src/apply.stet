@@ -1,6 +1,8 @@
 // Gives every process its new settings, or else puts the old ones back.
 import io
 import ./control { Refused }
+import ./family { Family }
+import ./latecomers { Member }
 import ./measured { Measured }
 import ./process { Pid, Settings }
 
@@ -20,21 +22,41 @@ spec fn are_all_found_set(processes: [Measured], chosen: [Settings], exited: [Pi
   }
 }
 
+spec fn is_late(measured: Measured, processes: [Measured]) -> Bool {
+  every each in processes { each.identity() != measured.identity() }
+}
+
 // Returns the processes that have exited since they were measured. Workers come and go, and the
-// others still fit without them.
-pub fn change_all(processes: [Measured], chosen: [Settings]) -> List<Pid> {
-  require chosen.size == processes.size
+// others still fit without them. The late children of the first `servers` processes get their
+// parents' settings, and join `family`.
+pub fn change_all(
+  processes: [Measured],
+  chosen: [Settings],
+  servers: Size,
+  edit family: Family,
+) -> List<Pid> {
+  require servers <= chosen.size and chosen.size == processes.size
   claim never uses programs except [change]
 
-  // A process is only ever given its own part of the plan, or its old settings.
+  // A process is only ever given its own part of the plan, or its old settings. One that wasn't
+  // measured may be given a server's part.
   claim before change(measured, wanted) {
-    any at, each in processes {
-      each == measured and (wanted == chosen[at] or wanted == each.settings)
+    if is_late(measured, processes) {
+      chosen[..servers].has(wanted) or wanted == measured.settings
+    } else {
+      any at, each in processes {
+        each == measured and (wanted == chosen[at] or wanted == each.settings)
+      }
     }
   }
 
+  // Without --children, no other process is touched.
+  claim before change(measured, _) {
+    if servers == 0 and (old family).is_empty() { processes.has(measured) }
+  }
+
   // On success, there was one change for each process, which took effect unless it had exited.
-  claim if succeeds { change.calls.size == processes.size }
+  claim if succeeds and servers == 0 { change.calls.size == processes.size }
   claim if succeeds {
     every at, measured in processes {
       change(measured, chosen[at]) returned _
@@ -59,24 +81,28 @@ pub fn change_all(processes: [Measured], chosen: [Settings]) -> List<Pid> {
 
   // It gives up only for a change that failed or didn't last, and names that process.
   claim if fails abandoned {
-    any at, measured in processes {
+    change_latecomers failed abandoned.cause or any at, measured in processes {
       measured.pid == abandoned.cause.pid
         and (change(measured, chosen[at]) failed _ or confirm_kept(measured, chosen[at]) failed _)
     }
   }
 
   // A failure restores every process that we tried to change, and then changes nothing more.
-  claim before restore(touched) {
-    every change(measured, _) returned _ { touched.has(measured) }
+  claim before undo(touched, _) {
+    every change(measured, _) returned _ {
+      any member in touched { member.measured == measured }
+    }
   }
 
-  claim before restore(touched) {
-    every change(measured, _) failed _ { touched.has(measured) }
+  claim before undo(touched, _) {
+    every change(measured, _) failed _ {
+      any member in touched { member.measured == measured }
+    }
   }
 
-  claim before change(_, _) { not restore returned _ }
+  claim before change(_, _) { not undo returned _ }
   claim if fails abandoned {
-    last restore returned unrestored and abandoned.unrestored == unrestored
+    last undo returned unrestored and abandoned.unrestored == unrestored
   }
 
   // Every listed process then has its old settings, even one whose turn hadn't come, or is named.
@@ -88,16 +114,22 @@ pub fn change_all(processes: [Measured], chosen: [Settings]) -> List<Pid> {
     }
   }
 
+  var members =
+    List.filled_by(processes.size, at => Member { measured: processes[at], planned: chosen[at] })
   var exited = List<Pid>()
   for at, measured in processes {
     change(measured, chosen[at]) catch e {
       if not measured.has_exited() {
         cause = Trouble { pid: measured.pid, reason: e.reason }
-        fail Abandoned { cause, unrestored: restore(processes) }
+        fail Abandoned { cause, unrestored: undo(members, edit family) }
       }
 
       exited.push(measured.pid)
     }
+  }
+
+  change_latecomers(edit members, servers, edit family) catch cause {
+    fail Abandoned { cause, unrestored: undo(members, edit family) }
   }
 
   // A change can reach other processes too, since those that share an address space share a filter.
@@ -106,7 +138,7 @@ pub fn change_all(processes: [Measured], chosen: [Settings]) -> List<Pid> {
     confirm_kept(measured, chosen[at]) catch e {
       if not measured.has_exited() {
         cause = Trouble { pid: measured.pid, reason: e.reason }
-        fail Abandoned { cause, unrestored: restore(processes) }
+        fail Abandoned { cause, unrestored: undo(members, edit family) }
       }
 
       exited.push(measured.pid)
@@ -114,6 +146,41 @@ pub fn change_all(processes: [Measured], chosen: [Settings]) -> List<Pid> {
   }
 
   exited
+}
+
+// Once a process has its plan, its children inherit that. So this looks for each one's children
+// just once, and ends however fast they're born.
+fn change_latecomers(edit members: List<Member>, servers: Size, edit family: Family) {
+  var parents = copy members[..servers]
+  while not parents.is_empty() {
+    children = adopt_children(parents, edit members, edit family)
+    for child in children {
+      change(child.measured, child.planned) catch e {
+        if not child.measured.has_exited() {
+          fail Trouble { pid: child.measured.pid, reason: e.reason }
+        }
+      }
+    }
+
+    parents = children.filter(child => child.inherited != child.planned)
+  }
+}
+
+fn adopt_children(
+  parents: [Member],
+  edit members: List<Member>,
+  edit family: Family,
+) -> List<Member> {
+  children = latecomers.find(parents, members) catch e {
+    fail Trouble {
+      pid: parents[0].measured.pid,
+      reason: "can't look for its children: {e.message()}",
+    }
+  }
+
+  members.extend(children)
+  family.add(children.map(child => child.measured.identity()))
+  children
 }
 
 fn confirm_kept(measured: Measured, wanted: Settings) {
@@ -125,6 +192,24 @@ fn confirm_kept(measured: Measured, wanted: Settings) {
       reason: "its settings changed again after they were set, as when two processes share an address space",
     }
   }
+}
+
+// Restores the processes, and then any children in the family that inherited the plan meanwhile.
+fn undo(touched: [Member], edit family: Family) -> List<Trouble> {
+  var unrestored = restore(touched.map(member => member.measured))
+  if family.is_empty() { return unrestored }
+
+  var members = copy touched, parents = copy touched
+  while not parents.is_empty() {
+    children = adopt_children(parents, edit members, edit family) catch trouble {
+      return unrestored + [trouble]
+    }
+
+    parents = children.filter(child => child.inherited != child.measured.settings)
+    unrestored.append(restore(parents.map(child => child.measured)))
+  }
+
+  unrestored
 }
 
 fn restore(processes: [Measured]) -> List<Trouble> {

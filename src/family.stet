@@ -10,10 +10,15 @@ pub fn Family.of(listed: [Measured]) -> Family {
   Family { listed: listed.map(measured => measured.identity()), others: [] }
 }
 
+// A run without --children has no family.
+pub fn Family.is_empty(self) -> Bool { @listed.is_empty() and @others.is_empty() }
+
 // Adds the descendants of every member.
-pub fn Family.refresh(edit self) {
-  @others.append(Tree.read().descendants(@listed + @others))
-  @others.sort_by(member => member.pid)
+pub fn Family.refresh(edit self) { @add(Tree.read().descendants(@listed + @others)) }
+
+pub fn Family.add(edit self, descendants: [Identity]) {
+  @others =
+    Set.of(@others + descendants).difference(Set.of(@listed)).keys().sorted_by(member => member.pid)
 }
 
 // Measures those that are still running.

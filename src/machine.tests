@@ -131,7 +131,11 @@ pub type Event = resets_filter | resets_limit | exits
 // Has it happen as one run of a tool starts.
 pub fn schedule(call: Int, pid: Int, event: Event) { write_file("event-{call}-{pid}", event.name) }
 
+// Has `parent` start process 100 + `call` as one run of a tool starts.
+pub fn schedule_fork(call: Int, parent: Int) { write_file("fork-{call}", "{parent}") }
+
 fn play_events(call: Int) {
+  if read_file("fork-{call}")?.to_int() is some(parent) { fork(parent, 100 + call) }
   for pid in 11..=13 {
     event = Event.from_name(read_file("event-{call}-{pid}") else "") else continue
     match event {

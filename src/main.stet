@@ -31,7 +31,10 @@ Action is cli.Cli
 EstimateOptions is cli.Cli
 
 // Settings are only ever changed to carry out a plan, so none changes if nothing fits.
-claim before apply.change_all(_, chosen) { last plan.make returned planned and planned == chosen }
+claim before apply.change_all(_, chosen, _, _) {
+  last plan.make returned planned and planned == chosen
+}
+
 claim never uses programs except [apply.change_all]
 
 // `plan` and `apply` go by the command line, and only `apply` may change anything.
@@ -120,7 +123,7 @@ type BadInput { explanation: Text }
 // The processes that a plan covers. The first `servers` are allowed workers that aren't born yet.
 data Survey { processes: List<Measured>, servers: Size }
 
-fn survey(pids: [Pid], goal: Goal) -> Survey {
+fn survey(pids: [Pid], goal: Goal, edit family: Family) -> Survey {
   if not goal.children { return Survey { processes: measure(pids), servers: 0 } }
 
   own = unix.Process.pid()
@@ -129,7 +132,7 @@ fn survey(pids: [Pid], goal: Goal) -> Survey {
     fail BadInput { explanation: "process {own} is corefit itself" }
   }
 
-  var family = Family.of(listed)
+  family = Family.of(listed)
   family.refresh()
   Survey { servers: listed.size, processes: listed + families.measure_running(family.others) }
 }
@@ -183,7 +186,7 @@ fn fit(pids: [Pid], goal: Goal, is_dry_run: Bool) {
       and last usable_bytes(given) returned bytes
       and given == goal
       and budget.bytes == bytes
-      and last survey(listed, asked) returned found
+      and last survey(listed, asked, _) returned found
       and listed == pids
       and asked == goal
       and budget.servers == found.servers
@@ -195,8 +198,9 @@ fn fit(pids: [Pid], goal: Goal, is_dry_run: Bool) {
   }
 
   // The plan is applied to those same processes, and it's safe for them.
-  claim before apply.change_all(processes, chosen) {
+  claim before apply.change_all(processes, chosen, servers, _) {
     last survey returned found
+      and servers == found.servers
       and with_headroom(processes, found.processes, goal.headroom.bytes)
       and last usable_bytes returned usable
       and is_safe(chosen, found.processes, found.servers, goal, usable)
@@ -214,7 +218,8 @@ fn fit(pids: [Pid], goal: Goal, is_dry_run: Bool) {
   claim if succeeds and not is_dry_run { apply.change_all returned _ }
   claim (fails NothingFits) == (plan.make failed _)
 
-  found = survey(pids, goal)
+  var family = Family.of([])
+  found = survey(pids, goal, edit family)
   var processes = take found.processes
   add_headroom(edit processes, goal.headroom.bytes)
   budget = Budget { bytes: usable_bytes(goal), crashes: goal.crashes, servers: found.servers }
@@ -230,8 +235,10 @@ fn fit(pids: [Pid], goal: Goal, is_dry_run: Bool) {
 
   if not is_dry_run {
     // Half of the new settings and half of the old ones might not fit any budget.
-    exited =
-      sockets.ignore_signals([:int, :quit, :term, :hup], () => apply.change_all(processes, chosen))
+    exited = sockets.ignore_signals(
+      [:int, :quit, :term, :hup],
+      () => apply.change_all(processes, chosen, budget.servers, edit family),
+    )
     for pid in exited { warn("process {pid} has exited meanwhile") }
   }
 

@@ -744,3 +744,66 @@ test "no number of crashes is too large to add up" with scenarios {
       == holes_warning("65536.0 EiB")
   })
 }
+
+const family_command = "apply --children --budget 1G --rank= 11"
+
+test "children that are born during apply get the server's settings, and no row" with scenarios {
+  with_tool(() => {
+    // Process 100 has the old settings, 101 half of the new, and 102 the old ones from 100.
+    for call, parent in [11, 11, 100, 11] { machine.schedule_fork(call, parent) }
+    machine.schedule_fork(4, 12)
+    result = run_command(family_command)
+    expect result.exit_code == 0 and result.stderr == "" and rows(result.stdout) == [11]
+    for pid in 100..=103 { expect machine.numbers_of(pid) == (0x1, 1024 * mib) }
+    expect machine.settings_of(104) == untouched
+  })
+}
+
+test "without --children, a child that's born during apply is left alone" with scenarios {
+  is_refused = each(false, true)
+  with_tool(() => {
+    machine.schedule_fork(1, 11)
+    if is_refused { machine.inject(1, :refuse) }
+    expect run_command("apply --budget 1G --rank= 11").exit_code == if is_refused { 3 } else { 0 }
+    expect machine.settings_of(101) == "00000001 0"
+  })
+}
+
+test "a late child that exits is passed over silently" with scenarios {
+  with_tool(() => {
+    machine.schedule_fork(0, 11)
+    machine.inject(2, :process_exits)
+    result = run_command(family_command)
+    expect result.exit_code == 0 and result.stderr == "" and machine.is_gone(100)
+  })
+}
+
+test "whichever change fails, no child keeps the plan, whenever it was born" with scenarios {
+  (call, blamed) = each((0, 11), (1, 11), (2, 20), (3, 20), (4, 100), (5, 100), (6, 101))
+  fault = each(machine.Fault.refuse, :fail_after_change, :do_nothing)
+  with_tool(() => {
+    machine.fork(11, 20)
+    for birth in 0..100 {
+      machine.schedule_fork(birth, if birth % 4 == 3 { 20 } else { 11 })
+    }
+
+    machine.inject(call, fault)
+    result = run_command(family_command)
+    expect result.exit_code == 3 and result.stdout == ""
+    expect result.stderr.starts_with("corefit: can't change process {blamed}:")
+    expect result.stderr.ends_with("every process has its old settings\n")
+    for pid in [11, 20] { expect machine.settings_of(pid) == untouched }
+    for birth, _ in machine.tool_calls() { expect machine.settings_of(100 + birth) == untouched }
+  })
+}
+
+test "a late child that can't be restored is named" with scenarios {
+  with_tool(() => {
+    machine.schedule_fork(1, 11)
+    for call in [1, 3] { machine.inject(call, :refuse) }
+    expect run_command(family_command) == CommandResult {
+      exit_code: 3,
+      stderr: "corefit: can't change process 11: not permitted\n  can't restore process 101: not permitted\n",
+    }
+  })
+}

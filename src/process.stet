@@ -106,6 +106,11 @@ pub fn wait_for_dying_threads(pid: Pid) {
   }
 }
 
+// Waits while the kernel has the process's memory map locked, unless the map can't be read.
+pub fn wait_for_map(pid: Pid) {
+  _ = read_file(pid, "maps") catch _ { return }
+}
+
 // A process's files turn unreadable or odd as it exits, so this comes before blaming one.
 fn fail_if_gone(pid: Pid) { _ = live_thread(pid) }
 

@@ -1,0 +1,52 @@
+// Finds the children that were born after their parents were measured.
+import tasks
+import ./family { Tree }
+import ./measured { Measured }
+import ./process { Settings }
+
+// A process that passes its settings on. A latecomer is taken to be like its parent, so it has the
+// same estimates and plan. `measured.settings` are what it would have had without this run, and
+// `inherited` are what a latecomer was found with, if they could be read.
+pub data Member { measured: Measured, planned: Settings, inherited: Settings? = none }
+
+// Returns the children of `parents`, apart from those that are `known`.
+pub fn find(parents: [Member], known: [Member]) -> List<Member> {
+  wait_for_forks(parents)
+  tree = Tree.read()
+  seen = Set.of(known.map(member => member.measured.identity()))
+  var found = List<Member>()
+  for parent in parents {
+    for child in tree.children_of(parent.measured.identity()) {
+      if seen.has(child) { continue }
+
+      // Changing the child reads these again, and reports any failure.
+      inherited = some(process.read_settings(child.pid)) catch _ { none }
+      settings = parent.without_plan(inherited else parent.planned)
+      measured = Measured {
+        ..parent.measured,
+        pid: child.pid,
+        start_time: child.start_time,
+        settings,
+      }
+
+      found.push(Member { measured, planned: parent.planned, inherited })
+    }
+  }
+
+  found
+}
+
+// A child may have been born between its parent's two changes, or have chosen a setting itself.
+fn Member.without_plan(self, child: Settings) -> Settings {
+  Settings {
+    filter: if child.filter == @planned.filter { @measured.settings.filter } else { child.filter },
+    limit: if child.limit == @planned.limit { @measured.settings.limit } else { child.limit },
+  }
+}
+
+// A fork copies the settings before the memory, and /proc shows the child only at the end. Reading
+// the parent's map waits for the memory, which can take long, and the pause is for the short rest.
+fn wait_for_forks(parents: [Member]) {
+  for parent in parents { process.wait_for_map(parent.measured.pid) }
+  _ = tasks.sleep(20ms)
+}
