@@ -35,6 +35,18 @@ def skip_unless_dumps_are_local():
         skip("this machine doesn't write whole dumps to a process's working folder")
 
 
+def check_whole(path):
+    with path.open("rb") as file:
+        dump = mmap.mmap(file.fileno(), 0, prot=mmap.PROT_READ)
+
+    def number(at, size=8):
+        return int.from_bytes(dump[at:at + size], sys.byteorder)
+
+    last_header = number(32) + 56 * (number(56, 2) - 1)  # from e_phoff and e_phnum
+    end = number(last_header + 8) + number(last_header + 32)  # p_offset + p_filesz
+    assert len(dump) == end, f"the dump stops at {len(dump)} of {end} bytes"
+
+
 class Process:
     """A process with a folder of its own. It ends when the script does."""
 
@@ -66,15 +78,7 @@ class Process:
         """Checks that the dump wasn't cut short, and returns its path."""
         assert self.process.wait() == -signal.SIGABRT
         [path] = self.folder.iterdir()
-        with path.open("rb") as file:
-            dump = mmap.mmap(file.fileno(), 0, prot=mmap.PROT_READ)
-
-        def number(at, size=8):
-            return int.from_bytes(dump[at:at + size], sys.byteorder)
-
-        last_header = number(32) + 56 * (number(56, 2) - 1)  # from e_phoff and e_phnum
-        end = number(last_header + 8) + number(last_header + 32)  # p_offset + p_filesz
-        assert len(dump) == end, f"the dump stops at {len(dump)} of {end} bytes"
+        check_whole(path)
         return path
 
     def take_dump(self):
