@@ -163,6 +163,48 @@ pub fn make(candidates: [Candidate], budget: Budget, ranking: [Kind]) -> List<Se
   chosen
 }
 
+// Whether `current` will do for this process in place of `planned`, if the others leave it room.
+fn Candidate.is_served(self, current: Settings, planned: Settings, budget: Budget) -> Bool {
+  current.filter == planned.filter
+    and current.limit % u64(@estimates.page_size) == 0
+    and @estimates.under(current.filter) <= current.limit <= budget.bytes
+}
+
+pub spec fn serves(
+  candidates: [Candidate],
+  budget: Budget,
+  current: [Settings],
+  chosen: [Settings],
+) -> Bool {
+  current.size == candidates.size
+    and chosen.size == candidates.size
+    and budget.holds_any_crash(current.map(settings => settings.limit))
+    and every at, settings in current {
+      settings.filter == chosen[at].filter
+        and settings.limit % candidates[at].estimates.page_size == 0
+        and candidates[at].estimates.under(settings.filter) <= settings.limit <= budget.bytes
+    }
+}
+
+// Whether the `current` settings keep what the `chosen` ones would, whole and within the budget.
+pub fn still_serves(
+  candidates: [Candidate],
+  budget: Budget,
+  current: [Settings],
+  chosen: [Settings],
+) -> Bool {
+  require candidates.size > 0 and current.size == candidates.size and chosen.size == candidates.size
+  claim result == serves(candidates, budget, current, chosen)
+
+  for at, candidate in candidates {
+    if not candidate.is_served(current[at], chosen[at], budget) { return false }
+  }
+
+  limits = current.map(settings => Int(settings.limit))
+  proof budgets.most_needed_is_exact(budget, limits)
+  budget.worst_case(limits) <= budget.bytes
+}
+
 // Offers each ranked kind to each process in turn, and keeps it wherever the dumps still fit.
 // Returns each process's filter, and the size of its dump.
 fn choose_filters(

@@ -56,14 +56,8 @@ fn Worker.has(self, kind: Kind) -> Bool {
   }
 }
 
-fn plan_for(
-  workers: [Worker],
-  bytes: Int,
-  crashes: Int,
-  ranking: [Kind],
-  servers: Size = 0,
-) -> List<Settings> {
-  candidates = workers.map(worker => Candidate {
+fn candidates_of(workers: [Worker]) -> List<Candidate> {
+  workers.map(worker => Candidate {
     estimates: Estimates {
       by_filter: List.filled_by(512, bits => Size(worker.dump(Filter { bits: u16(bits) }))),
       kinds: Filter.of_kinds(Kind.all.filter(kind => worker.has(kind))),
@@ -72,8 +66,16 @@ fn plan_for(
     },
     ceiling: worker.ceiling.map(ceiling => u64(ceiling)) else process.unlimited,
   })
+}
 
-  make(candidates, Budget { bytes, crashes, servers }, ranking)
+fn plan_for(
+  workers: [Worker],
+  bytes: Int,
+  crashes: Int,
+  ranking: [Kind],
+  servers: Size = 0,
+) -> List<Settings> {
+  make(candidates_of(workers), Budget { bytes, crashes, servers }, ranking)
 }
 
 fn set(bits: u16, limit: u64) -> Settings { Settings { filter: Filter { bits }, limit } }
@@ -126,6 +128,25 @@ test "a limit is whole pages" {
   expect plan_for([Worker { ..worker, ceiling: 9 }], 11, 1, []) == [set(0x1, 8)]
   expect plan_for([Worker { ..worker, ceiling: 9 }], 12, 1, []) == [set(0x1, 8)]
   expect plan_for([Worker { ..worker, heap: 5 }], 7, 1, []) fails Shortfall { needed: 8 }
+}
+
+test "settings serve with the planned filters, and any whole pages that hold the dumps and fit" {
+  (server, worker, is_enough) = each(
+    (set(0x3, 10), set(0x3, 10), true),
+    (set(0x3, 6), set(0x3, 14), true),
+    (set(0x3, 6), set(0x3, 6), true),
+    (set(0x3, 14), set(0x3, 6), false),  // An unborn worker could take 14 too.
+    (set(0x3, 8), set(0x3, 14), false),
+    (set(0x3, 10), set(0x3, 4), false),
+    (set(0x3, 10), set(0x3, 9), false),
+    (set(0x3, 10), set(0x3, process.unlimited - 1), false),
+    (set(0x3, 10), set(0x1, 10), false),
+    (set(0x7, 10), set(0x3, 10), false),
+  )
+  candidates = candidates_of(List.filled(2, Worker { heap: 2, cache: 4, page_size: 2 }))
+  budget = Budget { bytes: 20, crashes: 2, servers: 1 }
+  chosen = make(candidates, budget, [:shared_anon])
+  expect still_serves(candidates, budget, [server, worker], chosen) == is_enough
 }
 
 // Tries every group of workers that could crash.
