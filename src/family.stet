@@ -16,6 +16,11 @@ pub fn Family.is_empty(self) -> Bool { @listed.is_empty() and @others.is_empty()
 // Adds the descendants of every member.
 pub fn Family.refresh(edit self) { @add(Tree.read().descendants(@listed + @others)) }
 
+pub fn Family.drop_exited(edit self) {
+  @listed.retain(member => not member.is_gone())
+  @others.retain(member => not member.is_gone())
+}
+
 pub fn Family.add(edit self, descendants: [Identity]) {
   @others =
     Set.of(@others + descendants).difference(Set.of(@listed)).keys().sorted_by(member => member.pid)

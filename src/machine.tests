@@ -53,6 +53,10 @@ pub fn add_worker(pid: Int, heap: Int, cache: Int) {
   write_file("/proc/{pid}/coredump_filter", "00000033\n")
   write_file("/proc/{pid}/status", "Name:\tdb\nTgid:\t{pid}\nUid:\t0\t0\t0\t0\nThreads:\t1\n")
   write_file("/proc/{pid}/mountinfo", "21 1 254:0 / / rw - ext4 /dev/vda rw\n")
+  write_map(pid, heap, cache)
+}
+
+pub fn write_map(pid: Int, heap: Int, cache: Int) {
   write_file(
     "/proc/{pid}/smaps",
     region(mib, mib, "fe:00 12 /bin/db", "rd ex")

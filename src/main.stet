@@ -2,12 +2,14 @@
 import cli
 import io
 import sockets
+import tasks
 import unix
 import ./apply
 import ./budget { Budget }
 import ./family as families { Family }
 import ./goal { Goal }
 import ./measured { Measured, with_headroom }
+import ./messages { Messages }
 import ./plan
 import ./process { Pid, Settings }
 import ./report
@@ -20,6 +22,7 @@ type Action =
   | estimate(pids: Pids, EstimateOptions)  // predict the size of each process's dump
   | plan(pids: Pids, Goal)                 // choose filters and size limits, and change nothing
   | apply(pids: Pids, Goal)                // choose filters and size limits, and set them
+  | watch(pids: Pids, Goal, WatchOptions)  // apply with --children, and again whenever it's needed
 
 type Pids = List<Pid> where it.size > 0
 
@@ -27,8 +30,18 @@ data EstimateOptions {
   all_filters: Bool,  // give the size in bytes under each of the 512 filters
 }
 
+type Seconds = Int where 1 <= it <= 3600
+
+data WatchOptions {
+  pause: Seconds = 5,  // how long to wait after each round
+}
+
 Action is cli.Cli
 EstimateOptions is cli.Cli
+WatchOptions is cli.Cli { pause as "--every SECONDS" }
+
+// Why a plan is being made. The rounds are those of `watch`.
+type Mode = plan | apply | first_round | later_round
 
 // Settings are only ever changed to carry out a plan, so none changes if nothing fits.
 claim before apply.change_all(_, chosen, _, _) {
@@ -37,10 +50,15 @@ claim before apply.change_all(_, chosen, _, _) {
 
 claim never uses programs except [apply.change_all]
 
-// `plan` and `apply` go by the command line, and only `apply` may change anything.
-claim before fit(pids, goal, is_dry_run) {
+// Every plan goes by the command line, and only `apply` and `watch` may change anything.
+claim before fit(pids, goal, mode, _, _) {
   any cli.read<Action>(_, _, _, _, _) returned action {
-    action == if is_dry_run { Action.plan(pids, goal) } else { Action.apply(pids, goal) }
+    match mode {
+      :plan => action == Action.plan(pids, goal)
+      :apply => action == Action.apply(pids, goal)
+      :first_round | :later_round =>
+        action is :watch(listed, asked, _) and listed == pids and asked == goal
+    }
   }
 }
 
@@ -67,6 +85,8 @@ spec fn is_safe(
           <= measured[at].ceiling
     }
 }
+
+const stop_signals: List<unix.SignalKind> = [:int, :quit, :term, :hup]
 
 const nothing_fits: u8 = 1
 const bad_input: u8 = 2
@@ -123,17 +143,27 @@ type BadInput { explanation: Text }
 // The processes that a plan covers. The first `servers` are allowed workers that aren't born yet.
 data Survey { processes: List<Measured>, servers: Size }
 
-fn survey(pids: [Pid], goal: Goal, edit family: Family) -> Survey {
-  if not goal.children { return Survey { processes: measure(pids), servers: 0 } }
-
-  own = unix.Process.pid()
-  listed = measure(pids.filter(pid => pid != own))
-  if listed.is_empty() {
-    fail BadInput { explanation: "process {own} is corefit itself" }
+fn survey(pids: [Pid], goal: Goal, mode: Mode, edit family: Family) -> Survey {
+  if mode is :plan | :apply and not goal.children {
+    return Survey { processes: measure(pids), servers: 0 }
   }
 
-  family = Family.of(listed)
-  family.refresh()
+  var listed = List<Measured>()
+  if mode is :later_round {
+    // This comes first so that a new worker stays covered, even if the round fails.
+    family.refresh()
+    listed = families.measure_running(family.listed)
+  } else {
+    own = unix.Process.pid()
+    listed = measure(pids.filter(pid => pid != own))
+    if listed.is_empty() {
+      fail BadInput { explanation: "process {own} is corefit itself" }
+    }
+
+    family = Family.of(listed)
+    family.refresh()
+  }
+
   Survey { servers: listed.size, processes: listed + families.measure_running(family.others) }
 }
 
@@ -154,7 +184,7 @@ fn add_headroom(edit processes: List<Measured>, headroom: Size) {
   }
 }
 
-fn usable_bytes(goal: Goal) -> Int {
+fn usable_bytes(goal: Goal, edit messages: Messages) -> Int {
   claim if succeeds {
     if goal.disk is some(disk) {
       last FileInfo.disk_space(folder) returned :ok(space)
@@ -172,21 +202,22 @@ fn usable_bytes(goal: Goal) -> Int {
   }
 
   if space.available >= goal.budget.bytes { return goal.budget.bytes }
-  warn("the budget is lowered to the {report.size(space.available)} that's free in {disk}")
+  messages.warn("the budget is lowered to the {report.size(space.available)} that's free in {disk}")
   space.available
 }
 
-fn fit(pids: [Pid], goal: Goal, is_dry_run: Bool) {
-  claim if is_dry_run { apply.change_all never called }
+// Returns the plan's table, or none for a round that has nothing to do or was stopped in time.
+fn fit(pids: [Pid], goal: Goal, mode: Mode, edit family: Family, edit messages: Messages) -> Text? {
+  claim if mode is :plan { apply.change_all never called }
 
   // The planner gets my options, and my processes as they were measured, with their headroom.
   claim before plan.make(candidates, budget, ranking) {
     ranking == goal.rank.kinds
       and budget.crashes == goal.crashes
-      and last usable_bytes(given) returned bytes
+      and last usable_bytes(given, _) returned bytes
       and given == goal
       and budget.bytes == bytes
-      and last survey(listed, asked, _) returned found
+      and last survey(listed, asked, _, _) returned found
       and listed == pids
       and asked == goal
       and budget.servers == found.servers
@@ -215,37 +246,122 @@ fn fit(pids: [Pid], goal: Goal, is_dry_run: Bool) {
       and planned == chosen
   }
 
-  claim if succeeds and not is_dry_run { apply.change_all returned _ }
+  // A later round holds the measured settings up to that plan, and changes none if they serve.
+  claim before plan.still_serves(candidates, budget, current, chosen) {
+    last survey returned found
+      and current == found.processes.map(each => each.settings)
+      and last plan.make(planned_for, given, _) returned planned
+      and planned_for == candidates
+      and given == budget
+      and planned == chosen
+  }
+
+  claim before apply.change_all(_, _, _, _) {
+    if mode is :later_round { last plan.still_serves returned false }
+  }
+
+  claim if succeeds and result is none {
+    mode is :first_round | :later_round
+      and (plan.still_serves returned true
+        or is_stopping returned true
+        or (last survey returned found and found.processes.is_empty()))
+  }
+
+  claim if succeeds and result is not none and mode is not :plan { apply.change_all returned _ }
   claim (fails NothingFits) == (plan.make failed _)
 
-  var family = Family.of([])
-  found = survey(pids, goal, edit family)
+  found = survey(pids, goal, mode, edit family)
   var processes = take found.processes
+  if mode is :later_round and processes.is_empty() { return none }
+
   add_headroom(edit processes, goal.headroom.bytes)
-  budget = Budget { bytes: usable_bytes(goal), crashes: goal.crashes, servers: found.servers }
-  chosen = plan.make(
-    processes.map(each => each.candidate()),
-    budget,
-    goal.rank.kinds,
-  ) catch shortfall {
+  budget = Budget {
+    bytes: usable_bytes(goal, edit messages),
+    crashes: goal.crashes,
+    servers: found.servers,
+  }
+
+  candidates = processes.map(each => each.candidate())
+  chosen = plan.make(candidates, budget, goal.rank.kinds) catch shortfall {
     fail NothingFits { explanation: report.shortfall(processes, budget, shortfall) }
   }
 
-  for warning in warnings.find(processes, budget, goal.rank.kinds, chosen) { warn(warning) }
-
-  if not is_dry_run {
-    // Half of the new settings and half of the old ones might not fit any budget.
-    exited = sockets.ignore_signals(
-      [:int, :quit, :term, :hup],
-      () => apply.change_all(processes, chosen, budget.servers, edit family),
-    )
-    for pid in exited { warn("process {pid} has exited meanwhile") }
+  for warning in warnings.find(processes, budget, goal.rank.kinds, chosen) {
+    messages.warn(warning)
   }
 
-  Console.print(report.choices(processes, budget, chosen))
+  // Half of the new settings and half of the old ones might not fit any budget, so no signal may
+  // interrupt the changes.
+  var exited = List<Pid>()
+  match mode {
+    :plan => {}
+    :apply => exited = sockets.ignore_signals(
+      stop_signals,
+      () => apply.change_all(processes, chosen, budget.servers, edit family),
+    )
+    :first_round | :later_round => {
+      current = processes.map(each => each.settings)
+      if mode is :later_round and plan.still_serves(candidates, budget, current, chosen) {
+        return none
+      }
+
+      if is_stopping() { return none }
+      exited = tasks.uncanceled(
+        forever,
+        () => apply.change_all(processes, chosen, budget.servers, edit family),
+      )
+    }
+  }
+
+  for pid in exited { messages.warn("process {pid} has exited meanwhile") }
+  report.choices(processes, budget, chosen)
 }
 
-fn run(action: Action) {
+// The pause lets a signal that came while measuring cancel this task.
+fn is_stopping() -> Bool { tasks.sleep(1ms) is not :woke }
+
+fn fit_once(pids: [Pid], goal: Goal, mode: Mode, edit messages: Messages) {
+  var family = Family.of([])
+  if fit(pids, goal, mode, edit family, edit messages) is some(shown) { Console.print(shown) }
+}
+
+// Runs until no process is left, or the task is canceled.
+fn watch(pids: [Pid], goal: Goal, pause: Duration, edit messages: Messages) {
+  var family = Family.of([])
+  run_round(pids, goal, :first_round, edit family, edit messages)
+  while tasks.sleep(pause) is :woke {
+    family.drop_exited()
+    if family.is_empty() { return }
+
+    messages.next_round()
+    _ = report_failure(
+      edit messages,
+      (edit shown) => run_round(pids, goal, :later_round, edit family, edit shown),
+    )
+  }
+}
+
+fn run_round(pids: [Pid], goal: Goal, mode: Mode, edit family: Family, edit messages: Messages) {
+  applied = {
+    _turn = apply.wait_for_turn()
+    fit(pids, goal, mode, edit family, edit messages)
+  } catch e {
+    // Waits and reads fail once a signal has canceled the task.
+    if e is io.Error(_) | process.ReadError(_) and tasks.is_canceled() { return }
+    fail e
+  }
+
+  shown = applied else return
+  print_table(shown) catch e { messages.warn("can't print the table: {e.unquoted()}") }
+}
+
+// Console.print would hold up a signal for as long as nobody reads.
+fn print_table(shown: Str) {
+  if not tasks.is_canceled() { return io.write_stdout("{shown}\n") }
+  tasks.uncanceled(5s, () => io.write_stdout("{shown}\n"))
+}
+
+fn run(action: Action, edit messages: Messages) {
   match action {
     :kinds => Console.print(report.kinds())
     :regions(pid) => Console.print(report.regions(process.inspect(pid)))
@@ -255,24 +371,52 @@ fn run(action: Action) {
         if options.all_filters { report.all_filters(measured) } else { report.estimates(measured) }
       )
     }
-    :plan(pids, goal) => fit(pids, goal, is_dry_run: true)
+    :plan(pids, goal) => fit_once(pids, goal, :plan, edit messages)
     :apply(pids, goal) => {
       _turn = apply.wait_for_turn()
-      fit(pids, goal, is_dry_run: false)
+      fit_once(pids, goal, :apply, edit messages)
     }
+    :watch(pids, goal, options) => sockets.receive_signals(
+      stop_signals,
+      signals => tasks.cancel_when(
+        () => watch(pids, goal, Duration.from_seconds(options.pause), edit messages),
+        () => { _ = signals.next() },
+      ),
+    )
   }
 }
 
-fn warn(message: Str) { io.print_error("corefit: warning: {message}") }
+// Returns the exit code.
+fn report_failure(
+  edit messages: Messages,
+  work: fn(
+    edit Messages,
+  ) fails process.ReadError | io.Error | BadInput | NothingFits | apply.Abandoned,
+) -> u8 {
+  work(edit messages) catch e {
+    (exit_code, message) = match e {
+      process.ReadError(error) => (bad_input, error.message())
+      io.Error(error) => (bad_input, "{error.unquoted()}")
+      BadInput(error) => (bad_input, error.explanation)
+      NothingFits(error) => (nothing_fits, error.explanation)
+      apply.Abandoned(error) => (change_failed, report.abandoned(error))
+    }
 
-fn complain(exit_code: u8, message: Str) -> u8 {
-  io.print_error("corefit: {message}")
-  exit_code
+    messages.complain(message)
+    return exit_code
+  }
+
+  0
 }
 
 fn main() -> u8 {
-  claim if plan.make failed _ { result == nothing_fits }
-  claim if apply.change_all failed _ { result == change_failed }
+  // `watch` goes on whatever happens in a later round.
+  claim if fit(mode: :later_round) called { result == 0 }
+  claim if plan.make failed _ and fit(mode: :later_round) never called { result == nothing_fits }
+  claim if apply.change_all failed _ and fit(mode: :later_round) never called {
+    result == change_failed
+  }
+
   claim if apply.change_all returned _ { result == 0 }
 
   action = cli.read<Action>("corefit", reject_repeats: true) catch e { return cli.report(e) }
@@ -282,15 +426,6 @@ fn main() -> u8 {
     return cli.report(cli.invalid("corefit", "--children was given twice"))
   }
 
-  run(action) catch e {
-    return match e {
-      process.ReadError(error) => complain(bad_input, error.message())
-      io.Error(error) => complain(bad_input, "{error.unquoted()}")
-      BadInput(error) => complain(bad_input, error.explanation)
-      NothingFits(error) => complain(nothing_fits, error.explanation)
-      apply.Abandoned(error) => complain(change_failed, report.abandoned(error))
-    }
-  }
-
-  0
+  var messages = Messages.new()
+  report_failure(edit messages, (edit shown) => run(action, edit shown))
 }

@@ -1,6 +1,6 @@
 // These tests run the real main on a simulated machine.
 import server/scenarios {
-  CommandResult, becomes_true, main_host, run_command, start_command, write_file,
+  CommandResult, HostProcess, becomes_true, main_host, run_command, start_command, wait, write_file,
 }
 import unix
 import ./machine { mib }
@@ -160,6 +160,7 @@ test "an option that's given twice is refused, before any process is looked at" 
     ("apply --budget 1G --headroom 0 --headroom 0 11", "--headroom"),
     ("apply --budget 1G --disk . 11 --disk .", "--disk"),
     ("apply --children --budget 1G --children 11", "--children"),
+    ("watch --budget 1G --every 5 --every 5 2147483647", "--every"),
   )
   with_tool(() => {
     result = run_command(arguments)
@@ -805,5 +806,106 @@ test "a late child that can't be restored is named" with scenarios {
       exit_code: 3,
       stderr: "corefit: can't change process 11: not permitted\n  can't restore process 101: not permitted\n",
     }
+  })
+}
+
+test "watch refuses what apply does, and a pause that's out of range" with scenarios {
+  (options, complaint) = each(
+    ("", "running"),
+    ("--children --every 3600 --crashes 4 --rank shared-anon --headroom 64M", "running"),
+    ("--every 0", "--every"),
+    ("--every 3601", "--every"),
+    ("--every 1.5", "--every"),
+  )
+  with_tool(() => {
+    result = run_command("watch --budget 1G {options} 2147483647")
+    expect result.exit_code == 2 and result.stdout == "" and result.stderr.contains(complaint)
+  })
+}
+
+test "watch ends as apply does if its first round fails" with scenarios {
+  with_tool(() => {
+    refused = run_command("watch --budget 1M 11")
+    expect refused.exit_code == 1 and refused == run_command("apply --children --budget 1M 11")
+    for call in [0, 1] { machine.inject(call, :refuse) }
+    failed = run_command("watch --budget 1G 11")
+    expect failed.exit_code == 3 and failed == run_command("apply --children --budget 1G 11")
+  })
+}
+
+const watch_command = "watch --budget 200M --crashes 2 --rank shared-anon 20"
+
+// Server 20 and its workers, 21 and 22, share a cache of 64 MiB.
+fn add_server() {
+  machine.add_worker(20, heap: mib, cache: 64 * mib)
+  for worker in [21, 22] { machine.fork(20, worker) }
+}
+
+// Returns in the pause after the first round. From there, each `wait(5s)` has one more round.
+fn start_watching(options: Str = "") -> HostProcess {
+  add_server()
+  watching = start_command("{watch_command} {options}")
+  wait(2500ms)
+  expect rows(watching.stdout()) == [20, 21, 22]
+  for pid in 20..=22 { expect machine.numbers_of(pid) == (0x3, 100 * mib) }
+  watching
+}
+
+test "watch follows a server as its workers come, grow and go" with scenarios {
+  with_tool(() => {
+    watching = start_watching()
+    machine.fork(20, 23)
+    machine.write_map(21, heap: 11 * mib, cache: 64 * mib)
+    wait(10s)
+    expect machine.tool_calls().size == 6 and rows(watching.stdout()).size == 3
+
+    machine.write_map(21, heap: 61 * mib, cache: 64 * mib)
+    wait(2s)
+    expect machine.tool_calls().size == 6
+    wait(3s)
+    expect rows(watching.stdout())[3..] == [20, 21, 22, 23] and watching.stderr() == ""
+    expect [20, 21, 22, 23].map(pid => machine.numbers_of(pid))
+      == [70, 130, 70, 70].map(limit => (0x3, limit * mib))
+
+    machine.write_map(21, heap: 261 * mib, cache: 64 * mib)
+    wait(15s)
+    for pid in [21, 20] { machine.write_stat(pid, mapped_bytes: 0) }
+    for pid in [22, 23] { machine.set_parent(pid, 1) }
+    wait(10s)
+    expect watching.stderr().lines().size == 2 and watching.stderr().contains("short by 62.0 MiB")
+    expect machine.tool_calls().size == 10 and rows(watching.stdout()).size == 7
+
+    for pid in [22, 23] {
+      expect watching.exit_code() is none
+      machine.write_stat(pid, mapped_bytes: 0)
+      wait(5s)
+    }
+
+    expect watching.exit_code() == 0
+  })
+}
+
+test "a signal ends watch with 0 once its changes are over, however often it's sent"
+    with scenarios {
+  signal = each(unix.SignalKind.int, :quit, :term, :hup)
+  (call, limits) = each((0, [100, 100, 100]), (5, [100, 100, 100]), (7, [70, 130, 70]))
+  with_tool(() => {
+    add_server()
+    machine.inject(call, :take_seconds)
+    watching = start_command("{watch_command} --every 1")
+    if call >= 6 {
+      expect becomes_true(1s, () => watching.stdout() != "")
+      machine.write_map(21, heap: 61 * mib, cache: 64 * mib)
+    }
+
+    expect becomes_true(2s, () => machine.tool_calls().size == call + 1)
+    for _ in 0..2 {
+      watching.signal(signal)
+      wait(1s)
+    }
+
+    expect watching.wait_for_exit(4s) == 0 and watching.stderr() == ""
+    expect watching.stdout().count("Worst case") == call / 6 + 1
+    for at, limit in limits { expect machine.numbers_of(20 + at) == (0x3, limit * mib) }
   })
 }
