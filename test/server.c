@@ -67,7 +67,7 @@ int main(int count, char **arguments) {
       to_start = is_on ? 3000 : 0;
       answer("ready");
     } else {
-      map(10 * (order.ssi_signo - SIGRTMIN), MAP_PRIVATE);
+      *map(10 * (order.ssi_signo - SIGRTMIN), MAP_PRIVATE) = 'h';  // It's dumped only if written.
       answer("ready");
     }
   }

@@ -1,0 +1,111 @@
+#!/usr/bin/env python3
+"""Watches a real server as its workers come, grow and go."""
+import fcntl
+import os
+import select
+import signal
+import subprocess
+import time
+from servers import Server, end, rows, settings, wait_until
+from workers import MIB, corefit, skip_unless_dumps_are_local
+
+skip_unless_dumps_are_local()
+
+# These depend on the machine's kernel.core_pattern.
+server = Server()
+warnings = corefit("plan", "--children", "--budget=200M", "--crashes=2", server.pid).stderr
+server.stop()
+
+
+def start_watching(server, output=subprocess.PIPE):
+    options = "--every 1 --budget 200M --crashes 2 --rank shared-anon".split()
+    return subprocess.Popen(
+        [os.environ["PROGRAM"], "watch", *options, str(server.pid)],
+        stdout=output, stderr=subprocess.PIPE, bufsize=0)
+
+
+def read_until(pipe, word):
+    """Returns the lines up to the first that has the word."""
+    text = ""
+    while word not in text:
+        assert select.select([pipe], [], [], 30)[0], text
+        line = pipe.readline().decode()
+        assert line, text
+        text += line
+    return text
+
+
+def is_quiet(watch):
+    """Whether it goes on for two rounds, and prints nothing."""
+    return not select.select([watch.stdout, watch.stderr], [], [], 2.5)[0]
+
+
+def watch_until_second_table():
+    server = Server(cache_mib=64)
+    family = [server.pid, server.fork(), server.fork()]
+    watch = start_watching(server)
+    assert len(rows(read_until(watch.stdout, "Worst case"))) == 3
+    assert read_until(watch.stderr, warnings) == warnings
+
+    family.append(server.fork())
+    server.grow(family[1], 10)
+    assert is_quiet(watch) and list(map(settings, family)) == [(0x3, 100 * MIB)] * 4
+
+    server.grow(family[1], 50)
+    assert rows(read_until(watch.stdout, "Worst case")) == [server.pid, *sorted(family[1:])]
+    assert [(bits, round(limit / MIB)) for bits, limit in map(settings, family)] == [
+        (0x3, 70), (0x3, 130), (0x3, 70), (0x3, 70)]
+    return server, family, watch
+
+
+# A worker that has grown leaves a whole dump, and the settings outlast watch.
+server, family, watch = watch_until_second_table()
+assert server.crash_worker(family.pop(1)) > 124 * MIB
+kept = list(map(settings, family))
+assert is_quiet(watch)
+watch.terminate()
+assert watch.wait(30) == 0 and list(map(settings, family)) == kept
+server.stop()
+
+# A shortfall is printed once, and watch ends with the last worker.
+server, family, watch = watch_until_second_table()
+kept = list(map(settings, family))
+server.grow(family[1], 200)
+read_until(watch.stderr, "short by")
+assert is_quiet(watch) and list(map(settings, family)) == kept
+end(family[1])
+end(server.pid)
+assert read_until(watch.stderr, warnings) == warnings  # A refusal doesn't have them.
+assert is_quiet(watch)
+server.stop()
+assert watch.wait(30) == 0
+
+# Each signal ends it, even while it's waiting for its turn.
+server = Server()
+for number in (signal.SIGINT, signal.SIGQUIT, signal.SIGTERM, signal.SIGHUP):
+    signal.signal(number, signal.SIG_DFL)  # In the background, it may be ignored from the start.
+    watch = start_watching(server)
+    read_until(watch.stdout, "Worst case")
+    turn = os.open("/run/lock", os.O_RDONLY)
+    if number == signal.SIGTERM:
+        fcntl.flock(turn, fcntl.LOCK_EX)
+        time.sleep(1.2)
+    watch.send_signal(number)
+    assert watch.wait(30) == 0
+    os.close(turn)
+
+# It goes on if its output is closed, and can be stopped while its output is full.
+for is_closed in (True, False):
+    reader, writer = os.pipe()
+    os.write(writer, bytes(fcntl.fcntl(writer, fcntl.F_GETPIPE_SZ)))
+    server.configure(0x33, 0)
+    watch = start_watching(server, output=writer)
+    wait_until(lambda: settings(server.pid) == (0x1, 100 * MIB))
+    if is_closed:
+        os.close(reader)
+        read_until(watch.stderr, "can't print the table")
+        server.configure(0x33, 0)
+        wait_until(lambda: settings(server.pid) == (0x1, 100 * MIB))
+    watch.terminate()
+    assert watch.wait(30) == 0, watch.stderr.read()
+server.stop()
