@@ -2,7 +2,7 @@
 import io
 import ./control { Refused }
 import ./family { Family }
-import ./latecomers { Member }
+import ./latecomers { Member, is_new }
 import ./measured { Measured }
 import ./process { Pid, Settings }
 
@@ -132,27 +132,71 @@ pub fn change_all(
     fail Abandoned { cause, unrestored: undo(members, edit family) }
   }
 
-  // A change can reach other processes too, since those that share an address space share a filter.
-  for at, measured in processes {
-    if exited.has(measured.pid) { continue }
-    confirm_kept(measured, chosen[at]) catch e {
-      if not measured.has_exited() {
-        cause = Trouble { pid: measured.pid, reason: e.reason }
-        fail Abandoned { cause, unrestored: undo(members, edit family) }
-      }
-
-      exited.push(measured.pid)
-    }
+  confirm_all(processes, chosen, edit exited) catch cause {
+    fail Abandoned { cause, unrestored: undo(members, edit family) }
   }
 
   exited
 }
 
+// A change can reach other processes too, since those that share an address space share a filter.
+fn confirm_all(processes: [Measured], chosen: [Settings], edit exited: List<Pid>) {
+  require chosen.size == processes.size
+  claim if succeeds { are_all_found_set(processes, chosen, exited) }
+  claim every pid in old exited { exited.has(pid) }
+  claim every pid in exited {
+    (old exited).has(pid) or any Measured.has_exited(measured) returned true { measured.pid == pid }
+  }
+
+  claim if fails trouble {
+    any at, measured in processes {
+      measured.pid == trouble.pid and confirm_kept(measured, chosen[at]) failed _
+    }
+  }
+
+  for at, measured in processes {
+    if exited.has(measured.pid) { continue }
+    confirm_kept(measured, chosen[at]) catch e {
+      if not measured.has_exited() { fail Trouble { pid: measured.pid, reason: e.reason } }
+      exited.push(measured.pid)
+    }
+  }
+}
+
+spec fn adds_latecomers(members: [Member], earlier: [Member]) -> Bool {
+  members.size >= earlier.size and every at, member in members {
+    if at < earlier.size { member == earlier[at] } else { is_new(member.measured, earlier) }
+  }
+}
+
 // Once a process has its plan, its children inherit that. So this looks for each one's children
 // just once, and ends however fast they're born.
 fn change_latecomers(edit members: List<Member>, servers: Size, edit family: Family) {
+  require servers <= members.size
+  claim adds_latecomers(members, old members)
+  claim if servers == 0 {
+    succeeds and change never called and members == old members and family == old family
+  }
+
+  claim before change(measured, wanted) {
+    is_new(measured, old members) and any at in 0..servers { wanted == (old members)[at].planned }
+  }
+
+  claim every change(measured, _) returned _ {
+    any member in members { member.measured == measured }
+  }
+
+  claim every change(measured, _) failed _ {
+    any member in members { member.measured == measured }
+  }
+
   var parents = copy members[..servers]
   while not parents.is_empty() {
+    invariant adds_latecomers(members, old members)
+    invariant every parent in parents {
+      any at in 0..servers { parent.planned == (old members)[at].planned }
+    }
+
     children = adopt_children(parents, edit members, edit family)
     for child in children {
       change(child.measured, child.planned) catch e {
@@ -171,6 +215,14 @@ fn adopt_children(
   edit members: List<Member>,
   edit family: Family,
 ) -> List<Member> {
+  claim members == if succeeds { old members + result } else { old members }
+  claim if succeeds {
+    every child in result {
+      is_new(child.measured, old members)
+        and any parent in parents { child.planned == parent.planned }
+    }
+  }
+
   children = latecomers.find(parents, members) catch e {
     fail Trouble {
       pid: parents[0].measured.pid,
@@ -196,11 +248,25 @@ fn confirm_kept(measured: Measured, wanted: Settings) {
 
 // Restores the processes, and then any children in the family that inherited the plan meanwhile.
 fn undo(touched: [Member], edit family: Family) -> List<Trouble> {
+  claim before change(measured, wanted) {
+    wanted == measured.settings
+      and ((not (old family).is_empty() and is_new(measured, touched))
+        or any member in touched { member.measured == measured })
+  }
+
+  claim every member in touched {
+    change(member.measured, member.measured.settings) returned _
+      or Measured.has_exited(member.measured) returned true
+      or any trouble in result { trouble.pid == member.measured.pid }
+  }
+
   var unrestored = restore(touched.map(member => member.measured))
   if family.is_empty() { return unrestored }
 
   var members = copy touched, parents = copy touched
   while not parents.is_empty() {
+    invariant adds_latecomers(members, touched)
+
     children = adopt_children(parents, edit members, edit family) catch trouble {
       return unrestored + [trouble]
     }

@@ -28,6 +28,19 @@ pub fn Family.add(edit self, descendants: [Identity]) {
 
 // Measures those that are still running.
 pub fn measure_running(members: [Identity]) -> List<Measured> {
+  claim if succeeds {
+    every measured in result {
+      members.has(measured.identity()) and measured.estimates.is_monotonic()
+    }
+  }
+
+  claim if succeeds {
+    every member in members {
+      Measured.if_running(member) returned none
+        or any measured in result { measured.identity() == member }
+    }
+  }
+
   var found = List<Measured>()
   for member in members {
     if Measured.if_running(member) is some(measured) { found.push(measured) }

@@ -9,8 +9,18 @@ import ./process { Settings }
 // `inherited` are what a latecomer was found with, if they could be read.
 pub data Member { measured: Measured, planned: Settings, inherited: Settings? = none }
 
+pub spec fn is_new(measured: Measured, known: [Member]) -> Bool {
+  every member in known { member.measured.identity() != measured.identity() }
+}
+
 // Returns the children of `parents`, apart from those that are `known`.
 pub fn find(parents: [Member], known: [Member]) -> List<Member> {
+  claim if succeeds {
+    every child in result {
+      is_new(child.measured, known) and any parent in parents { child.planned == parent.planned }
+    }
+  }
+
   wait_for_forks(parents)
   tree = Tree.read()
   seen = Set.of(known.map(member => member.measured.identity()))

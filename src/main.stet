@@ -144,6 +144,37 @@ type BadInput { explanation: Text }
 data Survey { processes: List<Measured>, servers: Size }
 
 fn survey(pids: [Pid], goal: Goal, mode: Mode, edit family: Family) -> Survey {
+  spec is_alone = mode is :plan | :apply and not goal.children
+  claim if succeeds {
+    result.servers <= result.processes.size
+      and every measured in result.processes { measured.estimates.is_monotonic() }
+  }
+
+  claim if succeeds and is_alone {
+    last measure(listed) returned measured
+      and listed == pids
+      and result == Survey { processes: measured, servers: 0 }
+      and family == old family
+  }
+
+  // The servers are the listed processes, and the rest are their descendants.
+  claim if succeeds and not is_alone {
+    every at, measured in result.processes {
+      if at < result.servers {
+        family.listed.has(measured.identity())
+      } else {
+        family.others.has(measured.identity())
+      }
+    }
+  }
+
+  claim if succeeds and not is_alone {
+    every member in family.listed {
+      Measured.if_running(member) returned none
+        or any at in 0..result.servers { result.processes[at].identity() == member }
+    }
+  }
+
   if mode is :plan | :apply and not goal.children {
     return Survey { processes: measure(pids), servers: 0 }
   }
@@ -232,6 +263,8 @@ fn fit(pids: [Pid], goal: Goal, mode: Mode, edit family: Family, edit messages: 
   claim before apply.change_all(processes, chosen, servers, _) {
     last survey returned found
       and servers == found.servers
+      and last plan.make returned planned
+      and planned == chosen
       and with_headroom(processes, found.processes, goal.headroom.bytes)
       and last usable_bytes returned usable
       and is_safe(chosen, found.processes, found.servers, goal, usable)
@@ -321,6 +354,10 @@ fn fit(pids: [Pid], goal: Goal, mode: Mode, edit family: Family, edit messages: 
 fn is_stopping() -> Bool { tasks.sleep(1ms) is not :woke }
 
 fn fit_once(pids: [Pid], goal: Goal, mode: Mode, edit messages: Messages) {
+  claim before apply.change_all(_, _, servers, relatives) {
+    if mode is :apply and not goal.children { servers == 0 and relatives.is_empty() }
+  }
+
   var family = Family.of([])
   if fit(pids, goal, mode, edit family, edit messages) is some(shown) { Console.print(shown) }
 }

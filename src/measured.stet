@@ -59,6 +59,12 @@ const most_tries = 10
 
 // Returns none if the process has exited, even if another has its ID.
 pub fn Measured.if_running(wanted: Identity) -> Measured? {
+  claim if succeeds and result is some(measured) {
+    measured.identity() == wanted
+      and measured.estimates.is_monotonic()
+      and any Measured.of(_) returned found { found == measured }
+  }
+
   var tries = 0
   loop {
     tries += 1
