@@ -2,7 +2,7 @@
 
 A database server's core dump can be as large as its shared cache, once for each worker that crashes. corefit predicts each running process's dump from `/proc`, and sets its `coredump_filter` and core size limit so that the most useful contents fit a disk budget.
 
-Build it with `stet build -o tmp/corefit`. It runs on Linux, as the processes' owner or as root. `apply` also needs `tee`, util-linux's `prlimit` and the folder `/run/lock`. It locks that folder so that runs take turns, and waits for as long as anyone else holds that lock, with no message.
+Build it with `stet build -o tmp/corefit`. It runs on Linux, as the processes' owner or as root. `apply` and `watch` also need `tee`, util-linux's `prlimit` and the folder `/run/lock`. They lock that folder so that runs take turns, and wait for as long as anyone else holds that lock, with no message.
 
 ## Using it
 
@@ -17,7 +17,7 @@ These examples use your shell as the process. For a server, pass something like 
 
 `plan` prints its choices, and `apply` sets them too. Every process keeps its stacks and heap. Then each kind in `--rank` is added to each process where it still fits, and the rest of the budget is shared out in the size limits, in whole pages. `--disk` lowers the budget to a folder's free space.
 
-**A process that outgrows its limit gets a dump that's cut short, and its stack comes last.** So set aside room for each to grow with `--headroom`, which is rounded up to whole pages, and apply again when the workers change. A new child inherits its parent's settings, but isn't counted in the budget.
+**A process that outgrows its limit gets a dump that's cut short, and its stack comes last.** So set aside room for each to grow with `--headroom`, which is rounded up to whole pages. A new child inherits its parent's settings, but isn't counted in the budget without `--children`.
 
 **The budget is disk space, on a disk that keeps holes.** The kernel may dump reserved space as holes, which take no disk and don't count toward a core size limit. So a dump can be longer than its estimate, by up to the reserved total that `estimate` gives, and a copy without holes needs that much more room. `plan` and `apply` warn if the dumps could be longer in all than the budget.
 
@@ -29,6 +29,26 @@ These examples use your shell as the process. For a server, pass something like 
 | 1 | Even stacks and heap don't fit. The shortfall is reported, and nothing is changed. |
 | 2 | An argument is wrong, an option is given twice, or a process or folder can't be read. Nothing is changed. |
 | 3 | A change failed, or didn't last until the others were made. The changes are undone, and any that couldn't be are named. |
+
+### Watching a server
+
+For a server that starts workers, list just the server, and add `--children` or use `watch`. With the server's ID in place of `$$`:
+
+    tmp/corefit apply --children --budget 2G --crashes 3 $$
+    tmp/corefit watch --budget 2G --crashes 3 --headroom 64M --every 5 $$ &
+    kill $!  # stops watching, and the settings stay
+
+`--children` covers the listed processes, and then all their running descendants by rising ID, but not corefit itself. Each listed process counts as `--crashes` alike processes, so there's room for the workers that it starts later, which inherit its settings. One that it starts during `apply` is given them, and has no row.
+
+`watch` begins with `apply --children`, and ends with the same code if that fails. Then it waits `--every` seconds, from 1 to 3600 and 5 by default, and measures and plans again. It changes nothing while every process has its planned filter, and a limit of whole pages that holds its estimate and headroom, and those limits fit the budget. Otherwise it applies the new plan, and prints the table. It reports a failed round and goes on, without repeating what the round before said. Other runs can take their turn between rounds.
+
+A process stays covered even if its parent exits. `watch` ends with 0 when none is left, or on Ctrl-C, Ctrl-\\, SIGTERM or SIGHUP, once any changes under way are over.
+
+There are two limits:
+- **Only `--headroom` is sure to cover growth between rounds.**
+- **No room is set aside for the unborn children of a process that isn't listed.** So list every process that starts workers.
+
+### Classes of memory
 
 Most of the classes that `regions` prints are named for their kind. These are the others:
 
@@ -49,11 +69,11 @@ Most of the classes that `regions` prints are named for their kind. These are th
 The proofs start from the parsed options and from what was read in `/proc`. They end at the requests to set a filter or a limit, and at the values that are printed.
 
 **The plan**
-- It's made for each listed process, once, with its measured estimates plus `--headroom`, rounded up to whole pages, and for your `--crashes`, `--rank` and `--budget`, or the free space in `--disk` if that's less.
-- Whichever processes crash, up to the stated number, their planned limits add up to no more than that budget. They still do when each is rounded up to a whole page, as the kernel may pad a dump.
+- It's made for each listed process, once, or with `--children` for the family as it was found and measured. Each has its measured estimates plus `--headroom`, rounded up to whole pages, and for your `--crashes`, `--rank` and `--budget`, or the free space in `--disk` if that's less.
+- Whichever processes crash, up to the stated number, their planned limits add up to no more than that budget. They still do when each is rounded up to a whole page, as the kernel may pad a dump. With `--children`, any of those crashes may be of workers that a listed process starts later, with its limit.
 - Every planned filter keeps private anonymous memory, and has no other kind that wasn't ranked. Every planned limit is whole pages, and at least the estimate under that filter plus the headroom.
 - A ranked kind is left out of a process only if it wouldn't fit even with all that's ranked lower given up, in every process. Processes that are listed earlier keep their claim to the same kind.
-- The planner refuses exactly when the largest dumps of only private anonymous memory are over the budget, or one is over the most that its process may write. It gives the total that those dumps need, and the exit code is 1.
+- The planner refuses exactly when the largest dumps of only private anonymous memory, counting any unborn workers, are over the budget, or one is over the most that its process may write. It gives the total that those dumps need, and the exit code is 1.
 
 **The estimates**
 - Under each filter, the estimate is an allowance for headers and notes, plus every region whose class that filter dumps, plus the first pages that elf-headers keeps. The reserved total is the sum of all reserved regions. Keeping more kinds never lowers an estimate.
@@ -65,15 +85,22 @@ The proofs start from the parsed options and from what was read in `/proc`. They
 - If both shared kinds are ranked, in either order, and both fit beside what the plan keeps of the kinds ahead of them, every shared region that was opened for writing is dumped whole, apart from hugetlb, DAX, device and `MADV_DONTDUMP` regions.
 
 **Applying it**
-- Settings are changed only by `apply`, to carry out that plan on those processes, and never after a refusal. A process is only ever asked to take its own planned settings, or its old ones.
-- If `apply` succeeds, each process's planned settings were read back after the last change to any of them, unless it had exited.
-- If a change fails or doesn't last, corefit tries to restore every listed process, and the exit code is 3. Each has its old settings read back, or has exited, or is on the list of those that couldn't be restored.
+- Settings are changed only by `apply` and `watch`, to carry out that plan, and never for a plan that was refused. A measured process is only ever asked to take its own planned settings, or its old ones. Without `--children`, `apply` touches no other.
+- If `apply` succeeds, each measured process's planned settings were read back after the last change to any of them, unless it had exited.
+- If a change fails or doesn't last, corefit tries to restore every measured process, and the exit code is 3. Each has its old settings read back, or has exited, or is on the list of those that couldn't be restored.
+
+**Watching**
+- All of that holds for each round that applies a plan, except that `watch` ends with 0 once it has planned a later round.
+- A later round changes nothing if the measured settings still serve. If they don't, it applies its plan or fails, unless it's being stopped. Settings serve only if they hold each estimate and headroom, and keep any crashes up to the stated number within the budget, later workers included.
 
 ## What's only tested
 
 - **That the kernel follows that rule, and that the allowance for headers and notes is enough.** The scripts in test/ crash real processes on x86-64, after many ways of mapping, writing, discarding and protecting a region. They check that a dump takes no more disk than its estimate, and is no longer than that plus the reserved space, and that the data in dumps that outgrow their limits fits the budget.
 - **That KEEPS and LEAVES OUT describe the real dump.** A script applies each choice of kinds apart from DAX, with room to spare and with none, and looks for 15 regions at their addresses. The two hugetlb regions have no pages, so only their place in the dump is checked.
 - **Reading `/proc`,** including each process's own limits, and recognizing the kernel's own mappings and DAX. DAX, swap, and the warnings about `kernel.core_pattern`, `--crashes` and processes that aren't dumpable, are tested only on made-up input.
+- **Finding the family,** its order, and so that `watch` touches nothing outside it. The search is compared with a plain one, and simulated families fork, grow, exit and lose their IDs at random.
+- **That children born during `apply` get their own parent's settings,** and are put back after a failure. Real servers fork every millisecond, or so slowly that the change is over first.
+- **`watch`'s timing, turns and signals,** and which messages it leaves out.
 - **Telling whether a process has exited,** which the proofs about applying take on trust. A script kills real workers at random moments during `apply`, and another runs servers whose main thread has exited.
 - **That the ranking adds no kind that a process lacks,** by an exhaustive search over all nine kinds, on up to six workers.
 - **The commands that change a setting, their order, and that they succeed.** They're tested with one failure or several, with two runs at once, with each of the four signals that `apply` ignores, and on real processes, including two that share an address space. So is naming the first process that has lost its settings.
@@ -88,5 +115,7 @@ The scripts that need `cc`, or whole dumps in a process's working folder, are sk
 - The blocks that a file system uses to keep track of a dump aren't counted. A dump that's cut short and has many holes can be over its limit by that much, which was 0.3% in a trial on ext4. One that just reaches its limit can be a page over.
 - A process that runs as root and has marked itself as not dumpable leaves no dump, and gets no warning.
 - Two processes that share one address space, as after `vfork`, also share one filter. `plan` may show a different one for each, and then `apply` fails with 3. If only one is listed, the other gets its filter too.
+- A descendant is found by its line of parents in `/proc`. One whose parent exits before corefit has seen it is missed, and so is one that `hidepid` hides.
+- A child shows in `/proc` only when its fork is over. `apply --children` waits for a fork to finish copying memory, and 20 ms more. One that's held up for longer at another step keeps the old settings, until the next `apply` or round.
 - DAX that's switched on file by file is counted as an ordinary file. Mounts with `dax=always`, and `/dev/dax`, are recognized.
 - Each thread is allowed 12 KiB for its registers, which is enough on x86-64. Very wide vector registers elsewhere may need `--headroom`.
