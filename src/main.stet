@@ -175,6 +175,13 @@ fn survey(pids: [Pid], goal: Goal, mode: Mode, edit family: Family) -> Survey {
     }
   }
 
+  claim if succeeds and not is_alone {
+    every member in family.others {
+      Measured.if_running(member) returned none
+        or any measured in result.processes { measured.identity() == member }
+    }
+  }
+
   if mode is :plan | :apply and not goal.children {
     return Survey { processes: measure(pids), servers: 0 }
   }
