@@ -18,6 +18,8 @@ pub proof fn most_needed_is_exact(budget: Budget, sizes: [Int]) {
     spec ties = crashes - sizes.count(size => size > threshold)
     spec crashed = largest_ones(sizes, threshold, ties)
     largest_ones_by_threshold(sizes, threshold, ties)
+
+    // That's a crash that doesn't fit.
     prove disk_used(sizes, crashed) + budget.used_by_unborn(sizes, crashed) > budget.bytes
   }
 }
@@ -26,8 +28,6 @@ pub proof fn smaller_dumps_fit(budget: Budget, dumps: [Int], smaller: [Int]) {
   require budget.holds_any_crash(dumps) and smaller.size == dumps.size
   require every i in 0..dumps.size { smaller[i] <= dumps[i] }
   claim budget.holds_any_crash(smaller)
-
-  prove budget.largest_server(smaller) <= budget.largest_server(dumps)
 }
 
 pub proof fn larger_dumps_need_more(budget: Budget, smaller: [Int], larger: [Int]) {
@@ -36,7 +36,6 @@ pub proof fn larger_dumps_need_more(budget: Budget, smaller: [Int], larger: [Int
   claim budget.most_needed(smaller) <= budget.most_needed(larger)
 
   if not larger.is_empty() {
-    prove budget.largest_server(smaller) <= budget.largest_server(larger)
     needed_by_threshold(budget, larger)
     needed_by_any_threshold(budget, smaller, smallest_in_worst_case(budget, larger))
   }
@@ -61,7 +60,6 @@ proof fn needed_by_threshold(budget: Budget, sizes: [Int]) {
   spec sorted = sizes.sorted()
   spec first = max(sizes.size - budget.crashes, 0)
   raising_threshold(sorted[first..], budget.largest_server(sizes), threshold)
-  prove excess(sorted[..first], threshold) == 0
   prove excess(sizes, threshold) == excess(sorted[first..], threshold)
 }
 
@@ -117,8 +115,6 @@ proof fn limits_by_threshold(
     }
   } by {
     any_crash_by_threshold(sizes, limits, crashed, threshold, share)
-    prove budget.used_by_unborn(limits, crashed)
-      <= (crashes - crashed.count(did => did)) * (threshold + share)
   }
 }
 
@@ -170,14 +166,11 @@ proof fn counts_around(sizes: [Int], crashes: Int, threshold: Int) {
   }
 
   prove sorted == sorted[..first] + sorted[first..]
-  prove every size in sorted[..first] { size <= threshold }
   prove sorted[..first].count(size => size > threshold) == 0
   prove sorted.count(size => size > threshold) <= crashes
   if threshold == sorted[first] {
     prove every size in sorted[first..] { size >= threshold }
     prove sorted[first..].count(size => size >= threshold) == crashes
     prove sorted.count(size => size >= threshold) >= crashes
-    prove sizes.count(size => size > threshold) + sizes.count(size => size == threshold)
-      == sizes.count(size => size >= threshold)
   }
 }
