@@ -1,5 +1,9 @@
 # Notes
 
+## Open questions
+- **What if `--max-limit` is below a dump's estimate?** Just bringing the limit down would cut the dump short and lose its stack, against rules 2, 5 and 10. So it counts as a hard limit does: a ranked kind that would take a dump over it is left out, and if stacks, heap and headroom alone are over it, nothing fits. In `watch`, a worker that leaks past it therefore loses kinds first, and then every round fails and changes nothing until that worker shrinks or exits.
+- **Should `--max-limit` reach every child that's born during `apply`?** It reaches those that get planned settings. A late child of a process that isn't listed, or any late child without `--children`, isn't in the plan and keeps what it inherited, which may be more. In `watch`, the next round covers it.
+
 ## Rules that must always hold
 1. Whichever of my processes crash together, up to the number that I stated, their dumps fit in my budget. There are two exceptions, for which nothing is set aside: the file system's own blocks for keeping track of a dump, and one more page for a dump that just reaches its limit.
 2. My stacks and heap are never dropped to make room, either by a filter or by a size limit below the estimate.
@@ -13,6 +17,7 @@
 10. Every planned limit is whole pages, and at least the estimate plus the headroom that I gave.
 11. After `apply --children` or a round of `watch` succeeds, the dumps of any crashes up to my stated number fit my budget, even if a listed process started those workers afterwards.
 12. After its first round, which is `apply --children`, `watch` changes no setting while the current ones still serve. It never touches a process outside my server's family.
+13. When `apply` or a round of `watch` succeeds with `--max-limit`, no process in its plan has a limit above that size.
 
 ## Other rules
 - The budget is disk space, on a disk that keeps holes. An estimate still counts the whole length of each region that it includes, touched or not. So a process with a vast untouched writable mapping, as under AddressSanitizer, is reported not to fit.
@@ -35,6 +40,8 @@
 - A small process's limit is raised to that of the smallest dump in the worst case, which costs no budget.
 - A limit is rounded down to whole pages, since the kernel doesn't count the padding after a dump's headers toward it. That goes for one that's capped by a hard limit or a file size limit too.
 - A process's limit on the size of any file caps its dump, as its hard core limit does. If its stacks and heap are over either, nothing fits. Reserved space that's over the file size limit gets the warning, and no refusal.
+- `--max-limit` brings limits down after the spare budget is shared out, and what that frees isn't shared again. A kind that it leaves out takes no budget, so other kinds and processes may get that room.
+- `--max-limit` is rounded down to whole pages, in the shortfall too. One that's under a page, even 0, is a size that nothing fits, and not a bad size. A process that's over both it and a limit of its own gets a line for each.
 - A process that's listed twice counts once. A thread's ID, a zombie and a kernel thread are refused. A process is running for as long as any of its threads is, even if its main thread has exited.
 - If `--crashes` is more than the number of processes, all of them are taken to crash, with a warning. With unborn workers counted, that happens only in `watch`, once every listed process has exited.
 - A listed process that's gone before it's measured stops the run, except in a later round of `watch`. A descendant is passed over silently. Any process that exits after it's measured is passed over, with a warning. If a change fails and the main thread is gone, the other threads get two seconds to exit before it counts as a failure.
@@ -49,6 +56,7 @@
 - After a failed change, a child that was born meanwhile gets its parent's old filter or limit in place of a planned one that it inherited.
 - The shortfall is exact however large `--crashes` is.
 - A process is covered from the first round that sees it, even a round that fails, and so are its descendants. A descendant that gets the ID of a listed process that has exited isn't listed.
-- A round whose settings still serve prints any new warnings. A warning or failure that goes away for a round is printed again when it comes back.
+- Settings don't serve if any limit is above `--max-limit`. One that's only above the process's file size limit still may.
+- A round whose settings still serve prints any new warnings. A warning or failure that goes away for a round is printed again when it comes back. So may a standing warning be, after a round in which nothing fits.
 - A signal ends `watch` at once if it's waiting for its turn. If the first round's changes are under way and then fail, it still ends with 3.
 - If a table can't be written, `watch` says so and goes on.
