@@ -3,6 +3,7 @@ import cli
 import settings
 import ./budget { Crashes }
 import ./filter { Kind }
+import ./process
 
 pub data Goal {
   budget: ByteCount,     // disk space for all the dumps, such as 500M or 20G
@@ -11,6 +12,8 @@ pub data Goal {
   rank: Ranking = Ranking { kinds: [:elf_headers, :private_huge, :shared_anon] },
   // how much each process may grow, which is added to its estimates in whole pages
   headroom: ByteCount = ByteCount { bytes: 0 },
+  // the most that one dump may take, in whole pages; kinds that would go over it are left out
+  max_limit: ByteCount?,
   disk: cli.File?,  // lower the budget to the free space in this folder
   children: Bool,   // cover their descendants too, and allow for workers not yet born
 }
@@ -19,7 +22,12 @@ pub Goal is cli.Cli {
   budget as "--budget SIZE",
   rank as "--rank KINDS",
   headroom as "--headroom SIZE",
+  max_limit as "--max-limit SIZE",
   disk as "--disk FOLDER"
+}
+
+pub fn Goal.highest_limit(self) -> u64 {
+  @max_limit.map(most => u64(most.bytes)) else process.unlimited
 }
 
 pub data ByteCount { bytes: Size }

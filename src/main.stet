@@ -64,7 +64,7 @@ claim before fit(pids, goal, mode, _, _) {
 
 claim never uses apply.change_all except [fit]
 
-// Rules 1, 2 and 11, in terms of the options and of the estimates before any headroom.
+// Rules 1, 2, 11 and 13, in terms of the options and of the estimates before any headroom.
 spec fn is_safe(
   chosen: [Settings],
   measured: [Measured],
@@ -83,7 +83,16 @@ spec fn is_safe(
         and measured[at].estimates.under(settings.filter) + goal.headroom.bytes
           <= settings.limit
           <= measured[at].ceiling
+        and is_within_max_limit(settings, goal)
     }
+}
+
+spec fn is_within_max_limit(settings: Settings, goal: Goal) -> Bool {
+  if goal.max_limit is some(most) { settings.limit <= most.bytes } else { true }
+}
+
+spec fn held_to_max_limit(bytes: u64, goal: Goal) -> u64 {
+  if goal.max_limit is some(most) { min(bytes, u64(most.bytes)) } else { bytes }
 }
 
 const stop_signals: List<unix.SignalKind> = [:int, :quit, :term, :hup]
@@ -261,7 +270,7 @@ fn fit(pids: [Pid], goal: Goal, mode: Mode, edit family: Family, edit messages: 
       and budget.servers == found.servers
       and candidates.size == found.processes.size
       and every at, candidate in candidates {
-        candidate.ceiling == found.processes[at].ceiling
+        candidate.ceiling == held_to_max_limit(found.processes[at].ceiling, goal)
           and candidate.estimates.is_grown_from(found.processes[at].estimates, goal.headroom.bytes)
       }
   }
@@ -321,9 +330,10 @@ fn fit(pids: [Pid], goal: Goal, mode: Mode, edit family: Family, edit messages: 
     servers: found.servers,
   }
 
-  candidates = processes.map(each => each.candidate())
+  max_limit = goal.highest_limit()
+  candidates = processes.map(each => each.candidate(max_limit))
   chosen = plan.make(candidates, budget, goal.rank.kinds) catch shortfall {
-    fail NothingFits { explanation: report.shortfall(processes, budget, shortfall) }
+    fail NothingFits { explanation: report.shortfall(processes, budget, max_limit, shortfall) }
   }
 
   for warning in warnings.find(processes, budget, goal.rank.kinds, chosen) {

@@ -159,6 +159,7 @@ test "an option that's given twice is refused, before any process is looked at" 
     ("plan --budget 1G --crashes 2 --crashes=2 2147483647", "--crashes"),
     ("apply --budget 1G --headroom 0 --headroom 0 11", "--headroom"),
     ("apply --budget 1G --disk . 11 --disk .", "--disk"),
+    ("apply --budget 1G --max-limit 64M --max-limit 64M 2147483647", "--max-limit"),
     ("apply --children --budget 1G --children 11", "--children"),
     ("watch --budget 1G --every 5 --every 5 2147483647", "--every"),
   )
@@ -1066,6 +1067,128 @@ test "whatever a family does, each round leaves it safe, with no needless change
       if was_safe and filters == heaps.keys().map(member => machine.numbers_of(member).0) {
         expect calls == []
       }
+    }
+  })
+}
+
+test "--max-limit takes a size, which is checked before any process is looked at" with scenarios {
+  (arguments, complaint) = each(
+    ("plan --budget 1G --max-limit 64M", "running"),
+    ("watch --budget 100G --crashes 3 --max-limit 1.5G --every 1", "running"),
+    ("apply --budget 1G --max-limit lots", "size"),
+    ("apply --budget 1G --max-limit=", "size"),
+    ("apply --budget 1G --max-limit=-1", "size"),
+  )
+  with_tool(() => {
+    result = run_command("{arguments} 2147483647")
+    expect result.exit_code == 2 and result.stdout == "" and result.stderr.contains(complaint)
+  })
+}
+
+test "a limit comes down to --max-limit in whole pages, unless its own is lower" with scenarios {
+  (most, expected) = each(("64M", 64), ("67112959", 64), ("2G", 1024), ("64P", 1024))
+  (hard, file_size, own) = each(
+    ("unlimited", "unlimited", 1024),
+    ("{32 * mib}", "unlimited", 32),
+    ("unlimited", "{32 * mib}", 32),
+  )
+  limit = min(expected, own) * mib
+  with_tool(() => {
+    machine.write_limits(11, soft: "0", hard: hard, file_size: file_size)
+    options = "--budget 1G --rank= --max-limit {most} 11"
+    planned = run_command("plan {options}")
+    expect shown_settings(planned.stdout, 11) == "0x001 {report.size(limit)}"
+    expect run_command("apply {options}") == planned
+    expect machine.numbers_of(11) == (0x1, limit)
+  })
+}
+
+test "--max-limit covers workers too, and what it frees isn't shared out again" with scenarios {
+  command = "apply --children --crashes 2 --rank shared-anon 20"
+  with_tool(() => {
+    add_server()
+    expect run_command("{command} --budget 1G --max-limit 100M").exit_code == 0
+    for pid in 20..=22 { expect machine.numbers_of(pid) == (0x3, 100 * mib) }
+
+    machine.write_map(21, heap: 61 * mib, cache: 64 * mib)
+    for (option, grown) in [("", 130), ("--max-limit 128M", 128)] {
+      expect run_command("{command} --budget 200M {option}").exit_code == 0
+      expect [20, 21, 22].map(pid => machine.numbers_of(pid))
+        == [70, grown, 70].map(limit => (0x3, limit * mib))
+    }
+  })
+}
+
+test "children that are born during apply get --max-limit too" with scenarios {
+  with_tool(() => {
+    machine.write_limits(11, soft: "unlimited")
+    for call, parent in [11, 11, 100] { machine.schedule_fork(call, parent) }
+    expect run_command("{family_command} --max-limit 64M").exit_code == 0
+    for pid in [11, 100, 101, 102] { expect machine.numbers_of(pid) == (0x1, 64 * mib) }
+  })
+}
+
+test "a kind that would take a dump over --max-limit is skipped, headroom included" with scenarios {
+  cached = dump_of(11, 0x3)
+  (options, expected) = each(
+    ("--max-limit {cached}", (0x3, cached)),
+    ("--max-limit {cached - 1}", (0x11, cached - 4096)),
+    ("--max-limit {cached} --headroom 1", (0x11, cached)),
+  )
+  with_tool(() => {
+    result = run_command("apply --budget 1G --rank shared-anon,elf-headers {options} 11")
+    expect result.exit_code == 0 and machine.numbers_of(11) == expected
+  })
+}
+
+test "stacks and heap that are over --max-limit are a shortfall" with scenarios {
+  command = each("plan", "apply", "watch")
+  with_tool(() => {
+    machine.write_limits(12, soft: "0", hard: "{25 * mib}")
+    result = run_command("{command} --budget 1G --max-limit {dump_of(13, 0x1) - 1} 11 12 13")
+    expect result.exit_code == 1 and result.stdout == ""
+    expect result.stderr.lines() == [
+      "corefit: even stacks and heap alone don't fit, so nothing was changed",
+      "  process 12 needs 30.0 MiB, and its hard core limit or its file size limit is 25.0 MiB: short by 5.0 MiB (5,259,264 bytes)",
+      "  process 12 needs 30.0 MiB, and --max-limit is 20.0 MiB: short by 10.0 MiB (10,489,856 bytes)",
+      "  process 13 needs 20.0 MiB, and --max-limit is 20.0 MiB: short by 4.0 KiB (4,096 bytes)",
+    ]
+
+    for most in [0, 4095] {
+      refused = run_command("{command} --budget 1G --max-limit {most} 11")
+      expect refused.exit_code == 1
+      expect refused.stderr.ends_with("--max-limit is 0 B: short by 10.0 MiB (10,502,144 bytes)\n")
+    }
+
+    expect machine.tool_calls() == []
+  })
+}
+
+test "--max-limit cuts no dump short, and only lowers limits if every dump is within it" (
+  budget: Mebibytes,
+  crashes: FewCrashes,
+  has_children: Bool,
+  mebibytes: u8,
+  bytes: u16,
+) with scenarios {
+  asked = Int(mebibytes) * mib + bytes
+  most = asked / 4096 * 4096
+  children = if has_children { "--children" } else { "" }
+  command = "apply --budget {budget + 121}M --crashes {crashes} {children} 11 12 13"
+  with_tool(() => {
+    expect run_command(command).exit_code == 0
+    without = [11, 12, 13].map(pid => machine.numbers_of(pid))
+    result = run_command("{command} --max-limit {asked}")
+    capped = [11, 12, 13].map(pid => machine.numbers_of(pid))
+    if dump_of(12, 0x1) > most {
+      expect result.exit_code == 1 and capped == without
+      return
+    }
+
+    expect result.exit_code == 0
+    for at, (bits, limit) in capped { expect dump_of(11 + at, bits) <= limit <= most }
+    if [11, 12, 13].all(pid => dump_of(pid, without[pid - 11].0) <= most) {
+      expect capped == without.map(((bits, limit)) => (bits, min(limit, most)))
     }
   })
 }

@@ -88,8 +88,10 @@ pub spec fn with_headroom(processes: [Measured], measured: [Measured], headroom:
   }
 }
 
-pub fn Measured.candidate(self) -> Candidate {
-  Candidate { estimates: @estimates, ceiling: @ceiling }
+// A limit below the estimate would cut off the stack. So `max_limit` bounds what a dump keeps as
+// well as its limit, just as the process's own limits do.
+pub fn Measured.candidate(self, max_limit: u64) -> Candidate {
+  Candidate { estimates: @estimates, ceiling: min(@ceiling, max_limit) }
 }
 
 // How long the dump could be, if all the reserved space were in it as holes.

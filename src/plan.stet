@@ -6,12 +6,12 @@ import ./estimate { Estimates }
 import ./filter { Filter, Kind, essential }
 import ./process { Settings }
 
-// `ceiling` is the largest dump that the process's own limits let it write.
+// `ceiling` is the largest dump that the process's own limits and --max-limit let it write.
 pub data Candidate { estimates: Estimates, ceiling: u64 }
 
 pub fn Candidate.smallest_dump(self) -> Size { @estimates.under(essential) }
 
-pub fn Candidate.is_capped(self) -> Bool { @smallest_dump() > @ceiling }
+fn Candidate.is_capped(self) -> Bool { @smallest_dump() > @ceiling }
 
 // The kernel pads a dump's headers to a whole page, and doesn't count that toward the limit. So a
 // process that outgrows a limit with part of a page in it could take the rest of that page too.

@@ -119,7 +119,7 @@ fn short_by(bytes: i128) -> Text {
   "short by {size(bytes)} ({with_commas(bytes)} {if bytes == 1 { "byte" } else { "bytes" }})"
 }
 
-pub fn shortfall(processes: [Measured], budget: Budget, found: Shortfall) -> Text {
+pub fn shortfall(processes: [Measured], budget: Budget, max_limit: u64, found: Shortfall) -> Text {
   var text = "even stacks and heap alone don't fit, so nothing was changed"
   if found.needed > budget.bytes {
     text.add("\n  {crash_count(processes, budget)} could take {size(found.needed)}")
@@ -127,13 +127,15 @@ pub fn shortfall(processes: [Measured], budget: Budget, found: Shortfall) -> Tex
   }
 
   for measured in processes {
-    candidate = measured.candidate()
-    if not candidate.is_capped() { continue }
-    needed = candidate.smallest_dump()
-    text.add("\n  process {measured.pid} needs {size(needed)}, and its hard core limit or its file")
-    text.add(
-      " size limit is {limit(candidate.ceiling)}: {short_by(needed - Int(candidate.ceiling))}"
-    )
+    needed = measured.estimates.under(filter.essential)
+    for (name, most) in [
+      ("its hard core limit or its file size limit", measured.ceiling),
+      ("--max-limit", max_limit - max_limit % u64(measured.estimates.page_size)),
+    ] {
+      if needed <= most { continue }
+      text.add("\n  process {measured.pid} needs {size(needed)}, and {name} is {limit(most)}")
+      text.add(": {short_by(needed - Int(most))}")
+    }
   }
 
   text
