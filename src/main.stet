@@ -296,8 +296,9 @@ fn fit(pids: [Pid], goal: Goal, mode: Mode, edit family: Family, edit messages: 
   }
 
   // A later round holds the measured settings up to that plan, and changes none if they serve.
-  claim before plan.still_serves(candidates, budget, current, chosen) {
-    last survey returned found
+  claim before plan.still_serves(candidates, budget, max_limit, current, chosen) {
+    max_limit == held_to_max_limit(process.unlimited, goal)
+      and last survey returned found
       and current == found.processes.map(each => each.settings)
       and last plan.make(planned_for, given, _) returned planned
       and planned_for == candidates
@@ -307,6 +308,13 @@ fn fit(pids: [Pid], goal: Goal, mode: Mode, edit family: Family, edit messages: 
 
   claim before apply.change_all(_, _, _, _) {
     if mode is :later_round { last plan.still_serves returned false }
+  }
+
+  // A round that finds nothing to do leaves no limit above --max-limit either.
+  claim if succeeds and result is none {
+    is_stopping returned true
+      or (last survey returned found
+        and every measured in found.processes { is_within_max_limit(measured.settings, goal) })
   }
 
   claim if succeeds and result is none {
@@ -351,7 +359,8 @@ fn fit(pids: [Pid], goal: Goal, mode: Mode, edit family: Family, edit messages: 
     )
     :first_round | :later_round => {
       current = processes.map(each => each.settings)
-      if mode is :later_round and plan.still_serves(candidates, budget, current, chosen) {
+      if mode is :later_round
+          and plan.still_serves(candidates, budget, max_limit, current, chosen) {
         return none
       }
 

@@ -1192,3 +1192,51 @@ test "--max-limit cuts no dump short, and only lowers limits if every dump is wi
     }
   })
 }
+
+test "watch puts back a limit that's above --max-limit, even if it fits the budget" with scenarios {
+  with_tool(() => {
+    add_server()
+    watching = start_command(
+      "watch --every 1 --budget 1G --crashes 2 --rank shared-anon --max-limit 100M 20"
+    )
+    wait(5500ms)
+    expect rows(watching.stdout()) == [20, 21, 22]
+
+    for (pid, by_hand, after, tables) in [
+      (21, 200 * mib, 100 * mib, 2),
+      (20, 100 * mib + 4096, 100 * mib, 3),
+      (22, 80 * mib, 80 * mib, 3),
+    ] {
+      machine.write_limits(pid, soft: "{by_hand}")
+      wait(3s)
+      expect machine.numbers_of(pid) == (0x3, after)
+      expect watching.stdout().count("Worst case") == tables and watching.stderr() == ""
+    }
+  })
+}
+
+test "a limit that's only above the file size limit still serves" with scenarios {
+  with_tool(() => {
+    watching = start_watching(each("", "--max-limit 100M"))
+    machine.write_limits(21, soft: "{100 * mib}", file_size: "{80 * mib}")
+    wait(5s)
+    expect machine.tool_calls().size == 6 and rows(watching.stdout()).size == 3
+  })
+}
+
+test "a worker that leaks past --max-limit loses its cache, and then is reported" with scenarios {
+  with_tool(() => {
+    watching = start_watching("--max-limit 100M")
+    for heap in [61, 101] {
+      machine.write_map(21, heap: heap * mib, cache: 64 * mib)
+      wait(10s)
+      expect [20, 21, 22].map(pid => machine.numbers_of(pid))
+        == [0x3, 0x1, 0x3].map(bits => (bits, 100 * mib))
+    }
+
+    expect watching.exit_code() is none and rows(watching.stdout()).size == 6
+    expect watching.stderr().lines()[1..] == [
+      "  process 21 needs 101.0 MiB, and --max-limit is 100.0 MiB: short by 1.0 MiB (1,064,960 bytes)",
+    ]
+  })
+}

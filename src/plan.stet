@@ -173,6 +173,7 @@ fn Candidate.is_served(self, current: Settings, planned: Settings, budget: Budge
 pub spec fn serves(
   candidates: [Candidate],
   budget: Budget,
+  max_limit: u64,
   current: [Settings],
   chosen: [Settings],
 ) -> Bool {
@@ -183,19 +184,23 @@ pub spec fn serves(
       settings.filter == chosen[at].filter
         and settings.limit % candidates[at].estimates.page_size == 0
         and candidates[at].estimates.under(settings.filter) <= settings.limit <= budget.bytes
+        and settings.limit <= max_limit
     }
 }
 
-// Whether the `current` settings keep what the `chosen` ones would, whole and within the budget.
+// Whether the `current` settings keep what the `chosen` ones would, whole and within the budget,
+// with no limit above `max_limit`.
 pub fn still_serves(
   candidates: [Candidate],
   budget: Budget,
+  max_limit: u64,
   current: [Settings],
   chosen: [Settings],
 ) -> Bool {
   require candidates.size > 0 and current.size == candidates.size and chosen.size == candidates.size
-  claim result == serves(candidates, budget, current, chosen)
+  claim result == serves(candidates, budget, max_limit, current, chosen)
 
+  if current.any(settings => settings.limit > max_limit) { return false }
   for at, candidate in candidates {
     if not candidate.is_served(current[at], chosen[at], budget) { return false }
   }

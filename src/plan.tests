@@ -146,7 +146,7 @@ test "settings serve with the planned filters, and any whole pages that hold the
   candidates = candidates_of(List.filled(2, Worker { heap: 2, cache: 4, page_size: 2 }))
   budget = Budget { bytes: 20, crashes: 2, servers: 1 }
   chosen = make(candidates, budget, [:shared_anon])
-  expect still_serves(candidates, budget, [server, worker], chosen) == is_enough
+  expect still_serves(candidates, budget, process.unlimited, [server, worker], chosen) == is_enough
 }
 
 // Tries every group of workers that could crash.
