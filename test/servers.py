@@ -2,6 +2,7 @@
 import os
 import pathlib
 import resource
+import select
 import signal
 import time
 from workers import Process, build, check_whole
@@ -12,6 +13,22 @@ def wait_until(condition):
     while not condition():
         assert time.monotonic() < deadline, "waited for 30 s"
         time.sleep(0.01)
+
+
+def read_until(pipe, word):
+    """Returns the lines up to the first that has the word."""
+    text = ""
+    while word not in text:
+        assert select.select([pipe], [], [], 30)[0], text
+        line = pipe.readline().decode()
+        assert line, text
+        text += line
+    return text
+
+
+def is_quiet(watch):
+    """Whether it goes on for two rounds, and prints nothing."""
+    return not select.select([watch.stdout, watch.stderr], [], [], 2.5)[0]
 
 
 def settings(pid):

@@ -2,11 +2,10 @@
 """Watches a real server as its workers come, grow and go."""
 import fcntl
 import os
-import select
 import signal
 import subprocess
 import time
-from servers import Server, end, rows, settings, wait_until
+from servers import Server, end, is_quiet, read_until, rows, settings, wait_until
 from workers import MIB, corefit, skip_unless_dumps_are_local
 
 skip_unless_dumps_are_local()
@@ -22,22 +21,6 @@ def start_watching(server, output=subprocess.PIPE):
     return subprocess.Popen(
         [os.environ["PROGRAM"], "watch", *options, str(server.pid)],
         stdout=output, stderr=subprocess.PIPE, bufsize=0)
-
-
-def read_until(pipe, word):
-    """Returns the lines up to the first that has the word."""
-    text = ""
-    while word not in text:
-        assert select.select([pipe], [], [], 30)[0], text
-        line = pipe.readline().decode()
-        assert line, text
-        text += line
-    return text
-
-
-def is_quiet(watch):
-    """Whether it goes on for two rounds, and prints nothing."""
-    return not select.select([watch.stdout, watch.stderr], [], [], 2.5)[0]
 
 
 def watch_until_second_table():
