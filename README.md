@@ -14,10 +14,13 @@ These examples use your shell as the process. For a server, pass something like 
     tmp/corefit estimate --all-filters $$  # in bytes, under all 512 filters
     tmp/corefit plan --budget 2G --crashes 1 --rank elf-headers,shared-anon $$
     tmp/corefit apply --budget 2G --headroom 64M --disk . $$
+    tmp/corefit apply --budget 100G --max-limit 1G $$
 
 `plan` prints its choices, and `apply` sets them too. Every process keeps its stacks and heap. Then each kind in `--rank` is added to each process where it still fits, and the rest of the budget is shared out in the size limits, in whole pages. `--disk` lowers the budget to a folder's free space.
 
 **A process that outgrows its limit gets a dump that's cut short, and its stack comes last.** So set aside room for each to grow with `--headroom`, which is rounded up to whole pages. A new child inherits its parent's settings, but isn't counted in the budget without `--children`.
+
+**To say how large one dump may get, add `--max-limit`** to `plan`, `apply` or `watch`. It's rounded down to whole pages. Once the budget is shared out, any limit above it comes down to it, and what that frees isn't shared again. A process's own hard limit or file size limit still wins where it's lower. No limit is set below the estimate, so a kind that would take a dump over `--max-limit` is left out, and if stacks, heap and headroom alone are over it, nothing fits.
 
 **The budget is disk space, on a disk that keeps holes.** The kernel may dump reserved space as holes, which take no disk and don't count toward a core size limit. So a dump can be longer than its estimate, by up to the reserved total that `estimate` gives, and a copy without holes needs that much more room. `plan` and `apply` warn if the dumps could be longer in all than the budget.
 
@@ -40,7 +43,7 @@ For a server that starts workers, list just the server, and add `--children` or 
 
 `--children` covers the listed processes, and then all their running descendants by rising ID, but not corefit itself. Each listed process counts as `--crashes` alike processes, so there's room for the workers that it starts later, which inherit its settings. One that it starts during `apply` is given them, and has no row.
 
-`watch` begins with `apply --children`, and ends with the same code if that fails. Then it waits `--every` seconds, from 1 to 3600 and 5 by default, and measures and plans again. It changes nothing while every process has its planned filter, and a limit of whole pages that holds its estimate and headroom, and those limits fit the budget. Otherwise it applies the new plan, and prints the table. It reports a failed round and goes on, without repeating what the round before said. Other runs can take their turn between rounds.
+`watch` begins with `apply --children`, and ends with the same code if that fails. Then it waits `--every` seconds, from 1 to 3600 and 5 by default, and measures and plans again. It changes nothing while every process has its planned filter, and a limit of whole pages that holds its estimate and headroom and isn't above `--max-limit`, and those limits fit the budget. Otherwise it applies the new plan, and prints the table. It reports a failed round and goes on, without repeating what the round before said. Other runs can take their turn between rounds.
 
 A process stays covered even if its parent exits. `watch` ends with 0 when none is left, or on Ctrl-C, Ctrl-\\, SIGTERM or SIGHUP, once any changes under way are over.
 
@@ -71,9 +74,9 @@ The proofs start from the parsed options and from what was read in `/proc`. They
 **The plan**
 - It's made for each listed process, once, or with `--children` for the family as it was found and measured. Each has its measured estimates plus `--headroom`, rounded up to whole pages, and for your `--crashes`, `--rank` and `--budget`, or the free space in `--disk` if that's less.
 - Whichever processes crash, up to the stated number, their planned limits add up to no more than that budget. They still do when each is rounded up to a whole page, as the kernel may pad a dump. With `--children`, any of those crashes may be of workers that a listed process starts later, with its limit.
-- Every planned filter keeps private anonymous memory, and has no other kind that wasn't ranked. Every planned limit is whole pages, and at least the estimate under that filter plus the headroom.
-- A ranked kind is left out of a process only if it wouldn't fit even with all that's ranked lower given up, in every process. Processes that are listed earlier keep their claim to the same kind.
-- The planner refuses exactly when the largest dumps of only private anonymous memory, counting any unborn workers, are over the budget, or one is over the most that its process may write. It gives the total that those dumps need, and the exit code is 1.
+- Every planned filter keeps private anonymous memory, and has no other kind that wasn't ranked. Every planned limit is whole pages, and at least the estimate under that filter plus the headroom, and no more than `--max-limit`.
+- A ranked kind is left out of a process only if it wouldn't fit the budget, that process's own limits or `--max-limit`, even with all that's ranked lower given up, in every process. Processes that are listed earlier keep their claim to the same kind.
+- The planner refuses exactly when the largest dumps of only private anonymous memory, counting any unborn workers, are over the budget, or one is over `--max-limit` or the most that its process may write. It gives the total that those dumps need, and the exit code is 1.
 
 **The estimates**
 - Under each filter, the estimate is an allowance for headers and notes, plus every region whose class that filter dumps, plus the first pages that elf-headers keeps. The reserved total is the sum of all reserved regions. Keeping more kinds never lowers an estimate.
@@ -91,7 +94,7 @@ The proofs start from the parsed options and from what was read in `/proc`. They
 
 **Watching**
 - All of that holds for each round that applies a plan, except that `watch` ends with 0 once it has planned a later round.
-- A later round changes nothing if the measured settings still serve. If they don't, it applies its plan or fails, unless it's being stopped. Settings serve only if they hold each estimate and headroom, and keep any crashes up to the stated number within the budget, later workers included.
+- A later round changes nothing if the measured settings still serve. If they don't, it applies its plan or fails, unless it's being stopped. Settings serve only if they hold each estimate and headroom, and keep any crashes up to the stated number within the budget, later workers included, with no limit above `--max-limit`.
 
 ## What's only tested
 
@@ -99,6 +102,7 @@ The proofs start from the parsed options and from what was read in `/proc`. They
 - **That KEEPS and LEAVES OUT describe the real dump.** A script applies each choice of kinds apart from DAX, with room to spare and with none, and looks for 15 regions at their addresses. The two hugetlb regions have no pages, so only their place in the dump is checked.
 - **Reading `/proc`,** including each process's own limits, and recognizing the kernel's own mappings and DAX. DAX, swap, and the warnings about `kernel.core_pattern`, `--crashes` and processes that aren't dumpable, are tested only on made-up input.
 - **Finding the family,** its order, and so that `watch` touches nothing outside it. The search is compared with a plain one, and simulated families fork, grow, exit and lose their IDs at random.
+- **That `--max-limit` changes nothing else** when every dump is within it. Plans with it are compared with plans without it, on random options and on real servers.
 - **That children born during `apply` get their own parent's settings,** and are put back after a failure. Real servers fork every millisecond, or so slowly that the change is over first.
 - **`watch`'s timing, turns and signals,** and which messages it leaves out.
 - **Telling whether a process has exited,** which the proofs about applying take on trust. A script kills real workers at random moments during `apply`, and another runs servers whose main thread has exited.
