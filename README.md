@@ -71,37 +71,42 @@ Most of the classes that `regions` prints are named for their kind. These are th
 
 The proofs start from the parsed options and from what was read in `/proc`. They end at the requests to set a filter or a limit, and at the values that are printed.
 
+With `--children`, and in `watch`, they start from the family as it was found. That it has every listed process and descendant, in the right order, and knows which ones you listed, is only tested.
+
 **The plan**
-- It's made for each listed process, once, or with `--children` for the family as it was found and measured. Each has its measured estimates plus `--headroom`, rounded up to whole pages, and for your `--crashes`, `--rank` and `--budget`, or the free space in `--disk` if that's less.
+- It covers each listed process once, or with `--children` each running member of the family. It goes by their measured estimates plus `--headroom`, rounded up to whole pages, and by your `--crashes` and `--rank`. Its budget is `--budget`, or the free space in `--disk` if that's less.
 - Whichever processes crash, up to the stated number, their planned limits add up to no more than that budget. They still do when each is rounded up to a whole page, as the kernel may pad a dump. With `--children`, any of those crashes may be of workers that a listed process starts later, with its limit.
 - Every planned filter keeps private anonymous memory, and has no other kind that wasn't ranked. Every planned limit is whole pages, and at least the estimate under that filter plus the headroom, and no more than `--max-limit`.
-- A ranked kind is left out of a process only if it wouldn't fit the budget, that process's own limits or `--max-limit`, even with all that's ranked lower given up, in every process. Processes that are listed earlier keep their claim to the same kind.
-- The planner refuses exactly when the largest dumps of only private anonymous memory, counting any unborn workers, are over the budget, or one is over `--max-limit` or the most that its process may write. It gives the total that those dumps need, and the exit code is 1.
+- If a process has memory of a ranked kind, that's left out only if it wouldn't fit the budget, the process's own limits or `--max-limit`, even if every process gave up all that's ranked lower. Where a kind fits only some processes, those listed first have the first claim to it.
+- Nothing fits exactly when stacks, heap and headroom alone are too large: the largest such dumps, counting any unborn workers, are over the budget, or one is over `--max-limit` or its process's own limits. The exit code is then 1, and the total that those dumps need is exact. A run can still stop with 2 before it plans, as when a process can't be read, or all the processes' memory adds up to over 64 PiB.
 
 **The estimates**
 - Under each filter, the estimate is an allowance for headers and notes, plus every region whose class that filter dumps, plus the first pages that elf-headers keeps. The reserved total is the sum of all reserved regions. Keeping more kinds never lowers an estimate.
 - Private memory that's writable, or that the map shows to hold written pages, is classed as dumped under any filter with private-anon, apart from hugetlb, DAX, device and `MADV_DONTDUMP` regions.
 
-**The dump,** if the kernel follows the rule in src/dump_rule.stet, which also says what's assumed of the facts that `/proc` hides
-- Its memory takes no more disk than the estimate has for it, and is no longer than that plus the reserved total.
-- A kind counts as left out whenever switching it on would put more in the dump.
+**The dump**
+
+These assume that the process crashes with the map that was measured, on a disk that keeps holes, and that the kernel follows the rule in src/dump_rule.stet. They also assume that a private mapping of a file was never written if its map shows no sign of that. **That can be false, and then a dump can outgrow its estimate and lose its stack, with no warning.** It has been seen after a debugger's write, after a tracer's probe (a uprobe) was removed, and with a guard page in a mapping of `/dev/zero`.
+- The memory in a dump takes no more disk than the estimate allows for it, and is no longer than that plus the reserved total.
+- If switching a kind on would put more in the dump, the plan counts that kind as left out.
 - If both shared kinds are ranked, in either order, and both fit beside what the plan keeps of the kinds ahead of them, every shared region that was opened for writing is dumped whole, apart from hugetlb, DAX, device and `MADV_DONTDUMP` regions.
 
 **Applying it**
-- Settings are changed only by `apply` and `watch`, to carry out that plan, and never for a plan that was refused. A measured process is only ever asked to take its own planned settings, or its old ones. Without `--children`, `apply` touches no other.
+- Settings are changed only by `apply` and `watch`, to carry out that plan, and never for a plan that was refused. A measured process is only ever asked to take its own planned settings, or its old ones. Without `--children`, no other process is asked to change.
 - If `apply` succeeds, each measured process's planned settings were read back after the last change to any of them, unless it had exited.
 - If a change fails or doesn't last, corefit tries to restore every measured process, and the exit code is 3. Each has its old settings read back, or has exited, or is on the list of those that couldn't be restored.
 
 **Watching**
-- All of that holds for each round that applies a plan, except that `watch` ends with 0 once it has planned a later round.
-- A later round changes nothing if the measured settings still serve. If they don't, it applies its plan or fails, unless it's being stopped. Settings serve only if they hold each estimate and headroom, and keep any crashes up to the stated number within the budget, later workers included, with no limit above `--max-limit`.
+- The rules above hold for each round that applies a plan, apart from the exit codes: after the first round, a failure doesn't change `watch`'s code of 0.
+- After the first round, a round changes nothing if the measured settings still serve. If they don't, it applies its plan or fails, unless it's being stopped.
+- Settings serve exactly when each process has its planned filter, and a limit of whole pages that holds its estimate and headroom and isn't above `--max-limit`, and those limits fit the budget for any crashes up to the stated number, later workers included.
 
 ## What's only tested
 
 - **That the kernel follows that rule, and that the allowance for headers and notes is enough.** The scripts in test/ crash real processes on x86-64, after many ways of mapping, writing, discarding and protecting a region. They check that a dump takes no more disk than its estimate, and is no longer than that plus the reserved space, and that the data in dumps that outgrow their limits fits the budget.
 - **That KEEPS and LEAVES OUT describe the real dump.** A script applies each choice of kinds apart from DAX, with room to spare and with none, and looks for 15 regions at their addresses. The two hugetlb regions have no pages, so only their place in the dump is checked.
 - **Reading `/proc`,** including each process's own limits, and recognizing the kernel's own mappings and DAX. DAX, swap, and the warnings about `kernel.core_pattern`, `--crashes` and processes that aren't dumpable, are tested only on made-up input.
-- **Finding the family,** its order, and so that `watch` touches nothing outside it. The search is compared with a plain one, and simulated families fork, grow, exit and lose their IDs at random.
+- **Finding the family,** its order and which members are listed, and so that `watch` touches nothing outside it. The search is compared with a plain one, and simulated families fork, grow, exit and lose their IDs at random.
 - **That `--max-limit` changes nothing else** when every dump is within it. Plans with it are compared with plans without it, on random options and on real servers.
 - **That children born during `apply` get their own parent's settings,** and are put back after a failure. Real servers fork every millisecond, or so slowly that the change is over first.
 - **`watch`'s timing, turns and signals,** and which messages it leaves out.
