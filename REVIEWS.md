@@ -53,3 +53,64 @@ Each was seen, and could hurt a user. These are named in README.md or NOTES.md:
 These aren't named:
 - **`watch` stops watching while its output is full,** as in a pipe that nobody reads. A limit that was raised to unlimited meanwhile stayed so.
 - **If `apply` can't write its table, as on a full disk, it exits with 101,** though the settings were changed. README.md doesn't list that code.
+
+## 2027-01-09, a second review, of c8c8fe8
+
+The code is the same as above, so those four bugs stand. Tried on the built program, as root, on x86-64 Linux 7.3 and ext4:
+- Processes that change as they're measured: heaps that grow and shrink, regions that move, threads that come and go, and workers that set their own limits.
+- Real dumps under the tightest budget, with io_uring, AIO and perf rings, secret and sealed memory, a linked `O_TMPFILE` and a file that was cut short. All were whole and within their estimates.
+- Odd names of processes and files, including some that look like fields of `/proc`. Only bug 5 showed.
+- An ignored SIGCHLD, blocked signals, an empty or non-UTF-8 environment, missing tools, few descriptors and a full standard error. Nothing went wrong.
+- `apply --children` on 3,000 workers, which took 3 s, and a minute of `watch` with a limit to put back every second, which leaked no descriptors or memory.
+
+Not tried: other users, `hidepid`, DAX, hugetlb with real pages, swap, named regions, another `kernel.core_pattern`, and a fork that's held up.
+
+### Bugs, worst first
+
+**1. A worker that's born during `apply` and has a lower hard limit gets the whole plan undone.**
+- Input: start this server with a soft core limit of 0, and run `apply --children --budget 1G --max-limit 64M SERVER`, or `watch` with those options. Each worker is under 1 MiB, and sets its own core limit as it starts.
+
+      #include <signal.h>
+      #include <sys/resource.h>
+      #include <unistd.h>
+      int main() {
+        signal(SIGCHLD, SIG_IGN);
+        for (;; usleep(20000)) if (!fork()) {
+          setrlimit(RLIMIT_CORE, &(struct rlimit){32 << 20, 32 << 20});
+          usleep(500000);
+          _exit(0);
+        }
+      }
+
+- Right answer: exit code 0, with 64 MiB for the server and 32 MiB for each worker, as `plan` shows. The ticket says that `--max-limit` goes for a child that's born during `apply`, and that a process's own hard limit still wins where it's lower. See rule 3 too.
+- What it did: it exited with 3, saying "prlimit: the soft limit CORE cannot exceed the hard limit", and put the server back to a limit of 0, so it would leave no dump. `watch` ended with 3. Each failed in 20 runs of 20. With ten workers a second, `apply` failed in 13 runs of 50, and with one a second, in 1 of 50.
+
+**2. A region that changes while it's measured can be counted twice, or not at all.** It's rare in any one run, but `watch` measures 17,280 times a day.
+- Input A: a process fills 512 MiB of heap with `malloc`s of 64 KiB. Then it keeps taking four blocks of 100,000 bytes and freeing them, with 1 ms between. Run `plan --budget 768M PID` many times. Then give it a 64 MiB `MAP_SHARED` cache too, and run `apply --budget 1050M --rank shared-anon PID` many times.
+- Input B: a process has 256 MiB of written private memory, and 100 one-page regions just below it. Every 10 ms it moves the large one past the others, or back, with `mremap`. Run `apply --budget 100M PID` until it succeeds, and send SIGABRT.
+- Right answer: A never has much over 512 MiB of heap, so it gets a plan, and keeps its cache (rule 3). B always has its 256 MiB, so it gets a shortfall (rules 2 and 3).
+- What it did: for A, 4 plans of 3,000 exited with 1, saying "1 crash could take 1.0 GiB". And 3 applies of 6,000 exited with 0 and switched the cache off, with a DUMP of 1.0 GiB. A heap that only grows was doubled too, in 1 estimate of 1,000. For B, 34 estimates of 1,000 were doubled and 7 missed the region. The 129th `apply` exited with 0 and no warning, and showed a DUMP of 856.0 KiB. The dump was cut at 100 MiB, without its stack.
+
+**3. `watch` can end with 0, and say nothing, while its server is still running.** This takes an unusual server.
+- Input: a process waits 3 s, and then its main thread starts a thread and calls `pthread_exit`. Each thread sleeps 20 ms, starts the next and returns, so there's always one running. Run `watch --budget 4G --every 1 PID` from the start.
+- Right answer: it goes on watching. NOTES.md says that a process is running for as long as any of its threads is, and README.md that `watch` ends with 0 when none is left.
+- What it did: within two minutes, 2 watches of 10 had ended with 0 and no message, though their processes ran on. With threads of 1 ms, 9 of 10 had. If the main thread has gone before `watch` starts, the first round can end it with 3 instead, saying "tee: /proc/TID/coredump_filter: No such file or directory".
+
+**4. Over 16 TiB of reserved space can cost a dump its stack on ext4.** This takes an unusual server too.
+- Input: a process maps 17 TiB with `MAP_PRIVATE | MAP_ANONYMOUS | MAP_NORESERVE`, writes one byte, discards it with `MADV_DONTNEED`, and makes it all `PROT_NONE`. It has no file size limit. Run `apply --budget 1G --rank= PID`, and send SIGABRT.
+- Right answer: a whole dump, since ext4 keeps holes, or a warning that it may be cut short (rule 5). A file on ext4 can't be over 16 TiB long.
+- What it did: it exited with 0, and warned only that the dumps "may fit only on a disk that keeps holes". The dump took 107 s, and was 24,576 bytes long, with no stack.
+
+**5. A dump is longer than its estimate if many mappings are of a file whose name ends in a carriage return.** This is slight.
+- Input: a process maps one page of the file `db\r` 60,000 times with `MAP_SHARED`. Run `estimate --all-filters PID`, apply that budget with `--rank=`, and send SIGABRT.
+- Right answer: an estimate of at least the dump's length, since there's no reserved space (rule 5). With the name `dbx` it's 5,967,872 bytes.
+- What it did: it estimated 5,910,528 bytes, and the dump was 5,959,680 long. It was still whole, since it had holes.
+
+### More ways to the first review's bugs
+A fix for those should be tried on these too.
+- **Its bug 1, with no probe and nothing discarded.** A process maps 8 MiB of a file as private and read-only, writes one byte of it through `/proc/self/mem`, as a debugger or a live patch would, and calls `mlock` on that page. The estimate was 454,656 bytes of a dump of 8,826,880. Under that budget the dump lost its stack, with no warning.
+- **Its bug 2, with no guard page.** A process maps 64 MiB of /dev/zero as private and read-only, advises `MADV_HUGEPAGE`, and reads one byte. The estimate was 450,560 bytes, and the dump was 67,547,136 long.
+
+### Gaps for the owner to decide
+- **One descendant that can't be read stops `apply --children` for the whole family,** with 2, as README.md's table allows. A helper only has to mark itself as not dumpable. It was seen as root without the capabilities that let it read any process, which stands in for the processes' owner.
+- **`watch --disk` applies a new plan whenever the free space falls,** if that's below `--budget`. With a log growing by 64 KiB a second, it changed the limit and printed the same table in every round.
