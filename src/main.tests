@@ -1240,3 +1240,18 @@ test "a worker that leaks past --max-limit loses its cache, and then is reported
     ]
   })
 }
+
+fn crashes_warning(crashes: Int, among: Str) -> Text {
+  "corefit: warning: --crashes is {crashes}, but the budget is shared only among the {among}\n"
+}
+
+test "watch doesn't call the workers that outlive their server listed" with scenarios {
+  with_tool(() => {
+    add_server()
+    watching = start_command("watch --budget 1G --crashes 4 20")
+    wait(2500ms)
+    machine.write_stat(20, mapped_bytes: 0)
+    wait(5s)
+    expect watching.stderr() == crashes_warning(4, "2 still running")
+  })
+}
