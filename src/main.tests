@@ -1255,3 +1255,34 @@ test "watch doesn't call the workers that outlive their server listed" with scen
     expect watching.stderr() == crashes_warning(4, "2 still running")
   })
 }
+
+test "the warning about --crashes is true of the processes that share the budget" (
+  crashes: FewCrashes,
+  has_exited: [Bool; 3],
+) with scenarios {
+  running = [20, 21, 22].filter(pid => not has_exited[pid - 20])
+  options = "--budget 1G --crashes {crashes}"
+  with_tool(() => {
+    add_server()
+    watching = start_command("watch {options} 20")
+    wait(2500ms)
+    for pid in 20..=22 {
+      if not running.has(pid) { machine.write_stat(pid, mapped_bytes: 0) }
+    }
+
+    wait(5s)
+    is_short = 0 < running.size < crashes
+    expect watching.stderr()
+      == if is_short and not running.has(20) {
+        crashes_warning(crashes, "{running.size} still running")
+      } else {
+        ""
+      }
+
+    if not is_short { return }
+    listed = running.map(pid => "{pid}").join(" ")
+    expect run_command("plan {options} {listed}").stderr
+      == crashes_warning(crashes, "{running.size} listed")
+    expect run_command("plan --children {options} {listed}").stderr == ""
+  })
+}
