@@ -43,7 +43,7 @@
 - `--max-limit` brings limits down after the spare budget is shared out, and what that frees isn't shared again. A kind that it leaves out takes no budget, so other kinds and processes may get that room.
 - `--max-limit` is rounded down to whole pages, in the shortfall too. One that's under a page, even 0, is a size that nothing fits, and not a bad size. A process that's over both it and a limit of its own gets a line for each.
 - A process that's listed twice counts once. A thread's ID, a zombie and a kernel thread are refused. A process is running for as long as any of its threads is, even if its main thread has exited.
-- If `--crashes` is more than the number of processes, all of them are taken to crash, with a warning. With unborn workers counted, that happens only in `watch`, once every listed process has exited.
+- If `--crashes` is more than the number of processes, all of them are taken to crash, with a warning. With unborn workers counted, that happens only in `watch`, once every listed process has exited, and there the warning counts those that are "still running".
 - A listed process that's gone before it's measured stops the run, except in a later round of `watch`. A descendant is passed over silently. Any process that exits after it's measured is passed over, with a warning. If a change fails and the main thread is gone, the other threads get two seconds to exit before it counts as a failure.
 - After a failed change, every process in the plan is put back to the settings that were measured, even one whose turn hadn't come, since it may share a filter with one whose turn had.
 - If one of a process's two settings can't be put back, its other one may stay as planned too, since the old filter under the new limit, or the reverse, could fill the disk or cut a dump short. The process is named.

@@ -344,7 +344,8 @@ fn fit(pids: [Pid], goal: Goal, mode: Mode, edit family: Family, edit messages: 
     fail NothingFits { explanation: report.shortfall(processes, budget, max_limit, shortfall) }
   }
 
-  for warning in warnings.find(processes, budget, goal.rank.kinds, chosen) {
+  is_watching = mode is :first_round | :later_round
+  for warning in warnings.find(processes, budget, goal.rank.kinds, chosen, is_watching) {
     messages.warn(warning)
   }
 

@@ -11,6 +11,7 @@ pub fn find(
   budget: Budget,
   ranking: [Kind],
   chosen: [Settings],
+  is_watching: Bool,
 ) -> List<Text> {
   require chosen.size == processes.size
 
@@ -23,9 +24,8 @@ pub fn find(
   if destination is some(warning) { found.push(warning) }
 
   if crashes > budget.crash_count(processes.size) {
-    found.push(
-      "--crashes is {crashes}, but the budget is shared only among the {processes.size} listed"
-    )
+    sharers = "{processes.size} {if is_watching { "still running" } else { "listed" }}"
+    found.push("--crashes is {crashes}, but the budget is shared only among the {sharers}")
   }
 
   for at, measured in processes {
