@@ -1,0 +1,41 @@
+// A process that keeps changing as it's measured. It prints "ready", and ends when its input does.
+// Usage: restless heap   has 512 MiB of heap, whose end keeps moving
+#include <poll.h>
+#include <stdio.h>
+#include <stdlib.h>
+#include <string.h>
+#include <sys/mman.h>
+#include <unistd.h>
+
+static void say_ready(void) {
+  puts("ready");
+  fflush(stdout);
+}
+
+static void wait_or_end(int milliseconds) {
+  if (poll(&(struct pollfd){0, POLLIN}, 1, milliseconds) > 0) _exit(0);
+}
+
+// The kernel hands out a map about a page at a time. Regions come and go below the heap, so that
+// it's often the last one in a page.
+static void move_heap(void) {
+  for (int block = 0; block < 8192; block++) *(volatile char *)malloc(64 << 10) = 'h';
+  say_ready();
+  for (long turn = 0;; turn++) {
+    void *blocks[4];
+    for (int at = 0; at < 4; at++) blocks[at] = malloc(100000);
+    for (int at = 0; at < 4; at++) free(blocks[at]);
+    if (turn % 1000) continue;
+
+    char *low = (char *)(1 << 24);
+    munmap(low, 1 << 20);
+    for (int at = 0; at < turn / 1000 % 6; at++) {
+      mmap(low + (at << 17), 1, PROT_READ, MAP_PRIVATE | MAP_ANONYMOUS | MAP_FIXED, -1, 0);
+    }
+    wait_or_end(0);
+  }
+}
+
+int main(int count, char **arguments) {
+  if (!strcmp(arguments[1], "heap")) move_heap();
+}
