@@ -106,7 +106,18 @@ fn parse_region(heading: Str, details: [Str]) -> Region? {
   }
 }
 
+// The regions are in order, and no address is in two of them.
+spec fn are_apart(regions: [Region]) -> Bool {
+  every higher in 0..regions.size {
+    every lower in 0..higher {
+      regions[lower].start + regions[lower].size <= regions[higher].start
+    }
+  }
+}
+
 pub fn parse(text: Str) -> List<Region> {
+  claim if succeeds { are_apart(result) }
+
   lines = text.lines()
   var regions = List<Region>(), first = 0
   for at, line in lines {

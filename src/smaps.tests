@@ -62,3 +62,35 @@ test "damaged input doesn't panic" (position: u16, new_byte: u8?) {
   regions = parse(input.utf8_lossy()) catch _ { return }
   expect regions.size <= 3
 }
+
+type Page = Int where 0 <= it <= 9
+
+data Entry { first: Page, more: Page }
+
+fn Entry.end(self) -> Int { @first + @more + 1 }
+
+// Each entry is named for its place in the map.
+fn map_of(entries: [Entry]) -> Text {
+  var map = ""
+  for place, entry in entries {
+    map.add("{(entry.first * 4096).hex(8)}-{(entry.end() * 4096).hex(8)} rw-p 0 00:00 0 {place}\n")
+    map.add("KernelPageSize: 4 kB\nAnonymous: 0 kB\nSwap: 0 kB\nVmFlags: rd wr\n")
+  }
+
+  map
+}
+
+test "each address that a map shows is in just one region, as it was last shown" (
+  drawn: List<Entry>,
+  is_in_kernels_order: Bool,
+) {
+  entries = if is_in_kernels_order { drawn.sorted_by(entry => entry.end()) } else { drawn }
+  regions = parse(map_of(entries))
+  expect regions.all(region => region.size > 0)
+  for page in 0..20 {
+    found = regions.filter(region => 0 <= page * 4096 - Int(region.start) < region.size)
+    latest = entries.find_last_where(entry => entry.first <= page < entry.end())
+    expect found.size == if latest is none { 0 } else { 1 }
+    if is_in_kernels_order { expect found.first()?.name.to_int() == latest }
+  }
+}
