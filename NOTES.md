@@ -33,6 +33,7 @@
 - A ranked kind that could add to the real dump is switched on in its turn if it fits, even if the estimate already counts its memory. LEAVES OUT names each such kind that's off.
 - A cache that was opened read-only doesn't switch on private-file, even if its shared kind is ranked. It gets the warning.
 - A read-only private file with `MAP_NORESERVE` is written-file, since a discarded write wouldn't show. So a vast one is reported not to fit, even if it was never written.
+- An address that a changing map shows twice counts once, as it was last shown.
 - A region of class unlinked-file is memory of both shared-anon and shared-file. Its size counts once.
 - `estimate` ends a process's table with its total of reserved space, if it has any. `--all-filters` doesn't.
 - The warning of holes adds each process's reserved total to its DUMP, headroom included, and takes the worst case of those sums. It's given once, if that's more than the budget after `--disk`. A refusal never has it.

@@ -81,6 +81,7 @@ With `--children`, and in `watch`, they start from the family as it was found. T
 - Nothing fits exactly when stacks, heap and headroom alone are too large: the largest such dumps, counting any unborn workers, are over the budget, or one is over `--max-limit` or its process's own limits. The exit code is then 1, and the total that those dumps need is exact. A run can still stop with 2 before it plans, as when a process can't be read, or all the processes' memory adds up to over 64 PiB.
 
 **The estimates**
+- No address is in two of the regions that are read from a map. That none of the map's addresses is lost is only tested.
 - Under each filter, the estimate is an allowance for headers and notes, plus every region whose class that filter dumps, plus the first pages that elf-headers keeps. The reserved total is the sum of all reserved regions. Keeping more kinds never lowers an estimate.
 - Private memory that's writable, or that the map shows to hold written pages, is classed as dumped under any filter with private-anon, apart from hugetlb, DAX, device and `MADV_DONTDUMP` regions.
 
@@ -119,6 +120,7 @@ The scripts that need `cc`, or whole dumps in a process's working folder, are sk
 
 ## What it can't see
 
+- A map is read a piece at a time while its process runs. No address counts twice, but **a region that moves meanwhile, as by `mremap`, may be missed, or counted in both places.** If it's missed, the dump can outgrow its estimate and lose its stack.
 - Reserved space that was once written, and then discarded, looks like any other, but the kernel dumps all of it as holes. That's why the reserved total is only an upper limit. If the process has a limit on the size of any file, holes do count toward it, and `plan` and `apply` warn when they could cut the dump short.
 - A debugger can write to a read-only private file. If the process then discards those pages, the map shows no sign of it, and the region is dumped under private-anon without being counted.
 - The blocks that a file system uses to keep track of a dump aren't counted. A dump that's cut short and has many holes can be over its limit by that much, which was 0.3% in a trial on ext4. One that just reaches its limit can be a page over.

@@ -74,17 +74,18 @@ pub fn fork(parent: Int, child: Int) {
   }
 }
 
-// Gives a process one more region of class reserved.
-pub fn reserve(pid: Int, size: Int) {
+// Puts it well above all the others.
+fn add_region(pid: Int, size: Int, backing: Str, flags: Str) {
   map = read_file("/proc/{pid}/smaps") else panic("no such process")
-  write_file("/proc/{pid}/smaps", map + region(1 << 44, size, "00:00 0", "mr mw me nr"))
+  write_file("/proc/{pid}/smaps", map + region(map.count("VmFlags") << 47, size, backing, flags))
 }
+
+// Gives a process one more region of class reserved.
+pub fn reserve(pid: Int, size: Int) { add_region(pid, size, "00:00 0", "mr mw me nr") }
 
 // Gives a process a System V segment that it attached read-only.
 pub fn attach_read_only(pid: Int, size: Int, flags: Str = "") {
-  map = read_file("/proc/{pid}/smaps") else panic("no such process")
-  segment = region(1 << 45, size, "00:01 0 /SYSV00000000 (deleted)", "rd mr me ms {flags}")
-  write_file("/proc/{pid}/smaps", map + segment)
+  add_region(pid, size, "00:01 0 /SYSV00000000 (deleted)", "rd mr me ms {flags}")
 }
 
 // A process's filter and soft limit, as in "00000033 0".

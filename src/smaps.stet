@@ -30,6 +30,8 @@ pub data Region {
   flags: Flags = Flags {},
 }
 
+fn Region.end(self) -> u64 { @start + u64(@size) }
+
 pub data Malformed { line_number: Int }
 
 fn parse_hex(digits: Str) -> u64? { digits.bytes.parse_digits_u64(16) }
@@ -130,5 +132,28 @@ pub fn parse(text: Str) -> List<Region> {
   }
 
   if first < lines.size { fail Malformed { line_number: first + 1 } }
-  regions
+  without_overlaps(regions)
+}
+
+// The kernel hands out a map in pieces, each from the address where the last one ended. So it shows
+// a region again if that has grown past the address meanwhile. The later entry is the one to keep.
+fn without_overlaps(take shown: List<Region>) -> List<Region> {
+  claim are_apart(result)
+
+  shown.sort_by(region => region.end())
+  var kept = List<Region>(), lowest = u64.max_value()
+  while shown.pop() is some(region) {
+    invariant every each in kept { each.start >= lowest }
+    invariant every lower in 0..kept.size {
+      every higher in 0..lower { kept[lower].start + kept[lower].size <= kept[higher].start }
+    }
+
+    if region.start >= lowest { continue }
+    size = Size(min(region.end(), lowest) - region.start)
+    lowest = region.start
+    kept.push(Region { ..region, size })
+  }
+
+  kept.reverse()
+  kept
 }
