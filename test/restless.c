@@ -1,6 +1,10 @@
 // A process that keeps changing as it's measured. It prints "ready", and ends when its input does.
-// Usage: restless heap   has 512 MiB of heap, whose end keeps moving
+// Usage: restless heap    has 512 MiB of heap, whose end keeps moving
+//        restless exec    replaces its own program every 2 ms, from a second thread
+//        restless relay   has no main thread, and each thread starts the next after 1 ms and ends
+#include <err.h>
 #include <poll.h>
+#include <pthread.h>
 #include <stdio.h>
 #include <stdlib.h>
 #include <string.h>
@@ -36,6 +40,28 @@ static void move_heap(void) {
   }
 }
 
+static void start_thread(void *(*work)(void *), void *argument) {
+  pthread_t thread;
+  if (pthread_create(&thread, NULL, work, argument)) errx(1, "no thread");
+}
+
+static void *replace_program(void *program) {
+  wait_or_end(2);
+  execl(program, program, "exec", "again", NULL);
+  err(1, "exec");
+}
+
+static void *relay(void *unused) {
+  pthread_detach(pthread_self());
+  wait_or_end(1);
+  start_thread(relay, NULL);
+  return NULL;
+}
+
 int main(int count, char **arguments) {
   if (!strcmp(arguments[1], "heap")) move_heap();
+  if (count == 2) say_ready();
+  start_thread(strcmp(arguments[1], "exec") ? relay : replace_program, arguments[0]);
+  if (!strcmp(arguments[1], "relay")) pthread_exit(NULL);
+  for (;;) pause();
 }

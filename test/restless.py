@@ -1,0 +1,24 @@
+#!/usr/bin/env python3
+"""A process is running even while it replaces its program, or one thread takes over from another."""
+import os
+import subprocess
+import time
+from servers import rows
+from workers import Process, build, corefit
+
+for habit in ("exec", "relay"):
+    process = Process(build("restless"), habit)
+    for _ in range(1000):
+        assert rows(corefit("plan", "--budget", "1G", process.pid).stdout) == [process.pid]
+    process.process.communicate()
+
+# Each watch goes on until the process ends.
+process = Process(build("restless"), "relay")
+command = [os.environ["PROGRAM"], "watch", "--every=1", "--budget=1G", str(process.pid)]
+watches = [subprocess.Popen(command, stdout=subprocess.PIPE) for _ in range(20)]
+for watch in watches:
+    assert watch.stdout.readline()
+time.sleep(5)
+assert [watch.poll() for watch in watches] == [None] * 20
+process.process.communicate()
+assert [watch.wait(30) for watch in watches] == [0] * 20
