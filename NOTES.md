@@ -18,6 +18,7 @@
 11. After `apply --children` or a round of `watch` succeeds, the dumps of any crashes up to my stated number fit my budget, even if a listed process started those workers afterwards.
 12. After its first round, which is `apply --children`, `watch` changes no setting while the current ones still serve. It never touches a process outside my server's family.
 13. When `apply` or a round of `watch` succeeds with `--max-limit`, no process in its plan has a limit above that size.
+14. `watch` doesn't end by itself after its first round while a process that it covers is running.
 
 ## Other rules
 - The budget is disk space, on a disk that keeps holes. An estimate still counts the whole length of each region that it includes, touched or not. So a process with a vast untouched writable mapping, as under AddressSanitizer, is reported not to fit.
@@ -43,7 +44,8 @@
 - A process's limit on the size of any file caps its dump, as its hard core limit does. If its stacks and heap are over either, nothing fits. Reserved space that's over the file size limit gets the warning, and no refusal.
 - `--max-limit` brings limits down after the spare budget is shared out, and what that frees isn't shared again. A kind that it leaves out takes no budget, so other kinds and processes may get that room.
 - `--max-limit` is rounded down to whole pages, in the shortfall too. One that's under a page, even 0, is a size that nothing fits, and not a bad size. A process that's over both it and a limit of its own gets a line for each.
-- A process that's listed twice counts once. A thread's ID, a zombie and a kernel thread are refused. A process is running for as long as any of its threads is, even if its main thread has exited.
+- A process that's listed twice counts once. A thread's ID, a zombie and a kernel thread are refused. A process is running for as long as any of its threads is, even if its main thread has exited or it's calling `exec`.
+- A read of a running process is tried 1,000 times. If none works, as when its map takes longer to read than any of its threads lives, it "replaces its threads or its program too fast to be read". That's exit code 2, or a failed round of `watch`.
 - If `--crashes` is more than the number of processes, all of them are taken to crash, with a warning. With unborn workers counted, that happens only in `watch`, once every listed process has exited, and there the warning counts those that are "still running".
 - A listed process that's gone before it's measured stops the run, except in a later round of `watch`. A descendant is passed over silently. Any process that exits after it's measured is passed over, with a warning. If a change fails and the main thread is gone, the other threads get two seconds to exit before it counts as a failure.
 - After a failed change, every process in the plan is put back to the settings that were measured, even one whose turn hadn't come, since it may share a filter with one whose turn had.

@@ -111,7 +111,7 @@ These assume that the process crashes with the map that was measured, on a disk 
 - **That `--max-limit` changes nothing else** when every dump is within it. Plans with it are compared with plans without it, on random options and on real servers.
 - **That children born during `apply` get their own parent's settings,** and are put back after a failure. Real servers fork every millisecond, or so slowly that the change is over first.
 - **`watch`'s timing, turns and signals,** and which messages it leaves out.
-- **Telling whether a process has exited,** which the proofs about applying take on trust. A script kills real workers at random moments during `apply`, and another runs servers whose main thread has exited.
+- **Telling whether a process has exited,** which the proofs about applying take on trust, and so that `watch` goes on while one runs. A script kills real workers at random moments during `apply`. Others run servers whose main thread has exited, or that keep replacing their threads or their program, and a simulated process does so between any two reads.
 - **That the ranking adds no kind that a process lacks,** by an exhaustive search over all nine kinds, on up to six workers.
 - **The commands that change a setting, their order, and that they succeed.** They're tested with one failure or several, with two runs at once, with each of the four signals that `apply` ignores, and on real processes, including two that share an address space. So is naming the first process that has lost its settings.
 - **Parsing the options, and all that's printed,** including the shortfall's amount and the warnings. Those of read-only shared memory and of a file size limit are checked against real dumps.

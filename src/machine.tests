@@ -26,7 +26,7 @@ pub fn write_stat(pid: Int, start_time: Int = 777, mapped_bytes: Int = 4096) {
   parent = read_file("parent-{pid}") else "0"
   write_file(
     "/proc/{pid}/stat",
-    "{pid} (db) 1) S {parent}{" 0".repeat(17)} {start_time} {mapped_bytes} 9\n",
+    "{pid} (db) 1) S {parent}{" 0".repeat(15)} 1 0 {start_time} {mapped_bytes} 9\n",
   )
 }
 
@@ -53,6 +53,7 @@ pub fn add_worker(pid: Int, heap: Int, cache: Int) {
   write_file("/proc/{pid}/coredump_filter", "00000033\n")
   write_file("/proc/{pid}/status", "Name:\tdb\nTgid:\t{pid}\nUid:\t0\t0\t0\t0\nThreads:\t1\n")
   write_file("/proc/{pid}/mountinfo", "21 1 254:0 / / rw - ext4 /dev/vda rw\n")
+  write_file("/proc/{pid}/maps", "a map\n")
   write_map(pid, heap, cache)
 }
 

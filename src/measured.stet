@@ -53,10 +53,6 @@ pub fn Measured.of(pid: Pid) -> Measured {
   }
 }
 
-// A process that calls exec as its map is read seems to have none, and may do so a few times in a
-// row.
-const most_tries = 10
-
 // Returns none if the process has exited, even if another has its ID.
 pub fn Measured.if_running(wanted: Identity) -> Measured? {
   claim if succeeds and result is some(measured) {
@@ -65,17 +61,12 @@ pub fn Measured.if_running(wanted: Identity) -> Measured? {
       and any Measured.of(_) returned found { found == measured }
   }
 
-  var tries = 0
-  loop {
-    tries += 1
-    measured = Measured.of(wanted.pid) catch e {
-      if wanted.is_gone() { return none }
-      if e is :not_running(_) and tries < most_tries { continue }
-      fail e
-    }
-
-    return if measured.identity() == wanted { measured } else { none }
+  measured = Measured.of(wanted.pid) catch e {
+    if wanted.is_gone() { return none }
+    fail e
   }
+
+  if measured.identity() == wanted { measured } else { none }
 }
 
 pub fn Measured.identity(self) -> Identity { Identity { pid: @pid, start_time: @start_time } }

@@ -32,8 +32,9 @@ test "a process that's still there hasn't exited, even if its stat can't be read
   expect not worker().has_exited()
 }
 
+// The process has three threads.
 fn write_stat(thread: Int, mapped_bytes: Int) {
-  Fs.files["/proc/{thread}/stat"] = "{thread} (db) S{" 0".repeat(18)} 777 {mapped_bytes}\n".bytes
+  Fs.files["/proc/{thread}/stat"] = stat_line(threads: 3, mapped_bytes: mapped_bytes)
   Fs.folders["/proc/11/task/{thread}"] = true
 }
 

@@ -20,6 +20,7 @@ pub data Snapshot {
 
 pub type ReadError =
   | not_running(Pid)
+  | restless(Pid)
   | is_thread(Pid, of: Pid)
   | unreadable(io.Error)
   | malformed(Pid, place: Text)
@@ -27,74 +28,126 @@ pub type ReadError =
 pub fn ReadError.message(self) -> Text {
   match self {
     :not_running(pid) => "process {pid} isn't running, or has no memory of its own"
+    :restless(pid) => "process {pid} replaces its threads or its program too fast to be read"
     :is_thread(thread, pid) => "{thread} is a thread of process {pid}"
     :unreadable(error) => "{error.unquoted()}"
     :malformed(pid, place) => "can't understand /proc/{pid}/{place}"
   }
 }
 
-// A thread's files turn unreadable or empty when it exits, so then we ask one that's left. The
-// names of files and processes needn't be UTF-8.
-fn read_file(pid: Pid, name: Str) -> Text {
-  var thread = pid
+// Each try takes some microseconds, and most succeed even if no thread lives over a millisecond.
+const most_tries = 1000
+
+// A thread's files turn unreadable, empty or odd as it exits, and so do the main thread's as
+// another calls exec and takes its ID. So after any failure, this asks a thread that's left.
+fn ask_a_thread<T>(pid: Pid, ask: fn(Pid) -> T fails ReadError) -> T {
+  var thread = pid, tries = 1
   loop {
-    asked = thread
-    contents = io.read("/proc/{asked}/{name}") catch e {
-      thread = live_thread(pid)
-      if thread == asked { fail ReadError.unreadable(e) }
+    answer = ask(thread) catch e {
+      asked = replace(edit thread, live_thread(pid))
+      if tries == most_tries {
+        fail if thread == asked { e } else { ReadError.restless(pid) }
+      }
+
+      tries += 1
       continue
     }
 
-    if contents.is_empty() { thread = live_thread(pid) }
-    if thread == asked { return contents.utf8_lossy() }
+    return answer
   }
 }
 
-// Kernel threads, zombies and threads that are exiting have no memory.
-data Stat { parent: Int, start_time: u64, has_memory: Bool }
+// The names of files and processes needn't be UTF-8.
+fn read_file(thread: Pid, name: Str) -> Text {
+  contents = io.read("/proc/{thread}/{name}") catch e { fail ReadError.unreadable(e) }
+  contents.utf8_lossy()
+}
 
-// Reads fields 4, 22 and 23. Field 2 is the name in parentheses, and may hold any characters.
+fn read_parsed<T: Owned>(pid: Pid, name: Str, parse: fn(Str) -> T?) -> T {
+  ask_a_thread(
+    pid,
+    thread => parse(read_file(thread, name)) else fail ReadError.malformed(pid, name),
+  )
+}
+
+fn read_map(pid: Pid, name: Str) -> Text {
+  ask_a_thread(pid, thread => {
+    map = read_file(thread, name)
+    if map.is_empty() { fail ReadError.restless(pid) }
+    map
+  })
+}
+
+// Kernel threads, zombies and threads that are exiting have no memory. `threads` counts those of
+// the whole process, until each is reaped. It's 0 if this one was reaped as it was read.
+data Stat { parent: Int, threads: Int, start_time: u64, has_memory: Bool }
+
+// Reads fields 4, 20, 22 and 23. Field 2 is the name in parentheses, and may hold any characters.
 fn parse_stat(stat: Str) -> Stat? {
   (_, some(from_third)) = stat.cut_last(')') else return none
   parent = try from_third.words().get(4 - 3)
+  threads = try from_third.words().get(20 - 3)
   start_time = try from_third.words().get(22 - 3)
   mapped_bytes = try from_third.words().get(23 - 3)
   Stat {
     parent: try parent.to_int(),
+    threads: try threads.to_int(),
     start_time: try start_time.to_u64(),
     has_memory: (try mapped_bytes.to_u64()) > 0,
   }
 }
 
+// If the thread is reaped during a read, only a second one shows whether its ID went with it, or
+// passed to a thread that called exec.
 fn read_stat(pid: Pid) -> Stat {
-  file: Path = "/proc/{pid}/stat"
+  first = some(read_stat_once(pid)) catch _ { none }
+  if first is some(stat) and stat.threads > 0 { stat } else { read_stat_once(pid) }
+}
 
-  // If the process is reaped while the file is open, only a second try finds it missing.
-  contents = (io.read(file) catch io.Error { reason: :other, .. } { io.read(file) }) catch e {
-    fail if e.reason is :missing { ReadError.not_running(pid) } else { ReadError.unreadable(e) }
+fn read_stat_once(pid: Pid) -> Stat {
+  text = read_file(pid, "stat") catch :unreadable(io.Error { reason: :missing, .. }) {
+    fail ReadError.not_running(pid)
   }
 
-  parse_stat(contents.utf8_lossy()) else fail ReadError.malformed(pid, "stat")
+  parse_stat(text) else fail ReadError.malformed(pid, "stat")
 }
 
 // Returns a thread under which /proc shows the process's memory and filter. That's the main thread,
 // unless it has exited and left others running.
+//
+// A listing can miss a thread that's born meanwhile. So the process has ended only if the kernel's
+// own count of its threads is just those that were seen without memory, both before and after.
 pub fn live_thread(pid: Pid) -> Pid {
-  if read_stat(pid).has_memory { return pid }
-  names = io.list_names("/proc/{pid}/task") catch e {
-    _ = read_stat(pid)  // It may have been reaped meanwhile.
-    fail if e.reason is :missing { ReadError.not_running(pid) } else { ReadError.unreadable(e) }
+  var ended = List<Pid>()
+  for _ in 0..most_tries {
+    main = read_stat(pid)
+    if main.has_memory { return pid }
+    if main.threads == 1 { fail ReadError.not_running(pid) }
+
+    ended_before = replace(edit ended, [])
+    for thread in list_threads(pid) {
+      stat = read_stat(thread) catch :not_running(_) { continue }
+      if stat.has_memory { return thread }
+      ended.push(thread)
+    }
+
+    if ended == ended_before and 0 < ended.size == main.threads { fail ReadError.not_running(pid) }
   }
 
-  for name in names {
-    id = name.to_int() else fail ReadError.malformed(pid, "task")
-    thread = Pid.of(id) else fail ReadError.malformed(pid, "task")
-    stat = read_stat(thread) catch :not_running(_) { continue }
-    if stat.has_memory { return thread }
-  }
-
-  fail ReadError.not_running(pid)
+  fail ReadError.restless(pid)
 }
+
+// There are none if the main thread is reaped meanwhile.
+fn list_threads(pid: Pid) -> List<Pid> {
+  names = io.list_names("/proc/{pid}/task") catch e {
+    if e.reason is :missing | :other { return [] }
+    fail ReadError.unreadable(e)
+  }
+
+  names.map(name => parse_pid(name) else fail ReadError.malformed(pid, "task"))
+}
+
+fn parse_pid(text: Str) -> Pid? { Pid.of(try text.to_int()) }
 
 // A process that's ending loses its threads one by one, and the last can look just like threads
 // that will run on. So if the main thread is gone, this gives the others up to two seconds to
@@ -108,16 +161,13 @@ pub fn wait_for_dying_threads(pid: Pid) {
 
 // Waits while the kernel has the process's memory map locked, unless the map can't be read.
 pub fn wait_for_map(pid: Pid) {
-  _ = read_file(pid, "maps") catch _ { return }
+  _ = read_map(pid, "maps") catch _ { return }
 }
-
-// A process's files turn unreadable or odd as it exits, so this comes before blaming one.
-fn fail_if_gone(pid: Pid) { _ = live_thread(pid) }
 
 // A process ID can be reused, and the start time tells its owners apart.
 fn read_start_time(pid: Pid) -> u64 {
   stat = read_stat(pid)
-  if not stat.has_memory { fail_if_gone(pid) }
+  if not stat.has_memory { _ = live_thread(pid) }
   stat.start_time
 }
 
@@ -140,8 +190,7 @@ pub fn list_all() -> List<Entry> {
   names = io.list_names("/proc") catch e { fail ReadError.unreadable(e) }
   var entries = List<Entry>()
   for name in names {
-    id = name.to_int() else continue
-    pid = Pid.of(id) else continue
+    pid = parse_pid(name) else continue
     stat = read_stat(pid) catch e {
       if e is :not_running(_) | :unreadable(io.Error { reason: :denied, .. }) { continue }
       fail e
@@ -156,7 +205,9 @@ pub fn list_all() -> List<Entry> {
   entries
 }
 
-data Status { name: Text, leader: Pid, threads: u32, effective_user: Int }
+type ThreadCount = u32 where it > 0
+
+data Status { name: Text, leader: Pid, threads: ThreadCount, effective_user: Int }
 
 fn parse_status(status: Str) -> Status? {
   lines = status.lines()
@@ -165,42 +216,39 @@ fn parse_status(status: Str) -> Status? {
   users = try smaps.field(lines, "Uid:")
   Status {
     name: try smaps.field(lines, "Name:"),
-    leader: try Pid.of(try leader.to_int()),
-    threads: try u32.of(try threads.to_int()),
+    leader: try parse_pid(leader),
+    threads: try ThreadCount.of(try threads.to_int()),
     effective_user: try users.words().get(1)?.to_int(),
   }
 }
 
 // The kernel gives root the files of a process that isn't dumpable, as after it changes its user.
+// It does the same with those of a thread that has exited.
 fn is_undumpable(pid: Pid, status: Status) -> Bool {
-  thread = live_thread(pid)
-  found = file_details.metadata("/proc/{thread}/status", follow: false) catch e {
-    fail_if_gone(pid)
-    fail ReadError.unreadable(e)
-  }
+  ask_a_thread(pid, thread => {
+    found = file_details.metadata("/proc/{thread}/status", follow: false) catch e {
+      fail ReadError.unreadable(e)
+    }
 
-  file = found else fail ReadError.not_running(pid)
-  file.user != status.effective_user
+    file = found else fail ReadError.restless(pid)
+    if live_thread(pid) != thread { fail ReadError.restless(pid) }
+    file.user != status.effective_user
+  })
 }
 
 pub fn inspect(pid: Pid) -> Snapshot {
   start_time = read_start_time(pid)
-  status = parse_status(read_file(pid, "status")) else {
-    fail_if_gone(pid)
-    fail ReadError.malformed(pid, "status")
-  }
-
+  status = read_parsed(pid, "status", parse_status)
   if status.leader != pid { fail ReadError.is_thread(pid, status.leader) }
 
-  dax_devices = classes.dax_devices(read_file(pid, "mountinfo"))
-  map = read_file(pid, "smaps")
+  dax_devices = classes.dax_devices(ask_a_thread(pid, thread => read_file(thread, "mountinfo")))
+  map = read_map(pid, "smaps")
   regions = smaps.parse(map) catch e {
     fail ReadError.malformed(pid, "smaps, line {e.line_number}")
   }
 
   // If the process exits while its map is being read, the map just ends early.
   confirm_running(pid, start_time)
-  if regions.is_empty() { fail ReadError.not_running(pid) }
   Snapshot {
     pid,
     start_time,
@@ -229,7 +277,7 @@ fn parse_limit(limits: Str, label: Str) -> Limit? {
 }
 
 fn read_limit(pid: Pid, label: Str) -> Limit {
-  parse_limit(read_file(pid, "limits"), label) else fail ReadError.malformed(pid, "limits")
+  read_parsed(pid, "limits", limits => parse_limit(limits, label))
 }
 
 fn parse_filter(text: Str) -> Filter? {
@@ -238,8 +286,7 @@ fn parse_filter(text: Str) -> Filter? {
 }
 
 pub fn read_settings(pid: Pid) -> Settings {
-  text = read_file(pid, "coredump_filter")
-  filter = parse_filter(text) else fail ReadError.malformed(pid, "coredump_filter")
+  filter = read_parsed(pid, "coredump_filter", parse_filter)
   Settings { filter, limit: read_limit(pid, "Max core file size").soft }
 }
 
