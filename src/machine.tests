@@ -24,9 +24,10 @@ fn region(start: Int, size: Int, backing: Str, flags: Str) -> Text {
 
 pub fn write_stat(pid: Int, start_time: Int = 777, mapped_bytes: Int = 4096) {
   parent = read_file("parent-{pid}") else "0"
+  stack = read_file("stack-{pid}") else "0"
   write_file(
     "/proc/{pid}/stat",
-    "{pid} (db) 1) S {parent}{" 0".repeat(15)} 1 0 {start_time} {mapped_bytes} 9\n",
+    "{pid} (db) 1) S {parent}{" 0".repeat(15)} 1 0 {start_time} {mapped_bytes} 9 0 0 0 {stack}\n",
   )
 }
 
@@ -106,7 +107,7 @@ pub fn numbers_of(pid: Int) -> (Int, Int) {
 
 // Whether the process that add_worker started has exited, even if another has its ID.
 pub fn is_gone(pid: Int) -> Bool {
-  not (read_file("/proc/{pid}/stat") else "").ends_with(" 777 4096 9\n")
+  not (read_file("/proc/{pid}/stat") else "").contains(" 777 4096 9 ")
 }
 
 // The tools that have run, as in "tee 11".
@@ -120,6 +121,8 @@ pub type Fault =
   | hang
   | process_exits
   | next_pid_is_reused
+  | exec_hides_process
+  | exec_loses_change
 
 // Makes one run of a tool go wrong. The first run is number 0.
 pub fn inject(call: Int, fault: Fault) { write_file("fault-{call}", fault.name) }
@@ -170,7 +173,13 @@ pub fn run_tool(name: Str) -> u8 {
   if fault == :next_pid_is_reused { write_stat(pid + 1, start_time: 999) }
   if fault == :take_seconds { _ = tasks.sleep(5s) }
   if fault == :hang { _ = tasks.sleep(1h) }
-  if fault == :do_nothing { return 0 }
+  if fault == :exec_hides_process or fault == :exec_loses_change {
+    write_file("stack-{pid}", "{tool_calls().size}")
+    write_stat(pid)
+  }
+
+  if fault == :do_nothing or fault == :exec_loses_change { return 0 }
+  if fault == :exec_hides_process { return io.report(1, "No such process") }
   if fault == :refuse or fault == :process_exits { return io.report(1, "not permitted") }
 
   if name == "tee" {

@@ -1286,3 +1286,16 @@ test "the warning about --crashes is true of the processes that share the budget
     expect run_command("plan --children {options} {listed}").stderr == ""
   })
 }
+
+test "whichever changes an exec spoils, they're made again" (spoiled: List<(Call, Bool)>)
+    with scenarios {
+  with_tool(() => {
+    for (call, is_lost) in spoiled {
+      machine.inject(call, if is_lost { :exec_loses_change } else { :exec_hides_process })
+    }
+
+    result = run_command(apply_command)
+    expect result.exit_code == 0 and result.stderr == ""
+    expect all_settings() == [25, 35, 25].map(limit => "00000011 {limit * mib}")
+  })
+}

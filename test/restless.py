@@ -12,8 +12,13 @@ for habit in ("exec", "relay"):
         assert rows(corefit("plan", "--budget", "1G", process.pid).stdout) == [process.pid]
     process.process.communicate()
 
-# Each watch goes on until the process ends.
+# The filter is set through a thread, which often ends first.
 process = Process(build("restless"), "relay")
+for _ in range(20):
+    for ranking in ("", "elf-headers"):
+        corefit("apply", "--budget", "1G", "--rank", ranking, process.pid)
+
+# Each watch goes on until the process ends.
 command = [os.environ["PROGRAM"], "watch", "--every=1", "--budget=1G", str(process.pid)]
 watches = [subprocess.Popen(command, stdout=subprocess.PIPE) for _ in range(20)]
 for watch in watches:
