@@ -48,6 +48,7 @@
 - A read of a running process is tried 1,000 times. If none works, as when its map takes longer to read than any of its threads lives, it "replaces its threads or its program too fast to be read". That's exit code 2, or a failed round of `watch`.
 - If `--crashes` is more than the number of processes, all of them are taken to crash, with a warning. With unborn workers counted, that happens only in `watch`, once every listed process has exited, and there the warning counts those that are "still running".
 - A listed process that's gone before it's measured stops the run, except in a later round of `watch`. A descendant is passed over silently. Any process that exits after it's measured is passed over, with a warning. If a change fails and the main thread is gone, the other threads get two seconds to exit before it counts as a failure.
+- A change that fails as its process calls `exec`, or as the thread that it went through ends, is tried up to 100 times.
 - After a failed change, every process in the plan is put back to the settings that were measured, even one whose turn hadn't come, since it may share a filter with one whose turn had.
 - If one of a process's two settings can't be put back, its other one may stay as planned too, since the old filter under the new limit, or the reverse, could fill the disk or cut a dump short. The process is named.
 - Runs of `apply` take turns, and ignore SIGINT, SIGQUIT, SIGTERM and SIGHUP while they change settings. A SIGTERM to the whole process group can still kill `tee` or `prlimit`, which counts as a failed change. The budget holds once the last process is set.

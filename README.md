@@ -128,5 +128,6 @@ The scripts that need `cc`, or whole dumps in a process's working folder, are sk
 - Two processes that share one address space, as after `vfork`, also share one filter. `plan` may show a different one for each, and then `apply` fails with 3. If only one is listed, the other gets its filter too.
 - A descendant is found by its line of parents in `/proc`. One whose parent exits before corefit has seen it is missed, and so is one that `hidepid` hides.
 - A child shows in `/proc` only when its fork is over. `apply --children` waits for a fork to finish copying memory, and 20 ms more. One that's held up for longer at another step keeps the old settings, until the next `apply` or round.
+- A filter that's set just as its process calls `exec` can be lost. corefit tries again if it sees that at once. If it sees it only in its last check, `apply` fails with 3.
 - DAX that's switched on file by file is counted as an ordinary file. Mounts with `dax=always`, and `/dev/dax`, are recognized.
 - Each thread is allowed 12 KiB for its registers, which is enough on x86-64. Very wide vector registers elsewhere may need `--headroom`.

@@ -301,6 +301,9 @@ fn restore(processes: [Measured]) -> List<Trouble> {
   unrestored
 }
 
+// Even threads that live for just a millisecond let about one try in two through.
+const most_tries = 100
+
 fn change(measured: Measured, wanted: Settings) {
   claim never uses programs except [control.set_filter, control.set_limit]
 
@@ -330,6 +333,21 @@ fn change(measured: Measured, wanted: Settings) {
     after control.set_limit(_, _) returned _ { process.read_settings called }
   }
 
+  // A try is spoiled if the process calls exec, or the thread that it goes through ends.
+  var tries = 1
+  loop {
+    foothold = process.find_foothold(measured.pid)
+    change_once(measured, wanted) catch e {
+      if tries == most_tries or process.find_foothold(measured.pid) == foothold { fail e }
+      tries += 1
+      continue
+    }
+
+    return
+  }
+}
+
+fn change_once(measured: Measured, wanted: Settings) {
   current = current_settings(measured)
 
   // Between the two steps the process has the smaller filter, so a crash just then can't fill the

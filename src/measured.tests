@@ -78,7 +78,7 @@ fn RestlessProcess.take_step(edit self) -> Tear? {
 
 fn stat_line(threads: Int, mapped_bytes: Int) -> List<u8> {
   parent = if threads == 0 { 0 } else { 1 }
-  "11 (db) S {parent}{" 0".repeat(15)} {threads} 0 777 {mapped_bytes}\n".bytes
+  "11 (db) S {parent}{" 0".repeat(15)} {threads} 0 777 {mapped_bytes} 9 0 0 0 0\n".bytes
 }
 
 RestlessProcess is Fs {

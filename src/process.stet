@@ -80,20 +80,22 @@ fn read_map(pid: Pid, name: Str) -> Text {
 
 // Kernel threads, zombies and threads that are exiting have no memory. `threads` counts those of
 // the whole process, until each is reaped. It's 0 if this one was reaped as it was read.
-data Stat { parent: Int, threads: Int, start_time: u64, has_memory: Bool }
+data Stat { parent: Int, threads: Int, start_time: u64, has_memory: Bool, stack_start: u64 }
 
-// Reads fields 4, 20, 22 and 23. Field 2 is the name in parentheses, and may hold any characters.
+// Reads fields 4, 20, 22, 23 and 28. Field 2 is the name in parentheses, and may hold anything.
 fn parse_stat(stat: Str) -> Stat? {
   (_, some(from_third)) = stat.cut_last(')') else return none
   parent = try from_third.words().get(4 - 3)
   threads = try from_third.words().get(20 - 3)
   start_time = try from_third.words().get(22 - 3)
   mapped_bytes = try from_third.words().get(23 - 3)
+  stack_start = try from_third.words().get(28 - 3)
   Stat {
     parent: try parent.to_int(),
     threads: try threads.to_int(),
     start_time: try start_time.to_u64(),
     has_memory: (try mapped_bytes.to_u64()) > 0,
+    stack_start: try stack_start.to_u64(),
   }
 }
 
@@ -148,6 +150,21 @@ fn list_threads(pid: Pid) -> List<Pid> {
 }
 
 fn parse_pid(text: Str) -> Pid? { Pid.of(try text.to_int()) }
+
+// What a change of settings has to go through. It's different once that thread has ended, or the
+// process has called exec, which starts the stack at a new random address.
+pub data Foothold { thread: Pid, stack_start: u64 }
+
+// Returns none if the process has exited, or can't be read.
+pub fn find_foothold(pid: Pid) -> Foothold? {
+  ask_a_thread(pid, thread => {
+    stat = read_stat(thread)
+    if not stat.has_memory { fail ReadError.restless(pid) }
+    some(Foothold { thread, stack_start: stat.stack_start })
+  }) catch _ {
+    none
+  }
+}
 
 // A process that's ending loses its threads one by one, and the last can look just like threads
 // that will run on. So if the main thread is gone, this gives the others up to two seconds to
