@@ -1299,3 +1299,75 @@ test "whichever changes an exec spoils, they're made again" (spoiled: List<(Call
     expect all_settings() == [25, 35, 25].map(limit => "00000011 {limit * mib}")
   })
 }
+
+fn passed_over_warning(pid: Int, shortfall: Str) -> Text {
+  "corefit: warning: process {pid} keeps its settings, and its dump may be cut short, since it needs {shortfall}\n"
+}
+
+test "a helper that can't dump is passed over, unless it's listed" with scenarios {
+  command = "apply --children --budget 1G --rank= 20"
+  with_tool(() => {
+    add_server()
+    machine.write_limits(22, soft: "0", hard: "0")
+    expect run_command("{command} 22").exit_code == 1 and machine.tool_calls() == []
+
+    machine.fork(21, 23)
+    machine.set_parent(23, 22)
+    result = run_command(command)
+    expect result.exit_code == 0 and rows(result.stdout) == [20, 21, 23]
+    expect result.stderr == passed_over_warning(
+      22,
+      "1.0 MiB, and its hard core limit or its file size limit is 0 B: short by 1.0 MiB (1,064,960 bytes)",
+    )
+
+    for pid in [20, 21, 23] { expect machine.numbers_of(pid) == (0x1, 1024 * mib) }
+    expect machine.settings_of(22) == untouched
+  })
+}
+
+test "a helper that's passed over takes its soft limit from the budget" with scenarios {
+  command = "apply --children --crashes 2 --rank= 20"
+  with_tool(() => {
+    machine.add_worker(20, heap: mib, cache: mib)
+    machine.fork(20, 21)
+    machine.write_map(21, heap: 150 * mib, cache: mib)
+    machine.write_limits(21, soft: "unlimited")
+    expect run_command("{command} --budget 1G --max-limit 100M").exit_code == 1
+
+    machine.write_limits(21, soft: "{120 * mib}", hard: "{120 * mib}")
+    refused = run_command("{command} --budget 120M")
+    expect refused.exit_code == 1 and machine.tool_calls() == []
+    expect refused.stderr.lines()[2..] == [
+      "  2 crashes could take 121.0 MiB, and the budget is 120.0 MiB: short by 1.0 MiB (1,064,960 bytes)",
+    ]
+
+    result = run_command("{command} --budget 200M")
+    expect result.stdout.ends_with("Worst case for 2 crashes: 121.0 MiB of 200.0 MiB.\n")
+    expect result.exit_code == 0 and machine.numbers_of(20).1 <= 80 * mib
+  })
+}
+
+test "watch looks after the others while one worker is oversized, and then after it too"
+    with scenarios {
+  with_tool(() => {
+    add_server()
+    watching = start_command("watch --budget 1G --crashes 2 --rank shared-anon --max-limit 100M 20")
+    wait(2500ms)
+    for (pid, heap, filters, shown) in [
+      (21, 111, [0x3, 0x3, 0x3], 3),
+      (22, 51, [0x3, 0x3, 0x1], 5),
+      (21, 51, [0x3, 0x1, 0x1], 8),
+    ] {
+      machine.write_map(pid, heap: heap * mib, cache: 64 * mib)
+      wait(10s)
+      expect [20, 21, 22].map(each => machine.numbers_of(each))
+        == filters.map(bits => (bits, 100 * mib))
+      expect rows(watching.stdout()).size == shown
+    }
+
+    expect watching.stderr() == passed_over_warning(
+      21,
+      "111.0 MiB, and --max-limit is 100.0 MiB: short by 11.0 MiB (11,550,720 bytes)",
+    )
+  })
+}
