@@ -47,6 +47,14 @@ pub fn write_limits(pid: Int, soft: Str, hard: Str = "unlimited", file_size: Str
   )
 }
 
+// The soft and the hard limit in one row of a process's limits.
+fn read_limits(pid: Int, label: Str) -> (Text, Text) {
+  limits = read_file("/proc/{pid}/limits") else panic("no such process")
+  row = smaps.field(limits.lines(), label) else panic("no {label}")
+  words = row.words().list()
+  ("{words[0]}", "{words[1]}")
+}
+
 // Adds a process with 1 MiB of code, a heap and a shared cache.
 pub fn add_worker(pid: Int, heap: Int, cache: Int) {
   write_stat(pid)
@@ -93,9 +101,7 @@ pub fn attach_read_only(pid: Int, size: Int, flags: Str = "") {
 // A process's filter and soft limit, as in "00000033 0".
 pub fn settings_of(pid: Int) -> Text {
   filter = read_file("/proc/{pid}/coredump_filter") else panic("no such process")
-  limits = read_file("/proc/{pid}/limits") else panic("no such process")
-  row = smaps.field(limits.lines(), "Max core file size") else panic("no core limit")
-  "{filter.trim()} {row.cut(' ').0}"
+  "{filter.trim()} {read_limits(pid, "Max core file size").0}"
 }
 
 // A process's filter and finite soft limit.
@@ -187,7 +193,9 @@ pub fn run_tool(name: Str) -> u8 {
     bits = input.strip_prefix("0x")?.parse_digits(16) else panic("not hexadecimal")
     write_filter(pid, bits)
   } else {
-    write_limits(pid, soft: arguments[2].trim_prefix("--core=").trim_suffix(":"))
+    soft = arguments[2].trim_prefix("--core=").trim_suffix(":")
+    hard = read_limits(pid, "Max core file size").1
+    write_limits(pid, soft, hard, file_size: read_limits(pid, "Max file size").0)
   }
 
   if fault == :fail_after_change { 1 } else { 0 }

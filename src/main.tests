@@ -1371,3 +1371,107 @@ test "watch looks after the others while one worker is oversized, and then after
     )
   })
 }
+
+// Sizes that are often equal, or a byte or a page apart. A dump's headers take 16 KiB.
+table Offset | bytes: Int {
+  exact      | 0
+  odd        | 1
+  page_short | 12288
+  byte_short | 16383
+  headers    | 16384
+  page_over  | 20480
+}
+
+type Tens = Int where 0 <= it <= 4
+
+data Amount { tens: Tens, offset: Offset }
+
+fn Amount.bytes(self) -> Int { (1 + 10 * @tens) * mib + @offset.bytes }
+
+const no_limit = 1 << 60
+
+fn bytes_or_no_limit(amount: Amount?) -> Int { amount?.bytes() else no_limit }
+
+fn limit_text(bytes: Int) -> Text {
+  if bytes == no_limit { "unlimited" } else { "{bytes}" }
+}
+
+data Descendant { heap: Tens, soft: Amount?, hard: Amount?, file_size: Amount? }
+
+type Descendants = List<Descendant> where 1 <= it.size <= 3
+
+test "an oversized descendant keeps its settings and its room, and stops no other's plan" (
+  descendants: Descendants,
+  max_limit: Amount?,
+  budget: Mebibytes,
+  crashes: FewCrashes,
+  has_headroom: Bool,
+  is_later_round: Bool,
+) with scenarios {
+  headroom = if has_headroom { 4096 } else { 0 }
+  most = max(bytes_or_no_limit(max_limit) / 4096 * 4096, 2 * mib)
+  usable = (budget / 3 + 5) * mib
+  var options = "--budget {usable} --crashes {crashes} --headroom {headroom} --rank= 20"
+  if max_limit is not none { options.add(" --max-limit {most + 1}") }
+  with_tool(() => {
+    machine.add_worker(20, heap: mib, cache: mib)
+    var runs = List<HostProcess>()
+    if is_later_round { runs.push(start_command("watch {options}")) }
+    wait(2500ms)
+
+    // What each process needs, and the soft limit and file size limit of those to pass over.
+    var needs = Map.of_pairs([(20, mib + 16384 + headroom)])
+    var passed_over = Map<Int, (Int, Int)>(), is_stuck = false
+    for at, each in descendants {
+      (pid, heap) = (21 + at, (1 + 10 * each.heap) * mib)
+      (hard, file_size) = (bytes_or_no_limit(each.hard), bytes_or_no_limit(each.file_size))
+      soft = min(bytes_or_no_limit(each.soft), hard)
+      machine.add_worker(pid, heap, cache: mib)
+      machine.set_parent(pid, pid - 1)
+      machine.write_limits(pid, limit_text(soft), limit_text(hard), limit_text(file_size))
+      needs[pid] = heap + 16384 + headroom
+      if [hard, file_size, most].all(limit => needs[pid] <= limit) { continue }
+      if soft > most { is_stuck = true } else { passed_over[pid] = (soft, file_size) }
+    }
+
+    (earlier_calls, earlier_rows) =
+      (machine.tool_calls().size, rows(runs.first()?.stdout() else "").size)
+    if not is_later_round { runs.push(start_command("apply --children {options}")) }
+    wait(5s)
+
+    kept = Map.of(
+      passed_over.keys(),
+      pid => (pid, min(passed_over[pid].0, passed_over[pid].1).round_up(4096)),
+    )
+    for pid, _ in needs {
+      expect runs[0].stderr().count("process {pid} keeps its settings")
+        == if kept.has(pid) { 1 } else { 0 }
+    }
+
+    unborn = List.filled(crashes, needs[20])
+    if is_stuck
+        or largest(needs.map((pid, needed) => kept.get(pid) else needed) + unborn, crashes)
+          > usable {
+      expect runs[0].stderr().contains("nothing was changed")
+      expect machine.tool_calls().size == earlier_calls
+      return
+    }
+
+    var dumps = List.filled(crashes, machine.numbers_of(20).1)
+    for pid, needed in needs {
+      if kept.get(pid) is some(bytes) {
+        expect machine.settings_of(pid) == "00000033 {limit_text(passed_over[pid].0)}"
+        dumps.push(bytes)
+      } else {
+        (bits, limit) = machine.numbers_of(pid)
+        expect bits == 0x1 and needed <= limit <= most
+        dumps.push(limit)
+      }
+    }
+
+    expect largest(dumps, crashes) <= usable
+    shown = copy rows(runs[0].stdout())[earlier_rows..]
+    expect shown == needs.keys().filter(pid => not kept.has(pid))
+      or (is_later_round and machine.tool_calls().size == earlier_calls and shown == [])
+  })
+}
