@@ -20,7 +20,7 @@ These examples use your shell as the process. For a server, pass something like 
 
 **A process that outgrows its limit gets a dump that's cut short, and its stack comes last.** So set aside room for each to grow with `--headroom`, which is rounded up to whole pages. A new child inherits its parent's settings, but isn't counted in the budget without `--children`.
 
-**To say how large one dump may get, add `--max-limit`** to `plan`, `apply` or `watch`. It's rounded down to whole pages. Once the budget is shared out, any limit above it comes down to it, and what that frees isn't shared again. A process's own hard limit or file size limit still wins where it's lower. No limit is set below the estimate, so a kind that would take a dump over `--max-limit` is left out, and if stacks, heap and headroom alone are over it, nothing fits.
+**To say how large one dump may get, add `--max-limit`** to `plan`, `apply` or `watch`. It's rounded down to whole pages. Once the budget is shared out, any limit above it comes down to it, and what that frees isn't shared again. A process's own hard limit or file size limit still wins where it's lower. No limit is set below the estimate, so a kind that would take a dump over `--max-limit` is left out, and if stacks, heap and headroom alone are over it, nothing fits, unless that's in a descendant that can be passed over (see below).
 
 **The budget is disk space, on a disk that keeps holes.** The kernel may dump reserved space as holes, which take no disk and don't count toward a core size limit. So a dump can be longer than its estimate, by up to the reserved total that `estimate` gives, and a copy without holes needs that much more room. `plan` and `apply` warn if the dumps could be longer in all than the budget.
 
@@ -43,7 +43,9 @@ For a server that starts workers, list just the server, and add `--children` or 
 
 `--children` covers the listed processes, and then all their running descendants by rising ID, but not corefit itself. Each listed process counts as `--crashes` alike processes, so there's room for the workers that it starts later, which inherit its settings. One that it starts during `apply` is given them, and has no row.
 
-`watch` begins with `apply --children`, and ends with the same code if that fails. Then it waits `--every` seconds, from 1 to 3600 and 5 by default, and measures and plans again. It changes nothing while every process has its planned filter, and a limit of whole pages that holds its estimate and headroom and isn't above `--max-limit`, and those limits fit the budget. Otherwise it applies the new plan, and prints the table. It reports a failed round and goes on, without repeating what the round before said. Other runs can take their turn between rounds.
+**A descendant that isn't listed is passed over if no settings would give it a whole dump.** That's when its stacks, heap and headroom are over its hard limit, its file size limit or `--max-limit`, so long as its soft limit isn't above `--max-limit`. It keeps its settings and has no row, and a warning gives its ID and shortfall. It counts against the budget as one dump of its soft limit or its file size limit, whichever is lower, rounded up to whole pages. Its descendants stay covered, and it's planned again once it fits.
+
+`watch` begins with `apply --children`, and ends with the same code if that fails. Then it waits `--every` seconds, from 1 to 3600 and 5 by default, and measures and plans again. It changes nothing while every planned process has its planned filter, and a limit of whole pages that holds its estimate and headroom and isn't above `--max-limit`, and those limits fit the budget beside the processes that are passed over. Otherwise it applies the new plan, and prints the table. It reports a failed round and goes on, without repeating what the round before said. Other runs can take their turn between rounds.
 
 A process stays covered even if its parent exits. `watch` ends with 0 when none is left, or on Ctrl-C, Ctrl-\\, SIGTERM or SIGHUP, once any changes under way are over.
 
@@ -125,7 +127,7 @@ The scripts that need `cc`, or whole dumps in a process's working folder, are sk
 - A debugger can write to a read-only private file. If the process then discards those pages, the map shows no sign of it, and the region is dumped under private-anon without being counted.
 - The blocks that a file system uses to keep track of a dump aren't counted. A dump that's cut short and has many holes can be over its limit by that much, which was 0.3% in a trial on ext4. One that just reaches its limit can be a page over.
 - A process that runs as root and has marked itself as not dumpable leaves no dump, and gets no warning.
-- Two processes that share one address space, as after `vfork`, also share one filter. `plan` may show a different one for each, and then `apply` fails with 3. If only one is listed, the other gets its filter too.
+- Two processes that share one address space, as after `vfork`, also share one filter. `plan` may show a different one for each, and then `apply` fails with 3. If only one is in the plan, the other gets its filter too, even if it's passed over.
 - A descendant is found by its line of parents in `/proc`. One whose parent exits before corefit has seen it is missed, and so is one that `hidepid` hides.
 - A child shows in `/proc` only when its fork is over. `apply --children` waits for a fork to finish copying memory, and 20 ms more. One that's held up for longer at another step keeps the old settings, until the next `apply` or round.
 - A filter that's set just as its process calls `exec` can be lost. corefit tries again if it sees that at once. If it sees it only in its last check, `apply` fails with 3.

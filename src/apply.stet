@@ -118,6 +118,7 @@ pub fn change_all(
     List.filled_by(processes.size, at => Member { measured: processes[at], planned: chosen[at] })
   var exited = List<Pid>()
   for at, measured in processes {
+    if measured.is_passed_over { continue }
     change(measured, chosen[at]) catch e {
       if not measured.has_exited() {
         cause = Trouble { pid: measured.pid, reason: e.reason }
@@ -155,7 +156,7 @@ fn confirm_all(processes: [Measured], chosen: [Settings], edit exited: List<Pid>
   }
 
   for at, measured in processes {
-    if exited.has(measured.pid) { continue }
+    if measured.is_passed_over or exited.has(measured.pid) { continue }
     confirm_kept(measured, chosen[at]) catch e {
       if not measured.has_exited() { fail Trouble { pid: measured.pid, reason: e.reason } }
       exited.push(measured.pid)
@@ -291,6 +292,7 @@ fn restore(processes: [Measured]) -> List<Trouble> {
 
   var unrestored = List<Trouble>()
   for measured in reverse processes {
+    if measured.is_passed_over { continue }
     change(measured, measured.settings) catch e {
       if not measured.has_exited() {
         unrestored.push(Trouble { pid: measured.pid, reason: e.reason })

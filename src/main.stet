@@ -149,8 +149,9 @@ fn measure(pids: [Pid]) -> List<Measured> {
 type NothingFits { explanation: Text }
 type BadInput { explanation: Text }
 
-// The processes that a plan covers. The first `servers` are allowed workers that aren't born yet.
-data Survey { processes: List<Measured>, servers: Size }
+// The processes that a plan covers. The first `listed` are the ones that I listed, and the first
+// `servers` are allowed workers that aren't born yet.
+data Survey { processes: List<Measured>, listed: Size, servers: Size }
 
 fn survey(pids: [Pid], goal: Goal, mode: Mode, edit family: Family) -> Survey {
   spec is_alone = mode is :plan | :apply and not goal.children
@@ -162,7 +163,7 @@ fn survey(pids: [Pid], goal: Goal, mode: Mode, edit family: Family) -> Survey {
   claim if succeeds and is_alone {
     last measure(listed) returned measured
       and listed == pids
-      and result == Survey { processes: measured, servers: 0 }
+      and result == Survey { processes: measured, listed: measured.size, servers: 0 }
       and family == old family
   }
 
@@ -192,7 +193,8 @@ fn survey(pids: [Pid], goal: Goal, mode: Mode, edit family: Family) -> Survey {
   }
 
   if mode is :plan | :apply and not goal.children {
-    return Survey { processes: measure(pids), servers: 0 }
+    processes = measure(pids)
+    return Survey { listed: processes.size, servers: 0, processes }
   }
 
   var listed = List<Measured>()
@@ -211,7 +213,11 @@ fn survey(pids: [Pid], goal: Goal, mode: Mode, edit family: Family) -> Survey {
     family.refresh()
   }
 
-  Survey { servers: listed.size, processes: listed + families.measure_running(family.others) }
+  Survey {
+    listed: listed.size,
+    servers: listed.size,
+    processes: listed + families.measure_running(family.others),
+  }
 }
 
 fn add_headroom(edit processes: List<Measured>, headroom: Size) {
@@ -228,6 +234,20 @@ fn add_headroom(edit processes: List<Measured>, headroom: Size) {
     total = Size.of(total + largest)
       else fail BadInput { explanation: "the dumps and their headroom add up to over 64 PiB" }
     measured.estimates.grow(headroom)
+  }
+}
+
+// Puts a stand-in in the place of each descendant that would keep the others from getting a plan.
+fn pass_over(
+  edit processes: List<Measured>,
+  listed: Size,
+  max_limit: u64,
+  edit messages: Messages,
+) {
+  for at, edit measured in processes {
+    if at < listed or not measured.is_best_left_alone(max_limit) { continue }
+    messages.warn(report.passed_over(measured, max_limit))
+    measured = measured.stand_in()
   }
 }
 
@@ -331,14 +351,15 @@ fn fit(pids: [Pid], goal: Goal, mode: Mode, edit family: Family, edit messages: 
   var processes = take found.processes
   if mode is :later_round and processes.is_empty() { return none }
 
+  max_limit = goal.highest_limit()
   add_headroom(edit processes, goal.headroom.bytes)
+  pass_over(edit processes, found.listed, max_limit, edit messages)
   budget = Budget {
     bytes: usable_bytes(goal, edit messages),
     crashes: goal.crashes,
     servers: found.servers,
   }
 
-  max_limit = goal.highest_limit()
   candidates = processes.map(each => each.candidate(max_limit))
   chosen = plan.make(candidates, budget, goal.rank.kinds) catch shortfall {
     fail NothingFits { explanation: report.shortfall(processes, budget, max_limit, shortfall) }

@@ -1235,9 +1235,10 @@ test "a worker that leaks past --max-limit loses its cache, and then is reported
     }
 
     expect watching.exit_code() is none and rows(watching.stdout()).size == 6
-    expect watching.stderr().lines()[1..] == [
-      "  process 21 needs 101.0 MiB, and --max-limit is 100.0 MiB: short by 1.0 MiB (1,064,960 bytes)",
-    ]
+    expect watching.stderr() == passed_over_warning(
+      21,
+      "101.0 MiB, and --max-limit is 100.0 MiB: short by 1.0 MiB (1,064,960 bytes)",
+    )
   })
 }
 
@@ -1473,5 +1474,38 @@ test "an oversized descendant keeps its settings and its room, and stops no othe
     shown = copy rows(runs[0].stdout())[earlier_rows..]
     expect shown == needs.keys().filter(pid => not kept.has(pid))
       or (is_later_round and machine.tool_calls().size == earlier_calls and shown == [])
+  })
+}
+
+test "a worker that's passed over is no late child, and isn't touched by an undo" with scenarios {
+  is_refused = each(false, true)
+  with_tool(() => {
+    machine.fork(11, 12)
+    write_file("/proc/12/coredump_filter", "00000001\n")
+    machine.write_limits(12, soft: "4096", hard: "4096")
+    if is_refused { machine.inject(1, :refuse) }
+    expect run_command(family_command).exit_code == if is_refused { 3 } else { 0 }
+    expect machine.tool_calls().all(call => call.ends_with(" 11"))
+  })
+}
+
+test "the reserved space of a worker that's passed over counts if it can dump" with scenarios {
+  (soft, warns) = each((0, false), (mib, true))
+  with_tool(() => {
+    machine.fork(11, 12)
+    machine.write_limits(12, soft: "{soft}", hard: "{mib}")
+    machine.reserve(12, 2047 * mib)
+    expect run_command(family_command).stderr.ends_with(holes_warning("2.0 GiB")) == warns
+  })
+}
+
+test "watch goes on while only a worker that's passed over is left" with scenarios {
+  with_tool(() => {
+    watching = start_watching("--max-limit 100M")
+    machine.write_map(21, heap: 101 * mib, cache: 64 * mib)
+    for pid in [20, 22] { machine.write_stat(pid, mapped_bytes: 0) }
+    wait(10s)
+    expect watching.exit_code() is none and watching.stdout().count("Worst case") == 1
+    expect watching.stderr().ends_with(crashes_warning(2, "1 still running"))
   })
 }

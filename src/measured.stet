@@ -16,10 +16,14 @@ pub data Measured {
   ceiling: u64,
   file_size_limit: u64 = process.unlimited,
   estimates: Estimates,
+  is_passed_over: Bool = false,  // if so, this is only its stand_in
 }
 
 pub fn Measured.of(pid: Pid) -> Measured {
-  claim if succeeds { result.pid == pid and result.estimates.is_monotonic() }
+  claim if succeeds {
+    result.pid == pid and result.estimates.is_monotonic() and not result.is_passed_over
+  }
+
   claim if succeeds {
     last process.inspect(asked) returned snapshot
       and asked == pid
@@ -83,6 +87,38 @@ pub spec fn with_headroom(processes: [Measured], measured: [Measured], headroom:
 // well as its limit, just as the process's own limits do.
 pub fn Measured.candidate(self, max_limit: u64) -> Candidate {
   Candidate { estimates: @estimates, ceiling: min(@ceiling, max_limit) }
+}
+
+pub fn Measured.in_whole_pages(self, limit: u64) -> u64 {
+  if limit == process.unlimited { limit } else { limit - limit % u64(@estimates.page_size) }
+}
+
+// Whether no settings would give it a whole dump, and the ones that it has keep to `max_limit`.
+pub fn Measured.is_best_left_alone(self, max_limit: u64) -> Bool {
+  @estimates.under(filter.essential) > min(@ceiling, max_limit)
+    and @settings.limit <= @in_whole_pages(max_limit)
+}
+
+// What a plan sees of a process that's passed over: a dump that fills the limit that it has,
+// whatever the filter, and settings that already suit that. They're never set or shown.
+pub fn Measured.stand_in(self) -> Measured {
+  // The kernel pads a dump to a whole page, and writes none at all under a limit of 0.
+  bytes = Size(Size(min(@settings.limit, @ceiling)).round_up(@estimates.page_size))
+  Measured {
+    pid: @pid,
+    start_time: @start_time,
+    name: @name,
+    is_undumpable: false,
+    settings: Settings { filter: filter.essential, limit: u64(bytes) },
+    ceiling: u64(bytes),
+    estimates: Estimates {
+      by_filter: List.filled(filter.filter_count, bytes),
+      kinds: Filter { bits: 0 },
+      reserved: if bytes == 0 { 0 } else { @estimates.reserved },
+      page_size: @estimates.page_size,
+    },
+    is_passed_over: true,
+  }
 }
 
 // How long the dump could be, if all the reserved space were in it as holes.

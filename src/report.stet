@@ -97,6 +97,9 @@ pub fn choices(processes: [Measured], budget: Budget, chosen: [Settings]) -> Tex
   for at, measured in processes {
     kept = chosen[at].filter
     dump = measured.estimates.under(kept)
+    dumps.push(dump)
+    if measured.is_passed_over { continue }
+
     left_out = Kind.all.filter(kind => measured.estimates.leaves_out(kept, kind))
     rows.push([
       "{measured.pid}",
@@ -107,7 +110,6 @@ pub fn choices(processes: [Measured], budget: Budget, chosen: [Settings]) -> Tex
       labels(kept.kinds()),
       labels(left_out),
     ])
-    dumps.push(dump)
   }
 
   used = budget.worst_case(dumps)
@@ -127,18 +129,34 @@ pub fn shortfall(processes: [Measured], budget: Budget, max_limit: u64, found: S
   }
 
   for measured in processes {
-    needed = measured.estimates.under(filter.essential)
-    for (name, most) in [
-      ("its hard core limit or its file size limit", measured.ceiling),
-      ("--max-limit", max_limit - max_limit % u64(measured.estimates.page_size)),
-    ] {
-      if needed <= most { continue }
-      text.add("\n  process {measured.pid} needs {size(needed)}, and {name} is {limit(most)}")
-      text.add(": {short_by(needed - Int(most))}")
+    for bound in bounds(measured, max_limit) {
+      if measured.estimates.under(filter.essential) <= bound.bytes { continue }
+      text.add("\n  process {measured.pid} {need_beyond(measured, bound)}")
     }
   }
 
   text
+}
+
+data Bound { name: Text, bytes: u64 }
+
+fn bounds(measured: Measured, max_limit: u64) -> [Bound; 2] {
+  [
+    Bound { name: "its hard core limit or its file size limit", bytes: measured.ceiling },
+    Bound { name: "--max-limit", bytes: measured.in_whole_pages(max_limit) },
+  ]
+}
+
+fn need_beyond(measured: Measured, bound: Bound) -> Text {
+  needed = measured.estimates.under(filter.essential)
+  missing = needed - Int(bound.bytes)
+  "needs {size(needed)}, and {bound.name} is {limit(bound.bytes)}: {short_by(missing)}"
+}
+
+pub fn passed_over(measured: Measured, max_limit: u64) -> Text {
+  [own, given] = bounds(measured, max_limit)
+  "process {measured.pid} keeps its settings, and its dump may be cut short, since it "
+    + need_beyond(measured, if own.bytes <= given.bytes { own } else { given })
 }
 
 pub fn abandoned(failure: Abandoned) -> Text {
