@@ -2,13 +2,17 @@
 // Usage: restless heap    has 512 MiB of heap, whose end keeps moving
 //        restless exec    replaces its own program every 2 ms, from a second thread
 //        restless relay   has no main thread, and each thread starts the next after 1 ms and ends
+//        restless workers BYTES DELAY_MS   starts a worker every 20 ms, which lives for half a
+//                         second, and sets both of its core limits after that delay
 #include <err.h>
 #include <poll.h>
 #include <pthread.h>
+#include <signal.h>
 #include <stdio.h>
 #include <stdlib.h>
 #include <string.h>
 #include <sys/mman.h>
+#include <sys/resource.h>
 #include <unistd.h>
 
 static void say_ready(void) {
@@ -58,7 +62,18 @@ static void *relay(void *unused) {
   return NULL;
 }
 
+static void start_workers(rlim_t limit, int delay) {
+  signal(SIGCHLD, SIG_IGN);
+  say_ready();
+  do wait_or_end(20); while (fork());
+  wait_or_end(delay);
+  setrlimit(RLIMIT_CORE, &(struct rlimit){limit, limit});
+  wait_or_end(500);
+  _exit(0);
+}
+
 int main(int count, char **arguments) {
+  if (!strcmp(arguments[1], "workers")) start_workers(atol(arguments[2]), atoi(arguments[3]));
   if (!strcmp(arguments[1], "heap")) move_heap();
   if (count == 2) say_ready();
   start_thread(strcmp(arguments[1], "exec") ? relay : replace_program, arguments[0]);

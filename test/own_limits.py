@@ -1,0 +1,34 @@
+#!/usr/bin/env python3
+"""Runs apply --children on a server whose new workers set their own hard core limits."""
+import os
+import resource
+import time
+from servers import stat
+from workers import MIB, Process, build, corefit, skip_unless_dumps_are_local
+
+skip_unless_dumps_are_local()
+
+
+def limits_of_workers(server):
+    found = set()
+    for pid in [int(name) for name in os.listdir("/proc") if name.isdigit()]:
+        try:
+            if stat(pid)[1] == server.pid:
+                found.add(resource.prlimit(pid, resource.RLIMIT_CORE))
+        except ProcessLookupError:
+            pass
+    return found
+
+
+# With a delay, some workers do so after they've been measured, or changed.
+for limit, delay in [(32 * MIB, 0), (0, 0), (32 * MIB, 30), (0, 30)]:
+    server = Process(build("restless"), "workers", limit, delay)
+    time.sleep(0.5)
+    for _ in range(20):
+        server.configure(0x33, 0)
+        corefit("apply", "--children", "--budget", "1G", "--max-limit", "64M", server.pid)
+        assert server.settings() == (0x11, 64 * MIB, resource.RLIM_INFINITY)
+
+        # The youngest may not have set theirs yet.
+        assert limits_of_workers(server) - {(64 * MIB, resource.RLIM_INFINITY)} == {(limit, limit)}
+    server.process.communicate()
