@@ -149,8 +149,18 @@ pub fn schedule(call: Int, pid: Int, event: Event) { write_file("event-{call}-{p
 // Has `parent` start process 100 + `call` as one run of a tool starts.
 pub fn schedule_fork(call: Int, parent: Int) { write_file("fork-{call}", "{parent}") }
 
+// Has `pid` set its own core limits as one run of a tool starts, after any fork.
+pub fn schedule_limits(call: Int, pid: Int, soft: Int, hard: Int) {
+  write_file("limits-{call}", "{pid} {soft} {hard}")
+}
+
 fn play_events(call: Int) {
   if read_file("fork-{call}")?.to_int() is some(parent) { fork(parent, 100 + call) }
+  if (read_file("limits-{call}") else "").words().filter_map(word => word.to_int())
+      is [pid, soft, hard] {
+    write_limits(pid, "{soft}", "{hard}")
+  }
+
   for pid in 11..=13 {
     event = Event.from_name(read_file("event-{call}-{pid}") else "") else continue
     match event {
@@ -195,6 +205,10 @@ pub fn run_tool(name: Str) -> u8 {
   } else {
     soft = arguments[2].trim_prefix("--core=").trim_suffix(":")
     hard = read_limits(pid, "Max core file size").1
+    if hard.to_int() is some(most) and (soft.to_int() else Int.max_value()) > most {
+      return io.report(1, "the soft limit CORE cannot exceed the hard limit")
+    }
+
     write_limits(pid, soft, hard, file_size: read_limits(pid, "Max file size").0)
   }
 

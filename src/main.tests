@@ -1509,3 +1509,102 @@ test "watch goes on while only a worker that's passed over is left" with scenari
     expect watching.stderr().ends_with(crashes_warning(2, "1 still running"))
   })
 }
+
+const late_command = "apply --children --budget 1G --max-limit 40M --rank shared-anon 20"
+
+// What a worker with 11 MiB of heap and a cache of 10 MiB is owed, if its plan has 40 MiB.
+fn settings_under(hard: Int) -> (Int, Int)? {
+  limit = min(hard / 4096 * 4096, 40 * mib)
+  if limit < 11 * mib + 16384 { return none }
+  (if limit < 21 * mib + 16384 { 0x1 } else { 0x3 }, limit)
+}
+
+test "a late worker gets as much of its server's plan as its hard limit allows" (
+  hard_limits: [Amount; 2],
+  is_soft_zero: Bool,
+) with scenarios {
+  with_tool(() => {
+    machine.add_worker(20, heap: 11 * mib, cache: 10 * mib)
+
+    // Worker 100 is born with the old settings, and 101 with the new filter.
+    for call, hard in hard_limits {
+      machine.schedule_fork(call, 20)
+      machine.schedule_limits(
+        call,
+        100 + call,
+        if is_soft_zero { 0 } else { hard.bytes() },
+        hard.bytes(),
+      )
+    }
+
+    result = run_command(late_command)
+    expect result.exit_code == 0 and rows(result.stdout) == [20]
+    expect machine.numbers_of(20) == (0x3, 40 * mib)
+    for call, hard in hard_limits {
+      owed = settings_under(hard.bytes())
+      own = ([0x33, 0x3][call], if is_soft_zero { 0 } else { hard.bytes() })
+      expect machine.numbers_of(100 + call) == (owed else own)
+      expect result.stderr.contains("process {100 + call} keeps its settings") == (owed is none)
+    }
+  })
+}
+
+type LateCall = Int where 0 <= it <= 6
+
+test "whenever a worker lowers its hard limit, the plan stands and its table is true" (
+  call: LateCall,
+  is_late: Bool,
+  hard: Amount,
+) with scenarios {
+  // The tools change the server, then worker 21, and then 100 and 101.
+  (pid, last_call) = if is_late { (100, 5) } else { (21, 3) }
+  lowered = min(hard.bytes(), 40 * mib - 1)
+  with_tool(() => {
+    machine.add_worker(20, heap: 11 * mib, cache: 10 * mib)
+    machine.fork(20, 21)
+    for birth in [0, 1] { machine.schedule_fork(birth, 20) }
+    machine.schedule_limits(call, pid, soft: 0, hard: lowered)
+    result = run_command(late_command)
+    expect result.exit_code == 0 and rows(result.stdout) == [20, 21].filter(each => each != pid)
+    for other in [20, 21, 100, 101] {
+      if other != pid { expect machine.numbers_of(other) == (0x3, 40 * mib) }
+    }
+
+    if call > last_call { return }
+    owed = settings_under(lowered)
+    expect result.stderr.contains("process {pid} keeps its settings") == (owed is none)
+    if owed is some(settings) { expect machine.numbers_of(pid) == settings }
+  })
+}
+
+test "a listed process that lowers its hard limit meanwhile is a failed change" with scenarios {
+  with_tool(() => {
+    add_server()
+    machine.schedule_limits(each(0..6), 21, soft: 0, hard: 32 * mib)
+    expect run_command("{late_command} 21").exit_code == 3
+    for pid in 20..=22 { expect machine.settings_of(pid) == untouched }
+  })
+}
+
+test "an undo keeps within a late worker's hard limit, and reaches its children" with scenarios {
+  with_tool(() => {
+    machine.add_worker(20, heap: 11 * mib, cache: 10 * mib)
+    machine.fork(20, 21)
+    machine.write_limits(20, soft: "unlimited")
+
+    // Worker 100 gets 0x001 and 20 MiB, and starts 106. Then the change to 102 fails.
+    for (call, parent) in [(0, 20), (2, 20), (3, 20), (6, 100)] {
+      machine.schedule_fork(call, parent)
+    }
+
+    machine.schedule_limits(0, 100, soft: 0, hard: 20 * mib)
+    machine.schedule_limits(2, 102, soft: 0, hard: 50 * mib)
+    machine.schedule_limits(3, 103, soft: 40 * mib, hard: 50 * mib)
+    machine.inject(6, :refuse)
+    result = run_command(late_command)
+    expect result.stderr
+      == "corefit: can't change process 102: not permitted\n  every process has its old settings\n"
+    for pid in [21, 100, 102, 106] { expect machine.settings_of(pid) == untouched }
+    expect machine.numbers_of(103) == (0x33, 50 * mib)
+  })
+}
