@@ -56,8 +56,9 @@ None.
 ### With `--children`, and in `watch`
 - "corefit or what it starts" means this run. It's left out even if it's listed, as after a shell's `exec`, and is refused if nothing else is. Another run of corefit is a process like any other.
 - A process that's listed counts as listed, even if it descends from another that is.
-- A child that a listed process starts during `apply` gets that process's planned settings, and so do any children that it started before it got them. If it exits first, nothing is said. The late children of a process that was measured but isn't listed keep what they inherited.
-- After a failed change, a child that was born meanwhile gets its parent's old filter or limit in place of a planned one that it inherited.
+- A child that a listed process starts during `apply` gets that process's planned settings, and so do any children that it started before it got them. A lower hard limit wins, as README.md says, going by the listed process's estimates and headroom. A lower file size limit isn't looked at. If it exits first, nothing is said. The late children of a process that was measured but isn't listed keep what they inherited.
+- A descendant that was measured, and then lowers its hard limit below its planned limit, has no row. It gets as much of its own plan as a late child would, unless it had already been changed. If its stacks and heap no longer fit, it's passed over from then on, with the warning. A listed process that does so is a failed change.
+- After a failed change, a child that was born meanwhile gets its parent's old filter or limit in place of a planned one that it inherited, as far as its hard limit allows.
 - `--max-limit` reaches only the late children that get planned settings. Any other keeps what it inherited, which may be more. In `watch`, the next round covers it.
 - The warning of a process that's passed over gives its shortfall under the lowest of its limits, and comes with a refusal too. `watch` prints it again when that shortfall changes. Its soft limit is compared with `--max-limit` in whole pages.
 - A process that's passed over counts in the worst case, the shortfall and the number "still running", and with its reserved space in the warning of holes, unless its limit is 0. It gets no other warning. As with a hard limit, the share of the spare budget that it can't use isn't shared again.

@@ -41,7 +41,7 @@ For a server that starts workers, list just the server, and add `--children` or 
     tmp/corefit watch --budget 2G --crashes 3 --headroom 64M --every 5 $$ &
     kill $!  # stops watching, and the settings stay
 
-`--children` covers the listed processes, and then all their running descendants by rising ID, but not corefit itself. Each listed process counts as `--crashes` alike processes, so there's room for the workers that it starts later, which inherit its settings. One that it starts during `apply` is given them, and has no row.
+`--children` covers the listed processes, and then all their running descendants by rising ID, but not corefit itself. Each listed process counts as `--crashes` alike processes, so there's room for the workers that it starts later, which inherit its settings. One that it starts during `apply` is given them, and has no row. If that worker's hard limit is lower, it gets that limit, in whole pages. If its server's kinds don't fit under that, it keeps only stacks and heap, and if those don't fit, it keeps its settings, with a warning.
 
 **A descendant that isn't listed is passed over if no settings would give it a whole dump.** That's when its stacks, heap and headroom are over its hard limit, its file size limit or `--max-limit`, so long as its soft limit isn't above `--max-limit`. It keeps its settings and has no row, and a warning gives its ID and shortfall. It counts against the budget as one dump of its soft limit or its file size limit, whichever is lower, rounded up to whole pages. Its descendants stay covered, and it's planned again once it fits.
 

@@ -11,13 +11,21 @@ pub data Trouble { pid: Pid, reason: Text }
 // `unrestored` lists the processes that may not have their old settings back.
 pub data Abandoned { cause: Trouble, unrestored: List<Trouble> }
 
+// What became of the processes that didn't get their whole plan. `capped` are the descendants whose
+// hard limits turned out to be below it, each with that as its ceiling.
+pub data Outcome { exited: List<Pid> = [], capped: List<Measured> = [] }
+
+pub fn Outcome.is_capped(self, pid: Pid) -> Bool { @capped.any(measured => measured.pid == pid) }
+
 // Keeps other runs from mixing their plans with ours, until the result is dropped. Every user can
 // lock the folder itself, while a file in it would belong to whoever ran first.
 pub fn wait_for_turn() -> io.Lock { io.lock("/run/lock/") }
 
-spec fn are_all_found_set(processes: [Measured], chosen: [Settings], exited: [Pid]) -> Bool {
+spec fn are_all_found_set(processes: [Measured], chosen: [Settings], outcome: Outcome) -> Bool {
   chosen.size == processes.size and every at, measured in processes {
-    exited.has(measured.pid)
+    measured.is_passed_over
+      or outcome.exited.has(measured.pid)
+      or outcome.is_capped(measured.pid)
       or any current_settings(asked) returned found { asked == measured and found == chosen[at] }
   }
 }
@@ -26,15 +34,16 @@ spec fn is_late(measured: Measured, processes: [Measured]) -> Bool {
   every each in processes { each.identity() != measured.identity() }
 }
 
-// Returns the processes that have exited since they were measured. Workers come and go, and the
-// others still fit without them. The late children of the first `servers` processes get their
+// Workers come and go, and those after the first `listed` may lower their own hard limits. The
+// others still fit when they do. The late children of the first `servers` processes get their
 // parents' settings, and join `family`.
 pub fn change_all(
   processes: [Measured],
   chosen: [Settings],
+  listed: Size,
   servers: Size,
   edit family: Family,
-) -> List<Pid> {
+) -> Outcome {
   require servers <= chosen.size and chosen.size == processes.size
   claim never uses programs except [change]
 
@@ -60,7 +69,7 @@ pub fn change_all(
   claim if succeeds {
     every at, measured in processes {
       change(measured, chosen[at]) returned _
-        or (result.has(measured.pid) and Measured.has_exited(measured) returned true)
+        or (result.exited.has(measured.pid) and Measured.has_exited(measured) returned true)
     }
   }
 
@@ -74,7 +83,7 @@ pub fn change_all(
   }
 
   claim if succeeds {
-    every pid in result {
+    every pid in result.exited {
       any Measured.has_exited(measured) returned true { measured.pid == pid }
     }
   }
@@ -116,37 +125,44 @@ pub fn change_all(
 
   var members =
     List.filled_by(processes.size, at => Member { measured: processes[at], planned: chosen[at] })
-  var exited = List<Pid>()
+  var outcome = Outcome {}
   for at, measured in processes {
     if measured.is_passed_over { continue }
-    change(measured, chosen[at]) catch e {
+    {
+      if at < listed {
+        change(measured, chosen[at])
+      } else {
+        change_descendant(measured, chosen[at], edit outcome.capped)
+      }
+    } catch e {
       if not measured.has_exited() {
         cause = Trouble { pid: measured.pid, reason: e.reason }
         fail Abandoned { cause, unrestored: undo(members, edit family) }
       }
 
-      exited.push(measured.pid)
+      outcome.exited.push(measured.pid)
     }
   }
 
-  change_latecomers(edit members, servers, edit family) catch cause {
+  change_latecomers(edit members, servers, edit family, edit outcome.capped) catch cause {
     fail Abandoned { cause, unrestored: undo(members, edit family) }
   }
 
-  confirm_all(processes, chosen, edit exited) catch cause {
+  confirm_all(processes, chosen, listed, edit outcome) catch cause {
     fail Abandoned { cause, unrestored: undo(members, edit family) }
   }
 
-  exited
+  outcome
 }
 
 // A change can reach other processes too, since those that share an address space share a filter.
-fn confirm_all(processes: [Measured], chosen: [Settings], edit exited: List<Pid>) {
+fn confirm_all(processes: [Measured], chosen: [Settings], listed: Size, edit outcome: Outcome) {
   require chosen.size == processes.size
-  claim if succeeds { are_all_found_set(processes, chosen, exited) }
-  claim every pid in old exited { exited.has(pid) }
-  claim every pid in exited {
-    (old exited).has(pid) or any Measured.has_exited(measured) returned true { measured.pid == pid }
+  claim if succeeds { are_all_found_set(processes, chosen, outcome) }
+  claim every pid in (old outcome).exited { outcome.exited.has(pid) }
+  claim every pid in outcome.exited {
+    (old outcome).exited.has(pid)
+      or any Measured.has_exited(measured) returned true { measured.pid == pid }
   }
 
   claim if fails trouble {
@@ -156,10 +172,17 @@ fn confirm_all(processes: [Measured], chosen: [Settings], edit exited: List<Pid>
   }
 
   for at, measured in processes {
-    if measured.is_passed_over or exited.has(measured.pid) { continue }
+    pid = measured.pid
+    if measured.is_passed_over or outcome.exited.has(pid) or outcome.is_capped(pid) { continue }
     confirm_kept(measured, chosen[at]) catch e {
-      if not measured.has_exited() { fail Trouble { pid: measured.pid, reason: e.reason } }
-      exited.push(measured.pid)
+      hard = hard_limit(measured) catch _ { process.unlimited }
+      if at >= listed and hard < chosen[at].limit {
+        outcome.capped.push(Measured { ..measured, ceiling: hard })
+      } else if measured.has_exited() {
+        outcome.exited.push(pid)
+      } else {
+        fail Trouble { pid, reason: e.reason }
+      }
     }
   }
 }
@@ -172,7 +195,12 @@ spec fn adds_latecomers(members: [Member], earlier: [Member]) -> Bool {
 
 // Once a process has its plan, its children inherit that. So this looks for each one's children
 // just once, and ends however fast they're born.
-fn change_latecomers(edit members: List<Member>, servers: Size, edit family: Family) {
+fn change_latecomers(
+  edit members: List<Member>,
+  servers: Size,
+  edit family: Family,
+  edit capped: List<Measured>,
+) {
   require servers <= members.size
   claim adds_latecomers(members, old members)
   claim if servers == 0 {
@@ -200,7 +228,7 @@ fn change_latecomers(edit members: List<Member>, servers: Size, edit family: Fam
 
     children = adopt_children(parents, edit members, edit family)
     for child in children {
-      change(child.measured, child.planned) catch e {
+      change_descendant(child.measured, child.planned, edit capped) catch e {
         if not child.measured.has_exited() {
           fail Trouble { pid: child.measured.pid, reason: e.reason }
         }
@@ -303,6 +331,22 @@ fn restore(processes: [Measured]) -> List<Trouble> {
   unrestored
 }
 
+// Gives it as much of `planned` as its hard limit allows, which a new worker may lower at any time.
+fn change_descendant(measured: Measured, planned: Settings, edit capped: List<Measured>) {
+  var hard = hard_limit(measured)
+  while measured.fit_under(planned, hard) is some(wanted) {
+    change(measured, wanted) catch e {
+      hard = hard_limit(measured)
+      if hard < wanted.limit { continue }
+      fail e
+    }
+
+    break
+  }
+
+  if hard < planned.limit { capped.push(Measured { ..measured, ceiling: hard }) }
+}
+
 // Even threads that live for just a millisecond let about one try in two through.
 const most_tries = 100
 
@@ -375,6 +419,15 @@ fn current_settings(measured: Measured) -> Settings {
   {
     process.confirm_running(measured.pid, measured.start_time)
     process.read_settings(measured.pid)
+  } catch e {
+    fail Refused { reason: e.message() }
+  }
+}
+
+fn hard_limit(measured: Measured) -> u64 {
+  {
+    process.confirm_running(measured.pid, measured.start_time)
+    process.read_hard_limit(measured.pid)
   } catch e {
     fail Refused { reason: e.message() }
   }

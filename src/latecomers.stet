@@ -2,7 +2,7 @@
 import tasks
 import ./family { Tree }
 import ./measured { Measured }
-import ./process { Settings }
+import ./process { Pid, Settings }
 
 // A process that passes its settings on. A latecomer is taken to be like its parent, so it has the
 // same estimates and plan. `measured.settings` are what it would have had without this run, and
@@ -31,7 +31,7 @@ pub fn find(parents: [Member], known: [Member]) -> List<Member> {
 
       // Changing the child reads these again, and reports any failure.
       inherited = some(process.read_settings(child.pid)) catch _ { none }
-      settings = parent.without_plan(inherited else parent.planned)
+      settings = parent.without_plan(inherited else parent.planned, hard_limit(child.pid))
       measured = Measured {
         ..parent.measured,
         pid: child.pid,
@@ -46,12 +46,25 @@ pub fn find(parents: [Member], known: [Member]) -> List<Member> {
   found
 }
 
-// A child may have been born between its parent's two changes, or have chosen a setting itself.
-fn Member.without_plan(self, child: Settings) -> Settings {
-  Settings {
-    filter: if child.filter == @planned.filter { @measured.settings.filter } else { child.filter },
-    limit: if child.limit == @planned.limit { @measured.settings.limit } else { child.limit },
+// One that can't be read is left for the change to report.
+fn hard_limit(pid: Pid) -> u64 {
+  process.read_hard_limit(pid) catch _ { process.unlimited }
+}
+
+// A child may have been born between its parent's two changes, or have chosen a setting itself. Its
+// parent may have inherited the whole plan, and then been given less.
+fn Member.without_plan(self, child: Settings, childs_hard_limit: u64) -> Settings {
+  given = @measured.fit_under(@planned, hard_limit(@measured.pid)) else @planned
+  var settings = child
+  if child.filter == @planned.filter or child.filter == given.filter {
+    settings.filter = @measured.settings.filter
   }
+
+  if child.limit == @planned.limit or child.limit == given.limit {
+    settings.limit = min(@measured.settings.limit, childs_hard_limit)
+  }
+
+  settings
 }
 
 // A fork copies the settings before the memory, and /proc shows the child only at the end. Reading

@@ -44,7 +44,7 @@ WatchOptions is cli.Cli { pause as "--every SECONDS" }
 type Mode = plan | apply | first_round | later_round
 
 // Settings are only ever changed to carry out a plan, so none changes if nothing fits.
-claim before apply.change_all(_, chosen, _, _) {
+claim before apply.change_all(_, chosen, _, _, _) {
   last plan.make returned planned and planned == chosen
 }
 
@@ -245,7 +245,8 @@ fn pass_over(
   edit messages: Messages,
 ) {
   for at, edit measured in processes {
-    if at < listed or not measured.is_best_left_alone(max_limit) { continue }
+    if at < listed or not measured.is_oversized(max_limit) { continue }
+    if measured.settings.limit > measured.in_whole_pages(max_limit) { continue }
     messages.warn(report.passed_over(measured, max_limit))
     measured = measured.stand_in()
   }
@@ -296,8 +297,9 @@ fn fit(pids: [Pid], goal: Goal, mode: Mode, edit family: Family, edit messages: 
   }
 
   // The plan is applied to those same processes, and it's safe for them.
-  claim before apply.change_all(processes, chosen, servers, _) {
+  claim before apply.change_all(processes, chosen, listed, servers, _) {
     last survey returned found
+      and listed == found.listed
       and servers == found.servers
       and last plan.make returned planned
       and planned == chosen
@@ -307,7 +309,7 @@ fn fit(pids: [Pid], goal: Goal, mode: Mode, edit family: Family, edit messages: 
   }
 
   // What's printed is that plan too.
-  claim before report.choices(processes, budget, chosen) {
+  claim before report.choices(processes, budget, chosen, _) {
     last survey returned found
       and with_headroom(processes, found.processes, goal.headroom.bytes)
       and last plan.make(_, given, _) returned planned
@@ -326,7 +328,7 @@ fn fit(pids: [Pid], goal: Goal, mode: Mode, edit family: Family, edit messages: 
       and planned == chosen
   }
 
-  claim before apply.change_all(_, _, _, _) {
+  claim before apply.change_all(_, _, _, _, _) {
     if mode is :later_round { last plan.still_serves returned false }
   }
 
@@ -372,12 +374,12 @@ fn fit(pids: [Pid], goal: Goal, mode: Mode, edit family: Family, edit messages: 
 
   // Half of the new settings and half of the old ones might not fit any budget, so no signal may
   // interrupt the changes.
-  var exited = List<Pid>()
+  var outcome = apply.Outcome {}
   match mode {
     :plan => {}
-    :apply => exited = sockets.ignore_signals(
+    :apply => outcome = sockets.ignore_signals(
       stop_signals,
-      () => apply.change_all(processes, chosen, budget.servers, edit family),
+      () => apply.change_all(processes, chosen, found.listed, budget.servers, edit family),
     )
     :first_round | :later_round => {
       current = processes.map(each => each.settings)
@@ -387,23 +389,29 @@ fn fit(pids: [Pid], goal: Goal, mode: Mode, edit family: Family, edit messages: 
       }
 
       if is_stopping() { return none }
-      exited = tasks.uncanceled(
+      outcome = tasks.uncanceled(
         forever,
-        () => apply.change_all(processes, chosen, budget.servers, edit family),
+        () => apply.change_all(processes, chosen, found.listed, budget.servers, edit family),
       )
     }
   }
 
-  for pid in exited { messages.warn("process {pid} has exited meanwhile") }
-  report.choices(processes, budget, chosen)
+  for pid in outcome.exited { messages.warn("process {pid} has exited meanwhile") }
+  for worker in outcome.capped {
+    if worker.is_oversized(max_limit) { messages.warn(report.passed_over(worker, max_limit)) }
+  }
+
+  report.choices(processes, budget, chosen, outcome)
 }
 
 // The pause lets a signal that came while measuring cancel this task.
 fn is_stopping() -> Bool { tasks.sleep(1ms) is not :woke }
 
 fn fit_once(pids: [Pid], goal: Goal, mode: Mode, edit messages: Messages) {
-  claim before apply.change_all(_, _, servers, relatives) {
-    if mode is :apply and not goal.children { servers == 0 and relatives.is_empty() }
+  claim before apply.change_all(processes, _, listed, servers, relatives) {
+    if mode is :apply and not goal.children {
+      listed == processes.size and servers == 0 and relatives.is_empty()
+    }
   }
 
   var family = Family.of([])

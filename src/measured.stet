@@ -50,8 +50,9 @@ pub fn Measured.of(pid: Pid) -> Measured {
     read_only_shares: snapshot.regions.filter_map(
       region => classes.read_only_share(region, snapshot.dax_devices)
     ),
-    settings: process.read_settings(pid),
+    // In this order, a worker that lowers both its limits meanwhile never has the soft one above.
     ceiling: process.read_ceiling(pid),
+    settings: process.read_settings(pid),
     file_size_limit: process.read_file_size_limit(pid),
     estimates: Estimates.of(snapshot),
   }
@@ -93,10 +94,18 @@ pub fn Measured.in_whole_pages(self, limit: u64) -> u64 {
   if limit == process.unlimited { limit } else { limit - limit % u64(@estimates.page_size) }
 }
 
-// Whether no settings would give it a whole dump, and the ones that it has keep to `max_limit`.
-pub fn Measured.is_best_left_alone(self, max_limit: u64) -> Bool {
+// Whether no settings would give it a whole dump.
+pub fn Measured.is_oversized(self, max_limit: u64) -> Bool {
   @estimates.under(filter.essential) > min(@ceiling, max_limit)
-    and @settings.limit <= @in_whole_pages(max_limit)
+}
+
+// As much of `planned` as a hard limit allows, or none if that wouldn't hold stacks and heap.
+pub fn Measured.fit_under(self, planned: Settings, hard: u64) -> Settings? {
+  if hard >= planned.limit { return planned }
+  limit = @in_whole_pages(hard)
+  if @estimates.under(planned.filter) <= limit { return Settings { ..planned, limit } }
+  if @estimates.under(filter.essential) > limit { return none }
+  Settings { filter: filter.essential, limit }
 }
 
 // What a plan sees of a process that's passed over: a dump that fills the limit that it has,

@@ -1,7 +1,7 @@
 // Everything that the commands print, as text without a final newline.
 import printf
 import unicode { Align }
-import ./apply { Abandoned }
+import ./apply { Abandoned, Outcome }
 import ./budget { Budget }
 import ./classes
 import ./filter { Filter, Kind }
@@ -89,7 +89,13 @@ fn crash_count(processes: [Measured], budget: Budget) -> Text {
   budget.crash_count(processes.size).with_noun("crash", "crashes")
 }
 
-pub fn choices(processes: [Measured], budget: Budget, chosen: [Settings]) -> Text {
+// A process has a row only if these are its settings, or were to be when it exited.
+pub fn choices(
+  processes: [Measured],
+  budget: Budget,
+  chosen: [Settings],
+  outcome: Outcome,
+) -> Text {
   require chosen.size == processes.size
 
   var rows: List<List<Text>> = [["PID", "NAME", "FILTER", "DUMP", "LIMIT", "KEEPS", "LEAVES OUT"]]
@@ -98,7 +104,7 @@ pub fn choices(processes: [Measured], budget: Budget, chosen: [Settings]) -> Tex
     kept = chosen[at].filter
     dump = measured.estimates.under(kept)
     dumps.push(dump)
-    if measured.is_passed_over { continue }
+    if measured.is_passed_over or outcome.is_capped(measured.pid) { continue }
 
     left_out = Kind.all.filter(kind => measured.estimates.leaves_out(kept, kind))
     rows.push([

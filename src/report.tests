@@ -21,6 +21,6 @@ test "LEAVES OUT names just the kinds that could add to the real dump" (
     mappings.any(mapping => mapping.outcomes(kept.adding(kind)) != mapping.outcomes(kept))
   })
 
-  printed = choices([measured], Budget { bytes: 0, crashes: 1 }, [settings])
+  printed = choices([measured], Budget { bytes: 0, crashes: 1 }, [settings], Outcome {})
   expect printed.lines()[1].words().last() == labels(missing)
 }
