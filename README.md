@@ -76,11 +76,12 @@ The proofs start from the parsed options and from what was read in `/proc`. They
 With `--children`, and in `watch`, they start from the family as it was found. That it has every listed process and descendant, in the right order, and knows which ones you listed, is only tested.
 
 **The plan**
-- It covers each listed process once, or with `--children` each running member of the family. It goes by their measured estimates plus `--headroom`, rounded up to whole pages, and by your `--crashes` and `--rank`. Its budget is `--budget`, or the free space in `--disk` if that's less.
-- Whichever processes crash, up to the stated number, their planned limits add up to no more than that budget. They still do when each is rounded up to a whole page, as the kernel may pad a dump. With `--children`, any of those crashes may be of workers that a listed process starts later, with its limit.
+- It covers each listed process once, or with `--children` each running member of the family that isn't passed over. It goes by their measured estimates plus `--headroom`, rounded up to whole pages, and by your `--crashes` and `--rank`. Its budget is `--budget`, or the free space in `--disk` if that's less.
+- A process is passed over exactly when it isn't listed, its stacks, heap and headroom are over its own limits or `--max-limit`, and its soft limit isn't above `--max-limit`. The room that's set aside for it is the lowest of its own limits, rounded up to whole pages.
+- Whichever processes crash, up to the stated number, their planned limits, and that room for any that are passed over, add up to no more than the budget. They still do when each is rounded up to a whole page, as the kernel may pad a dump. With `--children`, any of those crashes may be of workers that a listed process starts later, with its limit.
 - Every planned filter keeps private anonymous memory, and has no other kind that wasn't ranked. Every planned limit is whole pages, and at least the estimate under that filter plus the headroom, and no more than `--max-limit`.
 - If a process has memory of a ranked kind, that's left out only if it wouldn't fit the budget, the process's own limits or `--max-limit`, even if every process gave up all that's ranked lower. Where a kind fits only some processes, those listed first have the first claim to it.
-- Nothing fits exactly when stacks, heap and headroom alone are too large: the largest such dumps, counting any unborn workers, are over the budget, or one is over `--max-limit` or its process's own limits. The exit code is then 1, and the total that those dumps need is exact. A run can still stop with 2 before it plans, as when a process can't be read, or all the processes' memory adds up to over 64 PiB.
+- Nothing fits exactly when stacks, heap and headroom alone are too large: the largest such dumps, counting any unborn workers and the room for those passed over, are over the budget, or one that isn't passed over is over `--max-limit` or its process's own limits. The exit code is then 1, and the total that those dumps need is exact. A run can still stop with 2 before it plans, as when a process can't be read, or all the processes' memory adds up to over 64 PiB.
 
 **The estimates**
 - No address is in two of the regions that are read from a map. That none of the map's addresses is lost is only tested.
@@ -95,14 +96,14 @@ These assume that the process crashes with the map that was measured, on a disk 
 - If both shared kinds are ranked, in either order, and both fit beside what the plan keeps of the kinds ahead of them, every shared region that was opened for writing is dumped whole, apart from hugetlb, DAX, device and `MADV_DONTDUMP` regions.
 
 **Applying it**
-- Settings are changed only by `apply` and `watch`, to carry out that plan, and never for a plan that was refused. A measured process is only ever asked to take its own planned settings, or its old ones. Without `--children`, no other process is asked to change.
-- If `apply` succeeds, each measured process's planned settings were read back after the last change to any of them, unless it had exited.
-- If a change fails or doesn't last, corefit tries to restore every measured process, and the exit code is 3. Each has its old settings read back, or has exited, or is on the list of those that couldn't be restored.
+- Settings are changed only by `apply` and `watch`, to carry out that plan, and never for a plan that was refused. A measured process is only ever asked to take its own planned settings, or its old ones. If it isn't listed, it may also be asked to take a lower limit in whole pages, with its planned kinds or just stacks and heap, that still holds its estimate and headroom. One that the plan passed over is never asked to change. Without `--children`, no other process is asked to change.
+- If `apply` succeeds, each planned process's settings were read back after the last change to any of them, unless it had exited, or isn't listed and had lowered its hard limit below its planned limit.
+- If a change fails or doesn't last, corefit tries to restore every planned process, and the exit code is 3. Each has its old settings read back, or has exited, or is on the list of those that couldn't be restored.
 
 **Watching**
 - The rules above hold for each round that applies a plan, apart from the exit codes: after the first round, a failure doesn't change `watch`'s code of 0.
 - After the first round, a round changes nothing if the measured settings still serve. If they don't, it applies its plan or fails, unless it's being stopped.
-- Settings serve exactly when each process has its planned filter, and a limit of whole pages that holds its estimate and headroom and isn't above `--max-limit`, and those limits fit the budget for any crashes up to the stated number, later workers included.
+- Settings serve exactly when each planned process has its planned filter, and a limit of whole pages that holds its estimate and headroom and isn't above `--max-limit`, and those limits fit the budget for any crashes up to the stated number, later workers and those passed over included.
 
 ## What's only tested
 
@@ -111,12 +112,12 @@ These assume that the process crashes with the map that was measured, on a disk 
 - **Reading `/proc`,** including each process's own limits, and recognizing the kernel's own mappings and DAX. DAX, swap, and the warnings about `kernel.core_pattern`, `--crashes` and processes that aren't dumpable, are tested only on made-up input.
 - **Finding the family,** its order and which members are listed, and so that `watch` touches nothing outside it. The search is compared with a plain one, and simulated families fork, grow, exit and lose their IDs at random.
 - **That `--max-limit` changes nothing else** when every dump is within it. Plans with it are compared with plans without it, on random options and on real servers.
-- **That children born during `apply` get their own parent's settings,** and are put back after a failure. Real servers fork every millisecond, or so slowly that the change is over first.
+- **That children born during `apply` get their own parent's settings,** or as much of them as their hard limits allow, and are put back after a failure. Real servers fork every millisecond, or so slowly that the change is over first, and their workers lower their own limits at once or a little later.
 - **`watch`'s timing, turns and signals,** and which messages it leaves out.
 - **Telling whether a process has exited,** which the proofs about applying take on trust, and so that `watch` goes on while one runs. A script kills real workers at random moments during `apply`. Others run servers whose main thread has exited, or that keep replacing their threads or their program, and a simulated process does so between any two reads.
 - **That the ranking adds no kind that a process lacks,** by an exhaustive search over all nine kinds, on up to six workers.
 - **The commands that change a setting, their order, and that they succeed.** They're tested with one failure or several, with two runs at once, with each of the four signals that `apply` ignores, and on real processes, including two that share an address space. So is naming the first process that has lost its settings.
-- **Parsing the options, and all that's printed,** including the shortfall's amount and the warnings. Those of read-only shared memory and of a file size limit are checked against real dumps.
+- **Parsing the options, and all that's printed,** including the shortfall's amount, which processes have rows, and the warnings, such as that of a process that's passed over. Those of read-only shared memory and of a file size limit are checked against real dumps.
 
 The scripts that need `cc`, or whole dumps in a process's working folder, are skipped on a machine without them.
 
@@ -130,6 +131,7 @@ The scripts that need `cc`, or whole dumps in a process's working folder, are sk
 - Two processes that share one address space, as after `vfork`, also share one filter. `plan` may show a different one for each, and then `apply` fails with 3. If only one is in the plan, the other gets its filter too, even if it's passed over.
 - A descendant is found by its line of parents in `/proc`. One whose parent exits before corefit has seen it is missed, and so is one that `hidepid` hides.
 - A child shows in `/proc` only when its fork is over. `apply --children` waits for a fork to finish copying memory, and 20 ms more. One that's held up for longer at another step keeps the old settings, until the next `apply` or round.
+- `prlimit` reads a hard limit and writes it back along with the soft one. If a worker lowers its hard limit in that instant, root may put the old one back.
 - A filter that's set just as its process calls `exec` can be lost. corefit tries again if it sees that at once. If it sees it only in its last check, `apply` fails with 3.
 - DAX that's switched on file by file is counted as an ordinary file. Mounts with `dax=always`, and `/dev/dax`, are recognized.
 - Each thread is allowed 12 KiB for its registers, which is enough on x86-64. Very wide vector registers elsewhere may need `--headroom`.

@@ -15,7 +15,9 @@ pub data Abandoned { cause: Trouble, unrestored: List<Trouble> }
 // hard limits turned out to be below it, each with that as its ceiling.
 pub data Outcome { exited: List<Pid> = [], capped: List<Measured> = [] }
 
-pub fn Outcome.is_capped(self, pid: Pid) -> Bool { @capped.any(measured => measured.pid == pid) }
+pub fn Outcome.is_capped(self, measured: Measured) -> Bool {
+  @capped.any(each => each.identity() == measured.identity())
+}
 
 // Keeps other runs from mixing their plans with ours, until the result is dropped. Every user can
 // lock the folder itself, while a file in it would belong to whoever ran first.
@@ -25,13 +27,29 @@ spec fn are_all_found_set(processes: [Measured], chosen: [Settings], outcome: Ou
   chosen.size == processes.size and every at, measured in processes {
     measured.is_passed_over
       or outcome.exited.has(measured.pid)
-      or outcome.is_capped(measured.pid)
+      or outcome.is_capped(measured)
       or any current_settings(asked) returned found { asked == measured and found == chosen[at] }
   }
 }
 
 spec fn is_late(measured: Measured, processes: [Measured]) -> Bool {
   every each in processes { each.identity() != measured.identity() }
+}
+
+// Whether `worker` is a measured descendant, whose hard limit was then found below its planned
+// limit.
+spec fn has_lowered_limit(
+  worker: Measured,
+  processes: [Measured],
+  chosen: [Settings],
+  listed: Size,
+) -> Bool {
+  chosen.size == processes.size and any at, measured in processes {
+    at >= listed
+      and measured.identity() == worker.identity()
+      and worker.ceiling < chosen[at].limit
+      and hard_limit(measured) returned worker.ceiling
+  }
 }
 
 // Workers come and go, and those after the first `listed` may lower their own hard limits. The
@@ -48,13 +66,19 @@ pub fn change_all(
   claim never uses programs except [change]
 
   // A process is only ever given its own part of the plan, or its old settings. One that wasn't
-  // measured may be given a server's part.
+  // measured may be given a server's part, and one that isn't listed may be given less. One that's
+  // passed over is given nothing.
   claim before change(measured, wanted) {
     if is_late(measured, processes) {
-      chosen[..servers].has(wanted) or wanted == measured.settings
+      wanted == measured.settings
+        or any at in 0..servers { measured.is_safe_with(wanted, chosen[at]) }
     } else {
       any at, each in processes {
-        each == measured and (wanted == chosen[at] or wanted == each.settings)
+        each == measured
+          and not each.is_passed_over
+          and (wanted == chosen[at]
+            or wanted == each.settings
+            or (at >= listed and each.is_safe_with(wanted, chosen[at])))
       }
     }
   }
@@ -64,11 +88,17 @@ pub fn change_all(
     if servers == 0 and (old family).is_empty() { processes.has(measured) }
   }
 
-  // On success, there was one change for each process, which took effect unless it had exited.
-  claim if succeeds and servers == 0 { change.calls.size == processes.size }
+  // On success, each planned process's change took effect, unless it had exited or was capped.
+  // Without --children, there was just one for each.
+  claim if succeeds and servers == 0 and listed == processes.size {
+    change.calls.size == processes.count(measured => not measured.is_passed_over)
+  }
+
   claim if succeeds {
     every at, measured in processes {
-      change(measured, chosen[at]) returned _
+      measured.is_passed_over
+        or result.is_capped(measured)
+        or change(measured, chosen[at]) returned _
         or (result.exited.has(measured.pid) and Measured.has_exited(measured) returned true)
     }
   }
@@ -88,11 +118,19 @@ pub fn change_all(
     }
   }
 
+  claim if succeeds {
+    every worker in result.capped {
+      is_late(worker, processes) or has_lowered_limit(worker, processes, chosen, listed)
+    }
+  }
+
   // It gives up only for a change that failed or didn't last, and names that process.
   claim if fails abandoned {
     change_latecomers failed abandoned.cause or any at, measured in processes {
       measured.pid == abandoned.cause.pid
-        and (change(measured, chosen[at]) failed _ or confirm_kept(measured, chosen[at]) failed _)
+        and (change(measured, chosen[at]) failed _
+          or change_descendant(measured, chosen[at], _) failed _
+          or confirm_kept(measured, chosen[at]) failed _)
     }
   }
 
@@ -114,10 +152,11 @@ pub fn change_all(
     last undo returned unrestored and abandoned.unrestored == unrestored
   }
 
-  // Every listed process then has its old settings, even one whose turn hadn't come, or is named.
+  // Every planned process then has its old settings, even one whose turn hadn't come, or is named.
   claim if fails abandoned {
     every measured in processes {
-      change(measured, measured.settings) returned _
+      measured.is_passed_over
+        or change(measured, measured.settings) returned _
         or Measured.has_exited(measured) returned true
         or any trouble in abandoned.unrestored { trouble.pid == measured.pid }
     }
@@ -127,6 +166,22 @@ pub fn change_all(
     List.filled_by(processes.size, at => Member { measured: processes[at], planned: chosen[at] })
   var outcome = Outcome {}
   for at, measured in processes {
+    invariant if listed == processes.size {
+      change.calls.size == processes[..at].count(each => not each.is_passed_over)
+    }
+
+    invariant every earlier in 0..at {
+      processes[earlier].is_passed_over
+        or outcome.is_capped(processes[earlier])
+        or change(processes[earlier], chosen[earlier]) returned _
+        or (outcome.exited.has(processes[earlier].pid)
+          and Measured.has_exited(processes[earlier]) returned true)
+    }
+
+    invariant every worker in outcome.capped {
+      has_lowered_limit(worker, processes, chosen, listed)
+    }
+
     if measured.is_passed_over { continue }
     {
       if at < listed {
@@ -165,6 +220,11 @@ fn confirm_all(processes: [Measured], chosen: [Settings], listed: Size, edit out
       or any Measured.has_exited(measured) returned true { measured.pid == pid }
   }
 
+  claim every worker in (old outcome).capped { outcome.capped.has(worker) }
+  claim every worker in outcome.capped {
+    (old outcome).capped.has(worker) or has_lowered_limit(worker, processes, chosen, listed)
+  }
+
   claim if fails trouble {
     any at, measured in processes {
       measured.pid == trouble.pid and confirm_kept(measured, chosen[at]) failed _
@@ -173,7 +233,10 @@ fn confirm_all(processes: [Measured], chosen: [Settings], listed: Size, edit out
 
   for at, measured in processes {
     pid = measured.pid
-    if measured.is_passed_over or outcome.exited.has(pid) or outcome.is_capped(pid) { continue }
+    if measured.is_passed_over or outcome.exited.has(pid) or outcome.is_capped(measured) {
+      continue
+    }
+
     confirm_kept(measured, chosen[at]) catch e {
       hard = hard_limit(measured) catch _ { process.unlimited }
       if at >= listed and hard < chosen[at].limit {
@@ -204,12 +267,20 @@ fn change_latecomers(
   require servers <= members.size
   claim adds_latecomers(members, old members)
   claim if servers == 0 {
-    succeeds and change never called and members == old members and family == old family
+    succeeds
+      and change never called
+      and members == old members
+      and family == old family
+      and capped == old capped
   }
 
   claim before change(measured, wanted) {
-    is_new(measured, old members) and any at in 0..servers { wanted == (old members)[at].planned }
+    is_new(measured, old members)
+      and any at in 0..servers { measured.is_safe_with(wanted, (old members)[at].planned) }
   }
+
+  claim every worker in old capped { capped.has(worker) }
+  claim every worker in capped { (old capped).has(worker) or is_new(worker, old members) }
 
   claim every change(measured, _) returned _ {
     any member in members { member.measured == measured }
@@ -280,11 +351,12 @@ fn undo(touched: [Member], edit family: Family) -> List<Trouble> {
   claim before change(measured, wanted) {
     wanted == measured.settings
       and ((not (old family).is_empty() and is_new(measured, touched))
-        or any member in touched { member.measured == measured })
+        or (not measured.is_passed_over and any member in touched { member.measured == measured }))
   }
 
   claim every member in touched {
-    change(member.measured, member.measured.settings) returned _
+    member.measured.is_passed_over
+      or change(member.measured, member.measured.settings) returned _
       or Measured.has_exited(member.measured) returned true
       or any trouble in result { trouble.pid == member.measured.pid }
   }
@@ -308,12 +380,18 @@ fn undo(touched: [Member], edit family: Family) -> List<Trouble> {
 }
 
 fn restore(processes: [Measured]) -> List<Trouble> {
-  claim before change(measured, wanted) { processes.has(measured) and wanted == measured.settings }
-  claim every measured in processes { change(measured, measured.settings) called }
+  claim before change(measured, wanted) {
+    processes.has(measured) and not measured.is_passed_over and wanted == measured.settings
+  }
+
+  claim every measured in processes {
+    measured.is_passed_over or change(measured, measured.settings) called
+  }
 
   // Each process has its old settings back, or has exited, or is named.
   claim every measured in processes {
-    change(measured, measured.settings) returned _
+    measured.is_passed_over
+      or change(measured, measured.settings) returned _
       or Measured.has_exited(measured) returned true
       or any trouble in result { trouble.pid == measured.pid }
   }
@@ -333,6 +411,26 @@ fn restore(processes: [Measured]) -> List<Trouble> {
 
 // Gives it as much of `planned` as its hard limit allows, which a new worker may lower at any time.
 fn change_descendant(measured: Measured, planned: Settings, edit capped: List<Measured>) {
+  // It's never asked to go over the hard limit that it was last seen to have.
+  claim before change(asked, wanted) {
+    asked == measured
+      and measured.is_safe_with(wanted, planned)
+      and last hard_limit(whose) returned hard
+      and whose == measured
+      and wanted.limit <= hard
+  }
+
+  claim if fails { capped == old capped }
+  claim if succeeds {
+    last hard_limit(whose) returned hard
+      and whose == measured
+      and if hard < planned.limit {
+        capped == old capped + [Measured { ..measured, ceiling: hard }]
+      } else {
+        capped == old capped and change(measured, planned) returned _
+      }
+  }
+
   var hard = hard_limit(measured)
   while measured.fit_under(planned, hard) is some(wanted) {
     change(measured, wanted) catch e {

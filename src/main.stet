@@ -7,6 +7,7 @@ import unix
 import ./apply
 import ./budget { Budget }
 import ./family as families { Family }
+import ./filter { essential }
 import ./goal { Goal }
 import ./measured { Measured, with_headroom }
 import ./messages { Messages }
@@ -64,26 +65,33 @@ claim before fit(pids, goal, mode, _, _) {
 
 claim never uses apply.change_all except [fit]
 
-// Rules 1, 2, 11 and 13, in terms of the options and of the estimates before any headroom.
+// Rules 1, 2, 11 and 13, in terms of the options and of the estimates before any headroom. For a
+// process that's passed over, `chosen` has the room that's set aside.
 spec fn is_safe(
   chosen: [Settings],
-  measured: [Measured],
-  servers: Size,
+  processes: [Measured],
+  found: Survey,
   goal: Goal,
   usable: Int,
 ) -> Bool {
   0 <= usable <= goal.budget.bytes
-    and Budget { bytes: usable, crashes: goal.crashes, servers }.holds_any_crash(
+    and Budget { bytes: usable, crashes: goal.crashes, servers: found.servers }.holds_any_crash(
       chosen.map(settings => settings.limit)
     )
-    and chosen.size == measured.size
-    and every at, settings in chosen {
-      settings.filter.has(:private_anon)
-        and settings.limit % measured[at].estimates.page_size == 0
-        and measured[at].estimates.under(settings.filter) + goal.headroom.bytes
-          <= settings.limit
-          <= measured[at].ceiling
-        and is_within_max_limit(settings, goal)
+    and chosen.size == found.processes.size
+    and processes.size == found.processes.size
+    and every at, measured in found.processes {
+      processes[at].identity() == measured.identity()
+        and chosen[at].limit % measured.estimates.page_size == 0
+        and is_within_max_limit(chosen[at], goal)
+        and if processes[at].is_passed_over {
+          at >= found.listed and min(measured.settings.limit, measured.ceiling) <= chosen[at].limit
+        } else {
+          chosen[at].filter.has(:private_anon)
+            and measured.estimates.under(chosen[at].filter) + goal.headroom.bytes
+              <= chosen[at].limit
+              <= measured.ceiling
+        }
     }
 }
 
@@ -104,7 +112,7 @@ const change_failed: u8 = 3
 // A process that's listed twice can still only crash once.
 fn measure(pids: [Pid]) -> List<Measured> {
   claim if succeeds {
-    every measured in result { measured.estimates.is_monotonic() }
+    every measured in result { measured.is_real() }
   }
 
   claim if succeeds {
@@ -157,7 +165,7 @@ fn survey(pids: [Pid], goal: Goal, mode: Mode, edit family: Family) -> Survey {
   spec is_alone = mode is :plan | :apply and not goal.children
   claim if succeeds {
     result.servers <= result.processes.size
-      and every measured in result.processes { measured.estimates.is_monotonic() }
+      and every measured in result.processes { measured.is_real() }
   }
 
   claim if succeeds and is_alone {
@@ -168,6 +176,7 @@ fn survey(pids: [Pid], goal: Goal, mode: Mode, edit family: Family) -> Survey {
   }
 
   // The servers are the listed processes, and the rest are their descendants.
+  claim if succeeds and not is_alone { result.listed == result.servers }
   claim if succeeds and not is_alone {
     every at, measured in result.processes {
       if at < result.servers {
@@ -239,17 +248,34 @@ fn add_headroom(edit processes: List<Measured>, headroom: Size) {
 
 // Puts a stand-in in the place of each descendant that would keep the others from getting a plan.
 fn pass_over(
-  edit processes: List<Measured>,
+  take processes: List<Measured>,
   listed: Size,
   max_limit: u64,
   edit messages: Messages,
-) {
+) -> List<Measured> {
+  claim result.size == (old processes).size and every at, measured in old processes {
+    if at >= listed and is_to_pass_over(measured, max_limit) {
+      result[at].stands_in_for(measured) and report.passed_over(measured, max_limit) called
+    } else {
+      result[at] == measured
+    }
+  }
+
   for at, edit measured in processes {
     if at < listed or not measured.is_oversized(max_limit) { continue }
     if measured.settings.limit > measured.in_whole_pages(max_limit) { continue }
     messages.warn(report.passed_over(measured, max_limit))
     measured = measured.stand_in()
   }
+
+  processes
+}
+
+spec fn is_to_pass_over(measured: Measured, max_limit: u64) -> Bool {
+  needed = measured.estimates.under(essential)
+  (needed > measured.ceiling or needed > max_limit)
+    and (max_limit == process.unlimited
+      or measured.settings.limit <= max_limit - max_limit % measured.estimates.page_size)
 }
 
 fn usable_bytes(goal: Goal, edit messages: Messages) -> Int {
@@ -278,7 +304,15 @@ fn usable_bytes(goal: Goal, edit messages: Messages) -> Int {
 fn fit(pids: [Pid], goal: Goal, mode: Mode, edit family: Family, edit messages: Messages) -> Text? {
   claim if mode is :plan { apply.change_all never called }
 
-  // The planner gets my options, and my processes as they were measured, with their headroom.
+  // The planner gets my options, and my processes as they were measured, with their headroom, or
+  // their stand-ins.
+  claim before pass_over(grown, listed, max_limit, _) {
+    max_limit == held_to_max_limit(process.unlimited, goal)
+      and last survey returned found
+      and listed == found.listed
+      and with_headroom(grown, found.processes, goal.headroom.bytes)
+  }
+
   claim before plan.make(candidates, budget, ranking) {
     ranking == goal.rank.kinds
       and budget.crashes == goal.crashes
@@ -289,10 +323,11 @@ fn fit(pids: [Pid], goal: Goal, mode: Mode, edit family: Family, edit messages: 
       and listed == pids
       and asked == goal
       and budget.servers == found.servers
-      and candidates.size == found.processes.size
+      and last pass_over returned processes
+      and candidates.size == processes.size
       and every at, candidate in candidates {
-        candidate.ceiling == held_to_max_limit(found.processes[at].ceiling, goal)
-          and candidate.estimates.is_grown_from(found.processes[at].estimates, goal.headroom.bytes)
+        candidate.ceiling == held_to_max_limit(processes[at].ceiling, goal)
+          and candidate.estimates == processes[at].estimates
       }
   }
 
@@ -303,15 +338,22 @@ fn fit(pids: [Pid], goal: Goal, mode: Mode, edit family: Family, edit messages: 
       and servers == found.servers
       and last plan.make returned planned
       and planned == chosen
-      and with_headroom(processes, found.processes, goal.headroom.bytes)
+      and last pass_over returned prepared
+      and prepared == processes
       and last usable_bytes returned usable
-      and is_safe(chosen, found.processes, found.servers, goal, usable)
+      and is_safe(chosen, processes, found, goal, usable)
+  }
+
+  claim before apply.change_all(processes, _, listed, servers, relatives) {
+    if mode is :apply and not goal.children {
+      listed == processes.size and servers == 0 and relatives == old family
+    }
   }
 
   // What's printed is that plan too.
   claim before report.choices(processes, budget, chosen, _) {
-    last survey returned found
-      and with_headroom(processes, found.processes, goal.headroom.bytes)
+    last pass_over returned prepared
+      and prepared == processes
       and last plan.make(_, given, _) returned planned
       and given == budget
       and planned == chosen
@@ -320,8 +362,8 @@ fn fit(pids: [Pid], goal: Goal, mode: Mode, edit family: Family, edit messages: 
   // A later round holds the measured settings up to that plan, and changes none if they serve.
   claim before plan.still_serves(candidates, budget, max_limit, current, chosen) {
     max_limit == held_to_max_limit(process.unlimited, goal)
-      and last survey returned found
-      and current == found.processes.map(each => each.settings)
+      and last pass_over returned processes
+      and current == processes.map(each => each.settings)
       and last plan.make(planned_for, given, _) returned planned
       and planned_for == candidates
       and given == budget
@@ -350,12 +392,12 @@ fn fit(pids: [Pid], goal: Goal, mode: Mode, edit family: Family, edit messages: 
   claim (fails NothingFits) == (plan.make failed _)
 
   found = survey(pids, goal, mode, edit family)
-  var processes = take found.processes
-  if mode is :later_round and processes.is_empty() { return none }
+  var grown = take found.processes
+  if mode is :later_round and grown.is_empty() { return none }
 
   max_limit = goal.highest_limit()
-  add_headroom(edit processes, goal.headroom.bytes)
-  pass_over(edit processes, found.listed, max_limit, edit messages)
+  add_headroom(edit grown, goal.headroom.bytes)
+  processes = pass_over(grown, found.listed, max_limit, edit messages)
   budget = Budget {
     bytes: usable_bytes(goal, edit messages),
     crashes: goal.crashes,

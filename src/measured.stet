@@ -19,11 +19,10 @@ pub data Measured {
   is_passed_over: Bool = false,  // if so, this is only its stand_in
 }
 
-pub fn Measured.of(pid: Pid) -> Measured {
-  claim if succeeds {
-    result.pid == pid and result.estimates.is_monotonic() and not result.is_passed_over
-  }
+pub spec fn Measured.is_real(self) -> Bool { @estimates.is_monotonic() and not @is_passed_over }
 
+pub fn Measured.of(pid: Pid) -> Measured {
+  claim if succeeds { result.pid == pid and result.is_real() }
   claim if succeeds {
     last process.inspect(asked) returned snapshot
       and asked == pid
@@ -62,7 +61,7 @@ pub fn Measured.of(pid: Pid) -> Measured {
 pub fn Measured.if_running(wanted: Identity) -> Measured? {
   claim if succeeds and result is some(measured) {
     measured.identity() == wanted
-      and measured.estimates.is_monotonic()
+      and measured.is_real()
       and any Measured.of(_) returned found { found == measured }
   }
 
@@ -99,8 +98,21 @@ pub fn Measured.is_oversized(self, max_limit: u64) -> Bool {
   @estimates.under(filter.essential) > min(@ceiling, max_limit)
 }
 
+// Whether `given` is `planned`, or takes less of the budget and still gives a whole dump.
+pub spec fn Measured.is_safe_with(self, given: Settings, planned: Settings) -> Bool {
+  given == planned
+    or ((given.filter == planned.filter or given.filter == filter.essential)
+      and given.limit % @estimates.page_size == 0
+      and @estimates.under(given.filter) <= given.limit < planned.limit)
+}
+
 // As much of `planned` as a hard limit allows, or none if that wouldn't hold stacks and heap.
 pub fn Measured.fit_under(self, planned: Settings, hard: u64) -> Settings? {
+  claim if result is some(given) { given.limit <= hard and @is_safe_with(given, planned) }
+  claim if result is some(given) {
+    given == planned or hard - given.limit < @estimates.page_size
+  }
+
   if hard >= planned.limit { return planned }
   limit = @in_whole_pages(hard)
   if @estimates.under(planned.filter) <= limit { return Settings { ..planned, limit } }
@@ -108,9 +120,24 @@ pub fn Measured.fit_under(self, planned: Settings, hard: u64) -> Settings? {
   Settings { filter: filter.essential, limit }
 }
 
+// Whether this counts as one dump of the most that `real` can write with the limits that it has,
+// in whole pages, and has nothing that a plan could add or change.
+pub spec fn Measured.stands_in_for(self, real: Measured) -> Bool {
+  @is_passed_over
+    and @identity() == real.identity()
+    and @estimates.page_size == real.estimates.page_size
+    and @ceiling % @estimates.page_size == 0
+    and 0 <= @ceiling - min(real.settings.limit, real.ceiling) < @estimates.page_size
+    and @settings == Settings { filter: filter.essential, limit: @ceiling }
+    and @estimates.kinds.bits == 0
+    and every kept: Filter { @estimates.under(kept) == @ceiling }
+}
+
 // What a plan sees of a process that's passed over: a dump that fills the limit that it has,
 // whatever the filter, and settings that already suit that. They're never set or shown.
 pub fn Measured.stand_in(self) -> Measured {
+  claim result.stands_in_for(self)
+
   // The kernel pads a dump to a whole page, and writes none at all under a limit of 0.
   bytes = Size(Size(min(@settings.limit, @ceiling)).round_up(@estimates.page_size))
   Measured {

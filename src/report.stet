@@ -104,7 +104,7 @@ pub fn choices(
     kept = chosen[at].filter
     dump = measured.estimates.under(kept)
     dumps.push(dump)
-    if measured.is_passed_over or outcome.is_capped(measured.pid) { continue }
+    if measured.is_passed_over or outcome.is_capped(measured) { continue }
 
     left_out = Kind.all.filter(kind => measured.estimates.leaves_out(kept, kind))
     rows.push([
