@@ -231,7 +231,6 @@ fn choose_filters(
     invariant is_workable(candidates, filters, sizes)
 
     for at, candidate in candidates {
-      invariant is_workable(candidates, filters, sizes)
       invariant is_settled_until(candidates, budget, ranking, filters, place, at)
 
       // A kind that the process lacks has no share of the budget. If it were switched on and mapped

@@ -144,9 +144,6 @@ fn without_overlaps(take shown: List<Region>) -> List<Region> {
   var kept = List<Region>(), lowest = u64.max_value()
   while shown.pop() is some(region) {
     invariant every each in kept { each.start >= lowest }
-    invariant every lower in 0..kept.size {
-      every higher in 0..lower { kept[lower].start + kept[lower].size <= kept[higher].start }
-    }
 
     if region.start >= lowest { continue }
     size = Size(min(region.end(), lowest) - region.start)

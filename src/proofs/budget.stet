@@ -169,7 +169,6 @@ proof fn counts_around(sizes: [Int], crashes: Int, threshold: Int) {
   prove sorted[..first].count(size => size > threshold) == 0
   prove sorted.count(size => size > threshold) <= crashes
   if threshold == sorted[first] {
-    prove every size in sorted[first..] { size >= threshold }
     prove sorted[first..].count(size => size >= threshold) == crashes
     prove sorted.count(size => size >= threshold) >= crashes
   }
