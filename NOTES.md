@@ -1,7 +1,7 @@
 # Notes
 
 ## Open questions
-None.
+- **Should a late child's file size limit count as its hard limit does?** The ticket names only the hard limit, so a worker that's born during `apply` and lowers its file size limit still gets its server's settings. The budget holds, but its dump may be cut short with no warning, until the next `apply` or round.
 
 ## Rules that must always hold
 1. Whichever of my processes crash together, up to the number that I stated, their dumps fit in my budget, even those of processes that were passed over. There are two exceptions, for which nothing is set aside: the file system's own blocks for keeping track of a dump, and one more page for a dump that just reaches its limit.
@@ -56,7 +56,7 @@ None.
 ### With `--children`, and in `watch`
 - "corefit or what it starts" means this run. It's left out even if it's listed, as after a shell's `exec`, and is refused if nothing else is. Another run of corefit is a process like any other.
 - A process that's listed counts as listed, even if it descends from another that is.
-- A child that a listed process starts during `apply` gets that process's planned settings, and so do any children that it started before it got them. A lower hard limit wins, as README.md says, going by the listed process's estimates and headroom. A lower file size limit isn't looked at. If it exits first, nothing is said. The late children of a process that was measured but isn't listed keep what they inherited.
+- A child that a listed process starts during `apply` gets that process's planned settings, and so do any children that it started before it got them. A lower hard limit wins, as README.md says, going by the listed process's estimates and headroom. If it exits first, nothing is said. The late children of a process that was measured but isn't listed keep what they inherited.
 - A descendant that was measured, and then lowers its hard limit below its planned limit, has no row. It gets as much of its own plan as a late child would, unless it had already been changed. If its stacks and heap no longer fit, it's passed over from then on, with the warning. A listed process that does so is a failed change.
 - After a failed change, a child that was born meanwhile gets its parent's old filter or limit in place of a planned one that it inherited, as far as its hard limit allows.
 - `--max-limit` reaches only the late children that get planned settings. Any other keeps what it inherited, which may be more. In `watch`, the next round covers it.
