@@ -77,7 +77,7 @@ With `--children`, and in `watch`, they start from the family as it was found. T
 
 **The plan**
 - It covers each listed process once, or with `--children` each running member of the family that isn't passed over. It goes by their measured estimates plus `--headroom`, rounded up to whole pages, and by your `--crashes` and `--rank`. Its budget is `--budget`, or the free space in `--disk` if that's less.
-- A process is passed over exactly when it isn't listed, its stacks, heap and headroom are over its own limits or `--max-limit`, and its soft limit isn't above `--max-limit`. The room that's set aside for it is the lowest of its own limits, rounded up to whole pages.
+- The plan passes a measured process over exactly when it isn't listed, its stacks, heap and headroom are over its own limits or `--max-limit`, and its soft limit isn't above `--max-limit`. The room that's set aside for it is the lowest of its own limits, rounded up to whole pages.
 - Whichever processes crash, up to the stated number, their planned limits, and that room for any that are passed over, add up to no more than the budget. They still do when each is rounded up to a whole page, as the kernel may pad a dump. With `--children`, any of those crashes may be of workers that a listed process starts later, with its limit.
 - Every planned filter keeps private anonymous memory, and has no other kind that wasn't ranked. Every planned limit is whole pages, and at least the estimate under that filter plus the headroom, and no more than `--max-limit`.
 - If a process has memory of a ranked kind, that's left out only if it wouldn't fit the budget, the process's own limits or `--max-limit`, even if every process gave up all that's ranked lower. Where a kind fits only some processes, those listed first have the first claim to it.
