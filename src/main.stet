@@ -65,7 +65,7 @@ claim before fit(pids, goal, mode, _, _) {
 
 claim never uses apply.change_all except [fit]
 
-// Rules 1, 2, 11 and 13, in terms of the options and of the estimates before any headroom. For a
+// Rules 1, 2 and 10, in terms of the options and of the estimates before any headroom. For a
 // process that's passed over, `chosen` has the room that's set aside.
 spec fn is_safe(
   chosen: [Settings],
