@@ -3,8 +3,8 @@
 import os
 import subprocess
 import time
+from helpers import MIB, corefit, skip_unless_dumps_are_local
 from servers import Server, end, rows, settings
-from workers import MIB, corefit, skip_unless_dumps_are_local
 
 skip_unless_dumps_are_local()
 

@@ -2,7 +2,7 @@
 """Applies plans to real processes, and then crashes them all at once."""
 import os
 import shutil
-from workers import MIB, Worker, corefit, skip_unless_dumps_are_local
+from helpers import MIB, Worker, corefit, skip_unless_dumps_are_local
 
 skip_unless_dumps_are_local()
 

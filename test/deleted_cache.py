@@ -2,7 +2,7 @@
 """Ranks a shared cache whose file was deleted, and looks for it in the kernel's dump."""
 import mmap
 import os
-from workers import MIB, Mapper, corefit, empty_file, skip_unless_dumps_are_local
+from helpers import MIB, Mapper, corefit, empty_file, skip_unless_dumps_are_local
 
 skip_unless_dumps_are_local()
 

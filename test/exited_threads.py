@@ -4,7 +4,7 @@ import itertools
 import os
 import pathlib
 import resource
-from workers import MIB, Threaded, corefit, skip_unless_dumps_are_local
+from helpers import MIB, Threaded, corefit, skip_unless_dumps_are_local
 
 skip_unless_dumps_are_local()
 

@@ -8,7 +8,7 @@ import random
 import resource
 import subprocess
 import time
-from workers import MIB, Threaded, skip
+from helpers import MIB, Threaded, skip
 
 if resource.getrlimit(resource.RLIMIT_CORE)[1] != resource.RLIM_INFINITY:
     skip("this machine has a hard limit on the size of a dump")

@@ -9,7 +9,7 @@ import itertools
 import mmap
 import re
 import resource
-from workers import MAP_NORESERVE, MIB, Mapper, corefit, empty_file, skip_unless_dumps_are_local
+from helpers import MAP_NORESERVE, MIB, Mapper, corefit, empty_file, skip_unless_dumps_are_local
 
 skip_unless_dumps_are_local()
 SIZE = 2 * MIB

@@ -8,7 +8,7 @@ import itertools
 import os
 import struct
 import tempfile
-from workers import Process, build, corefit, skip_unless_dumps_are_local
+from helpers import Process, build, corefit, skip_unless_dumps_are_local
 
 skip_unless_dumps_are_local()
 

@@ -4,8 +4,8 @@ import os
 import resource
 import subprocess
 import time
+from helpers import MIB, corefit, skip_unless_dumps_are_local
 from servers import Server, is_quiet, read_until, rows, settings
-from workers import MIB, corefit, skip_unless_dumps_are_local
 
 skip_unless_dumps_are_local()
 

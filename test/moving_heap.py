@@ -1,6 +1,6 @@
 #!/usr/bin/env python3
 """A heap counts once, even if it grows as it's measured."""
-from workers import Process, build, corefit
+from helpers import Process, build, corefit
 
 process = Process(build("restless"), "heap")
 for _ in range(500):

@@ -4,7 +4,7 @@
 The kernel pads a dump's headers to a whole page, and doesn't count the padding toward the limit.
 """
 import mmap
-from workers import MIB, Mapper, corefit, skip_unless_dumps_are_local
+from helpers import MIB, Mapper, corefit, skip_unless_dumps_are_local
 
 skip_unless_dumps_are_local()
 

@@ -3,8 +3,8 @@
 import os
 import resource
 import time
+from helpers import MIB, Process, build, corefit, skip_unless_dumps_are_local
 from servers import stat
-from workers import MIB, Process, build, corefit, skip_unless_dumps_are_local
 
 skip_unless_dumps_are_local()
 

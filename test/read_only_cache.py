@@ -4,7 +4,7 @@
 This tries each way to share one, however it's opened. There's no warning when nothing is wrong.
 """
 import itertools
-from workers import MIB, Process, build, corefit, empty_file, skip_unless_dumps_are_local
+from helpers import MIB, Process, build, corefit, empty_file, skip_unless_dumps_are_local
 
 skip_unless_dumps_are_local()
 

@@ -1,6 +1,6 @@
 #!/usr/bin/env python3
 """Crashes real processes, and compares the kernel's dumps with the estimates."""
-from workers import MIB, Worker, skip_unless_dumps_are_local
+from helpers import MIB, Worker, skip_unless_dumps_are_local
 
 skip_unless_dumps_are_local()
 

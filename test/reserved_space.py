@@ -2,7 +2,7 @@
 """Checks what's said of reserved space that the kernel dumps as holes."""
 import mmap
 import resource
-from workers import MAP_NORESERVE, MIB, Mapper, corefit, skip_unless_dumps_are_local
+from helpers import MAP_NORESERVE, MIB, Mapper, corefit, skip_unless_dumps_are_local
 
 skip_unless_dumps_are_local()
 GIB = 1 << 30

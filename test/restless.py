@@ -3,8 +3,8 @@
 import os
 import subprocess
 import time
+from helpers import Process, build, corefit
 from servers import rows
-from workers import Process, build, corefit
 
 for habit in ("exec", "relay"):
     process = Process(build("restless"), habit)

@@ -5,7 +5,7 @@ import resource
 import select
 import signal
 import time
-from workers import Process, build, check_whole
+from helpers import Process, build, check_whole
 
 
 def wait_until(condition):

@@ -2,7 +2,7 @@
 """A parent and its CLONE_VM child have one filter between them, and a size limit each."""
 import pathlib
 import resource
-from workers import MIB, Process, build, corefit, skip
+from helpers import MIB, Process, build, corefit, skip
 
 UNLIMITED = resource.RLIM_INFINITY
 if resource.getrlimit(resource.RLIMIT_CORE)[1] != UNLIMITED:

@@ -6,7 +6,7 @@ import resource
 import shutil
 import signal
 import subprocess
-from workers import MIB, Worker, corefit, skip
+from helpers import MIB, Worker, corefit, skip
 
 if resource.getrlimit(resource.RLIMIT_CORE)[1] != resource.RLIM_INFINITY:
     skip("this machine has a hard limit on the size of a dump")

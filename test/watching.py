@@ -5,8 +5,8 @@ import os
 import signal
 import subprocess
 import time
+from helpers import MIB, corefit, skip_unless_dumps_are_local
 from servers import Server, end, is_quiet, read_until, rows, settings, wait_until
-from workers import MIB, corefit, skip_unless_dumps_are_local
 
 skip_unless_dumps_are_local()
 

@@ -1,4 +1,4 @@
-"""Starts real processes for the scripts to measure and crash. Run as a program, this is one."""
+"""Runs corefit, and starts real processes for it to measure and for the scripts to crash."""
 import functools
 import mmap
 import os
@@ -9,11 +9,9 @@ import signal
 import subprocess
 import sys
 import tempfile
-import threading
 
 MIB = 1 << 20
 MAP_NORESERVE = 0x4000
-MAP_HUGETLB = 0x40000
 
 
 def corefit(*arguments, exit_code=0, env=None):
@@ -112,10 +110,11 @@ class Process:
 
 
 class Worker(Process):
-    """A process with every kind of memory."""
+    """A process with every kind of memory. See python_worker.py."""
 
     def __init__(self, cache_mib=8, threads=0, extra_regions=0):
-        super().__init__(sys.executable, __file__, cache_mib, threads, extra_regions)
+        program = pathlib.Path(__file__).with_name("python_worker.py")
+        super().__init__(sys.executable, program, cache_mib, threads, extra_regions)
 
 
 class Mapper(Process):
@@ -151,43 +150,3 @@ def empty_file(size):
     with tempfile.NamedTemporaryFile(dir=".", delete=False) as file:
         file.truncate(size)
     return os.path.abspath(file.name)
-
-
-def map_every_kind(cache_mib):
-    def map_file(size, flags, prot=mmap.PROT_READ | mmap.PROT_WRITE):
-        descriptor, _ = tempfile.mkstemp(dir=b"..", prefix=b"odd \xff\n name")
-        os.ftruncate(descriptor, size)
-        return mmap.mmap(descriptor, size, flags, prot)
-
-    heap = mmap.mmap(-1, 3 * MIB, mmap.MAP_PRIVATE)
-    heap.write(b"heap of %d" % os.getpid())
-    cache = mmap.mmap(-1, cache_mib * MIB, mmap.MAP_SHARED)
-    cache.write(b"cached")
-    secrets = mmap.mmap(-1, 7 * MIB, mmap.MAP_PRIVATE)
-    secrets.write(b"secret")
-    secrets.madvise(mmap.MADV_DONTDUMP)
-    written = map_file(2 * MIB, mmap.MAP_PRIVATE)
-    written.write(b"written")
-    maps = [
-        heap, cache, secrets, written,
-        map_file(5 * MIB, mmap.MAP_SHARED),
-        map_file(6 * MIB, mmap.MAP_PRIVATE, mmap.PROT_READ),
-        mmap.mmap(-1, 1 << 36, mmap.MAP_PRIVATE, 0),
-    ]
-    if os.path.exists("/proc/sys/vm/nr_hugepages"):
-        # With no reservation, these need no pool of huge pages.
-        huge = MAP_HUGETLB | MAP_NORESERVE
-        maps.append(mmap.mmap(-1, 4 * MIB, mmap.MAP_PRIVATE | huge))
-        maps.append(mmap.mmap(-1, 10 * MIB, mmap.MAP_SHARED | huge))
-    return maps
-
-
-if __name__ == "__main__":
-    cache_mib, threads, extra_regions = map(int, sys.argv[1:])
-    kept = map_every_kind(cache_mib)
-    kept += [mmap.mmap(-1, mmap.PAGESIZE, mmap.MAP_SHARED) for _ in range(extra_regions)]
-    threading.stack_size(128 << 10)
-    for _ in range(threads):
-        threading.Thread(target=threading.Event().wait, daemon=True).start()
-    print("ready", flush=True)
-    os.read(0, 1)
