@@ -3,8 +3,8 @@
 import os
 import subprocess
 import time
-from helpers import MIB, corefit, skip_unless_dumps_are_local
-from servers import Server, end, rows, settings
+from helpers import MIB, corefit, settings, skip_unless_dumps_are_local, start_corefit
+from servers import Server, children_of, end, rows
 
 skip_unless_dumps_are_local()
 
@@ -56,16 +56,15 @@ for _ in range(10):
     time.sleep(0.05)
     corefit("apply", "--children", "--budget", "1G", "--rank", "", server.pid)
     server.toggle_rush()
-    assert set(map(settings, server.workers())) == {(0x1, 1024 * MIB)}
+    assert set(map(settings, children_of(server.pid))) == {(0x1, 1024 * MIB)}
     server.stop()
 
 # Nor does one whose fork takes longer than the server's change.
 server = Server(heap_mib=900)
 for _ in range(30):
     server.configure(0x33, 0)
-    run = subprocess.Popen(
-        [os.environ["PROGRAM"], "apply", "--children", "--budget=1G", "--rank=", str(server.pid)],
-        stdout=subprocess.DEVNULL)
+    run = start_corefit(
+        "apply", "--children", "--budget=1G", "--rank=", server.pid, stdout=subprocess.DEVNULL)
     while run.poll() is None and settings(server.pid)[0] == 0x33:
         pass
     worker = server.fork()

@@ -2,9 +2,7 @@
 """A process goes on running, and can leave a dump, as long as any of its threads does."""
 import itertools
 import os
-import pathlib
-import resource
-from helpers import MIB, Threaded, corefit, skip_unless_dumps_are_local
+from helpers import MIB, Threaded, corefit, settings, skip_unless_dumps_are_local
 
 skip_unless_dumps_are_local()
 
@@ -14,9 +12,8 @@ for exited, running in itertools.product((0, 1, 3), (1, 20)):
     estimate = server.estimate(0x01)
     assert "dumpable" not in corefit("apply", "--budget", estimate, server.pid).stderr
 
-    youngest = os.listdir(f"/proc/{server.pid}/task")[-1]
-    assert pathlib.Path(f"/proc/{youngest}/coredump_filter").read_text() == "00000001\n"
-    assert resource.prlimit(server.pid, resource.RLIMIT_CORE)[0] == estimate
+    youngest = int(os.listdir(f"/proc/{server.pid}/task")[-1])
+    assert settings(youngest) == (0x01, estimate)
     server.crash()
     assert estimate - MIB - running * (12 << 10) <= len(server.take_dump()) <= estimate
 

@@ -3,20 +3,17 @@
 
 Whenever one goes, `apply` has to set the rest, and `estimate` has to succeed or say that it's gone.
 """
-import os
 import random
 import resource
 import subprocess
 import time
-from helpers import MIB, Threaded, skip
+from helpers import MIB, Threaded, skip_if_dumps_are_capped, start_corefit
 
-if resource.getrlimit(resource.RLIMIT_CORE)[1] != resource.RLIM_INFINITY:
-    skip("this machine has a hard limit on the size of a dump")
+skip_if_dumps_are_capped()
 
 
-def start_corefit(*arguments):
-    command = [os.environ["PROGRAM"], *map(str, arguments)]
-    return subprocess.Popen(command, stdout=subprocess.DEVNULL, stderr=subprocess.PIPE, text=True)
+def start_run(*arguments):
+    return start_corefit(*arguments, stdout=subprocess.DEVNULL, stderr=subprocess.PIPE, text=True)
 
 
 def start_worker():
@@ -36,7 +33,7 @@ def kill_within(seconds, worker):
 
 for _ in range(20):
     first, *others, last = workers = [start_worker() for _ in range(100)]
-    run = start_corefit("apply", "--budget", "64M", *(worker.pid for worker in workers))
+    run = start_run("apply", "--budget", "64M", *(worker.pid for worker in workers))
 
     # Once the first is set, all of them have been measured.
     while run.poll() is None and not is_set(first):
@@ -50,7 +47,7 @@ for _ in range(20):
 
 for _ in range(500):
     worker = start_worker()
-    run = start_corefit("estimate", worker.pid)
+    run = start_run("estimate", worker.pid)
     kill_within(0.004, worker)
     _, errors = run.communicate()
     gone = f"corefit: process {worker.pid} isn't running, or has no memory of its own\n"

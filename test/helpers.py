@@ -21,15 +21,35 @@ def corefit(*arguments, exit_code=0, env=None):
     return result
 
 
+def start_corefit(*arguments, **options):
+    """Leaves it running. The options are Popen's."""
+    return subprocess.Popen([os.environ["PROGRAM"], *map(str, arguments)], **options)
+
+
+def settings(pid):
+    """Returns the filter and the soft core limit."""
+    bits = int(pathlib.Path(f"/proc/{pid}/coredump_filter").read_text(), 16)
+    return bits, resource.prlimit(pid, resource.RLIMIT_CORE)[0]
+
+
+def hard_limit(pid):
+    return resource.prlimit(pid, resource.RLIMIT_CORE)[1]
+
+
 def skip(reason):
     pathlib.Path(os.environ["SKIP_FILE"]).write_text(reason)
     sys.exit(0)
 
 
+def skip_if_dumps_are_capped():
+    if hard_limit(os.getpid()) != resource.RLIM_INFINITY:
+        skip("this machine has a hard limit on the size of a dump")
+
+
 def skip_unless_dumps_are_local():
+    skip_if_dumps_are_capped()
     pattern = pathlib.Path("/proc/sys/kernel/core_pattern").read_text()
-    is_capped = resource.getrlimit(resource.RLIMIT_CORE)[1] != resource.RLIM_INFINITY
-    if is_capped or "/" in pattern or not pattern.strip():
+    if "/" in pattern or not pattern.strip():
         skip("this machine doesn't write whole dumps to a process's working folder")
 
 
@@ -53,16 +73,10 @@ class Process:
         self.process = subprocess.Popen(
             list(map(str, command)), cwd=self.folder, stdin=subprocess.PIPE, stdout=subprocess.PIPE)
         self.pid = self.process.pid
-        self.filter_file = pathlib.Path(f"/proc/{self.pid}/coredump_filter")
         assert self.process.stdout.readline() == b"ready\n"
 
-    def settings(self):
-        """Returns the filter, the soft limit and the hard limit."""
-        limits = resource.prlimit(self.pid, resource.RLIMIT_CORE)
-        return (int(self.filter_file.read_text(), 16), *limits)
-
     def configure(self, bits, soft, hard=resource.RLIM_INFINITY):
-        self.filter_file.write_text(hex(bits))
+        pathlib.Path(f"/proc/{self.pid}/coredump_filter").write_text(hex(bits))
         resource.prlimit(self.pid, resource.RLIMIT_CORE, (soft, hard))
 
     def estimate(self, bits):

@@ -1,11 +1,9 @@
 #!/usr/bin/env python3
 """Puts a top on real processes' limits with --max-limit, and crashes them."""
-import os
 import resource
-import subprocess
 import time
-from helpers import MIB, corefit, skip_unless_dumps_are_local
-from servers import Server, is_quiet, read_until, rows, settings
+from helpers import MIB, corefit, hard_limit, settings, skip_unless_dumps_are_local
+from servers import Server, children_of, is_quiet, read_until, rows, start_watch
 
 skip_unless_dumps_are_local()
 
@@ -15,7 +13,7 @@ for hard, limits in [(resource.RLIM_INFINITY, [64, 64, 1024]), (32 * MIB, [32, 3
     for most, limit in zip(["64M", 67112959, "2G"], limits):
         server.configure(0x33, 0, hard)
         table = corefit("apply", "--budget", "1G", "--rank", "", "--max-limit", most, server.pid).stdout
-        assert server.settings() == (0x1, limit * MIB, hard)
+        assert settings(server.pid) == (0x1, limit * MIB) and hard_limit(server.pid) == hard
         shown = "1.0 GiB" if limit == 1024 else f"{limit}.0 MiB"
         assert " ".join(table.splitlines()[1].split()[5:7]) == shown
 server.stop()
@@ -23,15 +21,13 @@ server.stop()
 # It goes for workers too.
 server = Server(cache_mib=64)
 family = [server.pid, server.fork(), server.fork()]
-goal = ["--children", "--crashes=2", "--rank=shared-anon", str(server.pid)]
+goal = ["--children", "--crashes=2", "--rank=shared-anon", server.pid]
 for options, limit in [([], 512), (["--max-limit", "100M"], 100)]:
     corefit("apply", "--budget", "1G", *options, *goal)
     assert list(map(settings, family)) == [(0x3, limit * MIB)] * 3
 
 # watch puts back a limit that was raised by hand, though it fits the budget.
-watch = subprocess.Popen(
-    [os.environ["PROGRAM"], "watch", "--every=1", "--budget=1G", "--max-limit=100M", *goal],
-    stdout=subprocess.PIPE, stderr=subprocess.PIPE, bufsize=0)
+watch = start_watch("--budget=1G", "--max-limit=100M", *goal)
 table = read_until(watch.stdout, "Worst case")
 warnings = corefit("plan", "--budget", "1G", *goal).stderr
 assert read_until(watch.stderr, warnings) == warnings and is_quiet(watch)
@@ -65,5 +61,5 @@ server.toggle_rush()
 time.sleep(0.05)
 corefit("apply", "--children", "--budget", "1G", "--rank", "", "--max-limit", "64M", server.pid)
 server.toggle_rush()
-assert set(map(settings, server.workers())) == {(0x1, 64 * MIB)}
+assert set(map(settings, children_of(server.pid))) == {(0x1, 64 * MIB)}
 server.stop()

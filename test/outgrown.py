@@ -4,7 +4,7 @@
 The kernel pads a dump's headers to a whole page, and doesn't count the padding toward the limit.
 """
 import mmap
-from helpers import MIB, Mapper, corefit, skip_unless_dumps_are_local
+from helpers import MIB, Mapper, corefit, hard_limit, settings, skip_unless_dumps_are_local
 
 skip_unless_dumps_are_local()
 
@@ -34,10 +34,10 @@ page = mmap.PAGESIZE
 for headroom, rounded in [(page - 1024, page), (1, page), (page, page), (page + 1, 2 * page)]:
     server = growing_server()
     needed = server.estimate(0x01) + rounded
-    before = server.settings()
+    before = settings(server.pid), hard_limit(server.pid)
     command = ["apply", "--rank", "", "--headroom", headroom, server.pid, "--budget"]
     assert "(1,024 bytes)" in corefit(*command, needed - 1024, exit_code=1).stderr
-    assert server.settings() == before
+    assert (settings(server.pid), hard_limit(server.pid)) == before
     corefit(*command, needed)
-    assert server.settings()[:2] == (0x01, needed)
+    assert settings(server.pid) == (0x01, needed)
     assert outgrow(server) <= needed

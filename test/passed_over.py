@@ -1,10 +1,8 @@
 #!/usr/bin/env python3
 """Passes over real descendants that are too large for their limits, and looks after the rest."""
-import os
 import resource
-import subprocess
-from helpers import MIB, corefit, skip_unless_dumps_are_local
-from servers import Server, is_quiet, read_until, rows, settings
+from helpers import MIB, corefit, settings, skip_unless_dumps_are_local
+from servers import Server, is_quiet, read_until, rows, start_watch
 
 skip_unless_dumps_are_local()
 
@@ -38,11 +36,9 @@ server.stop()
 # While one worker is over --max-limit, another that grows still gets a whole dump.
 server = Server(cache_mib=64)
 first, second = server.fork(), server.fork()
-goal = ["--budget=1G", "--crashes=2", "--rank=shared-anon", "--max-limit=100M", str(server.pid)]
+goal = ["--budget=1G", "--crashes=2", "--rank=shared-anon", "--max-limit=100M", server.pid]
 warnings = corefit("plan", "--children", *goal).stderr
-watch = subprocess.Popen(
-    [os.environ["PROGRAM"], "watch", "--every=1", *goal],
-    stdout=subprocess.PIPE, stderr=subprocess.PIPE, bufsize=0)
+watch = start_watch(*goal)
 read_until(watch.stdout, "Worst case")
 assert read_until(watch.stderr, warnings) == warnings
 server.grow(first, 110)

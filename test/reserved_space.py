@@ -2,7 +2,7 @@
 """Checks what's said of reserved space that the kernel dumps as holes."""
 import mmap
 import resource
-from helpers import MAP_NORESERVE, MIB, Mapper, corefit, skip_unless_dumps_are_local
+from helpers import MAP_NORESERVE, MIB, Mapper, corefit, settings, skip_unless_dumps_are_local
 
 skip_unless_dumps_are_local()
 GIB = 1 << 30
@@ -26,7 +26,7 @@ estimate = server.estimate(0x11)
 last_line = corefit("estimate", server.pid).stdout.splitlines()[-1]
 assert last_line == "Reserved space may add up to 1.0 GiB of holes to a dump's length.", last_line
 assert hole_warnings("apply", "--budget", "10M", server.pid) == [warning("1.0 GiB")]
-assert server.settings()[:2] == (0x11, 10 * MIB)
+assert settings(server.pid) == (0x11, 10 * MIB)
 server.crash()
 length, disk = server.measure_dump()
 assert disk <= estimate < length <= estimate + GIB, (disk, estimate, length)

@@ -1,10 +1,8 @@
 #!/usr/bin/env python3
 """A process is running even while it replaces its program, or one thread takes over from another."""
-import os
-import subprocess
 import time
 from helpers import Process, build, corefit
-from servers import rows
+from servers import rows, start_watch
 
 for habit in ("exec", "relay"):
     process = Process(build("restless"), habit)
@@ -19,8 +17,7 @@ for _ in range(20):
         corefit("apply", "--budget", "1G", "--rank", ranking, process.pid)
 
 # Each watch goes on until the process ends.
-command = [os.environ["PROGRAM"], "watch", "--every=1", "--budget=1G", str(process.pid)]
-watches = [subprocess.Popen(command, stdout=subprocess.PIPE) for _ in range(20)]
+watches = [start_watch("--budget=1G", process.pid) for _ in range(20)]
 for watch in watches:
     assert watch.stdout.readline()
 time.sleep(5)

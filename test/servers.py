@@ -1,11 +1,11 @@
 """Drives a real server and its workers. See server.c."""
 import os
 import pathlib
-import resource
 import select
 import signal
+import subprocess
 import time
-from helpers import Process, build, check_whole
+from helpers import Process, build, check_whole, start_corefit
 
 
 def wait_until(condition):
@@ -26,15 +26,15 @@ def read_until(pipe, word):
     return text
 
 
+def start_watch(*arguments, output=subprocess.PIPE):
+    """Starts `watch` with a round each second. Its pipes are unbuffered, so select can be used."""
+    return start_corefit(
+        "watch", "--every", 1, *arguments, stdout=output, stderr=subprocess.PIPE, bufsize=0)
+
+
 def is_quiet(watch):
     """Whether it goes on for two rounds, and prints nothing."""
     return not select.select([watch.stdout, watch.stderr], [], [], 2.5)[0]
-
-
-def settings(pid):
-    """Returns the filter and the soft limit."""
-    bits = int(pathlib.Path(f"/proc/{pid}/coredump_filter").read_text(), 16)
-    return bits, resource.prlimit(pid, resource.RLIMIT_CORE)[0]
 
 
 def rows(table):
@@ -49,6 +49,11 @@ def stat(pid):
     except (FileNotFoundError, ProcessLookupError):
         return None, None
     return state.decode(), int(parent)
+
+
+def children_of(parent):
+    pids = [int(name) for name in os.listdir("/proc") if name.isdigit()]
+    return [pid for pid in pids if stat(pid)[1] == parent]
 
 
 def end(pid, number=signal.SIGKILL):
@@ -74,10 +79,6 @@ class Server(Process):
 
     def grow(self, pid, mib):
         self.order(pid, signal.SIGRTMIN + mib // 10)
-
-    def workers(self):
-        pids = [int(name) for name in os.listdir("/proc") if name.isdigit()]
-        return [pid for pid in pids if stat(pid)[1] == self.pid]
 
     def crash_worker(self, pid):
         """Checks that its dump is whole, and returns the length."""

@@ -1,18 +1,10 @@
 #!/usr/bin/env python3
 """A parent and its CLONE_VM child have one filter between them, and a size limit each."""
-import pathlib
 import resource
-from helpers import MIB, Process, build, corefit, skip
+from helpers import MIB, Process, build, corefit, settings, skip_if_dumps_are_capped
 
+skip_if_dumps_are_capped()
 UNLIMITED = resource.RLIM_INFINITY
-if resource.getrlimit(resource.RLIMIT_CORE)[1] != UNLIMITED:
-    skip("this machine has a hard limit on the size of a dump")
-
-
-def filter_and_limit(pid):
-    bits = int(pathlib.Path(f"/proc/{pid}/coredump_filter").read_text(), 16)
-    return bits, resource.prlimit(pid, resource.RLIMIT_CORE)[0]
-
 
 for budget, hard, exit_code in [("1G", 10 * MIB, 3), ("100M", UNLIMITED, 3), ("1G", UNLIMITED, 0)]:
     parent = Process(build("shared_space"))
@@ -23,9 +15,9 @@ for budget, hard, exit_code in [("1G", 10 * MIB, 3), ("100M", UNLIMITED, 3), ("1
 
     corefit("plan", *goal)
     result = corefit("apply", *goal, exit_code=exit_code)
-    settings = [filter_and_limit(pid) for pid in (parent.pid, child)]
+    found = [settings(pid) for pid in (parent.pid, child)]
     if exit_code == 0:
-        assert settings == [(0x03, 512 * MIB)] * 2, settings
+        assert found == [(0x03, 512 * MIB)] * 2, found
     else:
         assert result.stdout == "" and f"can't change process {parent.pid}:" in result.stderr, result
-        assert settings == [(0x33, 0)] * 2, settings
+        assert found == [(0x33, 0)] * 2, found

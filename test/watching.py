@@ -3,10 +3,9 @@
 import fcntl
 import os
 import signal
-import subprocess
 import time
-from helpers import MIB, corefit, skip_unless_dumps_are_local
-from servers import Server, end, is_quiet, read_until, rows, settings, wait_until
+from helpers import MIB, corefit, settings, skip_unless_dumps_are_local
+from servers import Server, end, is_quiet, read_until, rows, start_watch, wait_until
 
 skip_unless_dumps_are_local()
 
@@ -15,18 +14,13 @@ server = Server()
 warnings = corefit("plan", "--children", "--budget=200M", "--crashes=2", server.pid).stderr
 server.stop()
 
-
-def start_watching(server, output=subprocess.PIPE):
-    options = "--every 1 --budget 200M --crashes 2 --rank shared-anon".split()
-    return subprocess.Popen(
-        [os.environ["PROGRAM"], "watch", *options, str(server.pid)],
-        stdout=output, stderr=subprocess.PIPE, bufsize=0)
+goal = "--budget 200M --crashes 2 --rank shared-anon".split()
 
 
 def watch_until_second_table():
     server = Server(cache_mib=64)
     family = [server.pid, server.fork(), server.fork()]
-    watch = start_watching(server)
+    watch = start_watch(*goal, server.pid)
     assert len(rows(read_until(watch.stdout, "Worst case"))) == 3
     assert read_until(watch.stderr, warnings) == warnings
 
@@ -67,7 +61,7 @@ assert watch.wait(30) == 0
 server = Server()
 for number in (signal.SIGINT, signal.SIGQUIT, signal.SIGTERM, signal.SIGHUP):
     signal.signal(number, signal.SIG_DFL)  # In the background, it may be ignored from the start.
-    watch = start_watching(server)
+    watch = start_watch(*goal, server.pid)
     read_until(watch.stdout, "Worst case")
     turn = os.open("/run/lock", os.O_RDONLY)
     if number == signal.SIGTERM:
@@ -82,7 +76,7 @@ for is_closed in (True, False):
     reader, writer = os.pipe()
     os.write(writer, bytes(fcntl.fcntl(writer, fcntl.F_GETPIPE_SZ)))
     server.configure(0x33, 0)
-    watch = start_watching(server, output=writer)
+    watch = start_watch(*goal, server.pid, output=writer)
     wait_until(lambda: settings(server.pid) == (0x1, 100 * MIB))
     if is_closed:
         os.close(reader)
