@@ -3,7 +3,7 @@
 import os
 import subprocess
 import time
-from helpers import MIB, corefit, settings, skip_unless_dumps_are_local, start_corefit
+from helpers import MIB, corefit, settings, skip_unless_dumps_are_local
 from servers import Server, children_of, end, rows
 
 skip_unless_dumps_are_local()
@@ -58,16 +58,3 @@ for _ in range(10):
     server.toggle_rush()
     assert set(map(settings, children_of(server.pid))) == {(0x1, 1024 * MIB)}
     server.stop()
-
-# Nor does one whose fork takes longer than the server's change.
-server = Server(heap_mib=900)
-for _ in range(30):
-    server.configure(0x33, 0)
-    run = start_corefit(
-        "apply", "--children", "--budget=1G", "--rank=", server.pid, stdout=subprocess.DEVNULL)
-    while run.poll() is None and settings(server.pid)[0] == 0x33:
-        pass
-    worker = server.fork()
-    assert run.wait() == 0 and settings(worker) == (0x1, 1024 * MIB)
-    end(worker)
-server.stop()

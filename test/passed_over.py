@@ -1,10 +1,18 @@
 #!/usr/bin/env python3
 """Passes over real descendants that are too large for their limits, and looks after the rest."""
+import re
 import resource
 from helpers import MIB, corefit, settings, skip_unless_dumps_are_local
 from servers import Server, is_quiet, read_until, rows, start_watch
 
 skip_unless_dumps_are_local()
+
+
+def shortfall(pid, warnings):
+    """Returns the bytes in the one warning that names the process."""
+    [amount] = re.findall(rf"process {pid} keeps its settings.*\(([\d,]+) bytes\)", warnings)
+    return int(amount.replace(",", ""))
+
 
 # A helper that can't dump stops the run only if it's listed.
 server = Server()
@@ -48,5 +56,21 @@ server.grow(second, 50)
 assert rows(read_until(watch.stdout, "Worst case")) == [server.pid, second]
 assert is_quiet(watch) and [settings(first), settings(second)] == [(0x3, 100 * MIB), (0x1, 100 * MIB)]
 assert 50 * MIB < server.crash_worker(second) < 51 * MIB
+server.stop()
+assert watch.wait(30) == 0
+
+# watch warns of a helper again only when its shortfall changes, and that needs no new table.
+server = Server()
+helper = server.fork()
+resource.prlimit(helper, resource.RLIMIT_CORE, (0, 0))
+goal = ["--budget", "1G", "--rank", "", server.pid]
+warnings = corefit("plan", "--children", *goal).stderr
+watch = start_watch(*goal)
+assert rows(read_until(watch.stdout, "Worst case")) == [server.pid]
+assert read_until(watch.stderr, warnings) == warnings and is_quiet(watch, seconds=3)
+server.grow(helper, 10)
+warning = read_until(watch.stderr, "short by")
+assert warning.count("\n") == 1 and is_quiet(watch) and settings(helper) == (0x33, 0)
+assert shortfall(helper, warning) - shortfall(helper, warnings) == 10_485_760
 server.stop()
 assert watch.wait(30) == 0

@@ -1,5 +1,6 @@
 // A server whose workers share its cache. They all end when standard input does.
-// Usage: server CACHE_MIB HEAP_MIB. Each process takes orders by signal, and answers with a line:
+// Usage: server CACHE_MIB HEAP_MIB SPARSE_MIB. Sparse memory has one written byte in every 2 MiB.
+// Each process takes orders by signal, and answers with a line:
 //   SIGUSR1       starts a child, which answers with its ID from a folder of that name
 //   SIGUSR2       starts a child every millisecond, until the next SIGUSR2 or the 3,000th
 //   SIGRTMIN + n  grows by n times 10 MiB
@@ -8,7 +9,6 @@
 #include <signal.h>
 #include <stdio.h>
 #include <stdlib.h>
-#include <string.h>
 #include <sys/mman.h>
 #include <sys/signalfd.h>
 #include <sys/stat.h>
@@ -21,6 +21,14 @@ static char *map(size_t mib, int flags) {
   return memory;
 }
 
+// Many small pages make a fork slow, and many page tables make it slower.
+static void fill(size_t mib, int flags, size_t stride) {
+  if (!mib) return;
+  char *memory = map(mib, MAP_PRIVATE | flags);
+  madvise(memory, mib << 20, MADV_NOHUGEPAGE);
+  for (size_t at = 0; at < mib << 20; at += stride) memory[at] = 'h';
+}
+
 static void answer(const char *line) {
   puts(line);
   fflush(stdout);
@@ -29,13 +37,8 @@ static void answer(const char *line) {
 int main(int count, char **arguments) {
   map(atol(arguments[1]), MAP_SHARED);
 
-  // Many small pages make a fork slow.
-  size_t heap_mib = atol(arguments[2]);
-  char *heap = map(heap_mib, MAP_PRIVATE);
-  if (heap) {
-    madvise(heap, heap_mib << 20, MADV_NOHUGEPAGE);
-    memset(heap, 'h', heap_mib << 20);
-  }
+  fill(atol(arguments[2]), 0, 4096);
+  fill(atol(arguments[3]), MAP_NORESERVE, 2 << 20);
 
   sigset_t orders;
   sigemptyset(&orders);

@@ -32,9 +32,9 @@ def start_watch(*arguments, output=subprocess.PIPE):
         "watch", "--every", 1, *arguments, stdout=output, stderr=subprocess.PIPE, bufsize=0)
 
 
-def is_quiet(watch):
-    """Whether it goes on for two rounds, and prints nothing."""
-    return not select.select([watch.stdout, watch.stderr], [], [], 2.5)[0]
+def is_quiet(watch, seconds=2.5):
+    """Whether it goes on for two rounds or more, and prints nothing."""
+    return not select.select([watch.stdout, watch.stderr], [], [], seconds)[0]
 
 
 def rows(table):
@@ -63,8 +63,8 @@ def end(pid, number=signal.SIGKILL):
 
 
 class Server(Process):
-    def __init__(self, cache_mib=0, heap_mib=0):
-        super().__init__(build("server"), cache_mib, heap_mib)
+    def __init__(self, cache_mib=0, heap_mib=0, sparse_mib=0):
+        super().__init__(build("server"), cache_mib, heap_mib, sparse_mib)
         self.configure(0x33, 0)
 
     def order(self, pid, number):
