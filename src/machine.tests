@@ -22,43 +22,74 @@ fn region(start: Int, size: Int, backing: Str, flags: Str) -> Text {
     """
 }
 
-pub fn write_stat(pid: Int, start_time: Int = 777, mapped_bytes: Int = 4096) {
+// What has become of the process that add_worker started. If it's replaced, it has exited and a
+// younger one has its ID.
+table Life | start_time: Int | mapped_bytes: Int {
+  running  | 777             | 4096
+  exited   | 777             | 0
+  replaced | 999             | 4096
+}
+
+fn write_stat(pid: Int, life: Life = :running) {
   parent = read_file("parent-{pid}") else "0"
   stack = read_file("stack-{pid}") else "0"
+  from_start_time = "{life.start_time} {life.mapped_bytes} 9 0 0 0 {stack}"
+  write_file("life-{pid}", life.name)
   write_file(
     "/proc/{pid}/stat",
-    "{pid} (db) 1) S {parent}{" 0".repeat(15)} 1 0 {start_time} {mapped_bytes} 9 0 0 0 {stack}\n",
+    "{pid} (db) 1) S {parent}{" 0".repeat(15)} 1 0 {from_start_time}\n",
   )
 }
+
+// Leaves a zombie.
+pub fn exit(pid: Int) { write_stat(pid, :exited) }
+
+// Ends a process, and gives its ID to a stranger with the same memory and settings.
+pub fn reuse_id(pid: Int) { write_stat(pid, :replaced) }
+
+// Whether the process that add_worker started has exited, even if another has its ID.
+pub fn is_gone(pid: Int) -> Bool { Life.from_name(read_file("life-{pid}") else "") != :running }
 
 pub fn set_parent(pid: Int, parent: Int) {
   write_file("parent-{pid}", "{parent}")
   write_stat(pid)
 }
 
-pub fn write_limits(pid: Int, soft: Str, hard: Str = "unlimited", file_size: Str = "unlimited") {
+// Stands for a limit that /proc shows as "unlimited".
+pub const unlimited = 1 << 60
+
+fn limit_text(bytes: Int) -> Text {
+  if bytes == unlimited { "unlimited" } else { "{bytes}" }
+}
+
+fn parse_limit(text: Str) -> Int {
+  if text == "unlimited" { return unlimited }
+  text.to_int() else panic("{text} isn't a limit")
+}
+
+pub fn write_limits(pid: Int, soft: Int, hard: Int = unlimited, file_size: Int = unlimited) {
   write_file(
     "/proc/{pid}/limits",
     """
       Limit               Soft Limit  Hard Limit  Units
-      Max file size       {file_size}  unlimited  bytes
-      Max core file size  {soft}  {hard}  bytes
+      Max file size       {limit_text(file_size)}  unlimited  bytes
+      Max core file size  {limit_text(soft)}  {limit_text(hard)}  bytes
       """,
   )
 }
 
 // The soft and the hard limit in one row of a process's limits.
-fn read_limits(pid: Int, label: Str) -> (Text, Text) {
+fn read_limits(pid: Int, label: Str) -> (Int, Int) {
   limits = read_file("/proc/{pid}/limits") else panic("no such process")
   row = smaps.field(limits.lines(), label) else panic("no {label}")
   words = row.words().list()
-  ("{words[0]}", "{words[1]}")
+  (parse_limit(words[0]), parse_limit(words[1]))
 }
 
 // Adds a process with 1 MiB of code, a heap and a shared cache.
 pub fn add_worker(pid: Int, heap: Int, cache: Int) {
   write_stat(pid)
-  write_limits(pid, soft: "0")
+  write_limits(pid, soft: 0)
   write_file("/proc/{pid}/coredump_filter", "00000033\n")
   write_file("/proc/{pid}/status", "Name:\tdb\nTgid:\t{pid}\nUid:\t0\t0\t0\t0\nThreads:\t1\n")
   write_file("/proc/{pid}/mountinfo", "21 1 254:0 / / rw - ext4 /dev/vda rw\n")
@@ -98,22 +129,11 @@ pub fn attach_read_only(pid: Int, size: Int, flags: Str = "") {
   add_region(pid, size, "00:01 0 /SYSV00000000 (deleted)", "rd mr me ms {flags}")
 }
 
-// A process's filter and soft limit, as in "00000033 0".
-pub fn settings_of(pid: Int) -> Text {
+// A process's filter and soft limit.
+pub fn settings_of(pid: Int) -> (Int, Int) {
   filter = read_file("/proc/{pid}/coredump_filter") else panic("no such process")
-  "{filter.trim()} {read_limits(pid, "Max core file size").0}"
-}
-
-// A process's filter and finite soft limit.
-pub fn numbers_of(pid: Int) -> (Int, Int) {
-  settings = settings_of(pid)
-  (filter, limit) = settings.cut(' ')
-  (filter.parse_digits(16) else panic("no filter"), limit?.to_int() else panic("no finite limit"))
-}
-
-// Whether the process that add_worker started has exited, even if another has its ID.
-pub fn is_gone(pid: Int) -> Bool {
-  not (read_file("/proc/{pid}/stat") else "").contains(" 777 4096 9 ")
+  bits = filter.trim().parse_digits(16) else panic("no filter")
+  (bits, read_limits(pid, "Max core file size").0)
 }
 
 // The tools that have run, as in "tee 11".
@@ -158,20 +178,20 @@ fn play_events(call: Int) {
   if read_file("fork-{call}")?.to_int() is some(parent) { fork(parent, 100 + call) }
   if (read_file("limits-{call}") else "").words().filter_map(word => word.to_int())
       is [pid, soft, hard] {
-    write_limits(pid, "{soft}", "{hard}")
+    write_limits(pid, soft, hard)
   }
 
   for pid in 11..=13 {
     event = Event.from_name(read_file("event-{call}-{pid}") else "") else continue
     match event {
       :resets_filter => write_filter(pid, 0x33)
-      :resets_limit => write_limits(pid, soft: "0")
-      :exits => write_stat(pid, mapped_bytes: 0)
+      :resets_limit => write_limits(pid, soft: 0)
+      :exits => exit(pid)
     }
   }
 }
 
-fn write_filter(pid: Int, bits: Int) {
+pub fn write_filter(pid: Int, bits: Int) {
   for sharer in (read_file("sharers-{pid}") else "{pid}").words() {
     write_file("/proc/{sharer}/coredump_filter", "{bits.hex(8)}\n")
   }
@@ -185,8 +205,8 @@ pub fn run_tool(name: Str) -> u8 {
   fault = Fault.from_name(read_file("fault-{tool_calls().size}") else "")
   play_events(tool_calls().size)
   write_file("calls", (tool_calls() + ["{name} {pid}"]).join("\n"))
-  if fault == :process_exits { write_stat(pid, mapped_bytes: 0) }
-  if fault == :next_pid_is_reused { write_stat(pid + 1, start_time: 999) }
+  if fault == :process_exits { exit(pid) }
+  if fault == :next_pid_is_reused { reuse_id(pid + 1) }
   if fault == :take_seconds { _ = tasks.sleep(5s) }
   if fault == :hang { _ = tasks.sleep(1h) }
   if fault == :exec_hides_process or fault == :exec_loses_change {
@@ -203,9 +223,9 @@ pub fn run_tool(name: Str) -> u8 {
     bits = input.strip_prefix("0x")?.parse_digits(16) else panic("not hexadecimal")
     write_filter(pid, bits)
   } else {
-    soft = arguments[2].trim_prefix("--core=").trim_suffix(":")
+    soft = parse_limit(arguments[2].trim_prefix("--core=").trim_suffix(":"))
     hard = read_limits(pid, "Max core file size").1
-    if hard.to_int() is some(most) and (soft.to_int() else Int.max_value()) > most {
+    if soft > hard {
       return io.report(1, "the soft limit CORE cannot exceed the hard limit")
     }
 

@@ -3,7 +3,7 @@ import server/scenarios {
   CommandResult, HostProcess, becomes_true, main_host, run_command, start_command, wait, write_file,
 }
 import unix
-import ./machine { mib }
+import ./machine { mib, unlimited }
 
 // Three workers, with heaps of different sizes, share a cache of 100 MiB.
 fn with_tool(scene: fn()) {
@@ -54,7 +54,7 @@ test "a process that can't be measured is refused" with scenarios {
   with_tool(() => {
     expect run_command("regions 99")
       == refusal("process 99 isn't running, or has no memory of its own")
-    machine.write_stat(11, mapped_bytes: 0)
+    machine.exit(11)
     expect run_command("regions 11")
       == refusal("process 11 isn't running, or has no memory of its own")
     write_file("/proc/12/status", "Name:\tdb\nTgid:\t13\nUid:\t0\t0\nThreads:\t2\n")
@@ -104,15 +104,15 @@ test "a cache that fits only once goes to the process that's listed first" with 
   with_tool(() => {
     expect run_command("apply --budget 170M --crashes 3 {listed}").exit_code == 0
     for pid in 11..=13 {
-      expect machine.numbers_of(pid).0 == if pid == first { 0x13 } else { 0x11 }
+      expect machine.settings_of(pid).0 == if pid == first { 0x13 } else { 0x11 }
     }
   })
 }
 
 test "a shortfall gives every cause, to the byte" with scenarios {
   with_tool(() => {
-    machine.write_limits(11, soft: "0", hard: "0")
-    machine.write_limits(12, soft: "0", file_size: "{30 * mib}")
+    machine.write_limits(11, soft: 0, hard: 0)
+    machine.write_limits(12, soft: 0, file_size: 30 * mib)
     result = run_command("plan --budget 50M --crashes 2 11 12 13")
     expect result.exit_code == 1 and result.stdout == ""
     expect result.stderr.lines() == [
@@ -183,15 +183,15 @@ test "a kind, a process and --all-filters may be repeated" with scenarios {
 }
 
 const apply_command = "apply --budget 60M --crashes 2 11 12 13"
-const untouched = "00000033 0"
+const untouched = (0x33, 0)
 
-fn all_settings() -> List<Text> { [11, 12, 13].map(pid => machine.settings_of(pid)) }
+fn all_settings() -> List<(Int, Int)> { [11, 12, 13].map(pid => machine.settings_of(pid)) }
 
 test "apply narrows each filter before it raises the limit, and only once" with scenarios {
   with_tool(() => {
     for _ in 0..2 {
       expect run_command(apply_command).exit_code == 0
-      expect all_settings() == [25, 35, 25].map(limit => "00000011 {limit * mib}")
+      expect all_settings() == [25, 35, 25].map(limit => (0x11, limit * mib))
       expect machine.tool_calls()
         == ["tee 11", "prlimit 11", "tee 12", "prlimit 12", "tee 13", "prlimit 13"]
     }
@@ -200,7 +200,7 @@ test "apply narrows each filter before it raises the limit, and only once" with 
 
 test "apply raises the limit before it widens a filter" with scenarios {
   with_tool(() => {
-    write_file("/proc/11/coredump_filter", "00000001\n")
+    machine.write_filter(11, 0x1)
     expect run_command("apply --budget 1G 11").exit_code == 0
     expect machine.tool_calls() == ["prlimit 11", "tee 11"]
   })
@@ -219,12 +219,12 @@ test "whichever change fails, every process gets its old settings back" with sce
   call = each(0..6)
   fault = each(machine.Fault.refuse, :fail_after_change, :do_nothing)
   with_tool(() => {
-    machine.write_limits(12, soft: "unlimited")
+    machine.write_limits(12, soft: unlimited)
     machine.inject(call, fault)
     result = run_command(apply_command)
     expect result.exit_code == 3 and result.stdout == ""
     expect result.stderr.ends_with("every process has its old settings\n")
-    expect all_settings() == [untouched, "00000033 unlimited", untouched]
+    expect all_settings() == [untouched, (0x33, unlimited), untouched]
   })
 }
 
@@ -237,7 +237,7 @@ test "a process that can't be restored is named, and the rest still are" with sc
       stderr: "corefit: can't change process 13: not permitted\n  can't restore process 12: not permitted\n",
     }
 
-    expect all_settings() == [untouched, "00000011 {35 * mib}", untouched]
+    expect all_settings() == [untouched, (0x11, 35 * mib), untouched]
   })
 }
 
@@ -249,9 +249,9 @@ test "however many tools fail, each process has its plan, has its old settings o
   faults: Faults,
   is_widening: Bool,
 ) with scenarios {
-  was = if is_widening { "00000001" } else { "00000033" }
+  was = if is_widening { 0x1 } else { 0x33 }
   with_tool(() => {
-    for pid in 11..=13 { write_file("/proc/{pid}/coredump_filter", "{was}\n") }
+    for pid in 11..=13 { machine.write_filter(pid, was) }
     for later, fault in faults {
       if fault is some(found) { machine.inject(Int(first_fault % 6) + later, found) }
     }
@@ -262,10 +262,10 @@ test "however many tools fail, each process has its plan, has its old settings o
     for (pid, limit) in [(11, 25), (12, 35), (13, 25)] {
       if machine.is_gone(pid) { continue }
       if exit_code == 0 {
-        expect machine.settings_of(pid) == "00000011 {limit * mib}"
+        expect machine.settings_of(pid) == (0x11, limit * mib)
       } else {
         is_named = running.stderr().contains("can't restore process {pid}:")
-        expect is_named or machine.settings_of(pid) == "{was} 0"
+        expect is_named or machine.settings_of(pid) == (was, 0)
       }
     }
   })
@@ -279,14 +279,14 @@ test "a tool that hangs is given up on, and the earlier changes are put back" wi
   })
 }
 
-test "a worker that exits is passed over, and so is a stranger with its ID" with scenarios {
+test "a worker that exits is skipped, and so is a stranger with its ID" with scenarios {
   (call, fault) = each((2, machine.Fault.process_exits), (0, machine.Fault.next_pid_is_reused))
   with_tool(() => {
     machine.inject(call, fault)
     result = run_command(apply_command)
     expect result.exit_code == 0
     expect result.stderr == "corefit: warning: process 12 has exited meanwhile\n"
-    expect all_settings() == ["00000011 {25 * mib}", untouched, "00000011 {25 * mib}"]
+    expect all_settings() == [(0x11, 25 * mib), untouched, (0x11, 25 * mib)]
   })
 }
 
@@ -315,7 +315,7 @@ test "whatever else changes a setting, apply's table is true or nothing is chang
     if result.exit_code == 0 {
       expect result.stdout == planned
       for pid in running {
-        (bits, limit) = machine.numbers_of(pid)
+        (bits, limit) = machine.settings_of(pid)
         expect shown_settings(planned, pid) == "0x{bits.hex(3)} {report.size(limit)}"
       }
     } else {
@@ -353,7 +353,7 @@ test "a filter that was changed through a worker that has exited is put back too
   })
 }
 
-test "a worker that exits after its change is passed over too" with scenarios {
+test "a worker that exits after its change is skipped too" with scenarios {
   with_tool(() => {
     machine.schedule(5, 11, :exits)
     result = run_command(apply_command)
@@ -366,8 +366,8 @@ test "two runs at once leave one whole plan" with scenarios {
   with_tool(() => {
     runs = [start_command(apply_command), start_command("apply --budget 1G 13 12 11")]
     for each in runs { expect each.wait_for_exit(1m) == 0 }
-    expect all_settings() == [25, 35, 25].map(limit => "00000011 {limit * mib}")
-      or all_settings().all(settings => settings == "00000013 {1024 * mib}")
+    expect all_settings() == [25, 35, 25].map(limit => (0x11, limit * mib))
+      or all_settings().all(settings => settings == (0x13, 1024 * mib))
   })
 }
 
@@ -381,7 +381,7 @@ test "no request to stop leaves a plan half applied, whenever it comes" with sce
     expect becomes_true(1s, () => machine.tool_calls().size == call + 1)
     running.signal(signal)
     expect running.wait_for_exit(1m) == 0 and running.stdout() == planned
-    expect all_settings() == [25, 35, 25].map(limit => "00000011 {limit * mib}")
+    expect all_settings() == [25, 35, 25].map(limit => (0x11, limit * mib))
   })
 }
 
@@ -435,7 +435,7 @@ test "headroom is rounded up to whole pages" with scenarios {
     expect refused.exit_code == 1 and refused.stderr.ends_with("(1,024 bytes)\n")
     expect machine.tool_calls() == []
     expect run_command("{command} {needed}").exit_code == 0
-    expect machine.numbers_of(11) == (0x1, needed)
+    expect machine.settings_of(11) == (0x1, needed)
 
     machine.reserve(11, 100 * mib)
     expect run_command("{command} {needed + 100 * mib}").stderr == ""
@@ -512,7 +512,7 @@ test "whatever the options, what's set keeps to them, or I'm told the shortfall"
         continue
       }
 
-      (bits, limit) = machine.numbers_of(pid)
+      (bits, limit) = machine.settings_of(pid)
       expect bits % 2 == 1 and limit >= dump_of(pid, bits) + headroom
       expect limit % 4096 == 0
       limits.push(limit)
@@ -526,31 +526,31 @@ test "whatever the options, what's set keeps to them, or I'm told the shortfall"
 test "an empty ranking keeps only stacks and heap" with scenarios {
   with_tool(() => {
     expect run_command("apply --budget 1G --rank= 11").exit_code == 0
-    expect machine.settings_of(11) == "00000001 {1024 * mib}"
+    expect machine.settings_of(11) == (0x1, 1024 * mib)
   })
 }
 
 test "a limit stays within the hard core limit and the limit on any file" with scenarios {
   with_tool(() => {
-    machine.write_limits(11, soft: "0", hard: "{50 * mib}", file_size: "{60 * mib}")
-    machine.write_limits(12, soft: "0", hard: "{200 * mib}", file_size: "{40 * mib}")
+    machine.write_limits(11, soft: 0, hard: 50 * mib, file_size: 60 * mib)
+    machine.write_limits(12, soft: 0, hard: 200 * mib, file_size: 40 * mib)
     expect run_command("apply --budget 1G 11 12 13").exit_code == 0
-    expect all_settings() == ["00000011 {50 * mib}", "00000011 {40 * mib}", "00000013 {1024 * mib}"]
+    expect all_settings() == [(0x11, 50 * mib), (0x11, 40 * mib), (0x13, 1024 * mib)]
   })
 }
 
 test "a limit is whole pages, even under a hard limit that isn't" (spare: u16, is_core: Bool)
     with scenarios {
-  most = "{dump_of(11, 0x1) + spare}"
+  most = dump_of(11, 0x1) + spare
   with_tool(() => {
     if is_core {
-      machine.write_limits(11, soft: "0", hard: most)
+      machine.write_limits(11, soft: 0, hard: most)
     } else {
-      machine.write_limits(11, soft: "0", file_size: most)
+      machine.write_limits(11, soft: 0, file_size: most)
     }
 
     expect run_command("apply --budget 1G --rank= 11").exit_code == 0
-    expect machine.numbers_of(11) == (0x1, dump_of(11, 0x1) + spare - spare % 4096)
+    expect machine.settings_of(11) == (0x1, dump_of(11, 0x1) + spare - spare % 4096)
   })
 }
 
@@ -657,10 +657,10 @@ test "warns if reserved space could take a dump past the limit on any file" with
   with_tool(() => {
     longest = dump_of(11, 0x13) + 200 * mib
     machine.reserve(11, 200 * mib)
-    machine.write_limits(11, soft: "0", hard: "{120 * mib}", file_size: "{longest}")
+    machine.write_limits(11, soft: 0, hard: 120 * mib, file_size: longest)
     expect run_command("plan --budget 1G 12 11").stderr == ""
 
-    machine.write_limits(11, soft: "0", file_size: "{longest - 1}")
+    machine.write_limits(11, soft: 0, file_size: longest - 1)
     result = run_command("plan --budget 1G 12 11")
     expect result.exit_code == 0
     expect result.stderr
@@ -679,7 +679,7 @@ test "--children puts the listed first, and then running descendants by rising I
       machine.fork(parent, child)
     }
 
-    machine.write_stat(21, mapped_bytes: 0)
+    machine.exit(21)
     result = run_command("plan --children --budget 1G 20 11 20")
     expect rows(result.stdout) == [20, 11, 9, 30, 100] and result.stderr == ""
     expect rows(run_command("plan --budget 1G 20 11").stdout) == [20, 11]
@@ -706,10 +706,10 @@ test "a server keeps its cache only if all of its later workers could" with scen
     for child in [21, 22] { machine.fork(20, child) }
     command = "apply --children --crashes 3 --rank shared-anon 20 --budget"
     expect run_command("{command} 400M").exit_code == 0
-    expect [20, 21, 22].map(pid => machine.numbers_of(pid))
+    expect [20, 21, 22].map(pid => machine.settings_of(pid))
       == [(0x1, 48 * mib), (0x3, 304 * mib), (0x1, 48 * mib)]
     expect run_command("{command} 1G").exit_code == 0
-    for pid in 20..=22 { expect machine.numbers_of(pid) == (0x3, 357_912_576) }
+    for pid in 20..=22 { expect machine.settings_of(pid) == (0x3, 357_912_576) }
   })
 }
 
@@ -726,7 +726,7 @@ test "unborn workers count in the limits, the worst case, the shortfall and the 
     result = run_command("{command} {4 * dump}")
     expect result.exit_code == 0 and result.stderr == "" and rows(result.stdout) == [11]
     expect result.stdout.ends_with("Worst case for 4 crashes: 40.1 MiB of 40.1 MiB.\n")
-    expect machine.numbers_of(11) == (0x1, dump)
+    expect machine.settings_of(11) == (0x1, dump)
 
     machine.reserve(11, 100 * mib)
     expect run_command("{command} 400M").stderr == holes_warning("440.1 MiB")
@@ -756,7 +756,7 @@ test "children that are born during apply get the server's settings, and no row"
     machine.schedule_fork(4, 12)
     result = run_command(family_command)
     expect result.exit_code == 0 and result.stderr == "" and rows(result.stdout) == [11]
-    for pid in 100..=103 { expect machine.numbers_of(pid) == (0x1, 1024 * mib) }
+    for pid in 100..=103 { expect machine.settings_of(pid) == (0x1, 1024 * mib) }
     expect machine.settings_of(104) == untouched
   })
 }
@@ -767,11 +767,11 @@ test "without --children, a child that's born during apply is left alone" with s
     machine.schedule_fork(1, 11)
     if is_refused { machine.inject(1, :refuse) }
     expect run_command("apply --budget 1G --rank= 11").exit_code == if is_refused { 3 } else { 0 }
-    expect machine.settings_of(101) == "00000001 0"
+    expect machine.settings_of(101) == (0x1, 0)
   })
 }
 
-test "a late child that exits is passed over silently" with scenarios {
+test "a late child that exits is skipped silently" with scenarios {
   with_tool(() => {
     machine.schedule_fork(0, 11)
     machine.inject(2, :process_exits)
@@ -848,7 +848,7 @@ fn start_watching(options: Str = "") -> HostProcess {
   watching = start_command("{watch_command} {options}")
   wait(2500ms)
   expect rows(watching.stdout()) == [20, 21, 22]
-  for pid in 20..=22 { expect machine.numbers_of(pid) == (0x3, 100 * mib) }
+  for pid in 20..=22 { expect machine.settings_of(pid) == (0x3, 100 * mib) }
   watching
 }
 
@@ -865,12 +865,12 @@ test "watch follows a server as its workers come, grow and go" with scenarios {
     expect machine.tool_calls().size == 6
     wait(3s)
     expect rows(watching.stdout())[3..] == [20, 21, 22, 23] and watching.stderr() == ""
-    expect [20, 21, 22, 23].map(pid => machine.numbers_of(pid))
+    expect [20, 21, 22, 23].map(pid => machine.settings_of(pid))
       == [70, 130, 70, 70].map(limit => (0x3, limit * mib))
 
     machine.write_map(21, heap: 261 * mib, cache: 64 * mib)
     wait(15s)
-    for pid in [21, 20] { machine.write_stat(pid, mapped_bytes: 0) }
+    for pid in [21, 20] { machine.exit(pid) }
     for pid in [22, 23] { machine.set_parent(pid, 1) }
     wait(10s)
     expect watching.stderr().lines().size == 2 and watching.stderr().contains("short by 62.0 MiB")
@@ -878,7 +878,7 @@ test "watch follows a server as its workers come, grow and go" with scenarios {
 
     for pid in [22, 23] {
       expect watching.exit_code() is none
-      machine.write_stat(pid, mapped_bytes: 0)
+      machine.exit(pid)
       wait(5s)
     }
 
@@ -907,7 +907,7 @@ test "a signal ends watch with 0 once its changes are over, however often it's s
 
     expect watching.wait_for_exit(4s) == 0 and watching.stderr() == ""
     expect watching.stdout().count("Worst case") == call / 6 + 1
-    for at, limit in limits { expect machine.numbers_of(20 + at) == (0x3, limit * mib) }
+    for at, limit in limits { expect machine.settings_of(20 + at) == (0x3, limit * mib) }
   })
 }
 
@@ -915,18 +915,18 @@ test "other runs take their turn between rounds, and watch mends what they leave
   with_tool(() => {
     watching = start_watching()
     expect run_command("apply --budget 1G 21").exit_code == 0
-    expect machine.numbers_of(21) == (0x13, 1024 * mib)
+    expect machine.settings_of(21) == (0x13, 1024 * mib)
     wait(5s)
-    expect machine.numbers_of(21) == (0x3, 100 * mib)
+    expect machine.settings_of(21) == (0x3, 100 * mib)
 
     // The next round has to wait, and a signal doesn't.
     machine.inject(machine.tool_calls().size, :hang)
     slow = start_command("apply --budget 1G 11")
-    machine.write_limits(21, soft: "0")
+    machine.write_limits(21, soft: 0)
     wait(10s)
     watching.signal(:term)
     expect watching.wait_for_exit(1s) == 0 and watching.stderr() == ""
-    expect machine.numbers_of(21) == (0x3, 0) and slow.wait_for_exit(1m) == 3
+    expect machine.settings_of(21) == (0x3, 0) and slow.wait_for_exit(1m) == 3
   })
 }
 
@@ -936,9 +936,9 @@ test "a failed change is undone and reported once, and tried again in each round
     machine.write_map(21, heap: 61 * mib, cache: 64 * mib)
     for call in [7, 10] { machine.inject(call, :refuse) }
     wait(10s)
-    for pid in 20..=22 { expect machine.numbers_of(pid) == (0x3, 100 * mib) }
+    for pid in 20..=22 { expect machine.settings_of(pid) == (0x3, 100 * mib) }
     wait(5s)
-    expect machine.numbers_of(21) == (0x3, 130 * mib) and rows(watching.stdout()).size == 6
+    expect machine.settings_of(21) == (0x3, 130 * mib) and rows(watching.stdout()).size == 6
     expect watching.stderr()
       == "corefit: can't change process 21: not permitted\n  every process has its old settings\n"
   })
@@ -960,7 +960,7 @@ test "each round measures the free space" with scenarios {
     watching = start_watching("--disk .")
     main_host().edit_disk(disk => { disk.free_bytes = 150 * mib })
     wait(10s)
-    for pid in 20..=22 { expect machine.numbers_of(pid) == (0x3, 75 * mib) }
+    for pid in 20..=22 { expect machine.settings_of(pid) == (0x3, 75 * mib) }
     expect watching.stderr()
       == "corefit: warning: the budget is lowered to the 150.0 MiB that's free in .\n"
   })
@@ -978,12 +978,12 @@ test "an orphan that only a failed round saw stays covered, with its own childre
     for pid in 21..=23 { machine.set_parent(pid, 1) }
     machine.add_worker(20, heap: mib, cache: mib)
     machine.fork(20, 30)
-    for pid in [20, 30] { machine.write_stat(pid, start_time: 999) }
+    for pid in [20, 30] { machine.reuse_id(pid) }
     machine.fork(23, 24)
-    machine.write_limits(24, soft: "unlimited")
+    machine.write_limits(24, soft: unlimited)
     wait(5s)
     expect rows(watching.stdout())[3..] == [21, 22, 23, 24]
-    expect machine.numbers_of(24) == (0x3, 100 * mib)
+    expect machine.settings_of(24) == (0x3, 100 * mib)
     for pid in [20, 30] { expect machine.settings_of(pid) == untouched }
   })
 }
@@ -993,10 +993,10 @@ test "a child that was born during a round stays covered if its server exits" wi
     machine.schedule_fork(0, 20)
     watching = start_watching()
     machine.set_parent(100, 1)
-    for pid in 20..=22 { machine.write_stat(pid, mapped_bytes: 0) }
+    for pid in 20..=22 { machine.exit(pid) }
     machine.write_map(100, heap: 61 * mib, cache: 64 * mib)
     wait(5s)
-    expect watching.exit_code() is none and machine.numbers_of(100) == (0x3, 200 * mib)
+    expect watching.exit_code() is none and machine.settings_of(100) == (0x3, 200 * mib)
   })
 }
 
@@ -1009,7 +1009,7 @@ type Steps = List<(u8, Step)> where it.size <= 8
 fn is_family_safe(heaps: Map<Int, Int>) -> Bool {
   var limits = List<Int>()
   for pid, heap in heaps {
-    (bits, limit) = machine.numbers_of(pid)
+    (bits, limit) = machine.settings_of(pid)
     cache = if (bits & 0x2) != 0 { 64 } else { 0 }
     if bits % 2 == 0 or limit < 16384 + (heap + cache + 5) * mib { return false }
     limits.grow_by(if pid == 20 { 2 } else { 1 }, limit)
@@ -1034,18 +1034,18 @@ test "whatever a family does, each round leaves it safe, with no needless change
           machine.write_map(pid, heap: heap * mib, cache: 64 * mib)
           heaps[pid] = heap
         }
-        :exits => machine.write_stat(pid, mapped_bytes: 0)
+        :exits => machine.exit(pid)
         :loses_its_id => {
           machine.fork(11, pid)
-          machine.write_stat(pid, start_time: 999)
+          machine.reuse_id(pid)
         }
-        :sets_limit(limit) => machine.write_limits(pid, soft: "{limit * mib}")
+        :sets_limit(limit) => machine.write_limits(pid, soft: limit * mib)
         :idles => {}
       }
 
       heaps.retain((member, _) => not machine.is_gone(member))
       was_safe = is_family_safe(heaps)
-      filters = heaps.keys().map(member => machine.numbers_of(member).0)
+      filters = heaps.keys().map(member => machine.settings_of(member).0)
       earlier = machine.tool_calls().size
       wait(5s)
 
@@ -1064,7 +1064,7 @@ test "whatever a family does, each round leaves it safe, with no needless change
       }
 
       expect is_family_safe(heaps)
-      if was_safe and filters == heaps.keys().map(member => machine.numbers_of(member).0) {
+      if was_safe and filters == heaps.keys().map(member => machine.settings_of(member).0) {
         expect calls == []
       }
     }
@@ -1087,19 +1087,16 @@ test "--max-limit takes a size, which is checked before any process is looked at
 
 test "a limit comes down to --max-limit in whole pages, unless its own is lower" with scenarios {
   (most, expected) = each(("64M", 64), ("67112959", 64), ("2G", 1024), ("64P", 1024))
-  (hard, file_size, own) = each(
-    ("unlimited", "unlimited", 1024),
-    ("{32 * mib}", "unlimited", 32),
-    ("unlimited", "{32 * mib}", 32),
-  )
+  (hard, file_size, own) =
+    each((unlimited, unlimited, 1024), (32 * mib, unlimited, 32), (unlimited, 32 * mib, 32))
   limit = min(expected, own) * mib
   with_tool(() => {
-    machine.write_limits(11, soft: "0", hard: hard, file_size: file_size)
+    machine.write_limits(11, soft: 0, hard: hard, file_size: file_size)
     options = "--budget 1G --rank= --max-limit {most} 11"
     planned = run_command("plan {options}")
     expect shown_settings(planned.stdout, 11) == "0x001 {report.size(limit)}"
     expect run_command("apply {options}") == planned
-    expect machine.numbers_of(11) == (0x1, limit)
+    expect machine.settings_of(11) == (0x1, limit)
   })
 }
 
@@ -1108,12 +1105,12 @@ test "--max-limit covers workers too, and what it frees isn't shared out again" 
   with_tool(() => {
     add_server()
     expect run_command("{command} --budget 1G --max-limit 100M").exit_code == 0
-    for pid in 20..=22 { expect machine.numbers_of(pid) == (0x3, 100 * mib) }
+    for pid in 20..=22 { expect machine.settings_of(pid) == (0x3, 100 * mib) }
 
     machine.write_map(21, heap: 61 * mib, cache: 64 * mib)
     for (option, grown) in [("", 130), ("--max-limit 128M", 128)] {
       expect run_command("{command} --budget 200M {option}").exit_code == 0
-      expect [20, 21, 22].map(pid => machine.numbers_of(pid))
+      expect [20, 21, 22].map(pid => machine.settings_of(pid))
         == [70, grown, 70].map(limit => (0x3, limit * mib))
     }
   })
@@ -1121,10 +1118,10 @@ test "--max-limit covers workers too, and what it frees isn't shared out again" 
 
 test "children that are born during apply get --max-limit too" with scenarios {
   with_tool(() => {
-    machine.write_limits(11, soft: "unlimited")
+    machine.write_limits(11, soft: unlimited)
     for call, parent in [11, 11, 100] { machine.schedule_fork(call, parent) }
     expect run_command("{family_command} --max-limit 64M").exit_code == 0
-    for pid in [11, 100, 101, 102] { expect machine.numbers_of(pid) == (0x1, 64 * mib) }
+    for pid in [11, 100, 101, 102] { expect machine.settings_of(pid) == (0x1, 64 * mib) }
   })
 }
 
@@ -1137,14 +1134,14 @@ test "a kind that would take a dump over --max-limit is skipped, headroom includ
   )
   with_tool(() => {
     result = run_command("apply --budget 1G --rank shared-anon,elf-headers {options} 11")
-    expect result.exit_code == 0 and machine.numbers_of(11) == expected
+    expect result.exit_code == 0 and machine.settings_of(11) == expected
   })
 }
 
 test "stacks and heap that are over --max-limit are a shortfall" with scenarios {
   command = each("plan", "apply", "watch")
   with_tool(() => {
-    machine.write_limits(12, soft: "0", hard: "{25 * mib}")
+    machine.write_limits(12, soft: 0, hard: 25 * mib)
     result = run_command("{command} --budget 1G --max-limit {dump_of(13, 0x1) - 1} 11 12 13")
     expect result.exit_code == 1 and result.stdout == ""
     expect result.stderr.lines() == [
@@ -1177,9 +1174,9 @@ test "--max-limit cuts no dump short, and only lowers limits if every dump is wi
   command = "apply --budget {budget + 121}M --crashes {crashes} {children} 11 12 13"
   with_tool(() => {
     expect run_command(command).exit_code == 0
-    without = [11, 12, 13].map(pid => machine.numbers_of(pid))
+    without = [11, 12, 13].map(pid => machine.settings_of(pid))
     result = run_command("{command} --max-limit {asked}")
-    capped = [11, 12, 13].map(pid => machine.numbers_of(pid))
+    capped = [11, 12, 13].map(pid => machine.settings_of(pid))
     if dump_of(12, 0x1) > most {
       expect result.exit_code == 1 and capped == without
       return
@@ -1207,9 +1204,9 @@ test "watch puts back a limit that's above --max-limit, even if it fits the budg
       (20, 100 * mib + 4096, 100 * mib, 3),
       (22, 80 * mib, 80 * mib, 3),
     ] {
-      machine.write_limits(pid, soft: "{by_hand}")
+      machine.write_limits(pid, soft: by_hand)
       wait(3s)
-      expect machine.numbers_of(pid) == (0x3, after)
+      expect machine.settings_of(pid) == (0x3, after)
       expect watching.stdout().count("Worst case") == tables and watching.stderr() == ""
     }
   })
@@ -1218,7 +1215,7 @@ test "watch puts back a limit that's above --max-limit, even if it fits the budg
 test "a limit that's only above the file size limit still serves" with scenarios {
   with_tool(() => {
     watching = start_watching(each("", "--max-limit 100M"))
-    machine.write_limits(21, soft: "{100 * mib}", file_size: "{80 * mib}")
+    machine.write_limits(21, soft: 100 * mib, file_size: 80 * mib)
     wait(5s)
     expect machine.tool_calls().size == 6 and rows(watching.stdout()).size == 3
   })
@@ -1230,7 +1227,7 @@ test "a worker that leaks past --max-limit loses its cache, and then is reported
     for heap in [61, 101] {
       machine.write_map(21, heap: heap * mib, cache: 64 * mib)
       wait(10s)
-      expect [20, 21, 22].map(pid => machine.numbers_of(pid))
+      expect [20, 21, 22].map(pid => machine.settings_of(pid))
         == [0x3, 0x1, 0x3].map(bits => (bits, 100 * mib))
     }
 
@@ -1251,7 +1248,7 @@ test "watch doesn't call the workers that outlive their server listed" with scen
     add_server()
     watching = start_command("watch --budget 1G --crashes 4 20")
     wait(2500ms)
-    machine.write_stat(20, mapped_bytes: 0)
+    machine.exit(20)
     wait(5s)
     expect watching.stderr() == crashes_warning(4, "2 still running")
   })
@@ -1268,7 +1265,7 @@ test "the warning about --crashes is true of the processes that share the budget
     watching = start_command("watch {options} 20")
     wait(2500ms)
     for pid in 20..=22 {
-      if not running.has(pid) { machine.write_stat(pid, mapped_bytes: 0) }
+      if not running.has(pid) { machine.exit(pid) }
     }
 
     wait(5s)
@@ -1297,7 +1294,7 @@ test "whichever changes an exec spoils, they're made again" (spoiled: List<(Call
 
     result = run_command(apply_command)
     expect result.exit_code == 0 and result.stderr == ""
-    expect all_settings() == [25, 35, 25].map(limit => "00000011 {limit * mib}")
+    expect all_settings() == [25, 35, 25].map(limit => (0x11, limit * mib))
   })
 }
 
@@ -1309,7 +1306,7 @@ test "a helper that can't dump is passed over, unless it's listed" with scenario
   command = "apply --children --budget 1G --rank= 20"
   with_tool(() => {
     add_server()
-    machine.write_limits(22, soft: "0", hard: "0")
+    machine.write_limits(22, soft: 0, hard: 0)
     expect run_command("{command} 22").exit_code == 1 and machine.tool_calls() == []
 
     machine.fork(21, 23)
@@ -1321,7 +1318,7 @@ test "a helper that can't dump is passed over, unless it's listed" with scenario
       "1.0 MiB, and its hard core limit or its file size limit is 0 B: short by 1.0 MiB (1,064,960 bytes)",
     )
 
-    for pid in [20, 21, 23] { expect machine.numbers_of(pid) == (0x1, 1024 * mib) }
+    for pid in [20, 21, 23] { expect machine.settings_of(pid) == (0x1, 1024 * mib) }
     expect machine.settings_of(22) == untouched
   })
 }
@@ -1332,10 +1329,10 @@ test "a helper that's passed over takes its soft limit from the budget" with sce
     machine.add_worker(20, heap: mib, cache: mib)
     machine.fork(20, 21)
     machine.write_map(21, heap: 150 * mib, cache: mib)
-    machine.write_limits(21, soft: "unlimited")
+    machine.write_limits(21, soft: unlimited)
     expect run_command("{command} --budget 1G --max-limit 100M").exit_code == 1
 
-    machine.write_limits(21, soft: "{120 * mib}", hard: "{120 * mib}")
+    machine.write_limits(21, soft: 120 * mib, hard: 120 * mib)
     refused = run_command("{command} --budget 120M")
     expect refused.exit_code == 1 and machine.tool_calls() == []
     expect refused.stderr.lines()[2..] == [
@@ -1344,7 +1341,7 @@ test "a helper that's passed over takes its soft limit from the budget" with sce
 
     result = run_command("{command} --budget 200M")
     expect result.stdout.ends_with("Worst case for 2 crashes: 121.0 MiB of 200.0 MiB.\n")
-    expect result.exit_code == 0 and machine.numbers_of(20).1 <= 80 * mib
+    expect result.exit_code == 0 and machine.settings_of(20).1 <= 80 * mib
   })
 }
 
@@ -1361,7 +1358,7 @@ test "watch looks after the others while one worker is oversized, and then after
     ] {
       machine.write_map(pid, heap: heap * mib, cache: 64 * mib)
       wait(10s)
-      expect [20, 21, 22].map(each => machine.numbers_of(each))
+      expect [20, 21, 22].map(each => machine.settings_of(each))
         == filters.map(bits => (bits, 100 * mib))
       expect rows(watching.stdout()).size == shown
     }
@@ -1389,13 +1386,7 @@ data Amount { tens: Tens, offset: Offset }
 
 fn Amount.bytes(self) -> Int { (1 + 10 * @tens) * mib + @offset.bytes }
 
-const no_limit = 1 << 60
-
-fn bytes_or_no_limit(amount: Amount?) -> Int { amount?.bytes() else no_limit }
-
-fn limit_text(bytes: Int) -> Text {
-  if bytes == no_limit { "unlimited" } else { "{bytes}" }
-}
+fn bytes_or_unlimited(amount: Amount?) -> Int { amount?.bytes() else unlimited }
 
 data Descendant { heap: Tens, soft: Amount?, hard: Amount?, file_size: Amount? }
 
@@ -1410,7 +1401,7 @@ test "an oversized descendant keeps its settings and its room, and stops no othe
   is_later_round: Bool,
 ) with scenarios {
   headroom = if has_headroom { 4096 } else { 0 }
-  most = max(bytes_or_no_limit(max_limit) / 4096 * 4096, 2 * mib)
+  most = max(bytes_or_unlimited(max_limit) / 4096 * 4096, 2 * mib)
   usable = (budget / 3 + 5) * mib
   var options = "--budget {usable} --crashes {crashes} --headroom {headroom} --rank= 20"
   if max_limit is not none { options.add(" --max-limit {most + 1}") }
@@ -1425,11 +1416,11 @@ test "an oversized descendant keeps its settings and its room, and stops no othe
     var passed_over = Map<Int, (Int, Int)>(), is_stuck = false
     for at, each in descendants {
       (pid, heap) = (21 + at, (1 + 10 * each.heap) * mib)
-      (hard, file_size) = (bytes_or_no_limit(each.hard), bytes_or_no_limit(each.file_size))
-      soft = min(bytes_or_no_limit(each.soft), hard)
+      (hard, file_size) = (bytes_or_unlimited(each.hard), bytes_or_unlimited(each.file_size))
+      soft = min(bytes_or_unlimited(each.soft), hard)
       machine.add_worker(pid, heap, cache: mib)
       machine.set_parent(pid, pid - 1)
-      machine.write_limits(pid, limit_text(soft), limit_text(hard), limit_text(file_size))
+      machine.write_limits(pid, soft, hard, file_size)
       needs[pid] = heap + 16384 + headroom
       if [hard, file_size, most].all(limit => needs[pid] <= limit) { continue }
       if soft > most { is_stuck = true } else { passed_over[pid] = (soft, file_size) }
@@ -1458,13 +1449,13 @@ test "an oversized descendant keeps its settings and its room, and stops no othe
       return
     }
 
-    var dumps = List.filled(crashes, machine.numbers_of(20).1)
+    var dumps = List.filled(crashes, machine.settings_of(20).1)
     for pid, needed in needs {
       if kept.get(pid) is some(bytes) {
-        expect machine.settings_of(pid) == "00000033 {limit_text(passed_over[pid].0)}"
+        expect machine.settings_of(pid) == (0x33, passed_over[pid].0)
         dumps.push(bytes)
       } else {
-        (bits, limit) = machine.numbers_of(pid)
+        (bits, limit) = machine.settings_of(pid)
         expect bits == 0x1 and needed <= limit <= most
         dumps.push(limit)
       }
@@ -1481,8 +1472,8 @@ test "a worker that's passed over is no late child, and isn't touched by an undo
   is_refused = each(false, true)
   with_tool(() => {
     machine.fork(11, 12)
-    write_file("/proc/12/coredump_filter", "00000001\n")
-    machine.write_limits(12, soft: "4096", hard: "4096")
+    machine.write_filter(12, 0x1)
+    machine.write_limits(12, soft: 4096, hard: 4096)
     if is_refused { machine.inject(1, :refuse) }
     expect run_command(family_command).exit_code == if is_refused { 3 } else { 0 }
     expect machine.tool_calls().all(call => call.ends_with(" 11"))
@@ -1493,7 +1484,7 @@ test "the reserved space of a worker that's passed over counts if it can dump" w
   (soft, warns) = each((0, false), (mib, true))
   with_tool(() => {
     machine.fork(11, 12)
-    machine.write_limits(12, soft: "{soft}", hard: "{mib}")
+    machine.write_limits(12, soft: soft, hard: mib)
     machine.reserve(12, 2047 * mib)
     expect run_command(family_command).stderr.ends_with(holes_warning("2.0 GiB")) == warns
   })
@@ -1503,7 +1494,7 @@ test "watch goes on while only a worker that's passed over is left" with scenari
   with_tool(() => {
     watching = start_watching("--max-limit 100M")
     machine.write_map(21, heap: 101 * mib, cache: 64 * mib)
-    for pid in [20, 22] { machine.write_stat(pid, mapped_bytes: 0) }
+    for pid in [20, 22] { machine.exit(pid) }
     wait(10s)
     expect watching.exit_code() is none and watching.stdout().count("Worst case") == 1
     expect watching.stderr().ends_with(crashes_warning(2, "1 still running"))
@@ -1539,11 +1530,11 @@ test "a late worker gets as much of its server's plan as its hard limit allows" 
 
     result = run_command(late_command)
     expect result.exit_code == 0 and rows(result.stdout) == [20]
-    expect machine.numbers_of(20) == (0x3, 40 * mib)
+    expect machine.settings_of(20) == (0x3, 40 * mib)
     for call, hard in hard_limits {
       owed = settings_under(hard.bytes())
       own = ([0x33, 0x3][call], if is_soft_zero { 0 } else { hard.bytes() })
-      expect machine.numbers_of(100 + call) == (owed else own)
+      expect machine.settings_of(100 + call) == (owed else own)
       expect result.stderr.contains("process {100 + call} keeps its settings") == (owed is none)
     }
   })
@@ -1567,13 +1558,13 @@ test "whenever a worker lowers its hard limit, the plan stands and its table is 
     result = run_command(late_command)
     expect result.exit_code == 0 and rows(result.stdout) == [20, 21].filter(each => each != pid)
     for other in [20, 21, 100, 101] {
-      if other != pid { expect machine.numbers_of(other) == (0x3, 40 * mib) }
+      if other != pid { expect machine.settings_of(other) == (0x3, 40 * mib) }
     }
 
     if call > last_call { return }
     owed = settings_under(lowered)
     expect result.stderr.contains("process {pid} keeps its settings") == (owed is none)
-    if owed is some(settings) { expect machine.numbers_of(pid) == settings }
+    if owed is some(settings) { expect machine.settings_of(pid) == settings }
   })
 }
 
@@ -1590,7 +1581,7 @@ test "an undo keeps within a late worker's hard limit, and reaches its children"
   with_tool(() => {
     machine.add_worker(20, heap: 11 * mib, cache: 10 * mib)
     machine.fork(20, 21)
-    machine.write_limits(20, soft: "unlimited")
+    machine.write_limits(20, soft: unlimited)
 
     // Worker 100 gets 0x001 and 20 MiB, and starts 106. Then the change to 102 fails.
     for (call, parent) in [(0, 20), (2, 20), (3, 20), (6, 100)] {
@@ -1605,6 +1596,6 @@ test "an undo keeps within a late worker's hard limit, and reaches its children"
     expect result.stderr
       == "corefit: can't change process 102: not permitted\n  every process has its old settings\n"
     for pid in [21, 100, 102, 106] { expect machine.settings_of(pid) == untouched }
-    expect machine.numbers_of(103) == (0x33, 50 * mib)
+    expect machine.settings_of(103) == (0x33, 50 * mib)
   })
 }
