@@ -1,12 +1,17 @@
-// These tests run the real main on a simulated machine.
+// These tests run the real main on a simulated machine. This file has those of the command line,
+// and scenes/ has a file for each other subject.
 import server/scenarios {
   CommandResult, HostProcess, becomes_true, main_host, run_command, start_command, wait, write_file,
 }
-import unix
 import ./machine { mib, unlimited }
+import ./scenes/helpers {
+  Amount, FewCrashes, Listed, Mebibytes, Tens, WorkerId, add_server, all_settings, apply_command,
+  crashes_warning, dump_of, family_command, holes_warning, largest, passed_over_warning, refusal,
+  rows, shown_settings, start_watching, untouched, watch_command,
+}
 
 // Three workers, with heaps of different sizes, share a cache of 100 MiB.
-fn with_tool(scene: fn()) {
+pub fn with_tool(scene: fn()) {
   scenarios.run(main, autostart: false, other_programs: machine.run_tool, () => {
     write_file("/run/lock/another-program", "")
     write_file("/proc/sys/kernel/core_pattern", "core.%p\n")
@@ -18,72 +23,51 @@ fn with_tool(scene: fn()) {
   })
 }
 
-fn refusal(message: Str) -> CommandResult {
-  CommandResult { exit_code: 2, stderr: "corefit: {message}\n" }
+const late_command = "apply --children --budget 1G --max-limit 40M --rank shared-anon 20"
+
+// Three workers take at most six changes, and six more to undo them.
+type Faults = List<machine.Fault?> where it.size <= 12
+type Call = Int where 0 <= it <= 5
+type Events = List<(Call, WorkerId, machine.Event)> where it.size <= 4
+type Headroom = Int where 0 <= it <= 64 << 20
+type Heap = Int where 1 <= it <= 150
+type Step = forks | grows(Heap) | exits | loses_its_id | sets_limit(Heap) | idles
+type Steps = List<(u8, Step)> where it.size <= 8
+
+data Descendant { heap: Tens, soft: Amount?, hard: Amount?, file_size: Amount? }
+
+type Descendants = List<Descendant> where 1 <= it.size <= 3
+type LateCall = Int where 0 <= it <= 6
+
+fn undumpable_warning(pid: Int) -> Text {
+  "corefit: warning: process {pid} is marked as not dumpable, so it may leave no dump (see fs.suid_dumpable)\n"
 }
 
-test "kinds lists each bit of the filter" with scenarios {
-  with_tool(() => {
-    expect run_command("kinds").stdout.lines() == [
-      "KIND          BIT  HOLDS",
-      "private-anon    0  stacks, heap and a program's variables (always kept)",
-      "shared-anon     1  shared caches: MAP_SHARED without a file, System V, memfd",
-      "private-file    2  code, constants and other privately mapped files",
-      "shared-file     3  files mapped with MAP_SHARED, including /dev/shm",
-      "elf-headers     4  the first page of each program and library, for build IDs",
-      "private-huge    5  private hugetlb pages",
-      "shared-huge     6  shared hugetlb pages",
-      "private-dax     7  privately mapped persistent memory",
-      "shared-dax      8  shared persistent memory",
-    ]
-  })
+fn read_only_warning(kind: Str, example: Str) -> Text {
+  "corefit: warning: shared memory that was opened read-only is dumped only as {kind}, so some is left out, such as {example}\n"
 }
 
-test "regions gives the class of each region" with scenarios {
-  with_tool(() => {
-    expect run_command("regions 11").stdout.lines() == [
-      "    ADDRESS       SIZE  CLASS         NAME",
-      "     100000    1.0 MiB  private-file  /bin/db",
-      "   40000000   10.0 MiB  private-anon  [heap]",
-      "10000000000  100.0 MiB  shared-anon   /dev/zero (deleted)",
-    ]
-  })
+// Whether every dump would be whole, and any two fit, counting a worker that server 20 starts
+// later.
+fn is_family_safe(heaps: Map<Int, Int>) -> Bool {
+  var limits = List<Int>()
+  for pid, heap in heaps {
+    (bits, limit) = machine.settings_of(pid)
+    cache = if (bits & 0x2) != 0 { 64 } else { 0 }
+    if bits % 2 == 0 or limit < 16384 + (heap + cache + 5) * mib { return false }
+    limits.grow_by(if pid == 20 { 2 } else { 1 }, limit)
+  }
+
+  largest(limits, 2) <= 200 * mib
 }
 
-test "a process that can't be measured is refused" with scenarios {
-  with_tool(() => {
-    expect run_command("regions 99")
-      == refusal("process 99 isn't running, or has no memory of its own")
-    machine.exit(11)
-    expect run_command("regions 11")
-      == refusal("process 11 isn't running, or has no memory of its own")
-    write_file("/proc/12/status", "Name:\tdb\nTgid:\t13\nUid:\t0\t0\nThreads:\t2\n")
-    expect run_command("regions 12") == refusal("12 is a thread of process 13")
-    write_file("/proc/13/smaps", "nonsense\n")
-    expect run_command("regions 13") == refusal("can't understand /proc/13/smaps, line 1")
-  })
-}
+fn bytes_or_unlimited(amount: Amount?) -> Int { amount?.bytes() else unlimited }
 
-test "estimate shows what each kind would cost" with scenarios {
-  with_tool(() => {
-    lines = run_command("estimate 11").stdout.lines().map(line => "{line}")
-    expect lines[..5] == [
-      "11 (db), core size limit: 0 B",
-      "FILTER       DUMP  CONTENTS",
-      "0x001    10.0 MiB  private-anon",
-      "0x003   110.0 MiB  private-anon + shared-anon",
-      "0x005    11.0 MiB  private-anon + private-file",
-    ]
-    expect lines[11..] == ["0x1ff   111.0 MiB  everything", "0x033   110.0 MiB  the current filter"]
-  })
-}
-
-test "--all-filters has a row for each filter of each distinct process" with scenarios {
-  with_tool(() => {
-    listing = run_command("estimate --all-filters 11 12 11").stdout
-    expect listing.lines().size == 1 + 2 * 512
-    expect listing.contains("\n12\t0x011\t{30 * mib + 16384 + 4096}\n")
-  })
+// What a worker with 11 MiB of heap and a cache of 10 MiB is owed, if its plan has 40 MiB.
+fn settings_under(hard: Int) -> (Int, Int)? {
+  limit = min(hard / 4096 * 4096, 40 * mib)
+  if limit < 11 * mib + 16384 { return none }
+  (if limit < 21 * mib + 16384 { 0x1 } else { 0x3 }, limit)
 }
 
 test "plan keeps the cache where it fits, and shares the spare room" with scenarios {
@@ -182,11 +166,6 @@ test "a kind, a process and --all-filters may be repeated" with scenarios {
   })
 }
 
-const apply_command = "apply --budget 60M --crashes 2 11 12 13"
-const untouched = (0x33, 0)
-
-fn all_settings() -> List<(Int, Int)> { [11, 12, 13].map(pid => machine.settings_of(pid)) }
-
 test "apply narrows each filter before it raises the limit, and only once" with scenarios {
   with_tool(() => {
     for _ in 0..2 {
@@ -241,9 +220,6 @@ test "a process that can't be restored is named, and the rest still are" with sc
   })
 }
 
-// Three workers take at most six changes, and six more to undo them.
-type Faults = List<machine.Fault?> where it.size <= 12
-
 test "however many tools fail, each process has its plan, has its old settings or is named" (
   first_fault: u8,
   faults: Faults,
@@ -288,16 +264,6 @@ test "a worker that exits is skipped, and so is a stranger with its ID" with sce
     expect result.stderr == "corefit: warning: process 12 has exited meanwhile\n"
     expect all_settings() == [(0x11, 25 * mib), untouched, (0x11, 25 * mib)]
   })
-}
-
-type Call = Int where 0 <= it <= 5
-type Events = List<(Call, WorkerId, machine.Event)> where it.size <= 4
-
-// Each process's filter and limit as a table shows them, as in "0x011 25.0 MiB".
-fn shown_settings(output: Str, pid: Int) -> Text {
-  row = output.lines().first_where(line => line.starts_with(" {pid} ")) else panic("no row")
-  words = row.words().list()
-  "{words[2]} {words[5]} {words[6]}"
 }
 
 test "whatever else changes a setting, apply's table is true or nothing is changed" (
@@ -412,10 +378,6 @@ test "warns of each process that isn't dumpable, and of no other" with scenarios
   })
 }
 
-fn undumpable_warning(pid: Int) -> Text {
-  "corefit: warning: process {pid} is marked as not dumpable, so it may leave no dump (see fs.suid_dumpable)\n"
-}
-
 test "headroom comes before any ranked kind" with scenarios {
   with_tool(() => {
     expect run_command("plan --budget 120M 11").stdout.contains("0x013")
@@ -461,23 +423,6 @@ test "--disk lowers the budget, and never raises it" with scenarios {
       == refusal("nowhere: no such file or folder")
   })
 }
-
-type Mebibytes = Int where 0 <= it <= 400
-type Headroom = Int where 0 <= it <= 64 << 20
-type Listed = List<WorkerId> where 1 <= it.size <= 5
-type WorkerId = Int where 11 <= it <= 13
-type FewCrashes = Int where 1 <= it <= 4
-
-// A worker's dump, worked out by hand from with_tool's sizes.
-fn dump_of(pid: WorkerId, bits: Int) -> Int {
-  heap = [10, 30, 20][pid - 11] * mib
-  16384
-    + heap
-    + (if (bits & 0x02) != 0 { 100 * mib } else { 0 })
-    + if (bits & 0x10) != 0 { 4096 } else { 0 }
-}
-
-fn largest(sizes: [Int], count: Int) -> Int { sizes.sorted().reversed().first_items(count).sum() }
 
 test "whatever the options, what's set keeps to them, or I'm told the shortfall" (
   listed: Listed,
@@ -554,35 +499,6 @@ test "a limit is whole pages, even under a hard limit that isn't" (spare: u16, i
   })
 }
 
-test "a process with a file that can't be understood stops the run" with scenarios {
-  (name, text) = each(
-    ("stat", "12 db\n"),
-    ("status", "Name:\tdb\n"),
-    ("limits", "Max core file size  0\n"),
-    ("coredump_filter", "00000233\n"),
-  )
-  with_tool(() => {
-    write_file("/proc/12/{name}", text)
-    expect run_command(apply_command) == refusal("can't understand /proc/12/{name}")
-    expect machine.tool_calls() == []
-  })
-}
-
-test "estimate ends a process's table with its total of reserved space" with scenarios {
-  with_tool(() => {
-    tables = [11, 12].map(pid => run_command("estimate {pid}").stdout)
-    machine.reserve(11, 1024 * mib)
-    machine.reserve(11, 512 * mib)
-    line = "Reserved space may add up to 1.5 GiB of holes to a dump's length."
-    expect run_command("estimate 11 12").stdout == "{tables[0]}{line}\n\n{tables[1]}"
-    expect run_command("estimate --all-filters 11").stdout.lines().size == 1 + 512
-  })
-}
-
-fn holes_warning(size: Str) -> Text {
-  "corefit: warning: the dumps could be {size} long in all, so they may fit only on a disk that keeps holes\n"
-}
-
 test "the warning of holes is for the longest dumps, which needn't be the largest" with scenarios {
   command = each("plan", "apply")
   with_tool(() => {
@@ -621,10 +537,6 @@ test "reserved space doesn't count toward the most that a plan can add up" with 
     result = run_command("plan --budget 64P --headroom {(1 << 56) - 1024 * mib} 11")
     expect result.exit_code == 0 and result.stderr == holes_warning("64.1 PiB")
   })
-}
-
-fn read_only_warning(kind: Str, example: Str) -> Text {
-  "corefit: warning: shared memory that was opened read-only is dumped only as {kind}, so some is left out, such as {example}\n"
 }
 
 test "one warning names the largest ranked cache that's left out for being read-only"
@@ -666,11 +578,6 @@ test "warns if reserved space could take a dump past the limit on any file" with
     expect result.stderr
       == "corefit: warning: the dump of process 11 may be cut short, since reserved space could make it 310.0 MiB long, and its file size limit is 310.0 MiB\n"
   })
-}
-
-// The process of each row, in all the tables.
-fn rows(output: Str) -> List<Int> {
-  output.lines().filter_map(line => line.words().first()?.to_int())
 }
 
 test "--children puts the listed first, and then running descendants by rising ID" with scenarios {
@@ -746,8 +653,6 @@ test "no number of crashes is too large to add up" with scenarios {
       == holes_warning("65536.0 EiB")
   })
 }
-
-const family_command = "apply --children --budget 1G --rank= 11"
 
 test "children that are born during apply get the server's settings, and no row" with scenarios {
   with_tool(() => {
@@ -832,24 +737,6 @@ test "watch ends as apply does if its first round fails" with scenarios {
     failed = run_command("watch --budget 1G 11")
     expect failed.exit_code == 3 and failed == run_command("apply --children --budget 1G 11")
   })
-}
-
-const watch_command = "watch --budget 200M --crashes 2 --rank shared-anon 20"
-
-// Server 20 and its workers, 21 and 22, share a cache of 64 MiB.
-fn add_server() {
-  machine.add_worker(20, heap: mib, cache: 64 * mib)
-  for worker in [21, 22] { machine.fork(20, worker) }
-}
-
-// Returns in the pause after the first round. From there, each `wait(5s)` has one more round.
-fn start_watching(options: Str = "") -> HostProcess {
-  add_server()
-  watching = start_command("{watch_command} {options}")
-  wait(2500ms)
-  expect rows(watching.stdout()) == [20, 21, 22]
-  for pid in 20..=22 { expect machine.settings_of(pid) == (0x3, 100 * mib) }
-  watching
 }
 
 test "watch follows a server as its workers come, grow and go" with scenarios {
@@ -998,24 +885,6 @@ test "a child that was born during a round stays covered if its server exits" wi
     wait(5s)
     expect watching.exit_code() is none and machine.settings_of(100) == (0x3, 200 * mib)
   })
-}
-
-type Heap = Int where 1 <= it <= 150
-type Step = forks | grows(Heap) | exits | loses_its_id | sets_limit(Heap) | idles
-type Steps = List<(u8, Step)> where it.size <= 8
-
-// Whether every dump would be whole, and any two fit, counting a worker that server 20 starts
-// later.
-fn is_family_safe(heaps: Map<Int, Int>) -> Bool {
-  var limits = List<Int>()
-  for pid, heap in heaps {
-    (bits, limit) = machine.settings_of(pid)
-    cache = if (bits & 0x2) != 0 { 64 } else { 0 }
-    if bits % 2 == 0 or limit < 16384 + (heap + cache + 5) * mib { return false }
-    limits.grow_by(if pid == 20 { 2 } else { 1 }, limit)
-  }
-
-  largest(limits, 2) <= 200 * mib
 }
 
 test "whatever a family does, each round leaves it safe, with no needless change" (steps: Steps)
@@ -1239,10 +1108,6 @@ test "a worker that leaks past --max-limit loses its cache, and then is reported
   })
 }
 
-fn crashes_warning(crashes: Int, among: Str) -> Text {
-  "corefit: warning: --crashes is {crashes}, but the budget is shared only among the {among}\n"
-}
-
 test "watch doesn't call the workers that outlive their server listed" with scenarios {
   with_tool(() => {
     add_server()
@@ -1296,10 +1161,6 @@ test "whichever changes an exec spoils, they're made again" (spoiled: List<(Call
     expect result.exit_code == 0 and result.stderr == ""
     expect all_settings() == [25, 35, 25].map(limit => (0x11, limit * mib))
   })
-}
-
-fn passed_over_warning(pid: Int, shortfall: Str) -> Text {
-  "corefit: warning: process {pid} keeps its settings, and its dump may be cut short, since it needs {shortfall}\n"
 }
 
 test "a helper that can't dump is passed over, unless it's listed" with scenarios {
@@ -1369,28 +1230,6 @@ test "watch looks after the others while one worker is oversized, and then after
     )
   })
 }
-
-// Sizes that are often equal, or a byte or a page apart. A dump's headers take 16 KiB.
-table Offset | bytes: Int {
-  exact      | 0
-  odd        | 1
-  page_short | 12288
-  byte_short | 16383
-  headers    | 16384
-  page_over  | 20480
-}
-
-type Tens = Int where 0 <= it <= 4
-
-data Amount { tens: Tens, offset: Offset }
-
-fn Amount.bytes(self) -> Int { (1 + 10 * @tens) * mib + @offset.bytes }
-
-fn bytes_or_unlimited(amount: Amount?) -> Int { amount?.bytes() else unlimited }
-
-data Descendant { heap: Tens, soft: Amount?, hard: Amount?, file_size: Amount? }
-
-type Descendants = List<Descendant> where 1 <= it.size <= 3
 
 test "an oversized descendant keeps its settings and its room, and stops no other's plan" (
   descendants: Descendants,
@@ -1501,15 +1340,6 @@ test "watch goes on while only a worker that's passed over is left" with scenari
   })
 }
 
-const late_command = "apply --children --budget 1G --max-limit 40M --rank shared-anon 20"
-
-// What a worker with 11 MiB of heap and a cache of 10 MiB is owed, if its plan has 40 MiB.
-fn settings_under(hard: Int) -> (Int, Int)? {
-  limit = min(hard / 4096 * 4096, 40 * mib)
-  if limit < 11 * mib + 16384 { return none }
-  (if limit < 21 * mib + 16384 { 0x1 } else { 0x3 }, limit)
-}
-
 test "a late worker gets as much of its server's plan as its hard limit allows" (
   hard_limits: [Amount; 2],
   is_soft_zero: Bool,
@@ -1539,8 +1369,6 @@ test "a late worker gets as much of its server's plan as its hard limit allows" 
     }
   })
 }
-
-type LateCall = Int where 0 <= it <= 6
 
 test "whenever a worker lowers its hard limit, the plan stands and its table is true" (
   call: LateCall,
