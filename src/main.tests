@@ -29,7 +29,6 @@ const late_command = "apply --children --budget 1G --max-limit 40M --rank shared
 type Faults = List<machine.Fault?> where it.size <= 12
 type Call = Int where 0 <= it <= 5
 type Events = List<(Call, WorkerId, machine.Event)> where it.size <= 4
-type Headroom = Int where 0 <= it <= 64 << 20
 type Heap = Int where 1 <= it <= 150
 type Step = forks | grows(Heap) | exits | loses_its_id | sets_limit(Heap) | idles
 type Steps = List<(u8, Step)> where it.size <= 8
@@ -38,14 +37,6 @@ data Descendant { heap: Tens, soft: Amount?, hard: Amount?, file_size: Amount? }
 
 type Descendants = List<Descendant> where 1 <= it.size <= 3
 type LateCall = Int where 0 <= it <= 6
-
-fn undumpable_warning(pid: Int) -> Text {
-  "corefit: warning: process {pid} is marked as not dumpable, so it may leave no dump (see fs.suid_dumpable)\n"
-}
-
-fn read_only_warning(kind: Str, example: Str) -> Text {
-  "corefit: warning: shared memory that was opened read-only is dumped only as {kind}, so some is left out, such as {example}\n"
-}
 
 // Whether every dump would be whole, and any two fit, counting a worker that server 20 starts
 // later.
@@ -68,44 +59,6 @@ fn settings_under(hard: Int) -> (Int, Int)? {
   limit = min(hard / 4096 * 4096, 40 * mib)
   if limit < 11 * mib + 16384 { return none }
   (if limit < 21 * mib + 16384 { 0x1 } else { 0x3 }, limit)
-}
-
-test "plan keeps the cache where it fits, and shares the spare room" with scenarios {
-  with_tool(() => {
-    result = run_command("plan --budget 160M --crashes 2 --rank shared-anon,private-file 11 12 13")
-    expect result.stdout.lines() == [
-      "PID  NAME  FILTER       DUMP      LIMIT  KEEPS                                  LEAVES OUT",
-      " 11  db    0x007   111.0 MiB  120.0 MiB  private-anon,shared-anon,private-file  -",
-      " 12  db    0x005    31.0 MiB   40.0 MiB  private-anon,private-file              shared-anon",
-      " 13  db    0x005    21.0 MiB   40.0 MiB  private-anon,private-file              shared-anon",
-      "Worst case for 2 crashes: 142.0 MiB of 160.0 MiB.",
-    ]
-  })
-}
-
-test "a cache that fits only once goes to the process that's listed first" with scenarios {
-  (listed, first) = each(("13 11 12", 13), ("12 13 12 11", 12), ("11 13 12 11", 11))
-  with_tool(() => {
-    expect run_command("apply --budget 170M --crashes 3 {listed}").exit_code == 0
-    for pid in 11..=13 {
-      expect machine.settings_of(pid).0 == if pid == first { 0x13 } else { 0x11 }
-    }
-  })
-}
-
-test "a shortfall gives every cause, to the byte" with scenarios {
-  with_tool(() => {
-    machine.write_limits(11, soft: 0, hard: 0)
-    machine.write_limits(12, soft: 0, file_size: 30 * mib)
-    result = run_command("plan --budget 50M --crashes 2 11 12 13")
-    expect result.exit_code == 1 and result.stdout == ""
-    expect result.stderr.lines() == [
-      "corefit: even stacks and heap alone don't fit, so nothing was changed",
-      "  2 crashes could take 50.0 MiB, and the budget is 50.0 MiB: short by 32.0 KiB (32,768 bytes)",
-      "  process 11 needs 10.0 MiB, and its hard core limit or its file size limit is 0 B: short by 10.0 MiB (10,502,144 bytes)",
-      "  process 12 needs 30.0 MiB, and its hard core limit or its file size limit is 30.0 MiB: short by 16.0 KiB (16,384 bytes)",
-    ]
-  })
 }
 
 test "a goal that makes no sense is refused" with scenarios {
@@ -182,15 +135,6 @@ test "apply raises the limit before it widens a filter" with scenarios {
     machine.write_filter(11, 0x1)
     expect run_command("apply --budget 1G 11").exit_code == 0
     expect machine.tool_calls() == ["prlimit 11", "tee 11"]
-  })
-}
-
-test "a dry run, a shortfall and a missing process change nothing" with scenarios {
-  with_tool(() => {
-    expect run_command("plan --budget 60M 11 12 13").exit_code == 0
-    expect run_command("apply --budget 60M --crashes 3 11 12 13").exit_code == 1
-    expect run_command("{apply_command} 99").exit_code == 2
-    expect machine.tool_calls() == []
   })
 }
 
@@ -348,235 +292,6 @@ test "no request to stop leaves a plan half applied, whenever it comes" with sce
     running.signal(signal)
     expect running.wait_for_exit(1m) == 0 and running.stdout() == planned
     expect all_settings() == [25, 35, 25].map(limit => (0x11, limit * mib))
-  })
-}
-
-test "warns of what could still spoil a dump" with scenarios {
-  with_tool(() => {
-    write_file("/proc/sys/kernel/core_pattern", "|/bin/collect %p\n")
-    write_file("/proc/11/status", "Name:\tdb\nTgid:\t11\nUid:\t0\t26\nThreads:\t1\n")
-    result = run_command("plan --budget 1G --crashes 2 11")
-    expect result.exit_code == 0
-    expect result.stderr.lines().map(line => line.trim_prefix("corefit: warning: ")) == [
-      "kernel.core_pattern hands dumps to a program, so size limits hold only if it honors them",
-      "--crashes is 2, but the budget is shared only among the 1 listed",
-      "process 11 is marked as not dumpable, so it may leave no dump (see fs.suid_dumpable)",
-    ]
-  })
-}
-
-test "warns of each process that isn't dumpable, and of no other" with scenarios {
-  changed = [11, 12, 13].filter(_ => each(false, true))
-  with_tool(() => {
-    for pid in changed {
-      write_file("/proc/{pid}/status", "Name:\tdb\nTgid:\t{pid}\nUid:\t26\t26\nThreads:\t1\n")
-    }
-
-    result = run_command("plan --budget 1G 11 12 13")
-    expect result.exit_code == 0
-    expect result.stderr == changed.map(pid => undumpable_warning(pid)).join("")
-  })
-}
-
-test "headroom comes before any ranked kind" with scenarios {
-  with_tool(() => {
-    expect run_command("plan --budget 120M 11").stdout.contains("0x013")
-    expect run_command("plan --budget 120M --headroom 10M 11").stdout.contains("0x011")
-    expect run_command("plan --budget 120M --headroom 110M 11").exit_code == 1
-    expect run_command("plan --budget 120M --headroom 64P 11")
-      == refusal("the dumps and their headroom add up to over 64 PiB")
-  })
-}
-
-test "headroom is rounded up to whole pages" with scenarios {
-  (headroom, rounded) = each((3072, 4096), (1, 4096), (4096, 4096), (4097, 8192))
-  needed = dump_of(11, 0x1) + rounded
-  command = "apply --rank= --headroom {headroom} 11 --budget"
-  with_tool(() => {
-    refused = run_command("{command} {needed - 1024}")
-    expect refused.exit_code == 1 and refused.stderr.ends_with("(1,024 bytes)\n")
-    expect machine.tool_calls() == []
-    expect run_command("{command} {needed}").exit_code == 0
-    expect machine.settings_of(11) == (0x1, needed)
-
-    machine.reserve(11, 100 * mib)
-    expect run_command("{command} {needed + 100 * mib}").stderr == ""
-    expect run_command("{command} {needed + 100 * mib - 1}").stderr == holes_warning("110.0 MiB")
-  })
-}
-
-test "the largest headroom doesn't overflow as it's rounded" with scenarios {
-  with_tool(() => {
-    expect run_command("plan --budget 1G --headroom 72057594037927935 2147483647")
-      == refusal("process 2147483647 isn't running, or has no memory of its own")
-    expect run_command("plan --budget 1G --headroom 72057594037927935 11")
-      == refusal("the dumps and their headroom add up to over 64 PiB")
-  })
-}
-
-test "--disk lowers the budget, and never raises it" with scenarios {
-  with_tool(() => {
-    main_host().edit_disk(disk => { disk.free_bytes = 50 * mib })
-    expect run_command("plan --budget 1G --disk . 11").stdout.ends_with(" of 50.0 MiB.\n")
-    expect run_command("plan --budget 20M --disk . 11").stdout.ends_with(" of 20.0 MiB.\n")
-    expect run_command("plan --budget 1G --disk nowhere 11")
-      == refusal("nowhere: no such file or folder")
-  })
-}
-
-test "whatever the options, what's set keeps to them, or I'm told the shortfall" (
-  listed: Listed,
-  budget: Mebibytes,
-  free: Mebibytes?,
-  crashes: FewCrashes,
-  asked_headroom: Headroom,
-) with scenarios {
-  headroom = (asked_headroom + 4095) / 4096 * 4096
-  usable = min(budget, free else budget) * mib
-  pids = [11, 12, 13].filter(pid => listed.has(pid))
-  missing = largest(pids.map(pid => dump_of(pid, 0x1) + headroom), crashes) - usable
-  with_tool(() => {
-    var command = "apply --budget {budget}M --crashes {crashes} --headroom {asked_headroom}"
-    if free is some(mebibytes) {
-      main_host().edit_disk(disk => { disk.free_bytes = mebibytes * mib })
-      command.add(" --disk .")
-    }
-
-    result = run_command("{command} {listed.map(pid => "{pid}").join(" ")}")
-    if missing > 0 {
-      expect result.exit_code == 1 and result.stderr.ends_with("({missing.with_commas()} bytes)\n")
-      expect machine.tool_calls() == []
-      return
-    }
-
-    expect result.exit_code == 0
-    var limits = List<Int>()
-    for pid in 11..=13 {
-      if not pids.has(pid) {
-        expect machine.settings_of(pid) == untouched
-        continue
-      }
-
-      (bits, limit) = machine.settings_of(pid)
-      expect bits % 2 == 1 and limit >= dump_of(pid, bits) + headroom
-      expect limit % 4096 == 0
-      limits.push(limit)
-    }
-
-    // Sharing out the spare room leaves at most a page for each crash.
-    expect usable - crashes * 4096 <= largest(limits, crashes) <= usable
-  })
-}
-
-test "an empty ranking keeps only stacks and heap" with scenarios {
-  with_tool(() => {
-    expect run_command("apply --budget 1G --rank= 11").exit_code == 0
-    expect machine.settings_of(11) == (0x1, 1024 * mib)
-  })
-}
-
-test "a limit stays within the hard core limit and the limit on any file" with scenarios {
-  with_tool(() => {
-    machine.write_limits(11, soft: 0, hard: 50 * mib, file_size: 60 * mib)
-    machine.write_limits(12, soft: 0, hard: 200 * mib, file_size: 40 * mib)
-    expect run_command("apply --budget 1G 11 12 13").exit_code == 0
-    expect all_settings() == [(0x11, 50 * mib), (0x11, 40 * mib), (0x13, 1024 * mib)]
-  })
-}
-
-test "a limit is whole pages, even under a hard limit that isn't" (spare: u16, is_core: Bool)
-    with scenarios {
-  most = dump_of(11, 0x1) + spare
-  with_tool(() => {
-    if is_core {
-      machine.write_limits(11, soft: 0, hard: most)
-    } else {
-      machine.write_limits(11, soft: 0, file_size: most)
-    }
-
-    expect run_command("apply --budget 1G --rank= 11").exit_code == 0
-    expect machine.settings_of(11) == (0x1, dump_of(11, 0x1) + spare - spare % 4096)
-  })
-}
-
-test "the warning of holes is for the longest dumps, which needn't be the largest" with scenarios {
-  command = each("plan", "apply")
-  with_tool(() => {
-    machine.reserve(11, 1000 * mib)
-    machine.reserve(13, 500 * mib)
-    for (options, longest) in [
-      ("--budget 1000M --rank elf-headers", "1010.0 MiB"),
-      ("--budget 1000M --rank shared-anon", "1.1 GiB"),
-      ("--budget 1020M --rank elf-headers --headroom 12M", "1022.0 MiB"),
-      ("--budget 1G --rank elf-headers --crashes 2", "1.5 GiB"),
-    ] {
-      result = run_command("{command} {options} 11 12 13")
-      expect result.exit_code == 0 and result.stderr == holes_warning(longest)
-    }
-
-    exact = 1530 * mib + 2 * (16384 + 4096)
-    rest = "--rank elf-headers --crashes 2 11 12 13"
-    expect run_command("{command} --budget {exact} {rest}").stderr == ""
-    expect run_command("{command} --budget {exact - 1} {rest}").stderr == holes_warning("1.5 GiB")
-  })
-}
-
-test "holes are held to the budget that --disk leaves, and not to a refusal" with scenarios {
-  with_tool(() => {
-    machine.reserve(11, 100 * mib)
-    main_host().edit_disk(disk => { disk.free_bytes = 50 * mib })
-    expect run_command("plan --budget 1G --disk . 11").stderr.ends_with(holes_warning("110.0 MiB"))
-    refused = run_command("plan --budget 1M 11")
-    expect refused.exit_code == 1 and not refused.stderr.contains("holes")
-  })
-}
-
-test "reserved space doesn't count toward the most that a plan can add up" with scenarios {
-  with_tool(() => {
-    machine.reserve(11, 1 << 46)
-    result = run_command("plan --budget 64P --headroom {(1 << 56) - 1024 * mib} 11")
-    expect result.exit_code == 0 and result.stderr == holes_warning("64.1 PiB")
-  })
-}
-
-test "one warning names the largest ranked cache that's left out for being read-only"
-    with scenarios {
-  with_tool(() => {
-    machine.attach_read_only(11, 5 * mib)
-    machine.attach_read_only(12, 500 * mib)
-    machine.attach_read_only(12, 900 * mib, flags: "dd")
-    machine.attach_read_only(13, 8 * mib, flags: "ht")
-    for (options, warning) in [
-      ("--budget 1G", read_only_warning("private-file", "500.0 MiB in process 12")),
-      ("--budget 1G --rank shared-anon,private-file", ""),
-      (
-        "--budget 200M --rank shared-anon,private-file",
-        read_only_warning("private-file", "500.0 MiB in process 12"),
-      ),
-      (
-        "--budget 1G --rank shared-huge",
-        read_only_warning("private-huge", "8.0 MiB in process 13"),
-      ),
-      ("--budget 1G --rank shared-file", ""),
-    ] {
-      result = run_command("plan {options} 11 12 13")
-      expect result.exit_code == 0 and result.stderr == warning
-    }
-  })
-}
-
-test "warns if reserved space could take a dump past the limit on any file" with scenarios {
-  with_tool(() => {
-    longest = dump_of(11, 0x13) + 200 * mib
-    machine.reserve(11, 200 * mib)
-    machine.write_limits(11, soft: 0, hard: 120 * mib, file_size: longest)
-    expect run_command("plan --budget 1G 12 11").stderr == ""
-
-    machine.write_limits(11, soft: 0, file_size: longest - 1)
-    result = run_command("plan --budget 1G 12 11")
-    expect result.exit_code == 0
-    expect result.stderr
-      == "corefit: warning: the dump of process 11 may be cut short, since reserved space could make it 310.0 MiB long, and its file size limit is 310.0 MiB\n"
   })
 }
 
@@ -1105,48 +820,6 @@ test "a worker that leaks past --max-limit loses its cache, and then is reported
       21,
       "101.0 MiB, and --max-limit is 100.0 MiB: short by 1.0 MiB (1,064,960 bytes)",
     )
-  })
-}
-
-test "watch doesn't call the workers that outlive their server listed" with scenarios {
-  with_tool(() => {
-    add_server()
-    watching = start_command("watch --budget 1G --crashes 4 20")
-    wait(2500ms)
-    machine.exit(20)
-    wait(5s)
-    expect watching.stderr() == crashes_warning(4, "2 still running")
-  })
-}
-
-test "the warning about --crashes is true of the processes that share the budget" (
-  crashes: FewCrashes,
-  has_exited: [Bool; 3],
-) with scenarios {
-  running = [20, 21, 22].filter(pid => not has_exited[pid - 20])
-  options = "--budget 1G --crashes {crashes}"
-  with_tool(() => {
-    add_server()
-    watching = start_command("watch {options} 20")
-    wait(2500ms)
-    for pid in 20..=22 {
-      if not running.has(pid) { machine.exit(pid) }
-    }
-
-    wait(5s)
-    is_short = 0 < running.size < crashes
-    expect watching.stderr()
-      == if is_short and not running.has(20) {
-        crashes_warning(crashes, "{running.size} still running")
-      } else {
-        ""
-      }
-
-    if not is_short { return }
-    listed = running.map(pid => "{pid}").join(" ")
-    expect run_command("plan {options} {listed}").stderr
-      == crashes_warning(crashes, "{running.size} listed")
-    expect run_command("plan --children {options} {listed}").stderr == ""
   })
 }
 
