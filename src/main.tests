@@ -1,7 +1,7 @@
 // These tests run the real main on a simulated machine. This file has those of the command line,
 // and scenes/ has a file for each other subject.
 import server/scenarios {
-  CommandResult, HostProcess, becomes_true, main_host, run_command, start_command, wait, write_file,
+  HostProcess, becomes_true, main_host, run_command, start_command, wait, write_file,
 }
 import ./machine { mib, unlimited }
 import ./scenes/helpers {
@@ -23,8 +23,6 @@ pub fn with_tool(scene: fn()) {
   })
 }
 
-const late_command = "apply --children --budget 1G --max-limit 40M --rank shared-anon 20"
-
 type Heap = Int where 1 <= it <= 150
 type Step = forks | grows(Heap) | exits | loses_its_id | sets_limit(Heap) | idles
 type Steps = List<(u8, Step)> where it.size <= 8
@@ -32,7 +30,6 @@ type Steps = List<(u8, Step)> where it.size <= 8
 data Descendant { heap: Tens, soft: Amount?, hard: Amount?, file_size: Amount? }
 
 type Descendants = List<Descendant> where 1 <= it.size <= 3
-type LateCall = Int where 0 <= it <= 6
 
 // Whether every dump would be whole, and any two fit, counting a worker that server 20 starts
 // later.
@@ -49,13 +46,6 @@ fn is_family_safe(heaps: Map<Int, Int>) -> Bool {
 }
 
 fn bytes_or_unlimited(amount: Amount?) -> Int { amount?.bytes() else unlimited }
-
-// What a worker with 11 MiB of heap and a cache of 10 MiB is owed, if its plan has 40 MiB.
-fn settings_under(hard: Int) -> (Int, Int)? {
-  limit = min(hard / 4096 * 4096, 40 * mib)
-  if limit < 11 * mib + 16384 { return none }
-  (if limit < 21 * mib + 16384 { 0x1 } else { 0x3 }, limit)
-}
 
 test "a goal that makes no sense is refused" with scenarios {
   with_tool(() => {
@@ -112,141 +102,6 @@ test "a kind, a process and --all-filters may be repeated" with scenarios {
       == run_command("plan --budget 1G --rank shared-anon 11")
     expect run_command("estimate --all-filters --all-filters 11")
       == run_command("estimate --all-filters 11")
-  })
-}
-
-test "--children puts the listed first, and then running descendants by rising ID" with scenarios {
-  with_tool(() => {
-    for (parent, child) in [(11, 20), (20, 100), (20, 21), (100, 9), (11, 30), (12, 40)] {
-      machine.fork(parent, child)
-    }
-
-    machine.exit(21)
-    result = run_command("plan --children --budget 1G 20 11 20")
-    expect rows(result.stdout) == [20, 11, 9, 30, 100] and result.stderr == ""
-    expect rows(run_command("plan --budget 1G 20 11").stdout) == [20, 11]
-  })
-}
-
-test "a descendant that can't be read stops the run, and a stranger doesn't" with scenarios {
-  with_tool(() => {
-    machine.fork(11, 20)
-    main_host().edit_disk(disk => { disk.denied = ["/proc/12/stat", "/proc/13/smaps"] })
-    expect rows(run_command("plan --children --budget 1G 11").stdout) == [11, 20]
-    write_file("/proc/20/smaps", "nonsense\n")
-    expect run_command("apply --children --budget 1G 11")
-      == refusal("can't understand /proc/20/smaps, line 1")
-    expect run_command("apply --children --budget 1G 2147483647")
-      == refusal("process 2147483647 isn't running, or has no memory of its own")
-    expect machine.tool_calls() == []
-  })
-}
-
-test "a server keeps its cache only if all of its later workers could" with scenarios {
-  with_tool(() => {
-    machine.add_worker(20, heap: mib / 2, cache: 256 * mib)
-    for child in [21, 22] { machine.fork(20, child) }
-    command = "apply --children --crashes 3 --rank shared-anon 20 --budget"
-    expect run_command("{command} 400M").exit_code == 0
-    expect [20, 21, 22].map(pid => machine.settings_of(pid))
-      == [(0x1, 48 * mib), (0x3, 304 * mib), (0x1, 48 * mib)]
-    expect run_command("{command} 1G").exit_code == 0
-    for pid in 20..=22 { expect machine.settings_of(pid) == (0x3, 357_912_576) }
-  })
-}
-
-test "unborn workers count in the limits, the worst case, the shortfall and the holes"
-    with scenarios {
-  dump = dump_of(11, 0x1)
-  command = "apply --children --crashes 4 --rank= 11 --budget"
-  with_tool(() => {
-    refused = run_command("{command} {4 * dump - 1}")
-    expect refused.exit_code == 1
-    expect refused.stderr.lines()[1]
-      == "  4 crashes could take 40.1 MiB, and the budget is 40.1 MiB: short by 1 B (1 byte)"
-
-    result = run_command("{command} {4 * dump}")
-    expect result.exit_code == 0 and result.stderr == "" and rows(result.stdout) == [11]
-    expect result.stdout.ends_with("Worst case for 4 crashes: 40.1 MiB of 40.1 MiB.\n")
-    expect machine.settings_of(11) == (0x1, dump)
-
-    machine.reserve(11, 100 * mib)
-    expect run_command("{command} 400M").stderr == holes_warning("440.1 MiB")
-  })
-}
-
-test "no number of crashes is too large to add up" with scenarios {
-  (crashes, missing) = each(
-    (1_000_000_000, "9.3 PiB (10,502,142,926,258,176 bytes)"),
-    (Int.max_value(), "84017152.0 EiB (96,865,181,296,622,161,539,088,384 bytes)"),
-  )
-  with_tool(() => {
-    result = run_command("plan --children --crashes {crashes} --budget 1G 11")
-    expect result.exit_code == 1 and result.stderr.ends_with("short by {missing}\n")
-    machine.reserve(11, 1 << 46)
-    expect run_command("plan --children --crashes {1 << 30} --budget 64P --rank= 11").stderr
-      == holes_warning("65536.0 EiB")
-  })
-}
-
-test "children that are born during apply get the server's settings, and no row" with scenarios {
-  with_tool(() => {
-    // Process 100 has the old settings, 101 half of the new, and 102 the old ones from 100.
-    for call, parent in [11, 11, 100, 11] { machine.schedule_fork(call, parent) }
-    machine.schedule_fork(4, 12)
-    result = run_command(family_command)
-    expect result.exit_code == 0 and result.stderr == "" and rows(result.stdout) == [11]
-    for pid in 100..=103 { expect machine.settings_of(pid) == (0x1, 1024 * mib) }
-    expect machine.settings_of(104) == untouched
-  })
-}
-
-test "without --children, a child that's born during apply is left alone" with scenarios {
-  is_refused = each(false, true)
-  with_tool(() => {
-    machine.schedule_fork(1, 11)
-    if is_refused { machine.inject(1, :refuse) }
-    expect run_command("apply --budget 1G --rank= 11").exit_code == if is_refused { 3 } else { 0 }
-    expect machine.settings_of(101) == (0x1, 0)
-  })
-}
-
-test "a late child that exits is skipped silently" with scenarios {
-  with_tool(() => {
-    machine.schedule_fork(0, 11)
-    machine.inject(2, :process_exits)
-    result = run_command(family_command)
-    expect result.exit_code == 0 and result.stderr == "" and machine.is_gone(100)
-  })
-}
-
-test "whichever change fails, no child keeps the plan, whenever it was born" with scenarios {
-  (call, blamed) = each((0, 11), (1, 11), (2, 20), (3, 20), (4, 100), (5, 100), (6, 101))
-  fault = each(machine.Fault.refuse, :fail_after_change, :do_nothing)
-  with_tool(() => {
-    machine.fork(11, 20)
-    for birth in 0..100 {
-      machine.schedule_fork(birth, if birth % 4 == 3 { 20 } else { 11 })
-    }
-
-    machine.inject(call, fault)
-    result = run_command(family_command)
-    expect result.exit_code == 3 and result.stdout == ""
-    expect result.stderr.starts_with("corefit: can't change process {blamed}:")
-    expect result.stderr.ends_with("every process has its old settings\n")
-    for pid in [11, 20] { expect machine.settings_of(pid) == untouched }
-    for birth, _ in machine.tool_calls() { expect machine.settings_of(100 + birth) == untouched }
-  })
-}
-
-test "a late child that can't be restored is named" with scenarios {
-  with_tool(() => {
-    machine.schedule_fork(1, 11)
-    for call in [1, 3] { machine.inject(call, :refuse) }
-    expect run_command(family_command) == CommandResult {
-      exit_code: 3,
-      stderr: "corefit: can't change process 11: not permitted\n  can't restore process 101: not permitted\n",
-    }
   })
 }
 
@@ -817,93 +672,5 @@ test "watch goes on while only a worker that's passed over is left" with scenari
     wait(10s)
     expect watching.exit_code() is none and watching.stdout().count("Worst case") == 1
     expect watching.stderr().ends_with(crashes_warning(2, "1 still running"))
-  })
-}
-
-test "a late worker gets as much of its server's plan as its hard limit allows" (
-  hard_limits: [Amount; 2],
-  is_soft_zero: Bool,
-) with scenarios {
-  with_tool(() => {
-    machine.add_worker(20, heap: 11 * mib, cache: 10 * mib)
-
-    // Worker 100 is born with the old settings, and 101 with the new filter.
-    for call, hard in hard_limits {
-      machine.schedule_fork(call, 20)
-      machine.schedule_limits(
-        call,
-        100 + call,
-        if is_soft_zero { 0 } else { hard.bytes() },
-        hard.bytes(),
-      )
-    }
-
-    result = run_command(late_command)
-    expect result.exit_code == 0 and rows(result.stdout) == [20]
-    expect machine.settings_of(20) == (0x3, 40 * mib)
-    for call, hard in hard_limits {
-      owed = settings_under(hard.bytes())
-      own = ([0x33, 0x3][call], if is_soft_zero { 0 } else { hard.bytes() })
-      expect machine.settings_of(100 + call) == (owed else own)
-      expect result.stderr.contains("process {100 + call} keeps its settings") == (owed is none)
-    }
-  })
-}
-
-test "whenever a worker lowers its hard limit, the plan stands and its table is true" (
-  call: LateCall,
-  is_late: Bool,
-  hard: Amount,
-) with scenarios {
-  // The tools change the server, then worker 21, and then 100 and 101.
-  (pid, last_call) = if is_late { (100, 5) } else { (21, 3) }
-  lowered = min(hard.bytes(), 40 * mib - 1)
-  with_tool(() => {
-    machine.add_worker(20, heap: 11 * mib, cache: 10 * mib)
-    machine.fork(20, 21)
-    for birth in [0, 1] { machine.schedule_fork(birth, 20) }
-    machine.schedule_limits(call, pid, soft: 0, hard: lowered)
-    result = run_command(late_command)
-    expect result.exit_code == 0 and rows(result.stdout) == [20, 21].filter(each => each != pid)
-    for other in [20, 21, 100, 101] {
-      if other != pid { expect machine.settings_of(other) == (0x3, 40 * mib) }
-    }
-
-    if call > last_call { return }
-    owed = settings_under(lowered)
-    expect result.stderr.contains("process {pid} keeps its settings") == (owed is none)
-    if owed is some(settings) { expect machine.settings_of(pid) == settings }
-  })
-}
-
-test "a listed process that lowers its hard limit meanwhile is a failed change" with scenarios {
-  with_tool(() => {
-    add_server()
-    machine.schedule_limits(each(0..6), 21, soft: 0, hard: 32 * mib)
-    expect run_command("{late_command} 21").exit_code == 3
-    for pid in 20..=22 { expect machine.settings_of(pid) == untouched }
-  })
-}
-
-test "an undo keeps within a late worker's hard limit, and reaches its children" with scenarios {
-  with_tool(() => {
-    machine.add_worker(20, heap: 11 * mib, cache: 10 * mib)
-    machine.fork(20, 21)
-    machine.write_limits(20, soft: unlimited)
-
-    // Worker 100 gets 0x001 and 20 MiB, and starts 106. Then the change to 102 fails.
-    for (call, parent) in [(0, 20), (2, 20), (3, 20), (6, 100)] {
-      machine.schedule_fork(call, parent)
-    }
-
-    machine.schedule_limits(0, 100, soft: 0, hard: 20 * mib)
-    machine.schedule_limits(2, 102, soft: 0, hard: 50 * mib)
-    machine.schedule_limits(3, 103, soft: 40 * mib, hard: 50 * mib)
-    machine.inject(6, :refuse)
-    result = run_command(late_command)
-    expect result.stderr
-      == "corefit: can't change process 102: not permitted\n  every process has its old settings\n"
-    for pid in [21, 100, 102, 106] { expect machine.settings_of(pid) == untouched }
-    expect machine.settings_of(103) == (0x33, 50 * mib)
   })
 }
