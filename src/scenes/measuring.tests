@@ -92,3 +92,11 @@ test "a process with a file that can't be understood stops the run" with scenari
     expect machine.tool_calls() == []
   })
 }
+
+test "a running process whose map is always empty is too fast to be read" with scenarios {
+  with_tool(() => {
+    write_file("/proc/11/smaps", "")
+    expect run_command("regions 11")
+      == refusal("process 11 replaces its threads or its program too fast to be read")
+  })
+}

@@ -78,6 +78,17 @@ test "a worker that's passed over is no late child, and isn't touched by an undo
   })
 }
 
+test "an undo doesn't touch the late child of a worker that's passed over" with scenarios {
+  with_tool(() => {
+    machine.fork(11, 12)
+    machine.write_limits(12, soft: 4096, hard: 4096)
+    machine.schedule_fork(1, 12)
+    machine.inject(1, :refuse)
+    expect run_command(family_command).exit_code == 3
+    expect machine.tool_calls().all(call => call.ends_with(" 11"))
+  })
+}
+
 test "watch looks after the others while one worker is oversized, and then after it too"
     with scenarios {
   with_tool(() => {

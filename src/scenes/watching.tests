@@ -146,6 +146,28 @@ test "a child that was born during a round stays covered if its server exits" wi
   })
 }
 
+test "a child that was born during a failed round stays covered, even if its parent is passed over"
+    with scenarios {
+  parent = each(20, 22)
+  with_tool(() => {
+    watching = start_watching("--max-limit 100M")
+    machine.write_map(22, heap: 101 * mib, cache: 64 * mib)
+    machine.write_limits(21, soft: 0)
+    machine.schedule_fork(6, parent)
+    machine.inject(6, :refuse)
+    wait(5s)
+    expect watching.stderr().ends_with("every process has its old settings\n")
+    expect machine.settings_of(106) == (0x3, 100 * mib)
+
+    machine.set_parent(106, 1)
+    for pid in 20..=22 { machine.exit(pid) }
+    machine.write_map(106, heap: mib, cache: 64 * mib)
+    machine.write_limits(106, soft: 0)
+    wait(5s)
+    expect watching.exit_code() is none and machine.settings_of(106) == (0x3, 100 * mib)
+  })
+}
+
 test "other runs take their turn between rounds, and watch mends what they leave" with scenarios {
   with_tool(() => {
     watching = start_watching()
