@@ -4,7 +4,7 @@ import ./control { Refused }
 import ./family { Family }
 import ./latecomers { Member, is_new }
 import ./measured { Measured }
-import ./process { Pid, Settings }
+import ./process { Identity, Pid, Settings }
 
 pub data Trouble { pid: Pid, reason: Text }
 
@@ -99,7 +99,8 @@ pub fn change_all(
       measured.is_passed_over
         or result.is_capped(measured)
         or change(measured, chosen[at]) returned _
-        or (result.exited.has(measured.pid) and Measured.has_exited(measured) returned true)
+        or (result.exited.has(measured.pid)
+          and Identity.has_exited(measured.identity()) returned true)
     }
   }
 
@@ -114,7 +115,7 @@ pub fn change_all(
 
   claim if succeeds {
     every pid in result.exited {
-      any Measured.has_exited(measured) returned true { measured.pid == pid }
+      any Identity.has_exited(identity) returned true { identity.pid == pid }
     }
   }
 
@@ -157,7 +158,7 @@ pub fn change_all(
     every measured in processes {
       measured.is_passed_over
         or change(measured, measured.settings) returned _
-        or Measured.has_exited(measured) returned true
+        or Identity.has_exited(measured.identity()) returned true
         or any trouble in abandoned.unrestored { trouble.pid == measured.pid }
     }
   }
@@ -175,7 +176,7 @@ pub fn change_all(
         or outcome.is_capped(processes[earlier])
         or change(processes[earlier], chosen[earlier]) returned _
         or (outcome.exited.has(processes[earlier].pid)
-          and Measured.has_exited(processes[earlier]) returned true)
+          and Identity.has_exited(processes[earlier].identity()) returned true)
     }
 
     invariant every worker in outcome.capped {
@@ -190,7 +191,7 @@ pub fn change_all(
         change_descendant(measured, chosen[at], edit outcome.capped)
       }
     } catch e {
-      if not measured.has_exited() {
+      if not measured.identity().has_exited() {
         cause = Trouble { pid: measured.pid, reason: e.reason }
         fail Abandoned { cause, unrestored: undo(members, edit family) }
       }
@@ -217,7 +218,7 @@ fn confirm_all(processes: [Measured], chosen: [Settings], listed: Size, edit out
   claim every pid in (old outcome).exited { outcome.exited.has(pid) }
   claim every pid in outcome.exited {
     (old outcome).exited.has(pid)
-      or any Measured.has_exited(measured) returned true { measured.pid == pid }
+      or any Identity.has_exited(identity) returned true { identity.pid == pid }
   }
 
   claim every worker in (old outcome).capped { outcome.capped.has(worker) }
@@ -241,7 +242,7 @@ fn confirm_all(processes: [Measured], chosen: [Settings], listed: Size, edit out
       hard = hard_limit(measured) catch _ { process.unlimited }
       if at >= listed and hard < chosen[at].limit {
         outcome.capped.push(Measured { ..measured, ceiling: hard })
-      } else if measured.has_exited() {
+      } else if measured.identity().has_exited() {
         outcome.exited.push(pid)
       } else {
         fail Trouble { pid, reason: e.reason }
@@ -300,7 +301,7 @@ fn change_latecomers(
     children = adopt_children(parents, edit members, edit family)
     for child in children {
       change_descendant(child.measured, child.planned, edit capped) catch e {
-        if not child.measured.has_exited() {
+        if not child.measured.identity().has_exited() {
           fail Trouble { pid: child.measured.pid, reason: e.reason }
         }
       }
@@ -357,7 +358,7 @@ fn undo(touched: [Member], edit family: Family) -> List<Trouble> {
   claim every member in touched {
     member.measured.is_passed_over
       or change(member.measured, member.measured.settings) returned _
-      or Measured.has_exited(member.measured) returned true
+      or Identity.has_exited(member.measured.identity()) returned true
       or any trouble in result { trouble.pid == member.measured.pid }
   }
 
@@ -392,7 +393,7 @@ fn restore(processes: [Measured]) -> List<Trouble> {
   claim every measured in processes {
     measured.is_passed_over
       or change(measured, measured.settings) returned _
-      or Measured.has_exited(measured) returned true
+      or Identity.has_exited(measured.identity()) returned true
       or any trouble in result { trouble.pid == measured.pid }
   }
 
@@ -400,7 +401,7 @@ fn restore(processes: [Measured]) -> List<Trouble> {
   for measured in reverse processes {
     if measured.is_passed_over { continue }
     change(measured, measured.settings) catch e {
-      if not measured.has_exited() {
+      if not measured.identity().has_exited() {
         unrestored.push(Trouble { pid: measured.pid, reason: e.reason })
       }
     }

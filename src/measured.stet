@@ -161,10 +161,3 @@ pub fn Measured.stand_in(self) -> Measured {
 pub fn Measured.longest_dump(self, kept: Filter) -> Int {
   Int(@estimates.under(kept)) + @estimates.reserved
 }
-
-pub fn Measured.has_exited(self) -> Bool {
-  claim result == (process.confirm_running(@pid, @start_time) failed :not_running(_))
-
-  process.wait_for_dying_threads(@pid)
-  @identity().is_gone()
-}

@@ -1,60 +1,9 @@
 import system { At, FakeDisk }
-import tasks
-import ./filter
-import ./kernel
+import ./measured { Measured }
 
 with Fs, Disk, FileInfo, FileControl = FakeDisk.new()
 
-fn worker() -> Measured {
-  Measured {
-    pid: 11,
-    start_time: 777,
-    name: "db",
-    is_undumpable: false,
-    settings: Settings { filter: filter.essential, limit: 0 },
-    ceiling: 0,
-    estimates: Estimates.of(kernel.snapshot_of([])),
-  }
-}
-
-// A file that's already open then gives ESRCH, which has no reason of its own.
-test "a process that's reaped while its stat is being read has exited" {
-  Fs.read.answer_next(:failed(:other))
-  expect process.confirm_running(11, 777) fails :not_running(11)
-}
-
-test "a process that's still there hasn't exited, even if its stat can't be read" {
-  write_stat(11, mapped_bytes: 4096)
-  for _ in 0..2 { Fs.read.answer_next(:failed(:other)) }
-  expect process.confirm_running(11, 777) fails :unreadable(_)
-
-  Fs.denied = ["/proc/11/stat"]
-  expect not worker().has_exited()
-}
-
-// The process has three threads.
-fn write_stat(thread: Int, mapped_bytes: Int) {
-  Fs.files["/proc/{thread}/stat"] = stat_line(threads: 3, mapped_bytes: mapped_bytes)
-  Fs.folders["/proc/11/task/{thread}"] = true
-}
-
-test "a process outlives its main thread, unless its other threads are about to follow" {
-  write_stat(11, mapped_bytes: 0)
-  write_stat(12, mapped_bytes: 0)
-  write_stat(14, mapped_bytes: 4096)
-  Fs.folders["/proc/11/task/13"] = true
-  expect not worker().has_exited()
-
-  (has_exited, _) = tasks.all(
-    () => worker().has_exited(),
-    () => {
-      _ = tasks.sleep(1s)
-      write_stat(14, mapped_bytes: 0)
-    },
-  )
-
-  expect has_exited
-}
+const worker = Identity { pid: 11, start_time: 777 }
 
 // What process 11 may do during a read of /proc. It can call exec once a second thread is running,
 // which then takes over the main thread's ID. The read that this overtakes goes wrong in some way.
@@ -108,6 +57,45 @@ RestlessProcess is Fs {
   forward begin, write, list_with_stat, stat_path, prefetch, mkdir, mkdir_above, rename, remove
 }
 
+// The process has three threads.
+fn write_stat(thread: Int, mapped_bytes: Int) {
+  Fs.files["/proc/{thread}/stat"] = stat_line(threads: 3, mapped_bytes: mapped_bytes)
+  Fs.folders["/proc/11/task/{thread}"] = true
+}
+
+// A file that's already open then gives ESRCH, which has no reason of its own.
+test "a process that's reaped while its stat is being read has exited" {
+  Fs.read.answer_next(:failed(:other))
+  expect confirm_running(11, 777) fails :not_running(11)
+}
+
+test "a process that's still there hasn't exited, even if its stat can't be read" {
+  write_stat(11, mapped_bytes: 4096)
+  for _ in 0..2 { Fs.read.answer_next(:failed(:other)) }
+  expect confirm_running(11, 777) fails :unreadable(_)
+
+  Fs.denied = ["/proc/11/stat"]
+  expect not worker.has_exited()
+}
+
+test "a process outlives its main thread, unless its other threads are about to follow" {
+  write_stat(11, mapped_bytes: 0)
+  write_stat(12, mapped_bytes: 0)
+  write_stat(14, mapped_bytes: 4096)
+  Fs.folders["/proc/11/task/13"] = true
+  expect not worker.has_exited()
+
+  (has_exited, _) = tasks.all(
+    () => worker.has_exited(),
+    () => {
+      _ = tasks.sleep(1s)
+      write_stat(14, mapped_bytes: 0)
+    },
+  )
+
+  expect has_exited
+}
+
 test "however its threads come and go, a process is running, and is measured the same" (
   steps: Steps,
 ) {
@@ -132,7 +120,7 @@ test "however its threads come and go, a process is running, and is measured the
       "measure" => { expect Measured.of(11) == still }
       "ask" => { expect not still.identity().is_gone() }
       else => {
-        expect process.list_all() == [process.Entry { identity: still.identity(), parent: 1 }]
+        expect list_all() == [Entry { identity: still.identity(), parent: 1 }]
       }
     }
   }
