@@ -5,8 +5,7 @@ import ./family { Family }
 import ./latecomers { Member, is_new }
 import ./measured { Measured }
 import ./process { Identity, Pid, Settings }
-
-pub data Trouble { pid: Pid, reason: Text }
+import ./change { Trouble }
 
 // `unrestored` lists the processes that may not have their old settings back.
 pub data Abandoned { cause: Trouble, unrestored: List<Trouble> }
@@ -28,7 +27,9 @@ spec fn are_all_found_set(processes: [Measured], chosen: [Settings], outcome: Ou
     measured.is_passed_over
       or outcome.exited.has(measured.pid)
       or outcome.is_capped(measured)
-      or any current_settings(asked) returned found { asked == measured and found == chosen[at] }
+      or any change.current_settings(asked) returned found {
+        asked == measured and found == chosen[at]
+      }
   }
 }
 
@@ -48,7 +49,7 @@ spec fn has_lowered_limit(
     at >= listed
       and measured.identity() == worker.identity()
       and worker.ceiling < chosen[at].limit
-      and hard_limit(measured) returned worker.ceiling
+      and change.hard_limit(measured) returned worker.ceiling
   }
 }
 
@@ -63,12 +64,12 @@ pub fn change_all(
   edit family: Family,
 ) -> Outcome {
   require servers <= chosen.size and chosen.size == processes.size
-  claim never uses programs except [change]
+  claim never uses programs except [change.set]
 
   // A process is only ever given its own part of the plan, or its old settings. One that wasn't
   // measured may be given a server's part, and one that isn't listed may be given less. One that's
   // passed over is given nothing.
-  claim before change(measured, wanted) {
+  claim before change.set(measured, wanted) {
     if is_late(measured, processes) {
       wanted == measured.settings
         or any at in 0..servers { measured.is_safe_with(wanted, chosen[at]) }
@@ -84,21 +85,21 @@ pub fn change_all(
   }
 
   // Without --children, no other process is touched.
-  claim before change(measured, _) {
+  claim before change.set(measured, _) {
     if servers == 0 and (old family).is_empty() { processes.has(measured) }
   }
 
   // On success, each planned process's change took effect, unless it had exited or was capped.
   // Without --children, there was just one for each.
   claim if succeeds and servers == 0 and listed == processes.size {
-    change.calls.size == processes.count(measured => not measured.is_passed_over)
+    change.set.calls.size == processes.count(measured => not measured.is_passed_over)
   }
 
   claim if succeeds {
     every at, measured in processes {
       measured.is_passed_over
         or result.is_capped(measured)
-        or change(measured, chosen[at]) returned _
+        or change.set(measured, chosen[at]) returned _
         or (result.exited.has(measured.pid)
           and Identity.has_exited(measured.identity()) returned true)
     }
@@ -106,11 +107,11 @@ pub fn change_all(
 
   // No later change undid it: after each one, every process was found to have its part of the plan.
   claim if succeeds {
-    after change(_, _) returned _ { are_all_found_set(processes, chosen, result) }
+    after change.set(_, _) returned _ { are_all_found_set(processes, chosen, result) }
   }
 
   claim if succeeds {
-    after change(_, _) failed _ { are_all_found_set(processes, chosen, result) }
+    after change.set(_, _) failed _ { are_all_found_set(processes, chosen, result) }
   }
 
   claim if succeeds {
@@ -129,26 +130,26 @@ pub fn change_all(
   claim if fails abandoned {
     change_latecomers failed abandoned.cause or any at, measured in processes {
       measured.pid == abandoned.cause.pid
-        and (change(measured, chosen[at]) failed _
-          or change_descendant(measured, chosen[at], _) failed _
-          or confirm_kept(measured, chosen[at]) failed _)
+        and (change.set(measured, chosen[at]) failed _
+          or change.change_descendant(measured, chosen[at], _) failed _
+          or change.confirm_kept(measured, chosen[at]) failed _)
     }
   }
 
   // A failure restores every process that we tried to change, and then changes nothing more.
   claim before undo(touched, _) {
-    every change(measured, _) returned _ {
+    every change.set(measured, _) returned _ {
       any member in touched { member.measured == measured }
     }
   }
 
   claim before undo(touched, _) {
-    every change(measured, _) failed _ {
+    every change.set(measured, _) failed _ {
       any member in touched { member.measured == measured }
     }
   }
 
-  claim before change(_, _) { not undo returned _ }
+  claim before change.set(_, _) { not undo returned _ }
   claim if fails abandoned {
     last undo returned unrestored and abandoned.unrestored == unrestored
   }
@@ -157,7 +158,7 @@ pub fn change_all(
   claim if fails abandoned {
     every measured in processes {
       measured.is_passed_over
-        or change(measured, measured.settings) returned _
+        or change.set(measured, measured.settings) returned _
         or Identity.has_exited(measured.identity()) returned true
         or any trouble in abandoned.unrestored { trouble.pid == measured.pid }
     }
@@ -168,13 +169,13 @@ pub fn change_all(
   var outcome = Outcome {}
   for at, measured in processes {
     invariant if listed == processes.size {
-      change.calls.size == processes[..at].count(each => not each.is_passed_over)
+      change.set.calls.size == processes[..at].count(each => not each.is_passed_over)
     }
 
     invariant every earlier in 0..at {
       processes[earlier].is_passed_over
         or outcome.is_capped(processes[earlier])
-        or change(processes[earlier], chosen[earlier]) returned _
+        or change.set(processes[earlier], chosen[earlier]) returned _
         or (outcome.exited.has(processes[earlier].pid)
           and Identity.has_exited(processes[earlier].identity()) returned true)
     }
@@ -186,9 +187,9 @@ pub fn change_all(
     if measured.is_passed_over { continue }
     {
       if at < listed {
-        change(measured, chosen[at])
+        change.set(measured, chosen[at])
       } else {
-        change_descendant(measured, chosen[at], edit outcome.capped)
+        change.change_descendant(measured, chosen[at], edit outcome.capped)
       }
     } catch e {
       if not measured.identity().has_exited() {
@@ -228,7 +229,7 @@ fn confirm_all(processes: [Measured], chosen: [Settings], listed: Size, edit out
 
   claim if fails trouble {
     any at, measured in processes {
-      measured.pid == trouble.pid and confirm_kept(measured, chosen[at]) failed _
+      measured.pid == trouble.pid and change.confirm_kept(measured, chosen[at]) failed _
     }
   }
 
@@ -238,8 +239,8 @@ fn confirm_all(processes: [Measured], chosen: [Settings], listed: Size, edit out
       continue
     }
 
-    confirm_kept(measured, chosen[at]) catch e {
-      hard = hard_limit(measured) catch _ { process.unlimited }
+    change.confirm_kept(measured, chosen[at]) catch e {
+      hard = change.hard_limit(measured) catch _ { process.unlimited }
       if at >= listed and hard < chosen[at].limit {
         outcome.capped.push(Measured { ..measured, ceiling: hard })
       } else if measured.identity().has_exited() {
@@ -269,13 +270,13 @@ fn change_latecomers(
   claim adds_latecomers(members, old members)
   claim if servers == 0 {
     succeeds
-      and change never called
+      and change.set never called
       and members == old members
       and family == old family
       and capped == old capped
   }
 
-  claim before change(measured, wanted) {
+  claim before change.set(measured, wanted) {
     is_new(measured, old members)
       and any at in 0..servers { measured.is_safe_with(wanted, (old members)[at].planned) }
   }
@@ -283,11 +284,11 @@ fn change_latecomers(
   claim every worker in old capped { capped.has(worker) }
   claim every worker in capped { (old capped).has(worker) or is_new(worker, old members) }
 
-  claim every change(measured, _) returned _ {
+  claim every change.set(measured, _) returned _ {
     any member in members { member.measured == measured }
   }
 
-  claim every change(measured, _) failed _ {
+  claim every change.set(measured, _) failed _ {
     any member in members { member.measured == measured }
   }
 
@@ -300,7 +301,7 @@ fn change_latecomers(
 
     children = adopt_children(parents, edit members, edit family)
     for child in children {
-      change_descendant(child.measured, child.planned, edit capped) catch e {
+      change.change_descendant(child.measured, child.planned, edit capped) catch e {
         if not child.measured.identity().has_exited() {
           fail Trouble { pid: child.measured.pid, reason: e.reason }
         }
@@ -336,20 +337,9 @@ fn adopt_children(
   children
 }
 
-fn confirm_kept(measured: Measured, wanted: Settings) {
-  claim succeeds
-    == (last current_settings(asked) returned found and asked == measured and found == wanted)
-
-  if current_settings(measured) != wanted {
-    fail Refused {
-      reason: "its settings changed again after they were set, as when two processes share an address space",
-    }
-  }
-}
-
 // Restores the processes, and then any children in the family that inherited the plan meanwhile.
 fn undo(touched: [Member], edit family: Family) -> List<Trouble> {
-  claim before change(measured, wanted) {
+  claim before change.set(measured, wanted) {
     wanted == measured.settings
       and ((not (old family).is_empty() and is_new(measured, touched))
         or (not measured.is_passed_over and any member in touched { member.measured == measured }))
@@ -357,12 +347,12 @@ fn undo(touched: [Member], edit family: Family) -> List<Trouble> {
 
   claim every member in touched {
     member.measured.is_passed_over
-      or change(member.measured, member.measured.settings) returned _
+      or change.set(member.measured, member.measured.settings) returned _
       or Identity.has_exited(member.measured.identity()) returned true
       or any trouble in result { trouble.pid == member.measured.pid }
   }
 
-  var unrestored = restore(touched.map(member => member.measured))
+  var unrestored = change.restore(touched.map(member => member.measured))
   if family.is_empty() { return unrestored }
 
   var members = copy touched, parents = copy touched
@@ -374,160 +364,8 @@ fn undo(touched: [Member], edit family: Family) -> List<Trouble> {
     }
 
     parents = children.filter(child => child.inherited != child.measured.settings)
-    unrestored.append(restore(parents.map(child => child.measured)))
+    unrestored.append(change.restore(parents.map(child => child.measured)))
   }
 
   unrestored
-}
-
-fn restore(processes: [Measured]) -> List<Trouble> {
-  claim before change(measured, wanted) {
-    processes.has(measured) and not measured.is_passed_over and wanted == measured.settings
-  }
-
-  claim every measured in processes {
-    measured.is_passed_over or change(measured, measured.settings) called
-  }
-
-  // Each process has its old settings back, or has exited, or is named.
-  claim every measured in processes {
-    measured.is_passed_over
-      or change(measured, measured.settings) returned _
-      or Identity.has_exited(measured.identity()) returned true
-      or any trouble in result { trouble.pid == measured.pid }
-  }
-
-  var unrestored = List<Trouble>()
-  for measured in reverse processes {
-    if measured.is_passed_over { continue }
-    change(measured, measured.settings) catch e {
-      if not measured.identity().has_exited() {
-        unrestored.push(Trouble { pid: measured.pid, reason: e.reason })
-      }
-    }
-  }
-
-  unrestored
-}
-
-// Gives it as much of `planned` as its hard limit allows, which a new worker may lower at any time.
-fn change_descendant(measured: Measured, planned: Settings, edit capped: List<Measured>) {
-  // It's never asked to go over the hard limit that it was last seen to have.
-  claim before change(asked, wanted) {
-    asked == measured
-      and measured.is_safe_with(wanted, planned)
-      and last hard_limit(whose) returned hard
-      and whose == measured
-      and wanted.limit <= hard
-  }
-
-  claim if fails { capped == old capped }
-  claim if succeeds {
-    last hard_limit(whose) returned hard
-      and whose == measured
-      and if hard < planned.limit {
-        capped == old capped + [Measured { ..measured, ceiling: hard }]
-      } else {
-        capped == old capped and change(measured, planned) returned _
-      }
-  }
-
-  var hard = hard_limit(measured)
-  while measured.fit_under(planned, hard) is some(wanted) {
-    change(measured, wanted) catch e {
-      hard = hard_limit(measured)
-      if hard < wanted.limit { continue }
-      fail e
-    }
-
-    break
-  }
-
-  if hard < planned.limit { capped.push(Measured { ..measured, ceiling: hard }) }
-}
-
-// Even threads that live for just a millisecond let about one try in two through.
-const most_tries = 100
-
-fn change(measured: Measured, wanted: Settings) {
-  claim never uses programs except [control.set_filter, control.set_limit]
-
-  // Only the wanted settings are written, and only after checking that the ID has the same owner.
-  claim before control.set_filter(pid, filter) {
-    pid == measured.pid
-      and filter == wanted.filter
-      and process.confirm_running(pid, measured.start_time) returned _
-  }
-
-  claim before control.set_limit(pid, bytes) {
-    pid == measured.pid
-      and bytes == wanted.limit
-      and process.confirm_running(pid, measured.start_time) returned _
-  }
-
-  // It succeeds only if the wanted settings were read back, after the last write.
-  claim if succeeds {
-    last process.read_settings(pid) returned found and pid == measured.pid and found == wanted
-  }
-
-  claim if succeeds {
-    after control.set_filter(_, _) returned _ { process.read_settings called }
-  }
-
-  claim if succeeds {
-    after control.set_limit(_, _) returned _ { process.read_settings called }
-  }
-
-  // A try is spoiled if the process calls exec, or the thread that it goes through ends.
-  var tries = 1
-  loop {
-    foothold = process.find_foothold(measured.pid)
-    change_once(measured, wanted) catch e {
-      if tries == most_tries or process.find_foothold(measured.pid) == foothold { fail e }
-      tries += 1
-      continue
-    }
-
-    return
-  }
-}
-
-fn change_once(measured: Measured, wanted: Settings) {
-  current = current_settings(measured)
-
-  // Between the two steps the process has the smaller filter, so a crash just then can't fill the
-  // disk, or be cut short by a limit that was meant for less.
-  is_growing = measured.estimates.under(wanted.filter) > measured.estimates.under(current.filter)
-  if not is_growing and wanted.filter != current.filter {
-    control.set_filter(measured.pid, wanted.filter)
-  }
-
-  if wanted.limit != current.limit { control.set_limit(measured.pid, wanted.limit) }
-  if is_growing { control.set_filter(measured.pid, wanted.filter) }
-
-  if current_settings(measured) != wanted {
-    fail Refused { reason: "the settings didn't take effect" }
-  }
-}
-
-fn current_settings(measured: Measured) -> Settings {
-  claim if succeeds {
-    last process.read_settings(pid) returned found and pid == measured.pid and found == result
-  }
-
-  {
-    process.confirm_running(measured.pid, measured.start_time)
-    process.read_settings(measured.pid)
-  } catch e {
-    fail Refused { reason: e.message() }
-  }
-}
-
-fn hard_limit(measured: Measured) -> u64 {
-  {
-    process.confirm_running(measured.pid, measured.start_time)
-    process.read_hard_limit(measured.pid)
-  } catch e {
-    fail Refused { reason: e.message() }
-  }
 }
