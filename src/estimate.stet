@@ -15,6 +15,11 @@ pub fn Estimates.under(self, filter: Filter) -> Size { @by_filter[filter.bits] }
 
 pub fn Estimates.largest(self) -> Size { @by_filter[filter_count - 1] }
 
+// Rounds a limit down.
+pub fn Estimates.in_whole_pages(self, limit: u64) -> u64 {
+  if limit == process.unlimited { limit } else { limit - limit % u64(@page_size) }
+}
+
 // Keeping more kinds never makes a dump smaller.
 pub spec fn Estimates.is_monotonic(self) -> Bool {
   every less: Filter {

@@ -10,7 +10,6 @@ pub fn Family.of(listed: [Measured]) -> Family {
   Family { listed: listed.map(measured => measured.identity()), others: [] }
 }
 
-// A run without --children has no family.
 pub fn Family.is_empty(self) -> Bool { @listed.is_empty() and @others.is_empty() }
 
 // Adds the descendants of every member.

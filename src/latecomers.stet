@@ -1,75 +1,163 @@
-// Finds the children that were born after their parents were measured.
+// Looks after the children that are born while their parents' settings are being changed.
 import tasks
+import ./change { Capped, Target, Trouble }
 import ./family { Tree }
-import ./measured { Measured }
-import ./process { Pid, Settings }
+import ./process { Identity, Pid, Settings }
 
-// A process that passes its settings on. A latecomer is taken to be like its parent, so it has the
-// same estimates and plan. `measured.settings` are what it would have had without this run, and
-// `inherited` are what a latecomer was found with, if they could be read.
-pub data Member { measured: Measured, planned: Settings, inherited: Settings? = none }
-
-pub spec fn is_new(measured: Measured, known: [Member]) -> Bool {
-  every member in known { member.measured.identity() != measured.identity() }
+pub type Latecomers {
+  pub readonly surveyed: List<Identity>,  // these aren't late, whether they're planned or not
+  pub readonly found: List<Identity> = [],
+  pub readonly targets: List<Target> = [],  // those of them whose parents have a plan
 }
 
-// Returns the children of `parents`, apart from those that are `known`.
-pub fn find(parents: [Member], known: [Member]) -> List<Member> {
+pub fn Latecomers.new(surveyed: [Identity]) -> Latecomers { Latecomers { surveyed } }
+
+// `inherited` are the settings that it was found with, if they could be read.
+data Child { target: Target, inherited: Settings? }
+
+// Whether it wasn't surveyed, and has the plan of one of `elders`.
+pub spec fn is_late_heir(target: Target, elders: [Target], surveyed: [Identity]) -> Bool {
+  not surveyed.has(target.identity) and any elder in elders {
+    target.planned == elder.planned and target.needs == elder.needs
+  }
+}
+
+// Gives the servers' late children their plans, and returns those that were capped.
+//
+// Once a process has its plan, its children inherit that. So this looks for each one's children
+// just once, and ends however fast they're born.
+pub fn Latecomers.hand_down_plans(edit self, servers: [Target]) -> List<Capped> {
+  claim @surveyed == old @surveyed
+  claim if servers.is_empty() { succeeds and change.set never called and self == old self }
+  claim before change.set(target, wanted) {
+    is_late_heir(target, servers, old @surveyed) and target.is_safe_with(wanted)
+  }
+
   claim if succeeds {
-    every child in result {
-      is_new(child.measured, known) and any parent in parents { child.planned == parent.planned }
-    }
+    every capped in result { not @surveyed.has(capped.target.identity) }
   }
 
-  wait_for_forks(parents)
-  tree = Tree.read()
-  seen = Set.of(known.map(member => member.measured.identity()))
-  var found = List<Member>()
-  for parent in parents {
-    for child in tree.children_of(parent.measured.identity()) {
-      if seen.has(child) { continue }
+  // An undo will know of each one that it tried to change.
+  claim every change.set(target, _) returned _ { @targets.has(target) }
+  claim every change.set(target, _) failed _ { @targets.has(target) }
+  claim every target in @targets {
+    (old @targets).has(target) or not @surveyed.has(target.identity)
+  }
 
-      // Changing the child reads these again, and reports any failure.
-      inherited = some(process.read_settings(child.pid)) catch _ { none }
-      settings = parent.without_plan(inherited else parent.planned, hard_limit(child.pid))
-      measured = Measured {
-        ..parent.measured,
-        pid: child.pid,
-        start_time: child.start_time,
-        settings,
+  var capped = List<Capped>(), parents = copy servers
+  while not parents.is_empty() {
+    children = @find_children(parents, identities(parents))
+    for child in children {
+      if change.give_plan(child.target) is :capped(hard_limit) {
+        capped.push(Capped { target: child.target, hard_limit })
       }
+    }
 
-      found.push(Member { measured, planned: parent.planned, inherited })
+    parents =
+      children.filter(child => child.inherited != child.target.planned).map(child => child.target)
+  }
+
+  capped
+}
+
+// Once the `restored` processes have their original settings back, this does the same for any
+// children that inherited their plans meanwhile. Returns those that may still have them.
+pub fn Latecomers.take_back_plans(edit self, restored: [Target]) -> List<Trouble> {
+  claim before change.set(target, wanted) {
+    wanted == target.original and not (old @surveyed).has(target.identity)
+  }
+
+  // The children of a process that's passed over have no plan to lose, but `watch` has to know of
+  // them too.
+  var searched = @surveyed + @found
+  var unrestored = List<Trouble>(), parents = copy restored
+  while not parents.is_empty() {
+    children = @find_children(parents, searched) catch trouble { return unrestored + [trouble] }
+    parents =
+      children.filter(child => child.inherited != child.target.original).map(child => child.target)
+    unrestored.append(change.restore_each(parents))
+    searched = identities(parents)
+  }
+
+  unrestored
+}
+
+fn identities(targets: [Target]) -> List<Identity> { targets.map(target => target.identity) }
+
+// Notes the new children of all the `searched` processes, and returns those of `parents`, which are
+// among them.
+fn Latecomers.find_children(edit self, parents: [Target], searched: [Identity]) -> List<Child> {
+  claim @surveyed == old @surveyed
+  claim @targets
+    == if succeeds { old @targets + result.map(child => child.target) } else { old @targets }
+  claim if succeeds {
+    every child in result { is_late_heir(child.target, parents, @surveyed) }
+  }
+
+  wait_for_forks(searched)
+  tree = Tree.read() catch e {
+    fail Trouble { pid: searched[0].pid, reason: "can't look for its children: {e.message()}" }
+  }
+
+  known = Set.of(@surveyed + @found)
+  var children = List<Child>()
+  for parent in parents {
+    for identity in tree.children_of(parent.identity) {
+      if not known.has(identity) { children.push(Child.of(parent, identity)) }
     }
   }
 
-  found
+  @found += searched
+    .flat_map(parent => tree.children_of(parent))
+    .filter(each => not known.has(each))
+  @targets += children.map(child => child.target)
+  children
 }
 
-// One that can't be read is left for the change to report.
-fn hard_limit(pid: Pid) -> u64 {
-  process.read_hard_limit(pid) catch _ { process.unlimited }
+// A late child isn't measured. It's taken to need what its parent does, and has the same plan.
+fn Child.of(parent: Target, identity: Identity) -> Child {
+  // Changing the child reads these again, and reports any failure.
+  inherited = some(process.read_settings(identity.pid)) catch _ { none }
+  original = without_plan(parent, identity.pid, inherited else parent.planned)
+  Child {
+    target: Target {
+      identity,
+      is_listed: false,
+      needs: parent.needs,
+      original,
+      planned: parent.planned,
+    },
+    inherited,
+  }
 }
 
-// A child may have been born between its parent's two changes, or have chosen a setting itself. Its
-// parent may have inherited the whole plan, and then been given less.
-fn Member.without_plan(self, child: Settings, childs_hard_limit: u64) -> Settings {
-  given = @measured.fit_under(@planned, hard_limit(@measured.pid)) else @planned
-  var settings = child
-  if child.filter == @planned.filter or child.filter == given.filter {
-    settings.filter = @measured.settings.filter
+// What a child would have had without this run. It may have been born between its parent's two
+// changes, or have chosen a setting itself. Its parent may have inherited the whole plan, and then
+// been given less.
+fn without_plan(parent: Target, child: Pid, inherited: Settings) -> Settings {
+  planned = parent.planned
+  given = parent.fit_under(most_allowed(parent.identity.pid, planned.limit)) else planned
+  var settings = inherited
+  if inherited.filter == planned.filter or inherited.filter == given.filter {
+    settings.filter = parent.original.filter
   }
 
-  if child.limit == @planned.limit or child.limit == given.limit {
-    settings.limit = min(@measured.settings.limit, childs_hard_limit)
+  if inherited.limit == planned.limit or inherited.limit == given.limit {
+    settings.limit = most_allowed(child, parent.original.limit)
   }
 
   settings
 }
 
+// Lowers `limit` to the process's hard limit. If that can't be read, the change will report it.
+fn most_allowed(pid: Pid, limit: u64) -> u64 {
+  hard = process.read_hard_limit(pid) catch _ { return limit }
+  min(limit, hard)
+}
+
 // A fork copies the settings before the memory, and /proc shows the child only at the end. Reading
 // the parent's map waits for the memory, which can take long, and the pause is for the short rest.
-fn wait_for_forks(parents: [Member]) {
-  for parent in parents { process.wait_for_map(parent.measured.pid) }
+fn wait_for_forks(parents: [Identity]) {
+  for parent in parents { process.wait_for_map(parent.pid) }
   _ = tasks.sleep(20ms)
 }

@@ -6,6 +6,7 @@ import tasks
 import unix
 import ./apply
 import ./budget { Budget }
+import ./change { Target }
 import ./family as families { Family }
 import ./filter { essential }
 import ./goal { Goal }
@@ -45,11 +46,14 @@ WatchOptions is cli.Cli { pause as "--every SECONDS" }
 type Mode = plan | apply | first_round | later_round
 
 // Settings are only ever changed to carry out a plan, so none changes if nothing fits.
-claim before apply.change_all(_, chosen, _, _, _) {
-  last plan.make returned planned and planned == chosen
+claim before apply.carry_out(changes) {
+  last plan.make returned planned
+    and last list_changes(_, chosen, _, _) returned listed
+    and planned == chosen
+    and listed == changes
 }
 
-claim never uses programs except [apply.change_all]
+claim never uses programs except [apply.carry_out]
 
 // Every plan goes by the command line, and only `apply` and `watch` may change anything.
 claim before fit(pids, goal, mode, _, _) {
@@ -63,7 +67,7 @@ claim before fit(pids, goal, mode, _, _) {
   }
 }
 
-claim never uses apply.change_all except [fit]
+claim never uses apply.carry_out except [fit]
 
 // Rules 1, 2 and 10, in terms of the options and of the estimates before any headroom. For a
 // process that's passed over, `chosen` has the room that's set aside.
@@ -263,7 +267,7 @@ fn pass_over(
 
   for at, edit measured in processes {
     if at < listed or not measured.is_oversized(max_limit) { continue }
-    if measured.settings.limit > measured.in_whole_pages(max_limit) { continue }
+    if measured.settings.limit > measured.estimates.in_whole_pages(max_limit) { continue }
     messages.warn(report.passed_over(measured, max_limit))
     measured = measured.stand_in()
   }
@@ -300,9 +304,30 @@ fn usable_bytes(goal: Goal, edit messages: Messages) -> Int {
   space.available
 }
 
+fn list_changes(
+  processes: [Measured],
+  chosen: [Settings],
+  listed: Size,
+  covers_children: Bool,
+) -> apply.Changes {
+  var targets = List<Target>()
+  for at, measured in processes {
+    if measured.is_passed_over { continue }
+    targets.push(Target {
+      identity: measured.identity(),
+      is_listed: at < listed,
+      needs: measured.estimates,
+      original: measured.settings,
+      planned: chosen[at],
+    })
+  }
+
+  apply.Changes { targets, surveyed: processes.map(each => each.identity()), covers_children }
+}
+
 // Returns the plan's table, or none for a round that has nothing to do or was stopped in time.
 fn fit(pids: [Pid], goal: Goal, mode: Mode, edit family: Family, edit messages: Messages) -> Text? {
-  claim if mode is :plan { apply.change_all never called }
+  claim if mode is :plan { apply.carry_out never called }
 
   // The planner gets my options, and my processes as they were measured, with their headroom, or
   // their stand-ins.
@@ -332,10 +357,9 @@ fn fit(pids: [Pid], goal: Goal, mode: Mode, edit family: Family, edit messages: 
   }
 
   // The plan is applied to those same processes, and it's safe for them.
-  claim before apply.change_all(processes, chosen, listed, servers, _) {
+  claim before list_changes(processes, chosen, listed, _) {
     last survey returned found
       and listed == found.listed
-      and servers == found.servers
       and last plan.make returned planned
       and planned == chosen
       and last pass_over returned prepared
@@ -344,10 +368,8 @@ fn fit(pids: [Pid], goal: Goal, mode: Mode, edit family: Family, edit messages: 
       and is_safe(chosen, processes, found, goal, usable)
   }
 
-  claim before apply.change_all(processes, _, listed, servers, relatives) {
-    if mode is :apply and not goal.children {
-      listed == processes.size and servers == 0 and relatives == old family
-    }
+  claim before list_changes(processes, _, listed, covers_children) {
+    if mode is :apply and not goal.children { listed == processes.size and not covers_children }
   }
 
   // What's printed is that plan too.
@@ -370,7 +392,7 @@ fn fit(pids: [Pid], goal: Goal, mode: Mode, edit family: Family, edit messages: 
       and planned == chosen
   }
 
-  claim before apply.change_all(_, _, _, _, _) {
+  claim before apply.carry_out(_) {
     if mode is :later_round { last plan.still_serves returned false }
   }
 
@@ -388,7 +410,7 @@ fn fit(pids: [Pid], goal: Goal, mode: Mode, edit family: Family, edit messages: 
         or (last survey returned found and found.processes.is_empty()))
   }
 
-  claim if succeeds and result is not none and mode is not :plan { apply.change_all returned _ }
+  claim if succeeds and result is not none and mode is not :plan { apply.carry_out returned _ }
   claim (fails NothingFits) == (plan.make failed _)
 
   found = survey(pids, goal, mode, edit family)
@@ -421,7 +443,7 @@ fn fit(pids: [Pid], goal: Goal, mode: Mode, edit family: Family, edit messages: 
     :plan => {}
     :apply => outcome = sockets.ignore_signals(
       stop_signals,
-      () => apply.change_all(processes, chosen, found.listed, budget.servers, edit family),
+      () => apply.carry_out(list_changes(processes, chosen, found.listed, goal.children)),
     )
     :first_round | :later_round => {
       current = processes.map(each => each.settings)
@@ -433,14 +455,21 @@ fn fit(pids: [Pid], goal: Goal, mode: Mode, edit family: Family, edit messages: 
       if is_stopping() { return none }
       outcome = tasks.uncanceled(
         forever,
-        () => apply.change_all(processes, chosen, found.listed, budget.servers, edit family),
-      )
+        () => apply.carry_out(list_changes(processes, chosen, found.listed, true)),
+      ) catch abandoned {
+        family.add(abandoned.late_children)
+        fail abandoned
+      }
+
+      family.add(outcome.late_children)
     }
   }
 
   for pid in outcome.exited { messages.warn("process {pid} has exited meanwhile") }
-  for worker in outcome.capped {
-    if worker.is_oversized(max_limit) { messages.warn(report.passed_over(worker, max_limit)) }
+  for capped in outcome.capped {
+    if capped.target.needs.under(essential) > capped.hard_limit {
+      messages.warn(report.capped_too_low(capped))
+    }
   }
 
   report.choices(processes, budget, chosen, outcome)
@@ -450,12 +479,6 @@ fn fit(pids: [Pid], goal: Goal, mode: Mode, edit family: Family, edit messages: 
 fn is_stopping() -> Bool { tasks.sleep(1ms) is not :woke }
 
 fn fit_once(pids: [Pid], goal: Goal, mode: Mode, edit messages: Messages) {
-  claim before apply.change_all(processes, _, listed, servers, relatives) {
-    if mode is :apply and not goal.children {
-      listed == processes.size and servers == 0 and relatives.is_empty()
-    }
-  }
-
   var family = Family.of([])
   if fit(pids, goal, mode, edit family, edit messages) is some(shown) { Console.print(shown) }
 }
@@ -548,11 +571,11 @@ fn main() -> u8 {
   // `watch` goes on whatever happens in a later round.
   claim if fit(mode: :later_round) called { result == 0 }
   claim if plan.make failed _ and fit(mode: :later_round) never called { result == nothing_fits }
-  claim if apply.change_all failed _ and fit(mode: :later_round) never called {
+  claim if apply.carry_out failed _ and fit(mode: :later_round) never called {
     result == change_failed
   }
 
-  claim if apply.change_all returned _ { result == 0 }
+  claim if apply.carry_out returned _ { result == 0 }
 
   action = cli.read<Action>("corefit", reject_repeats: true) catch e { return cli.report(e) }
 

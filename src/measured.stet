@@ -89,35 +89,9 @@ pub fn Measured.candidate(self, max_limit: u64) -> Candidate {
   Candidate { estimates: @estimates, ceiling: min(@ceiling, max_limit) }
 }
 
-pub fn Measured.in_whole_pages(self, limit: u64) -> u64 {
-  if limit == process.unlimited { limit } else { limit - limit % u64(@estimates.page_size) }
-}
-
 // Whether no settings would give it a whole dump.
 pub fn Measured.is_oversized(self, max_limit: u64) -> Bool {
   @estimates.under(filter.essential) > min(@ceiling, max_limit)
-}
-
-// Whether `given` is `planned`, or takes less of the budget and still gives a whole dump.
-pub spec fn Measured.is_safe_with(self, given: Settings, planned: Settings) -> Bool {
-  given == planned
-    or ((given.filter == planned.filter or given.filter == filter.essential)
-      and given.limit % @estimates.page_size == 0
-      and @estimates.under(given.filter) <= given.limit < planned.limit)
-}
-
-// As much of `planned` as a hard limit allows, or none if that wouldn't hold stacks and heap.
-pub fn Measured.fit_under(self, planned: Settings, hard: u64) -> Settings? {
-  claim if result is some(given) { given.limit <= hard and @is_safe_with(given, planned) }
-  claim if result is some(given) {
-    given == planned or hard - given.limit < @estimates.page_size
-  }
-
-  if hard >= planned.limit { return planned }
-  limit = @in_whole_pages(hard)
-  if @estimates.under(planned.filter) <= limit { return Settings { ..planned, limit } }
-  if @estimates.under(filter.essential) > limit { return none }
-  Settings { filter: filter.essential, limit }
 }
 
 // Whether this counts as one dump of the most that `real` can write with the limits that it has,

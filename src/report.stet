@@ -3,11 +3,13 @@ import printf
 import unicode { Align }
 import ./apply { Abandoned, Outcome }
 import ./budget { Budget }
+import ./change { Capped }
 import ./classes
+import ./estimate { Estimates }
 import ./filter { Filter, Kind }
 import ./measured { Measured }
 import ./plan { Shortfall }
-import ./process { Settings, Snapshot }
+import ./process { Pid, Settings, Snapshot }
 
 const exbibyte = 1 << 60
 
@@ -104,7 +106,7 @@ pub fn choices(
     kept = chosen[at].filter
     dump = measured.estimates.under(kept)
     dumps.push(dump)
-    if measured.is_passed_over or outcome.is_capped(measured) { continue }
+    if measured.is_passed_over or outcome.is_capped(measured.identity()) { continue }
 
     left_out = Kind.all.filter(kind => measured.estimates.leaves_out(kept, kind))
     rows.push([
@@ -137,7 +139,7 @@ pub fn shortfall(processes: [Measured], budget: Budget, max_limit: u64, found: S
   for measured in processes {
     for bound in bounds(measured, max_limit) {
       if measured.estimates.under(filter.essential) <= bound.bytes { continue }
-      text.add("\n  process {measured.pid} {need_beyond(measured, bound)}")
+      text.add("\n  process {measured.pid} {need_beyond(measured.estimates, bound)}")
     }
   }
 
@@ -146,23 +148,40 @@ pub fn shortfall(processes: [Measured], budget: Budget, max_limit: u64, found: S
 
 data Bound { name: Text, bytes: u64 }
 
+fn own_bound(bytes: u64) -> Bound {
+  Bound { name: "its hard core limit or its file size limit", bytes }
+}
+
 fn bounds(measured: Measured, max_limit: u64) -> [Bound; 2] {
   [
-    Bound { name: "its hard core limit or its file size limit", bytes: measured.ceiling },
-    Bound { name: "--max-limit", bytes: measured.in_whole_pages(max_limit) },
+    own_bound(measured.ceiling),
+    Bound { name: "--max-limit", bytes: measured.estimates.in_whole_pages(max_limit) },
   ]
 }
 
-fn need_beyond(measured: Measured, bound: Bound) -> Text {
-  needed = measured.estimates.under(filter.essential)
+fn need_beyond(needs: Estimates, bound: Bound) -> Text {
+  needed = needs.under(filter.essential)
   missing = needed - Int(bound.bytes)
   "needs {size(needed)}, and {bound.name} is {limit(bound.bytes)}: {short_by(missing)}"
 }
 
+fn keeps_settings(pid: Pid, needs: Estimates, bound: Bound) -> Text {
+  "process {pid} keeps its settings, and its dump may be cut short, since it "
+    + need_beyond(needs, bound)
+}
+
 pub fn passed_over(measured: Measured, max_limit: u64) -> Text {
   [own, given] = bounds(measured, max_limit)
-  "process {measured.pid} keeps its settings, and its dump may be cut short, since it "
-    + need_beyond(measured, if own.bytes <= given.bytes { own } else { given })
+  keeps_settings(
+    measured.pid,
+    measured.estimates,
+    if own.bytes <= given.bytes { own } else { given },
+  )
+}
+
+// For a process whose hard limit turned out not to hold even its stacks and heap.
+pub fn capped_too_low(capped: Capped) -> Text {
+  keeps_settings(capped.target.identity.pid, capped.target.needs, own_bound(capped.hard_limit))
 }
 
 pub fn abandoned(failure: Abandoned) -> Text {
