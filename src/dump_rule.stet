@@ -7,7 +7,7 @@ import ./estimate {
   Estimates, counted_bytes, may_hold, preamble_bytes, reserved_bytes, smallest_page,
 }
 import ./filter { Filter, Kind }
-import ./plan { Candidate }
+import ./planner { Candidate }
 import ./process { Snapshot }
 import ./smaps { Region }
 
@@ -160,12 +160,12 @@ pub proof fn shared_cache_is_dumped(
   require 0 <= place < ranking.size
     and 0 <= at < candidates.size
     and filters.size == candidates.size
-  require candidates.size <= plan.longest_list
-  require plan.follows_ranking(candidates, budget, ranking, filters)
+  require candidates.size <= planner.longest_list
+  require planner.follows_ranking(candidates, budget, ranking, filters)
   require ranking[..place + 1].has(:shared_anon) and ranking[..place + 1].has(:shared_file)
-  require plan.keeps_what_comes_first(other, filters, ranking, place, at)
+  require planner.keeps_what_comes_first(other, filters, ranking, place, at)
   require other[at].has(:shared_anon) and other[at].has(:shared_file)
-  require plan.all_fit(candidates, budget, other)
+  require planner.all_fit(candidates, budget, other)
   require snapshot.regions.has(cache) and hidden.agrees_with(cache)
   require cache.flags.is_shared and is_ordinary(snapshot, cache)
   claim if Estimates.of(snapshot) returns measured
@@ -177,8 +177,8 @@ pub proof fn shared_cache_is_dumped(
   spec first = ranking[..place + 1].find(kind) else 0
 
   // Whichever kind the kernel goes by had its turn, and `other` shows that it fit then.
-  prove plan.is_settled(candidates, budget, ranking, filters, first, at)
-  prove plan.keeps_what_comes_first(other, filters, ranking, first, at)
+  prove planner.is_settled(candidates, budget, ranking, filters, first, at)
+  prove planner.keeps_what_comes_first(other, filters, ranking, first, at)
   prove not candidates[at].estimates.leaves_out(filters[at], kind)
   prove classes.is_kernel_mapping(cache) or may_hold(snapshot, cache, kind)
 }

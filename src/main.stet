@@ -12,7 +12,7 @@ import ./filter { essential }
 import ./goal { Goal }
 import ./measured { Measured, with_headroom }
 import ./messages { Messages }
-import ./plan
+import ./planner
 import ./process { Pid, Settings }
 import ./report
 import ./warnings
@@ -47,7 +47,7 @@ type Mode = plan | apply | first_round | later_round
 
 // Settings are only ever changed to carry out a plan, so none changes if nothing fits.
 claim before apply.carry_out(changes) {
-  last plan.make returned planned
+  last planner.make returned planned
     and last list_changes(_, chosen, _, _) returned listed
     and planned == chosen
     and listed == changes
@@ -338,7 +338,7 @@ fn fit(pids: [Pid], goal: Goal, mode: Mode, edit family: Family, edit messages: 
       and with_headroom(grown, found.processes, goal.headroom.bytes)
   }
 
-  claim before plan.make(candidates, budget, ranking) {
+  claim before planner.make(candidates, budget, ranking) {
     ranking == goal.rank.kinds
       and budget.crashes == goal.crashes
       and last usable_bytes(given, _) returned bytes
@@ -360,7 +360,7 @@ fn fit(pids: [Pid], goal: Goal, mode: Mode, edit family: Family, edit messages: 
   claim before list_changes(processes, chosen, listed, _) {
     last survey returned found
       and listed == found.listed
-      and last plan.make returned planned
+      and last planner.make returned planned
       and planned == chosen
       and last pass_over returned prepared
       and prepared == processes
@@ -376,24 +376,24 @@ fn fit(pids: [Pid], goal: Goal, mode: Mode, edit family: Family, edit messages: 
   claim before report.choices(processes, budget, chosen, _) {
     last pass_over returned prepared
       and prepared == processes
-      and last plan.make(_, given, _) returned planned
+      and last planner.make(_, given, _) returned planned
       and given == budget
       and planned == chosen
   }
 
   // A later round holds the measured settings up to that plan, and changes none if they serve.
-  claim before plan.still_serves(candidates, budget, max_limit, current, chosen) {
+  claim before planner.still_serves(candidates, budget, max_limit, current, chosen) {
     max_limit == held_to_max_limit(process.unlimited, goal)
       and last pass_over returned processes
       and current == processes.map(each => each.settings)
-      and last plan.make(planned_for, given, _) returned planned
+      and last planner.make(planned_for, given, _) returned planned
       and planned_for == candidates
       and given == budget
       and planned == chosen
   }
 
   claim before apply.carry_out(_) {
-    if mode is :later_round { last plan.still_serves returned false }
+    if mode is :later_round { last planner.still_serves returned false }
   }
 
   // A round that finds nothing to do leaves no limit above --max-limit either.
@@ -405,13 +405,13 @@ fn fit(pids: [Pid], goal: Goal, mode: Mode, edit family: Family, edit messages: 
 
   claim if succeeds and result is none {
     mode is :first_round | :later_round
-      and (plan.still_serves returned true
+      and (planner.still_serves returned true
         or is_stopping returned true
         or (last survey returned found and found.processes.is_empty()))
   }
 
   claim if succeeds and result is not none and mode is not :plan { apply.carry_out returned _ }
-  claim (fails NothingFits) == (plan.make failed _)
+  claim (fails NothingFits) == (planner.make failed _)
 
   found = survey(pids, goal, mode, edit family)
   var grown = take found.processes
@@ -427,7 +427,7 @@ fn fit(pids: [Pid], goal: Goal, mode: Mode, edit family: Family, edit messages: 
   }
 
   candidates = processes.map(each => each.candidate(max_limit))
-  chosen = plan.make(candidates, budget, goal.rank.kinds) catch shortfall {
+  chosen = planner.make(candidates, budget, goal.rank.kinds) catch shortfall {
     fail NothingFits { explanation: report.shortfall(processes, budget, max_limit, shortfall) }
   }
 
@@ -448,7 +448,7 @@ fn fit(pids: [Pid], goal: Goal, mode: Mode, edit family: Family, edit messages: 
     :first_round | :later_round => {
       current = processes.map(each => each.settings)
       if mode is :later_round
-          and plan.still_serves(candidates, budget, max_limit, current, chosen) {
+          and planner.still_serves(candidates, budget, max_limit, current, chosen) {
         return none
       }
 
@@ -570,7 +570,7 @@ fn report_failure(
 fn main() -> u8 {
   // `watch` goes on whatever happens in a later round.
   claim if fit(mode: :later_round) called { result == 0 }
-  claim if plan.make failed _ and fit(mode: :later_round) never called { result == nothing_fits }
+  claim if planner.make failed _ and fit(mode: :later_round) never called { result == nothing_fits }
   claim if apply.carry_out failed _ and fit(mode: :later_round) never called {
     result == change_failed
   }

@@ -2,7 +2,7 @@ import printf
 import ./classes { ReadOnlyShare }
 import ./estimate { Estimates }
 import ./filter { Filter }
-import ./plan { Candidate }
+import ./planner { Candidate }
 import ./process { Identity, Pid, Settings }
 
 // What's kept of a process once its regions have been added up.

@@ -8,7 +8,7 @@ import ./classes
 import ./estimate { Estimates }
 import ./filter { Filter, Kind }
 import ./measured { Measured }
-import ./plan { Shortfall }
+import ./planner { Shortfall }
 import ./process { Pid, Settings, Snapshot }
 
 const exbibyte = 1 << 60

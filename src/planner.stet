@@ -1,5 +1,5 @@
 // Chooses a filter and a size limit for each process.
-part proofs/plan
+part proofs/planner
 
 import ./budget as budgets { Budget }
 import ./estimate { Estimates }

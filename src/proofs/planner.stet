@@ -1,6 +1,6 @@
 // Why choose_filters follows the ranking. Each turn offers one kind to one process and settles it,
 // and later turns only add kinds, which can't make room for one that was refused.
-part of plan
+part of planner
 
 // The most that a list can hold. A lemma that sorts sizes is far quicker to prove if it says so.
 pub const longest_list = 1 << 48
