@@ -6,8 +6,18 @@ import ./process { Entry, Identity }
 // `others` are the descendants that aren't listed, by rising ID.
 pub type Family { pub readonly listed: List<Identity>, pub readonly others: List<Identity> }
 
-pub fn Family.of(listed: [Measured]) -> Family {
-  Family { listed: listed.map(measured => measured.identity()), others: [] }
+pub fn Family.of(listed: [Measured], others: [Measured]) -> Family {
+  Family {
+    listed: listed.map(measured => measured.identity()),
+    others: others.map(measured => measured.identity()),
+  }
+}
+
+// Finds the descendants of the listed processes.
+pub fn Family.find(listed: [Measured]) -> Family {
+  var family = Family.of(listed, [])
+  family.refresh()
+  family
 }
 
 pub fn Family.is_empty(self) -> Bool { @listed.is_empty() and @others.is_empty() }

@@ -7,14 +7,15 @@ import unix
 import ./apply
 import ./budget { Budget }
 import ./change { Target }
-import ./family as families { Family }
+import ./family { Family }
 import ./filter { essential }
 import ./goal { Goal }
-import ./measured { Measured, with_headroom }
+import ./measured { Measured, measure, with_headroom }
 import ./messages { Messages }
 import ./planner
 import ./process { Pid, Settings }
 import ./report
+import ./survey { OnlyItself, Survey }
 import ./warnings
 
 // Makes the crash dumps of running processes fit a disk budget.
@@ -79,17 +80,18 @@ spec fn is_safe(
   usable: Int,
 ) -> Bool {
   0 <= usable <= goal.budget.bytes
-    and Budget { bytes: usable, crashes: goal.crashes, servers: found.servers }.holds_any_crash(
+    and Budget { bytes: usable, crashes: goal.crashes, servers: found.servers() }.holds_any_crash(
       chosen.map(settings => settings.limit)
     )
-    and chosen.size == found.processes.size
-    and processes.size == found.processes.size
-    and every at, measured in found.processes {
+    and chosen.size == found.processes().size
+    and processes.size == found.processes().size
+    and every at, measured in found.processes() {
       processes[at].identity() == measured.identity()
         and chosen[at].limit % measured.estimates.page_size == 0
         and is_within_max_limit(chosen[at], goal)
         and if processes[at].is_passed_over {
-          at >= found.listed and min(measured.settings.limit, measured.ceiling) <= chosen[at].limit
+          at >= found.listed.size
+            and min(measured.settings.limit, measured.ceiling) <= chosen[at].limit
         } else {
           chosen[at].filter.has(:private_anon)
             and measured.estimates.under(chosen[at].filter) + goal.headroom.bytes
@@ -113,124 +115,14 @@ const nothing_fits: u8 = 1
 const bad_input: u8 = 2
 const change_failed: u8 = 3
 
-// A process that's listed twice can still only crash once.
-fn measure(pids: [Pid]) -> List<Measured> {
-  claim if succeeds {
-    every measured in result { measured.is_real() }
-  }
-
-  claim if succeeds {
-    every pid in pids {
-      any measured in result { measured.pid == pid }
-    }
-  }
-
-  claim if succeeds {
-    every measured in result { pids.has(measured.pid) }
-  }
-
-  claim if succeeds {
-    every j in 0..result.size {
-      every i in 0..j { result[i].pid != result[j].pid }
-    }
-  }
-
-  // They're in the order that I first listed them, which decides who gets a kind that's scarce.
-  claim if succeeds {
-    every j in 0..result.size {
-      every i in 0..j {
-        (pids.find(result[i].pid) else 0) < (pids.find(result[j].pid) else 0)
-      }
-    }
-  }
-
-  claim if succeeds {
-    every measured in result {
-      any Measured.of(_) returned found { found == measured }
-    }
-  }
-
-  distinct = Set.of(pids).keys()
-  processes = distinct.map(pid => Measured.of(pid))
-
-  // A Set's keys are all different, and the search is slow to get there without this step.
-  prove every at, measured in processes { measured.pid == distinct[at] }
-  processes
-}
-
 type NothingFits { explanation: Text }
 type BadInput { explanation: Text }
 
-// The processes that a plan covers. The first `listed` are the ones that I listed, and the first
-// `servers` are allowed workers that aren't born yet.
-data Survey { processes: List<Measured>, listed: Size, servers: Size }
-
-fn survey(pids: [Pid], goal: Goal, mode: Mode, edit family: Family) -> Survey {
-  spec is_alone = mode is :plan | :apply and not goal.children
-  claim if succeeds {
-    result.servers <= result.processes.size
-      and every measured in result.processes { measured.is_real() }
-  }
-
-  claim if succeeds and is_alone {
-    last measure(listed) returned measured
-      and listed == pids
-      and result == Survey { processes: measured, listed: measured.size, servers: 0 }
-      and family == old family
-  }
-
-  // The servers are the listed processes, and the rest are their descendants.
-  claim if succeeds and not is_alone { result.listed == result.servers }
-  claim if succeeds and not is_alone {
-    every at, measured in result.processes {
-      if at < result.servers {
-        family.listed.has(measured.identity())
-      } else {
-        family.others.has(measured.identity())
-      }
-    }
-  }
-
-  claim if succeeds and not is_alone {
-    every member in family.listed {
-      Measured.if_running(member) returned none
-        or any at in 0..result.servers { result.processes[at].identity() == member }
-    }
-  }
-
-  claim if succeeds and not is_alone {
-    every member in family.others {
-      Measured.if_running(member) returned none
-        or any measured in result.processes { measured.identity() == member }
-    }
-  }
-
-  if mode is :plan | :apply and not goal.children {
-    processes = measure(pids)
-    return Survey { listed: processes.size, servers: 0, processes }
-  }
-
-  var listed = List<Measured>()
-  if mode is :later_round {
-    // This comes first so that a new worker stays covered, even if the round fails.
-    family.refresh()
-    listed = families.measure_running(family.listed)
-  } else {
-    own = unix.Process.pid()
-    listed = measure(pids.filter(pid => pid != own))
-    if listed.is_empty() {
-      fail BadInput { explanation: "process {own} is corefit itself" }
-    }
-
-    family = Family.of(listed)
-    family.refresh()
-  }
-
-  Survey {
-    listed: listed.size,
-    servers: listed.size,
-    processes: listed + families.measure_running(family.others),
-  }
+fn survey_for(pids: [Pid], goal: Goal, mode: Mode, edit family: Family) -> Survey {
+  if mode is :later_round { return Survey.again(edit family) }
+  found = Survey.of(pids, goal.children or mode is :first_round)
+  family = found.family()
+  found
 }
 
 fn add_headroom(edit processes: List<Measured>, headroom: Size) {
@@ -333,9 +225,9 @@ fn fit(pids: [Pid], goal: Goal, mode: Mode, edit family: Family, edit messages: 
   // their stand-ins.
   claim before pass_over(grown, listed, max_limit, _) {
     max_limit == held_to_max_limit(process.unlimited, goal)
-      and last survey returned found
-      and listed == found.listed
-      and with_headroom(grown, found.processes, goal.headroom.bytes)
+      and last survey_for returned found
+      and listed == found.listed.size
+      and with_headroom(grown, found.processes(), goal.headroom.bytes)
   }
 
   claim before planner.make(candidates, budget, ranking) {
@@ -344,10 +236,10 @@ fn fit(pids: [Pid], goal: Goal, mode: Mode, edit family: Family, edit messages: 
       and last usable_bytes(given, _) returned bytes
       and given == goal
       and budget.bytes == bytes
-      and last survey(listed, asked, _, _) returned found
+      and last survey_for(listed, asked, _, _) returned found
       and listed == pids
       and asked == goal
-      and budget.servers == found.servers
+      and budget.servers == found.servers()
       and last pass_over returned processes
       and candidates.size == processes.size
       and every at, candidate in candidates {
@@ -358,8 +250,8 @@ fn fit(pids: [Pid], goal: Goal, mode: Mode, edit family: Family, edit messages: 
 
   // The plan is applied to those same processes, and it's safe for them.
   claim before list_changes(processes, chosen, listed, _) {
-    last survey returned found
-      and listed == found.listed
+    last survey_for returned found
+      and listed == found.listed.size
       and last planner.make returned planned
       and planned == chosen
       and last pass_over returned prepared
@@ -399,31 +291,31 @@ fn fit(pids: [Pid], goal: Goal, mode: Mode, edit family: Family, edit messages: 
   // A round that finds nothing to do leaves no limit above --max-limit either.
   claim if succeeds and result is none {
     is_stopping returned true
-      or (last survey returned found
-        and every measured in found.processes { is_within_max_limit(measured.settings, goal) })
+      or (last survey_for returned found
+        and every measured in found.processes() { is_within_max_limit(measured.settings, goal) })
   }
 
   claim if succeeds and result is none {
     mode is :first_round | :later_round
       and (planner.still_serves returned true
         or is_stopping returned true
-        or (last survey returned found and found.processes.is_empty()))
+        or (last survey_for returned found and found.processes().is_empty()))
   }
 
   claim if succeeds and result is not none and mode is not :plan { apply.carry_out returned _ }
   claim (fails NothingFits) == (planner.make failed _)
 
-  found = survey(pids, goal, mode, edit family)
-  var grown = take found.processes
+  found = survey_for(pids, goal, mode, edit family)
+  var grown = found.processes()
   if mode is :later_round and grown.is_empty() { return none }
 
   max_limit = goal.highest_limit()
   add_headroom(edit grown, goal.headroom.bytes)
-  processes = pass_over(grown, found.listed, max_limit, edit messages)
+  processes = pass_over(grown, found.listed.size, max_limit, edit messages)
   budget = Budget {
     bytes: usable_bytes(goal, edit messages),
     crashes: goal.crashes,
-    servers: found.servers,
+    servers: found.servers(),
   }
 
   candidates = processes.map(each => each.candidate(max_limit))
@@ -431,8 +323,7 @@ fn fit(pids: [Pid], goal: Goal, mode: Mode, edit family: Family, edit messages: 
     fail NothingFits { explanation: report.shortfall(processes, budget, max_limit, shortfall) }
   }
 
-  is_watching = mode is :first_round | :later_round
-  for warning in warnings.find(processes, budget, goal.rank.kinds, chosen, is_watching) {
+  for warning in warnings.find(processes, budget, goal.rank.kinds, chosen, found.covers_children) {
     messages.warn(warning)
   }
 
@@ -443,7 +334,9 @@ fn fit(pids: [Pid], goal: Goal, mode: Mode, edit family: Family, edit messages: 
     :plan => {}
     :apply => outcome = sockets.ignore_signals(
       stop_signals,
-      () => apply.carry_out(list_changes(processes, chosen, found.listed, goal.children)),
+      () => apply.carry_out(
+        list_changes(processes, chosen, found.listed.size, found.covers_children)
+      ),
     )
     :first_round | :later_round => {
       current = processes.map(each => each.settings)
@@ -455,7 +348,9 @@ fn fit(pids: [Pid], goal: Goal, mode: Mode, edit family: Family, edit messages: 
       if is_stopping() { return none }
       outcome = tasks.uncanceled(
         forever,
-        () => apply.carry_out(list_changes(processes, chosen, found.listed, true)),
+        () => apply.carry_out(
+          list_changes(processes, chosen, found.listed.size, found.covers_children)
+        ),
       ) catch abandoned {
         family.add(abandoned.late_children)
         fail abandoned
@@ -479,13 +374,13 @@ fn fit(pids: [Pid], goal: Goal, mode: Mode, edit family: Family, edit messages: 
 fn is_stopping() -> Bool { tasks.sleep(1ms) is not :woke }
 
 fn fit_once(pids: [Pid], goal: Goal, mode: Mode, edit messages: Messages) {
-  var family = Family.of([])
+  var family = Family.of([], [])
   if fit(pids, goal, mode, edit family, edit messages) is some(shown) { Console.print(shown) }
 }
 
 // Runs until no process is left, or the task is canceled.
 fn watch(pids: [Pid], goal: Goal, pause: Duration, edit messages: Messages) {
-  var family = Family.of([])
+  var family = Family.of([], [])
   run_round(pids, goal, :first_round, edit family, edit messages)
   while tasks.sleep(pause) is :woke {
     family.drop_exited()
@@ -549,12 +444,13 @@ fn report_failure(
   edit messages: Messages,
   work: fn(
     edit Messages,
-  ) fails process.ReadError | io.Error | BadInput | NothingFits | apply.Abandoned,
+  ) fails process.ReadError | io.Error | OnlyItself | BadInput | NothingFits | apply.Abandoned,
 ) -> u8 {
   work(edit messages) catch e {
     (exit_code, message) = match e {
       process.ReadError(error) => (bad_input, error.message())
       io.Error(error) => (bad_input, "{error.unquoted()}")
+      OnlyItself(error) => (bad_input, "process {error.pid} is corefit itself")
       BadInput(error) => (bad_input, error.explanation)
       NothingFits(error) => (nothing_fits, error.explanation)
       apply.Abandoned(error) => (change_failed, report.abandoned(error))

@@ -135,3 +135,48 @@ pub fn Measured.stand_in(self) -> Measured {
 pub fn Measured.longest_dump(self, kept: Filter) -> Int {
   Int(@estimates.under(kept)) + @estimates.reserved
 }
+
+// A process that's listed twice can still only crash once.
+pub fn measure(pids: [Pid]) -> List<Measured> {
+  claim if succeeds {
+    every measured in result { measured.is_real() }
+  }
+
+  claim if succeeds {
+    every pid in pids {
+      any measured in result { measured.pid == pid }
+    }
+  }
+
+  claim if succeeds {
+    every measured in result { pids.has(measured.pid) }
+  }
+
+  claim if succeeds {
+    every j in 0..result.size {
+      every i in 0..j { result[i].pid != result[j].pid }
+    }
+  }
+
+  // They're in the order that I first listed them, which decides who gets a kind that's scarce.
+  claim if succeeds {
+    every j in 0..result.size {
+      every i in 0..j {
+        (pids.find(result[i].pid) else 0) < (pids.find(result[j].pid) else 0)
+      }
+    }
+  }
+
+  claim if succeeds {
+    every measured in result {
+      any Measured.of(_) returned found { found == measured }
+    }
+  }
+
+  distinct = Set.of(pids).keys()
+  processes = distinct.map(pid => Measured.of(pid))
+
+  // A Set's keys are all different, and the search is slow to get there without this step.
+  prove every at, measured in processes { measured.pid == distinct[at] }
+  processes
+}

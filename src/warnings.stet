@@ -11,7 +11,7 @@ pub fn find(
   budget: Budget,
   ranking: [Kind],
   chosen: [Settings],
-  is_watching: Bool,
+  covers_children: Bool,
 ) -> List<Text> {
   require chosen.size == processes.size
 
@@ -23,8 +23,9 @@ pub fn find(
 
   if destination is some(warning) { found.push(warning) }
 
+  // With --children, this happens only in `watch`, once every listed process has exited.
   if crashes > budget.crash_count(processes.size) {
-    sharers = "{processes.size} {if is_watching { "still running" } else { "listed" }}"
+    sharers = "{processes.size} {if covers_children { "still running" } else { "listed" }}"
     found.push("--crashes is {crashes}, but the budget is shared only among the {sharers}")
   }
 
