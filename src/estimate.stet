@@ -15,6 +15,9 @@ pub fn Estimates.under(self, filter: Filter) -> Size { @by_filter[filter.bits] }
 
 pub fn Estimates.largest(self) -> Size { @by_filter[filter_count - 1] }
 
+// How long the dump could be, if all the reserved space were in it as holes.
+pub fn Estimates.longest_dump(self, kept: Filter) -> Int { Int(@under(kept)) + @reserved }
+
 // Rounds a limit down.
 pub fn Estimates.in_whole_pages(self, limit: u64) -> u64 {
   if limit == process.unlimited { limit } else { limit - limit % u64(@page_size) }
@@ -52,11 +55,11 @@ pub spec fn Estimates.is_grown_from(self, measured: Estimates, headroom: Size) -
 }
 
 // A process maps whole pages, so rounding the sum up is the same as rounding `bytes` up.
-pub fn Estimates.grow(edit self, bytes: Size) {
-  claim @is_grown_from(old self, bytes)
-  claim if (old self).is_monotonic() { @is_monotonic() }
+pub fn Estimates.with_headroom(self, bytes: Size) -> Estimates {
+  claim result.is_grown_from(self, bytes)
+  claim if @is_monotonic() { result.is_monotonic() }
 
-  @by_filter = @by_filter.map(size => Size((size + bytes).round_up(@page_size)))
+  Estimates { ..self, by_filter: @by_filter.map(size => Size((size + bytes).round_up(@page_size))) }
 }
 
 // The ELF header, and the notes on the process, its signal and its auxiliary vector.

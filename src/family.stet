@@ -38,7 +38,9 @@ pub fn Family.add(edit self, descendants: [Identity]) {
 // Measures those that are still running.
 pub fn measure_running(members: [Identity]) -> List<Measured> {
   claim if succeeds {
-    every measured in result { members.has(measured.identity()) and measured.is_real() }
+    every measured in result {
+      members.has(measured.identity()) and measured.estimates.is_monotonic()
+    }
   }
 
   claim if succeeds {

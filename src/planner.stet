@@ -5,9 +5,28 @@ import ./budget as budgets { Budget }
 import ./estimate { Estimates }
 import ./filter { Filter, Kind, essential }
 import ./process { Settings }
+import ./smaps { PageSize }
 
 // `ceiling` is the largest dump that the process's own limits and --max-limit let it write.
 pub data Candidate { estimates: Estimates, ceiling: u64 }
+
+pub spec fn Candidate.is_fixed(self, bytes: Size, page_size: PageSize) -> Bool {
+  @ceiling == bytes
+    and @estimates.page_size == page_size
+    and @estimates.kinds.bits == 0
+    and every kept: Filter { @estimates.under(kept) == bytes }
+}
+
+// A dump that takes just `bytes`, whatever the plan, since no kind can be added to it.
+pub fn Candidate.fixed(bytes: Size, page_size: PageSize) -> Candidate {
+  claim result.is_fixed(bytes, page_size)
+
+  by_filter = List.filled(filter.filter_count, bytes)
+  Candidate {
+    estimates: Estimates { by_filter, kinds: Filter { bits: 0 }, reserved: 0, page_size },
+    ceiling: u64(bytes),
+  }
+}
 
 pub fn Candidate.smallest_dump(self) -> Size { @estimates.under(essential) }
 

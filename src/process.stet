@@ -169,7 +169,3 @@ pub fn read_hard_limit(pid: Pid) -> u64 { read_limit(pid, "Max core file size").
 
 // Unlike the core size limit, this one counts a dump's holes.
 pub fn read_file_size_limit(pid: Pid) -> u64 { read_limit(pid, "Max file size").soft }
-
-// The largest dump that the process could write if we raised its soft limit. The limit on the size
-// of any file cuts a dump short too.
-pub fn read_ceiling(pid: Pid) -> u64 { min(read_hard_limit(pid), read_file_size_limit(pid)) }

@@ -10,6 +10,7 @@ import ./filter { Filter, Kind }
 import ./measured { Measured }
 import ./planner { Shortfall }
 import ./process { Pid, Settings, Snapshot }
+import ./roster { Member, Roster }
 
 const exbibyte = 1 << 60
 
@@ -87,31 +88,26 @@ fn labels(listed: [Kind]) -> Text {
   if listed.is_empty() { "-" } else { listed.map(kind => kind.label).join(",") }
 }
 
-fn crash_count(processes: [Measured], budget: Budget) -> Text {
-  budget.crash_count(processes.size).with_noun("crash", "crashes")
+fn crash_count(roster: Roster, budget: Budget) -> Text {
+  budget.crash_count(roster.size()).with_noun("crash", "crashes")
 }
 
 // A process has a row only if these are its settings, or were to be when it exited.
-pub fn choices(
-  processes: [Measured],
-  budget: Budget,
-  chosen: [Settings],
-  outcome: Outcome,
-) -> Text {
-  require chosen.size == processes.size
+pub fn choices(roster: Roster, budget: Budget, chosen: [Settings], outcome: Outcome) -> Text {
+  require chosen.size == roster.planned.size
 
   var rows: List<List<Text>> = [["PID", "NAME", "FILTER", "DUMP", "LIMIT", "KEEPS", "LEAVES OUT"]]
   var dumps = List<Size>()
-  for at, measured in processes {
+  for at, member in roster.planned {
     kept = chosen[at].filter
-    dump = measured.estimates.under(kept)
+    dump = member.needs.under(kept)
     dumps.push(dump)
-    if measured.is_passed_over or outcome.is_capped(measured.identity()) { continue }
+    if outcome.is_capped(member.measured.identity()) { continue }
 
-    left_out = Kind.all.filter(kind => measured.estimates.leaves_out(kept, kind))
+    left_out = Kind.all.filter(kind => member.needs.leaves_out(kept, kind))
     rows.push([
-      "{measured.pid}",
-      measured.name,
+      "{member.measured.pid}",
+      member.measured.name,
       kept.hex(),
       size(dump),
       limit(chosen[at].limit),
@@ -120,26 +116,26 @@ pub fn choices(
     ])
   }
 
-  used = budget.worst_case(dumps)
+  used = budget.worst_case(dumps + roster.passed_over.map(each => each.room))
   columns(rows, [:right, :left, :left, :right, :right])
-    + "\nWorst case for {crash_count(processes, budget)}: {size(used)} of {size(budget.bytes)}."
+    + "\nWorst case for {crash_count(roster, budget)}: {size(used)} of {size(budget.bytes)}."
 }
 
 fn short_by(bytes: i128) -> Text {
   "short by {size(bytes)} ({with_commas(bytes)} {if bytes == 1 { "byte" } else { "bytes" }})"
 }
 
-pub fn shortfall(processes: [Measured], budget: Budget, max_limit: u64, found: Shortfall) -> Text {
+pub fn shortfall(roster: Roster, budget: Budget, found: Shortfall) -> Text {
   var text = "even stacks and heap alone don't fit, so nothing was changed"
   if found.needed > budget.bytes {
-    text.add("\n  {crash_count(processes, budget)} could take {size(found.needed)}")
+    text.add("\n  {crash_count(roster, budget)} could take {size(found.needed)}")
     text.add(", and the budget is {size(budget.bytes)}: {short_by(found.needed - budget.bytes)}")
   }
 
-  for measured in processes {
-    for bound in bounds(measured, max_limit) {
-      if measured.estimates.under(filter.essential) <= bound.bytes { continue }
-      text.add("\n  process {measured.pid} {need_beyond(measured.estimates, bound)}")
+  for member in roster.planned {
+    for bound in bounds(member, roster.max_limit) {
+      if member.needs.under(filter.essential) <= bound.bytes { continue }
+      text.add("\n  process {member.measured.pid} {need_beyond(member.needs, bound)}")
     }
   }
 
@@ -152,10 +148,10 @@ fn own_bound(bytes: u64) -> Bound {
   Bound { name: "its hard core limit or its file size limit", bytes }
 }
 
-fn bounds(measured: Measured, max_limit: u64) -> [Bound; 2] {
+fn bounds(member: Member, max_limit: u64) -> [Bound; 2] {
   [
-    own_bound(measured.ceiling),
-    Bound { name: "--max-limit", bytes: measured.estimates.in_whole_pages(max_limit) },
+    own_bound(member.measured.ceiling()),
+    Bound { name: "--max-limit", bytes: member.needs.in_whole_pages(max_limit) },
   ]
 }
 
@@ -170,13 +166,10 @@ fn keeps_settings(pid: Pid, needs: Estimates, bound: Bound) -> Text {
     + need_beyond(needs, bound)
 }
 
-pub fn passed_over(measured: Measured, max_limit: u64) -> Text {
-  [own, given] = bounds(measured, max_limit)
-  keeps_settings(
-    measured.pid,
-    measured.estimates,
-    if own.bytes <= given.bytes { own } else { given },
-  )
+pub fn passed_over(member: Member, max_limit: u64) -> Text {
+  [own, given] = bounds(member, max_limit)
+  lowest = if own.bytes <= given.bytes { own } else { given }
+  keeps_settings(member.measured.pid, member.needs, lowest)
 }
 
 // For a process whose hard limit turned out not to hold even its stacks and heap.

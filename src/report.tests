@@ -1,4 +1,3 @@
-import ./estimate { Estimates }
 import ./kernel { Mapping }
 
 test "LEAVES OUT names just the kinds that could add to the real dump" (
@@ -13,7 +12,7 @@ test "LEAVES OUT names just the kinds that could add to the real dump" (
     name: "db",
     is_undumpable: false,
     settings,
-    ceiling: 0,
+    hard_limit: 0,
     estimates: Estimates.of(kernel.snapshot_of(mappings)),
   }
 
@@ -21,6 +20,8 @@ test "LEAVES OUT names just the kinds that could add to the real dump" (
     mappings.any(mapping => mapping.outcomes(kept.adding(kind)) != mapping.outcomes(kept))
   })
 
-  printed = choices([measured], Budget { bytes: 0, crashes: 1 }, [settings], Outcome {})
+  member = Member { measured, needs: measured.estimates }
+  roster = Roster { planned: [member], listed: 1, passed_over: [], max_limit: 0 }
+  printed = choices(roster, Budget { bytes: 0, crashes: 1 }, [settings], Outcome {})
   expect printed.lines()[1].words().last() == labels(missing)
 }

@@ -11,7 +11,9 @@ pub data Survey { listed: List<Measured>, descendants: List<Measured>, covers_ch
 // With --children, this run was all that I listed.
 pub data OnlyItself { pid: Pid }
 
-pub fn Survey.processes(self) -> List<Measured> { @listed + @descendants }
+pub fn Survey.identities(self) -> List<Identity> {
+  @listed.map(each => each.identity()) + @descendants.map(each => each.identity())
+}
 
 pub fn Survey.is_empty(self) -> Bool { @listed.is_empty() and @descendants.is_empty() }
 
@@ -20,9 +22,9 @@ pub fn Survey.servers(self) -> Size {
   if @covers_children { @listed.size } else { 0 }
 }
 
-pub spec fn Survey.is_real(self) -> Bool {
-  every measured in @listed { measured.is_real() }
-    and every measured in @descendants { measured.is_real() }
+pub spec fn Survey.is_monotonic(self) -> Bool {
+  every measured in @listed { measured.estimates.is_monotonic() }
+    and every measured in @descendants { measured.estimates.is_monotonic() }
 }
 
 // Whether `found` are just those of `members` that are running.
@@ -40,7 +42,7 @@ spec fn Survey.shows(self, family: Family) -> Bool {
 // Fails if a listed process isn't running.
 pub fn Survey.of(pids: [Pid], covers_children: Bool) -> Survey {
   claim if succeeds {
-    result.is_real() and result.covers_children == covers_children
+    result.is_monotonic() and result.covers_children == covers_children
   }
 
   claim if succeeds and not covers_children {
@@ -68,7 +70,7 @@ pub fn Survey.of(pids: [Pid], covers_children: Bool) -> Survey {
 // Measures the members that are still running, along with any new descendants.
 pub fn Survey.again(edit family: Family) -> Survey {
   claim if succeeds {
-    result.is_real() and result.covers_children and result.shows(family)
+    result.is_monotonic() and result.covers_children and result.shows(family)
   }
 
   // This comes first so that a new worker stays covered, even if the round fails.

@@ -2,18 +2,18 @@
 import io
 import ./budget { Budget, Crashes }
 import ./filter { Filter, Kind }
-import ./measured { Measured }
 import ./process { Settings }
 import ./report
+import ./roster { Member, Roster }
 
 pub fn find(
-  processes: [Measured],
+  roster: Roster,
   budget: Budget,
   ranking: [Kind],
   chosen: [Settings],
   covers_children: Bool,
 ) -> List<Text> {
-  require chosen.size == processes.size
+  require chosen.size == roster.planned.size
 
   crashes = budget.crashes
   var found = List<Text>()
@@ -24,46 +24,46 @@ pub fn find(
   if destination is some(warning) { found.push(warning) }
 
   // With --children, this happens only in `watch`, once every listed process has exited.
-  if crashes > budget.crash_count(processes.size) {
-    sharers = "{processes.size} {if covers_children { "still running" } else { "listed" }}"
+  if crashes > budget.crash_count(roster.size()) {
+    sharers = "{roster.size()} {if covers_children { "still running" } else { "listed" }}"
     found.push("--crashes is {crashes}, but the budget is shared only among the {sharers}")
   }
 
-  for at, measured in processes {
-    if about_file_size(measured, chosen[at].filter) is some(warning) { found.push(warning) }
-    if measured.is_undumpable {
+  for at, member in roster.planned {
+    if about_file_size(member, chosen[at].filter) is some(warning) { found.push(warning) }
+    if member.measured.is_undumpable {
       found.push(
-        "process {measured.pid} is marked as not dumpable, so it may leave no dump (see fs.suid_dumpable)"
+        "process {member.measured.pid} is marked as not dumpable, so it may leave no dump (see fs.suid_dumpable)"
       )
     }
   }
 
-  if about_read_only(processes, ranking, chosen) is some(warning) { found.push(warning) }
-  if about_holes(processes, budget, chosen) is some(warning) { found.push(warning) }
+  if about_read_only(roster, ranking, chosen) is some(warning) { found.push(warning) }
+  if about_holes(roster, budget, chosen) is some(warning) { found.push(warning) }
 
   found
 }
 
 // The plan keeps the estimate within this limit, but not the reserved space.
-fn about_file_size(measured: Measured, kept: Filter) -> Text? {
-  limit = try Int.of(measured.file_size_limit)
-  longest = measured.longest_dump(kept)
+fn about_file_size(member: Member, kept: Filter) -> Text? {
+  limit = try Int.of(member.measured.file_size_limit)
+  longest = member.needs.longest_dump(kept)
   if longest <= limit { return none }
-  "the dump of process {measured.pid} may be cut short, since reserved space could make it "
+  "the dump of process {member.measured.pid} may be cut short, since reserved space could make it "
     + "{report.size(longest)} long, and its file size limit is {report.size(limit)}"
 }
 
 // Workers tend to be alike, so this names only the largest region, in the first process to have it.
-fn about_read_only(processes: [Measured], ranking: [Kind], chosen: [Settings]) -> Text? {
+fn about_read_only(roster: Roster, ranking: [Kind], chosen: [Settings]) -> Text? {
   ranked = Filter.of_kinds(ranking)
   var warning: Text? = none, largest = 0
-  for at, measured in processes {
-    for share in measured.read_only_shares {
+  for at, member in roster.planned {
+    for share in member.measured.read_only_shares {
       is_missed = share.meant.is_dumped(ranked) and not share.class.is_dumped(chosen[at].filter)
       if is_missed and share.size > largest {
         largest = share.size
         warning = "shared memory that was opened read-only is dumped only as {share.class.label}, "
-          + "so some is left out, such as {report.size(share.size)} in process {measured.pid}"
+          + "so some is left out, such as {report.size(share.size)} in process {member.measured.pid}"
       }
     }
   }
@@ -72,9 +72,10 @@ fn about_read_only(processes: [Measured], ranking: [Kind], chosen: [Settings]) -
 }
 
 // Holes don't count toward a size limit, so the limits don't bound the dumps' lengths.
-fn about_holes(processes: [Measured], budget: Budget, chosen: [Settings]) -> Text? {
-  lengths = List.filled_by(processes.size, at => processes[at].longest_dump(chosen[at].filter))
-  longest = budget.worst_case(lengths)
+fn about_holes(roster: Roster, budget: Budget, chosen: [Settings]) -> Text? {
+  lengths =
+    List.filled_by(chosen.size, at => roster.planned[at].needs.longest_dump(chosen[at].filter))
+  longest = budget.worst_case(lengths + roster.passed_over.map(each => each.longest_dump()))
   if longest <= budget.bytes { return none }
   "the dumps could be {report.size(longest)} long in all, so they may fit only on a disk that keeps holes"
 }
