@@ -131,7 +131,13 @@ pub fn carry_out(changes: Changes) -> Outcome {
 
   var outcome = Outcome {}, late = Latecomers.new(changes.surveyed)
   {
-    for target in changes.targets { outcome.note(target, change.give_plan(target)) }
+    for target in changes.targets {
+      invariant every change.set(tried, _) returned _ { changes.targets.has(tried) }
+      invariant every change.set(tried, _) failed _ { changes.targets.has(tried) }
+
+      outcome.note(target, change.give_plan(target))
+    }
+
     if changes.covers_children {
       outcome.capped += late.hand_down_plans(changes.targets.filter(target => target.is_listed))
     }
@@ -139,10 +145,10 @@ pub fn carry_out(changes: Changes) -> Outcome {
     confirm_all(changes.targets, edit outcome)
   } catch cause {
     unrestored = undo(changes.targets + late.targets, changes.covers_children, edit late)
-    fail Abandoned { cause, unrestored, late_children: late.found }
+    fail Abandoned { cause, unrestored, late_children: late.found() }
   }
 
-  outcome.late_children = late.found
+  outcome.late_children = late.found()
   outcome
 }
 
@@ -176,8 +182,7 @@ fn confirm_all(targets: [Target], edit outcome: Outcome) {
 fn undo(touched: [Target], covers_children: Bool, edit late: Latecomers) -> List<Trouble> {
   claim before change.set(target, wanted) {
     wanted == target.original
-      and (touched.has(target)
-        or (covers_children and not (old late).surveyed.has(target.identity)))
+      and (touched.has(target) or (covers_children and (old late).is_new(target)))
   }
 
   claim every target in touched { target.is_accounted_for(result) }

@@ -61,6 +61,8 @@ pub spec fn Target.is_accounted_for(self, unrestored: [Trouble]) -> Bool {
 
 pub fn give_plan(target: Target) -> Fate {
   claim before set(asked, wanted) { asked == target and target.is_safe_with(wanted) }
+  claim every set(asked, _) returned _ { asked == target }
+  claim every set(asked, _) failed _ { asked == target }
   claim if succeeds and target.is_listed { set.calls.size == 1 }
   claim if succeeds {
     match result {

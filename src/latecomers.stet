@@ -5,12 +5,22 @@ import ./family { Tree }
 import ./process { Identity, Pid, Settings }
 
 pub type Latecomers {
-  pub readonly surveyed: List<Identity>,  // these aren't late, whether they're planned or not
-  pub readonly found: List<Identity> = [],
-  pub readonly targets: List<Target> = [],  // those of them whose parents have a plan
+  pub readonly surveyed: List<Identity>,    // these aren't late, whether they're planned or not
+  pub readonly targets: List<Target> = [],  // the late children of processes that have a plan
+  bystanders: List<Identity> = [],          // those of processes that are passed over
 }
 
 pub fn Latecomers.new(surveyed: [Identity]) -> Latecomers { Latecomers { surveyed } }
+
+pub fn Latecomers.found(self) -> List<Identity> { identities(@targets) + @bystanders }
+
+fn Latecomers.known(self) -> Set<Identity> { Set.of(@surveyed + @found()) }
+
+fn identities(targets: [Target]) -> List<Identity> { targets.map(target => target.identity) }
+
+pub spec fn Latecomers.is_new(self, target: Target) -> Bool {
+  not @surveyed.has(target.identity) and every each in @targets { each.identity != target.identity }
+}
 
 // `inherited` are the settings that it was found with, if they could be read.
 data Child { target: Target, inherited: Settings? }
@@ -46,8 +56,22 @@ pub fn Latecomers.hand_down_plans(edit self, servers: [Target]) -> List<Capped> 
 
   var capped = List<Capped>(), parents = copy servers
   while not parents.is_empty() {
-    children = @find_children(parents, identities(parents))
+    invariant every parent in parents {
+      any server in servers {
+        parent.planned == server.planned and parent.needs == server.needs
+      }
+    }
+
+    invariant every change.set(target, _) returned _ { @targets.has(target) }
+    invariant every change.set(target, _) failed _ { @targets.has(target) }
+
+    children = @adopt(parents, read_tree_after_forks(identities(parents)))
     for child in children {
+      invariant every change.set(target, _) returned _ { @targets.has(target) }
+      invariant every change.set(target, _) failed _ { @targets.has(target) }
+
+      prove @targets.has(child.target)
+      prove is_late_heir(child.target, servers, @surveyed)
       if change.give_plan(child.target) is :capped(hard_limit) {
         capped.push(Capped { target: child.target, hard_limit })
       }
@@ -64,15 +88,17 @@ pub fn Latecomers.hand_down_plans(edit self, servers: [Target]) -> List<Capped> 
 // children that inherited their plans meanwhile. Returns those that may still have them.
 pub fn Latecomers.take_back_plans(edit self, restored: [Target]) -> List<Trouble> {
   claim before change.set(target, wanted) {
-    wanted == target.original and not (old @surveyed).has(target.identity)
+    wanted == target.original and (old self).is_new(target)
   }
 
-  // The children of a process that's passed over have no plan to lose, but `watch` has to know of
-  // them too.
-  var searched = @surveyed + @found
-  var unrestored = List<Trouble>(), parents = copy restored
+  var unrestored = List<Trouble>(), parents = copy restored, searched = @surveyed + @found()
   while not parents.is_empty() {
-    children = @find_children(parents, searched) catch trouble { return unrestored + [trouble] }
+    invariant @surveyed == old @surveyed
+    invariant every target in old @targets { @targets.has(target) }
+
+    tree = read_tree_after_forks(searched) catch trouble { return unrestored + [trouble] }
+    children = @adopt(parents, tree)
+    @note_bystanders(searched, tree)
     parents =
       children.filter(child => child.inherited != child.target.original).map(child => child.target)
     unrestored.append(change.restore_each(parents))
@@ -82,40 +108,53 @@ pub fn Latecomers.take_back_plans(edit self, restored: [Target]) -> List<Trouble
   unrestored
 }
 
-fn identities(targets: [Target]) -> List<Identity> { targets.map(target => target.identity) }
-
-// Notes the new children of all the `searched` processes, and returns those of `parents`, which are
-// among them.
-fn Latecomers.find_children(edit self, parents: [Target], searched: [Identity]) -> List<Child> {
+// Returns the children of `parents` that are new, and keeps them as targets.
+fn Latecomers.adopt(edit self, parents: [Target], tree: Tree) -> List<Child> {
   claim @surveyed == old @surveyed
-  claim @targets
-    == if succeeds { old @targets + result.map(child => child.target) } else { old @targets }
-  claim if succeeds {
-    every child in result { is_late_heir(child.target, parents, @surveyed) }
+  claim @targets == old @targets + result.map(child => child.target)
+  claim every child in result {
+    (old self).is_new(child.target) and is_late_heir(child.target, parents, @surveyed)
   }
 
-  wait_for_forks(searched)
-  tree = Tree.read() catch e {
-    fail Trouble { pid: searched[0].pid, reason: "can't look for its children: {e.message()}" }
-  }
-
-  known = Set.of(@surveyed + @found)
+  known = @known()
+  prove every identity in @surveyed { known.has(identity) }
+  prove every target in @targets { known.has(target.identity) }
   var children = List<Child>()
   for parent in parents {
+    invariant every child in children {
+      not known.has(child.target.identity) and any elder in parents {
+        child.target.planned == elder.planned and child.target.needs == elder.needs
+      }
+    }
+
     for identity in tree.children_of(parent.identity) {
+      invariant every child in children {
+        not known.has(child.target.identity) and any elder in parents {
+          child.target.planned == elder.planned and child.target.needs == elder.needs
+        }
+      }
+
       if not known.has(identity) { children.push(Child.of(parent, identity)) }
     }
   }
 
-  @found += searched
-    .flat_map(parent => tree.children_of(parent))
-    .filter(each => not known.has(each))
   @targets += children.map(child => child.target)
   children
 }
 
+// The children of a process that's passed over have no plan to lose, but `watch` has to cover them.
+fn Latecomers.note_bystanders(edit self, parents: [Identity], tree: Tree) {
+  known = @known()
+  @bystanders += parents
+    .flat_map(each => tree.children_of(each))
+    .filter(each => not known.has(each))
+}
+
 // A late child isn't measured. It's taken to need what its parent does, and has the same plan.
 fn Child.of(parent: Target, identity: Identity) -> Child {
+  claim result.target.identity == identity
+  claim result.target.planned == parent.planned and result.target.needs == parent.needs
+
   // Changing the child reads these again, and reports any failure.
   inherited = some(process.read_settings(identity.pid)) catch _ { none }
   original = without_plan(parent, identity.pid, inherited else parent.planned)
@@ -153,6 +192,13 @@ fn without_plan(parent: Target, child: Pid, inherited: Settings) -> Settings {
 fn most_allowed(pid: Pid, limit: u64) -> u64 {
   hard = process.read_hard_limit(pid) catch _ { return limit }
   min(limit, hard)
+}
+
+fn read_tree_after_forks(parents: [Identity]) -> Tree {
+  wait_for_forks(parents)
+  Tree.read() catch e {
+    fail Trouble { pid: parents[0].pid, reason: "can't look for its children: {e.message()}" }
+  }
 }
 
 // A fork copies the settings before the memory, and /proc shows the child only at the end. Reading

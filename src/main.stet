@@ -51,6 +51,7 @@ fn main() -> u8 {
     result == failures.nothing_fits
   }
 
+  claim if result == failures.nothing_fits { planner.make failed _ }
   claim if apply.carry_out failed _ and watch.later_round never called {
     result == failures.change_failed
   }

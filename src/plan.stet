@@ -122,7 +122,13 @@ pub fn Plan.make(survey: Survey, goal: Goal, edit messages: Messages) -> Plan {
     fail NothingFits { explanation: report.shortfall(roster, budget, shortfall) }
   }
 
+  spec whole = chosen
+  prove every at, each in roster.passed_over { whole[roster.planned.size + at].limit == each.room }
+  prove every each in roster.passed_over { is_within_max_limit(each.room, goal) }
+  prove budget.bytes <= goal.budget.bytes
   chosen.truncate(roster.planned.size)
+  prove whole.map(settings => Int(settings.limit))
+    == chosen.map(settings => Int(settings.limit)) + roster.passed_over.map(each => Int(each.room))
   for warning in warnings.find(roster, budget, goal.rank.kinds, chosen, survey.covers_children) {
     messages.warn(warning)
   }

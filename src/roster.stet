@@ -35,7 +35,8 @@ pub spec fn PassedOver.has_right_room(self) -> Bool {
 
 pub spec fn is_to_pass_over(measured: Measured, headroom: Size, max_limit: u64) -> Bool {
   page = measured.estimates.page_size
-  needed = (measured.estimates.under(essential) + headroom).round_up(page)
+  grown = measured.estimates.under(essential) + headroom
+  needed = if grown % page == 0 { grown } else { grown - grown % page + page }
   (needed > measured.ceiling() or needed > max_limit)
     and (max_limit == process.unlimited or measured.settings.limit <= max_limit - max_limit % page)
 }
@@ -63,8 +64,15 @@ pub fn Roster.of(survey: Survey, headroom: Size, max_limit: u64) -> Roster {
 
   var planned = survey.listed.map(measured => Member.of(measured, headroom))
   var passed_over = List<PassedOver>()
-  for measured in survey.descendants {
+  for at, measured in survey.descendants {
+    invariant planned.map(member => member.measured)
+      == survey.listed
+        + survey.descendants[..at].filter(each => not is_to_pass_over(each, headroom, max_limit))
+    invariant passed_over.map(each => each.member.measured)
+      == survey.descendants[..at].filter(each => is_to_pass_over(each, headroom, max_limit))
+
     member = Member.of(measured, headroom)
+    prove member.is_to_be_passed_over(max_limit) == is_to_pass_over(measured, headroom, max_limit)
     if member.is_to_be_passed_over(max_limit) {
       passed_over.push(PassedOver.of(member))
     } else {

@@ -13,6 +13,9 @@ import ./survey { OnlyItself, Survey }
 
 // Runs until no process is left, or the task is canceled. Only the first round can make it fail.
 pub fn run(pids: [Pid], goal: Goal, pause: Duration, edit messages: Messages) {
+  claim never uses apply.carry_out except [first_round, later_round]
+  claim first_round.calls.size <= 1
+
   var family = Family.of([], [])
   show(in_turn(() => first_round(pids, goal, edit family, edit messages)), edit messages)
   while tasks.sleep(pause) is :woke {
