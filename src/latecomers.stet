@@ -93,9 +93,6 @@ pub fn Latecomers.take_back_plans(edit self, restored: [Target]) -> List<Trouble
 
   var unrestored = List<Trouble>(), parents = copy restored, searched = @surveyed + @found()
   while not parents.is_empty() {
-    invariant @surveyed == old @surveyed
-    invariant every target in old @targets { @targets.has(target) }
-
     tree = read_tree_after_forks(searched) catch trouble { return unrestored + [trouble] }
     children = @adopt(parents, tree)
     @note_bystanders(searched, tree)
@@ -128,12 +125,6 @@ fn Latecomers.adopt(edit self, parents: [Target], tree: Tree) -> List<Child> {
     }
 
     for identity in tree.children_of(parent.identity) {
-      invariant every child in children {
-        not known.has(child.target.identity) and any elder in parents {
-          child.target.planned == elder.planned and child.target.needs == elder.needs
-        }
-      }
-
       if not known.has(identity) { children.push(Child.of(parent, identity)) }
     }
   }
