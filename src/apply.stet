@@ -41,7 +41,11 @@ fn Outcome.note(edit self, target: Target, fate: Fate) {
 pub fn wait_for_turn() -> io.Lock { io.lock("/run/lock/") }
 
 spec fn are_all_found_set(targets: [Target], outcome: Outcome) -> Bool {
-  every target in targets { outcome.excuses(target) or target.was_found_with_plan() }
+  every target in targets {
+    outcome.exited.has(target.identity.pid)
+      or outcome.is_capped(target.identity)
+      or target.was_found_with_plan()
+  }
 }
 
 // Whether each process that's noted was seen to have exited, or to have lowered its hard limit,

@@ -10,7 +10,7 @@ import ./messages { Messages }
 import ./planner { Candidate }
 import ./process { Identity, Settings }
 import ./report
-import ./roster { Roster }
+import ./roster { Roster, own_limit }
 import ./survey { Survey }
 import ./warnings
 
@@ -40,7 +40,7 @@ spec fn is_safe_for(measured: Measured, chosen: Settings, goal: Goal) -> Bool {
     and chosen.limit % measured.estimates.page_size == 0
     and measured.estimates.under(chosen.filter) + goal.headroom.bytes
       <= chosen.limit
-      <= min(measured.hard_limit, measured.file_size_limit)
+      <= own_limit(measured)
     and is_within_max_limit(chosen.limit, goal)
 }
 
@@ -58,7 +58,7 @@ spec fn stand_for(candidates: [Candidate], roster: Roster, goal: Goal) -> Bool {
   candidates.size == roster.planned.size + roster.passed_over.size
     and every at, member in roster.planned {
       candidates[at].estimates == member.needs
-        and candidates[at].ceiling == held_to_max_limit(member.measured.ceiling(), goal)
+        and candidates[at].ceiling == held_to_max_limit(own_limit(member.measured), goal)
     }
     and every at, each in roster.passed_over {
       candidates[roster.planned.size + at].is_fixed(each.room, each.member.needs.page_size)

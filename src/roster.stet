@@ -27,17 +27,21 @@ pub spec fn Member.has_headroom(self, headroom: Size) -> Bool {
     and (@needs.is_monotonic() or not @measured.estimates.is_monotonic())
 }
 
+pub spec fn own_limit(measured: Measured) -> u64 {
+  min(measured.hard_limit, measured.file_size_limit)
+}
+
 pub spec fn PassedOver.has_right_room(self) -> Bool {
   measured = @member.measured
   page = measured.estimates.page_size
-  @room % page == 0 and 0 <= @room - min(measured.settings.limit, measured.ceiling()) < page
+  @room % page == 0 and 0 <= @room - min(measured.settings.limit, own_limit(measured)) < page
 }
 
 pub spec fn is_to_pass_over(measured: Measured, headroom: Size, max_limit: u64) -> Bool {
   page = measured.estimates.page_size
   grown = measured.estimates.under(essential) + headroom
   needed = if grown % page == 0 { grown } else { grown - grown % page + page }
-  (needed > measured.ceiling() or needed > max_limit)
+  (needed > own_limit(measured) or needed > max_limit)
     and (max_limit == process.unlimited or measured.settings.limit <= max_limit - max_limit % page)
 }
 
