@@ -5,8 +5,8 @@ import ./process { Snapshot }
 import ./smaps { PageSize, Region }
 
 pub data Estimates {
-  by_filter: List<Size>,
-  kinds: Filter,   // the kinds that the process has memory of
+  by_filter: Frozen<List<Size>>,  // frozen so that each step of a plan can share it
+  kinds: Filter,  // the kinds that the process has memory of
   reserved: Size,  // address space that no estimate counts, but that a dump may have as holes
   page_size: PageSize,
 } where by_filter.size == filter_count
@@ -59,7 +59,8 @@ pub fn Estimates.with_headroom(self, bytes: Size) -> Estimates {
   claim result.is_grown_from(self, bytes)
   claim if @is_monotonic() { result.is_monotonic() }
 
-  Estimates { ..self, by_filter: @by_filter.map(size => Size((size + bytes).round_up(@page_size))) }
+  grown = @by_filter.map(size => Size((size + bytes).round_up(@page_size)))
+  Estimates { ..self, by_filter: Frozen.of(grown) }
 }
 
 // The ELF header, and the notes on the process, its signal and its auxiliary vector.
@@ -160,11 +161,13 @@ pub fn Estimates.of(snapshot: Snapshot) -> Estimates {
   }
 
   preamble = preamble_bytes(snapshot, page_size)
+  by_filter = List.filled_by(
+    filter_count,
+    bits => Size(preamble + memory_bytes(totals, Filter { bits: u16(bits) })),
+  )
+
   Estimates {
-    by_filter: List.filled_by(
-      filter_count,
-      bits => Size(preamble + memory_bytes(totals, Filter { bits: u16(bits) })),
-    ),
+    by_filter: Frozen.of(by_filter),
     kinds,
     reserved: Size(totals.get(:reserved)?.bytes else 0),
     page_size,

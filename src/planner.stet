@@ -21,7 +21,7 @@ pub spec fn Candidate.is_fixed(self, bytes: Size, page_size: PageSize) -> Bool {
 pub fn Candidate.fixed(bytes: Size, page_size: PageSize) -> Candidate {
   claim result.is_fixed(bytes, page_size)
 
-  by_filter = List.filled(filter.filter_count, bytes)
+  by_filter = Frozen.of(List.filled(filter.filter_count, bytes))
   Candidate {
     estimates: Estimates { by_filter, kinds: Filter { bits: 0 }, reserved: 0, page_size },
     ceiling: u64(bytes),

@@ -59,7 +59,9 @@ fn Worker.has(self, kind: Kind) -> Bool {
 fn candidates_of(workers: [Worker]) -> List<Candidate> {
   workers.map(worker => Candidate {
     estimates: Estimates {
-      by_filter: List.filled_by(512, bits => Size(worker.dump(Filter { bits: u16(bits) }))),
+      by_filter: Frozen.of(List.filled_by(512, bits => Size(worker.dump(Filter {
+        bits: u16(bits),
+      })))),
       kinds: Filter.of_kinds(Kind.all.filter(kind => worker.has(kind))),
       reserved: 0,
       page_size: worker.page_size,
