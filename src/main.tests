@@ -102,3 +102,18 @@ test "a kind, a process and --all-filters may be repeated" with scenarios {
       == run_command("estimate --all-filters 11")
   })
 }
+
+test "a mistake in the options is reported before a missing process, and that before a missing disk"
+    with scenarios {
+  (arguments, complaint) = each(
+    ("plan --budget 65P", "size"),
+    ("plan --budget 1G --rank shared-anon,", "--rank"),
+    ("apply --budget 1G --every 5", "--every"),
+    ("watch --budget 1G --children --children", "twice"),
+    ("plan --budget 1G --disk nowhere", "running"),
+  )
+  with_tool(() => {
+    result = run_command("{arguments} 2147483647")
+    expect result.exit_code == 2 and result.stdout == "" and result.stderr.contains(complaint)
+  })
+}
