@@ -20,18 +20,23 @@ pub data Capped { target: Target, hard_limit: u64 }
 
 pub data Trouble { pid: Pid, reason: Text }
 
-// Whether `given` is the plan, or takes less of the budget and still gives a whole dump.
+// Whether `given` takes less of the budget than the plan, and still gives a whole dump.
+spec fn Target.can_make_do_with(self, given: Settings) -> Bool {
+  (given.filter == @planned.filter or given.filter == essential)
+    and given.limit % @needs.page_size == 0
+    and @needs.under(given.filter) <= given.limit < @planned.limit
+}
+
 pub spec fn Target.is_safe_with(self, given: Settings) -> Bool {
-  given == @planned
-    or (not @is_listed
-      and (given.filter == @planned.filter or given.filter == essential)
-      and given.limit % @needs.page_size == 0
-      and @needs.under(given.filter) <= given.limit < @planned.limit)
+  given == @planned or (not @is_listed and @can_make_do_with(given))
 }
 
 // As much of the plan as a hard limit allows, or none if that wouldn't hold stacks and heap.
 pub fn Target.fit_under(self, hard: u64) -> Settings? {
-  claim if result is some(given) { given.limit <= hard and (@is_listed or @is_safe_with(given)) }
+  claim if result is some(given) {
+    given.limit <= hard and (given == @planned or @can_make_do_with(given))
+  }
+
   claim if result is some(given) { given == @planned or hard - given.limit < @needs.page_size }
 
   if hard >= @planned.limit { return @planned }

@@ -130,5 +130,8 @@ pub fn Roster.candidates(self) -> List<Candidate> {
 
 // Follows the planned processes' `settings` with those that the planner gives to each room.
 pub fn Roster.with_rooms(self, settings: [Settings]) -> List<Settings> {
+  claim result.size == settings.size + @passed_over.size and result[..settings.size] == settings
+  claim every at, each in @passed_over { result[settings.size + at].limit == each.room }
+
   settings + @passed_over.map(each => Settings { filter: essential, limit: u64(each.room) })
 }
