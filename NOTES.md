@@ -52,14 +52,14 @@ There are none.
 ### With `--children`, and in `watch`
 - This run of corefit, and all that it starts, is left out even if it's listed, as after a shell's `exec`. It's refused if nothing else is listed. Another run of corefit is a process like any other.
 - A process that's listed counts as listed, even if it descends from another that is. A descendant that gets the ID of a listed process that has exited isn't listed.
-- A late child is one that's born while settings are being changed. A listed process's late child gets that process's planned settings, and so do any children that it started before it got them. If it exits first, nothing is said. Any other late child keeps what it inherited, even above `--max-limit`, until the next `apply` or round.
+- A late child is one that's born while settings are being changed, and it has no row. A listed process's late child gets that process's planned settings, and so do any children that it started before it got them. If it exits first, nothing is said. Any other late child keeps what it inherited, even above `--max-limit`, until the next `apply` or round.
 - If a late child's hard limit is below its planned limit, it gets the hard limit, in whole pages. It keeps only stacks and heap if the planned kinds don't fit under that, going by the listed process's estimates and headroom. If those don't fit either, it keeps its settings, with a warning.
 - A descendant that was measured, and then lowers its hard limit below its planned limit, has no row. It gets as much of its own plan as a late child would, unless it had already been changed. If its stacks and heap no longer fit, it's passed over from then on, with the warning. A listed process that does so is a failed change.
 - After a failed change, a late child gets its parent's old filter or limit in place of a planned one that it inherited, as far as its hard limit allows.
 - A process that's passed over is planned again once it fits, and its descendants stay covered. Its soft limit is compared with `--max-limit` in whole pages.
 - Its warning gives its shortfall under the lowest of its limits, and comes with a refusal too. `watch` prints it again when that shortfall changes. It gets no other warning.
-- It counts in the worst case, the shortfall and the number "still running", and with its reserved space in the warning of holes, unless its limit is 0.
+- It counts as one dump of its soft limit or its file size limit, whichever is lower, rounded up to whole pages. It does so in the worst case, the shortfall and the number "still running". Its reserved space counts in the warning of holes, unless its limit is 0.
 - A process is covered from the first round that sees it, even a round that fails, and so are its descendants.
 - A round whose settings still serve prints any new warnings. A warning or failure that goes away for a round is printed again when it comes back. So may a standing warning be, after a round in which nothing fits.
-- A signal ends `watch` at once if it's waiting for its turn. If the first round's changes are under way and then fail, it still ends with 3.
+- Other runs can take their turn between rounds. A signal ends `watch` at once if it's waiting for its turn. If the first round's changes are under way and then fail, it still ends with 3.
 - If a table can't be written, `watch` says so and goes on.

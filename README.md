@@ -6,10 +6,10 @@ Run it as the processes' owner or as root. To change settings, it needs `tee`, u
 
 ## Fitting a server's dumps
 
-This builds corefit, and starts a small server that shares a cache of 256 MiB with two workers. Then it makes any three crashes fit in 400 MiB.
+This builds corefit, and starts a small server that shares a cache of 256 MiB with two workers for five minutes. Then it makes any three crashes fit in 400 MiB.
 
     stet build -o tmp/corefit
-    python3 -c 'import mmap, os, time; cache = mmap.mmap(-1, 256 << 20); os.fork() and os.fork(); time.sleep(60)' &
+    python3 -c 'import mmap, os, time; cache = mmap.mmap(-1, 256 << 20); os.fork() and os.fork(); time.sleep(300)' &
     server=$!
     sleep 1
     tmp/corefit apply --children --budget 400M --crashes 3 --rank shared-anon $server
@@ -29,9 +29,10 @@ Every process keeps private-anon, which is its stacks and heap. The cache is sha
 **A process that outgrows its limit gets a dump that's cut short, and its stack comes last.** So set aside room with `--headroom`, and use `watch` to keep the settings up to date:
 
     tmp/corefit watch --budget 400M --crashes 3 --rank shared-anon --headroom 16M $server &
+    sleep 10
     kill $!  # stops watching, and the settings stay
 
-`watch` begins with `apply --children`, and ends with the same code if that fails. Then it measures and plans again in rounds, and applies the new plan only if the current settings no longer serve. It reports a failed round and goes on, without repeating what the round before said. A process stays covered even if its parent exits. `watch` ends with 0 when none is left, or on Ctrl-C, Ctrl-\\, SIGTERM or SIGHUP. Those signals don't interrupt the changes that it or `apply` is making.
+`watch` begins with `apply --children`, and ends with the same code if that fails. Then it measures and plans again in rounds, and applies and prints the new plan only if the current settings no longer serve. It reports a failed round and goes on, without repeating what the round before said. A process stays covered even if its parent exits. `watch` ends with 0 when none is left, or on Ctrl-C, Ctrl-\\, SIGTERM or SIGHUP. Those signals don't interrupt the changes that it or `apply` is making.
 
 ## Commands and options
 
@@ -80,20 +81,20 @@ To keep shared memory that was opened read-only, rank `private-file`, or `privat
 
 ## What's proved
 
-These hold for any options, and for whatever was read from `/proc`.
+These hold for any options, and for whatever processes and memory maps corefit found in `/proc`.
 
 - **The limits fit the budget.** Whichever processes crash, up to your number, their planned limits add up to no more than it. That counts the processes that are passed over, and with `--children` the workers that a listed process starts later.
 - **Stacks and heap are kept.** Every planned filter has them, and no other kind that you didn't rank. Every planned limit holds the predicted dump and your headroom, and is within `--max-limit`.
 - **Your ranking is followed.** A ranked kind is left out only if it wouldn't fit even if every process gave up all that's ranked lower. Where it fits only some processes, those that come first get it.
-- **A plan is refused only if stacks, heap and headroom don't fit** the budget, a process's own limits or `--max-limit`. Then nothing is changed. A measured process is passed over in just the case that's described above.
-- **The prediction covers the memory in the dump,** and no address counts twice. A deleted cache is dumped whole if both shared kinds are ranked and fit. These proofs assume that the map hasn't changed, that the kernel follows the rule in src/dump_rule.stet, and that a private file was never written if the map shows no sign of it.
+- **A shortfall is real.** There's one exactly when stacks, heap and headroom alone don't fit the budget, or a planned process's own limits, or `--max-limit`. Then nothing is changed. A measured process is passed over in just the case that's described above.
+- **The prediction covers the disk that a dump's memory takes,** and no address counts twice. An ordinary shared cache that was opened for writing is dumped whole if both shared kinds are ranked and fit. These proofs assume that the map hasn't changed, that the kernel follows the rule in src/dump_rule.stet, and that a private file was never written if the map shows no sign of it.
 - **Only `apply` and `watch` change settings, and only to carry out the plan or undo it.** A descendant may be given less than its plan, but still enough for its predicted dump. One that the plan passed over is never asked to change, and without `--children`, nor is a process that you didn't list.
 - **Success means that the settings were read back** from each planned process after the last change, unless it had exited, or is a descendant that had lowered its hard limit. After a failure, each has its old settings back, has exited, or is on the list of those that couldn't be restored.
-- **After its first round, `watch` changes nothing while the settings serve,** and otherwise tries its new plan, unless it's being stopped. They serve if each planned process has its planned filter, and its limit is whole pages and keeps to the first two points above.
+- **After its first round, `watch` changes nothing while the settings serve,** and otherwise tries its new plan, unless it's being stopped. They serve if each planned process has its planned filter, and a limit of whole pages that holds its predicted dump and headroom, and those limits keep to the budget and `--max-limit`.
 
 ## What's only tested
 
-`stet test --scripts` runs corefit on a simulated machine, and then on real processes, which it crashes on x86-64. It skips the scripts that need `cc`, or whole dumps in a process's working folder, on a machine without them.
+`stet test --scripts` runs corefit on a simulated machine, and then on real processes, which it crashes on x86-64. It skips the scripts that need `cc`, or whole dumps in a process's working folder, on a machine without them. These things are tested, and not proved:
 
 - That the kernel follows that rule, that enough is allowed for a dump's headers, and that KEEPS and LEAVES OUT describe the real dump.
 - Reading `/proc`, and telling whether a process has exited. DAX, swap and some warnings are tested only on made-up input, and hugetlb only without real pages.
